@@ -1,0 +1,92 @@
+// An airstrip, its directions, and the reports on its surface.
+import json { Json }
+import ./tables { Altitude, Meters, Tenths }
+import ./weather { Degrees }
+
+pub type Name = Text where not it.is_blank(), "can't be blank"
+pub type Slope = Tenths where 0 <= it <= 100  // in percent
+
+pub type Direction is Json = uphill | downhill
+
+pub type Permitted = uphill | downhill | either
+
+pub fn Permitted.directions(self) -> List<Direction> {
+  match self {
+    :uphill => [:uphill]
+    :downhill => [:downhill]
+    :either => [:uphill, :downhill]
+  }
+}
+
+pub data Strip is Json {
+  name: Name,
+  length_m: Meters,
+  elevation_ft: Altitude,
+  slope_percent: Slope,
+  uphill_heading_deg: Degrees,  // On a level strip, either end can be called uphill.
+  landing_direction: Permitted,
+  departure_direction: Permitted,
+  reports: List<Report> = [],  // in any order
+}
+
+pub fn Strip.heading(self, direction: Direction) -> Degrees {
+  match direction {
+    :uphill => @uphill_heading_deg
+    :downhill => (@uphill_heading_deg + 180) % 360
+  }
+}
+
+// The slope that an aircraft meets, which is negative going downhill.
+pub fn Strip.slope(self, direction: Direction) -> Tenths {
+  match direction {
+    :uphill => @slope_percent
+    :downhill => -@slope_percent
+  }
+}
+
+// A report can shorten the strip, but can't lengthen it.
+pub fn Strip.available_length(self, report: Report) -> Meters {
+  min(@length_m, report.usable_length_m else @length_m)
+}
+
+pub type Surface = dry | wet | soft | closed
+
+pub data Report {
+  observed_at: Moment,
+  expires_at: Moment,
+  surface: Surface,
+  usable_length_m: Meters? = none,
+} where observed_at < expires_at, "expires_at has to be after observed_at"
+
+// Why no report can be relied on.
+pub type ReportProblem = missing | conflicting | dated_in_future | expired
+
+// Whether a report had been made by `now`, is still good at `time`, and has no rival.
+pub spec fn is_in_force(report: Report, reports: [Report], now: Moment, time: Moment) -> Bool {
+  report.observed_at <= now
+    and time < report.expires_at
+    and every other in reports { other == report or other.observed_at < report.observed_at }
+}
+
+// Returns the report that a leg at `time` can rely on, or fails with a ReportProblem.
+//
+// Only the newest report counts. If that one can't be used, an older one doesn't stand in for it,
+// since the newer one may have been made because the strip got worse.
+pub fn Strip.report_in_force(self, now: Moment, time: Moment) -> Report {
+  claim if succeeds {
+    @reports.has(result) and is_in_force(result, @reports, now, time)
+  }
+
+  claim if fails {
+    every report in @reports { not is_in_force(report, @reports, now, time) }
+  }
+
+  newest = @reports.max_by(report => report.observed_at) else fail ReportProblem.missing
+  if @reports.any(other => other.observed_at == newest.observed_at and other != newest) {
+    fail ReportProblem.conflicting
+  }
+
+  if newest.observed_at > now { fail ReportProblem.dated_in_future }
+  if newest.expires_at <= time { fail ReportProblem.expired }
+  newest
+}
