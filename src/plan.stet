@@ -1,0 +1,92 @@
+// All that a dispatcher supplies for one flight. What's optional here may be unknown, and the
+// flight can't pass without it.
+import json { Json }
+import ./strip { Name, Permitted, Strip, Surface }
+import ./tables { Correction, DistanceTable, Factor, Kilograms }
+import ./weather { Knots, Weather }
+
+pub data Plan is Json {
+  aircraft: Aircraft,
+  operator: Operator,
+  strip: Strip,
+  pilot_approvals: List<Approval>? = none,  // An empty list means that the pilot holds none.
+  flight: Flight,
+}
+
+// Fails with a json.Error that says where and why. An unknown name is refused, since skipping a
+// misspelled "gust_kt" or "usable_length_m" could turn into a pass.
+pub fn Plan.from_json(source: [u8]) -> Plan { json.decode_strict<Plan>(source) }
+
+pub data Aircraft {
+  model: Name,
+  empty_weight_kg: Kilograms,
+  max_payload_kg: Kilograms,
+  landing: Performance? = none,
+  departure: Performance? = none,
+}
+
+pub data Performance {
+  max_weight_kg: Kilograms,
+  distances: DistanceTable,
+  slope_factors: Correction,  // at a slope in percent, which is negative going downhill
+  wind_factors: Correction,   // at a headwind in knots, which is negative for a tailwind
+}
+
+pub data Operator { landing: Margins, departure: Margins }
+
+pub type Margin = Factor where it >= 1, "must be 1 or more"
+
+pub data Margins {
+  distance_factor: Margin,
+  surface_factors: SurfaceFactors,
+  max_tailwind_kt: Knots,
+  max_crosswind_kt: Knots,
+  min_visibility_m: Size,
+  min_cloud_base_ft: Size,
+}
+
+pub data SurfaceFactors { dry: Margin? = none, wet: Margin? = none, soft: Margin? = none }
+
+pub fn SurfaceFactors.on(self, surface: Surface) -> Margin? {
+  match surface {
+    :dry => @dry
+    :wet => @wet
+    :soft => @soft
+    :closed => none
+  }
+}
+
+// A pilot's approval to fly one model of aircraft at one strip.
+pub data Approval { strip: Name, aircraft: Name, valid_from: Moment, expires_at: Moment }
+  where valid_from < expires_at, "expires_at has to be after valid_from"
+
+pub fn Approval.covers(self, strip: Str, aircraft: Str, time: Moment) -> Bool {
+  @strip == strip and @aircraft == aircraft and @valid_from <= time < @expires_at
+}
+
+pub data Flight { crew_kg: Kilograms, payload_kg: Kilograms, landing: Leg, departure: Leg }
+
+// The landing or the departure. Its fuel is what's on board at that time.
+pub data Leg { at: Moment, fuel_kg: Kilograms, weather: Weather? = none }
+
+pub type Phase is Json = landing | departure
+
+// The parts of a plan that differ between the landing and the departure.
+pub data Terms { leg: Leg, performance: Performance?, margins: Margins, permitted: Permitted }
+
+pub fn Plan.terms(self, phase: Phase) -> Terms {
+  match phase {
+    :landing => Terms {
+      leg: @flight.landing,
+      performance: @aircraft.landing,
+      margins: @operator.landing,
+      permitted: @strip.landing_direction,
+    }
+    :departure => Terms {
+      leg: @flight.departure,
+      performance: @aircraft.departure,
+      margins: @operator.departure,
+      permitted: @strip.departure_direction,
+    }
+  }
+}

@@ -1,0 +1,54 @@
+import ./samples { example, example_json, local }
+
+// Returns why the example is refused once `good` is replaced with `bad`.
+fn refusal(good: Str, bad: Str) -> Text {
+  _ = Plan.from_json(example_json().replace(good, bad)) catch e { return "{e}" }
+  "accepted"
+}
+
+test "a plan reads back as it was written" {
+  expect Plan.from_json(json.encode(example())) == example()
+}
+
+test "each phase gets its own terms" {
+  landing = example().terms(:landing)
+  expect landing.leg.at == local("08:30") and landing.performance?.max_weight_kg == 3200
+  expect landing.margins.distance_factor == 1.43 and landing.permitted == :uphill
+
+  departure = example().terms(:departure)
+  expect departure.leg.at == local("09:15") and departure.performance?.max_weight_kg == 3300
+  expect departure.margins.distance_factor == 1.25 and departure.permitted == :downhill
+}
+
+test "an approval is for one strip, one model and one period" {
+  approval = Approval {
+    strip: "Ridge",
+    aircraft: "Turboprop",
+    valid_from: local("08:00"),
+    expires_at: local("09:00"),
+  }
+
+  expect approval.covers("Ridge", "Turboprop", local(each("08:00", "08:59")))
+  expect not approval.covers("Ridge", "Turboprop", local(each("07:59", "09:00")))
+  expect not approval.covers("Valley", "Turboprop", local("08:30"))
+  expect not approval.covers("Ridge", "Piston", local("08:30"))
+}
+
+test "a slip in a plan is refused, with its place" {
+  (good, bad, place) = each(
+    (`"gust_kt"`, `"gusts_kt"`, "gusts_kt isn't allowed here"),
+    (`"gust_kt": 8`, `"gust_kt": 3`, "gust_kt can't be below wind_kt"),
+    (`"gust_kt": 8`, `"gust_kt": 8, "gust_kt": 4`, "gust_kt"),
+    (`"payload_kg": 600`, `"payload_kg": -1`, "flight.payload_kg"),
+    (`"payload_kg": 600`, `"payload_kg": 600.5`, "flight.payload_kg"),
+    (`"crew_kg": 90,`, "", "crew_kg"),
+    ("1.43", "0.43", "operator.landing.distance_factor"),
+    ("1.43", "1.434", "operator.landing.distance_factor"),
+    (`"at": 12,`, `"at": -12,`, "aircraft.landing.slope_factors"),
+    (`"at": 12,`, `"at": 120,`, "aircraft.landing.slope_factors[2]"),
+    (`"surface": "wet"`, `"surface": "damp"`, "strip.reports[0].surface"),
+    ("T12:00:00+10:00", "T06:00:00+10:00", "expires_at has to be after observed_at"),
+    ("T12:00:00+10:00", "T12:00:00", "strip.reports[0].expires_at"),
+  )
+  expect refusal(good, bad).contains(place)
+}
