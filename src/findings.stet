@@ -1,0 +1,68 @@
+// What can stand in the way of a flight, and the verdict that follows.
+import json { Json }
+import ./tables { Tenths }
+
+// In order from best to worst.
+pub type Verdict is Json = within_limits | insufficient_information | outside_limits
+
+pub data Compared<T> { actual: T, limit: T }
+pub data Reading<T> { actual: T }
+
+pub type Finding =
+  // A limit is broken.
+  | strip_closed
+  | pilot_not_approved
+  | tailwind(Compared<Tenths>)
+  | crosswind(Compared<Tenths>)
+  | visibility(Compared<Int>)
+  | cloud_base(Compared<Int>)
+  | max_payload(Compared<Int>)
+  | max_weight(Compared<Int>)
+  | distance(Compared<Int>)
+  // Something isn't known.
+  | time_has_passed
+  | no_pilot_approvals
+  | no_report
+  | reports_conflict
+  | report_dated_in_future
+  | report_expired
+  | no_weather
+  | weather_not_valid
+  | no_tables
+  | no_surface_factor
+  | slope_off_table(Reading<Tenths>)
+  | wind_off_table(Reading<Tenths>)
+  | altitude_off_table(Reading<Int>)
+  | temperature_off_table(Reading<Int>)
+  | weight_off_table(Reading<Int>)
+  | blank_table_cell
+
+pub Finding is Json { tag = :member("condition") }
+
+pub fn Finding.breaks_a_limit(self) -> Bool {
+  match self {
+    :strip_closed | :pilot_not_approved => true
+    :tailwind(_) | :crosswind(_) | :visibility(_) | :cloud_base(_) => true
+    :max_payload(_) | :max_weight(_) | :distance(_) => true
+    :time_has_passed | :no_pilot_approvals | :no_weather | :weather_not_valid => false
+    :no_report | :reports_conflict | :report_dated_in_future | :report_expired => false
+    :no_tables | :no_surface_factor | :blank_table_cell => false
+    :slope_off_table(_) | :wind_off_table(_) | :weight_off_table(_) => false
+    :altitude_off_table(_) | :temperature_off_table(_) => false
+  }
+}
+
+// A broken limit settles the matter, whatever else is unknown.
+pub fn verdict_on(findings: [Finding]) -> Verdict {
+  if findings.is_empty() { return :within_limits }
+  if findings.any(finding => finding.breaks_a_limit()) { return :outside_limits }
+  :insufficient_information
+}
+
+pub fn better(a: Verdict, b: Verdict) -> Verdict {
+  if Int(a) <= Int(b) { a } else { b }
+}
+
+pub fn worse(a: Verdict, b: Verdict) -> Verdict {
+  if Int(a) >= Int(b) { a } else { b }
+}
