@@ -1,0 +1,82 @@
+// The checks of a landing or a departure that don't depend on the payload.
+import ./findings { Compared, Finding, Reading }
+import ./plan { Phase, Plan, Terms }
+import ./strip { Direction, Strip }
+import ./tables { Tenths, factor_at }
+
+pub fn standing_findings(
+  plan: Plan,
+  now: Moment,
+  phase: Phase,
+  direction: Direction,
+) -> List<Finding> {
+  terms = plan.terms(phase)
+  time_findings(terms.leg.at, now)
+    + pilot_findings(plan, terms.leg.at)
+    + report_findings(plan.strip, terms, now)
+    + weather_findings(plan.strip, terms, direction)
+    + table_findings(plan.strip, terms, direction)
+}
+
+// Otherwise a stale plan could pass on a report that has expired since its planned time.
+fn time_findings(time: Moment, now: Moment) -> List<Finding> {
+  if time < now { [:time_has_passed] } else { [] }
+}
+
+fn pilot_findings(plan: Plan, time: Moment) -> List<Finding> {
+  approvals = plan.pilot_approvals else return [:no_pilot_approvals]
+  is_approved = approvals.any(each => each.covers(plan.strip.name, plan.aircraft.model, time))
+  if is_approved { [] } else { [:pilot_not_approved] }
+}
+
+fn report_findings(strip: Strip, terms: Terms, now: Moment) -> List<Finding> {
+  report = strip.report_in_force(now, terms.leg.at) catch problem {
+    return match problem {
+      :missing => [:no_report]
+      :conflicting => [:reports_conflict]
+      :dated_in_future => [:report_dated_in_future]
+      :expired => [:report_expired]
+    }
+  }
+
+  if report.surface is :closed { return [:strip_closed] }
+  if terms.margins.surface_factors.on(report.surface) is none { return [:no_surface_factor] }
+  []
+}
+
+fn weather_findings(strip: Strip, terms: Terms, direction: Direction) -> List<Finding> {
+  weather = terms.leg.weather else return [:no_weather]
+  if not weather.covers(terms.leg.at) { return [:weather_not_valid] }
+
+  margins = terms.margins
+  wind = weather.wind(strip.heading(direction))
+  tailwind = Compared { actual: -wind.headwind_kt, limit: Tenths(margins.max_tailwind_kt) }
+  crosswind = Compared { actual: wind.crosswind_kt, limit: Tenths(margins.max_crosswind_kt) }
+  visibility = Compared<Int> { actual: weather.visibility_m, limit: margins.min_visibility_m }
+  cloud_base = Compared<Int> { actual: weather.cloud_base_ft, limit: margins.min_cloud_base_ft }
+
+  var found = List<Finding>()
+  if tailwind.actual > tailwind.limit { found.push(:tailwind(tailwind)) }
+  if crosswind.actual > crosswind.limit { found.push(:crosswind(crosswind)) }
+  if visibility.actual < visibility.limit { found.push(:visibility(visibility)) }
+  if cloud_base.actual < cloud_base.limit { found.push(:cloud_base(cloud_base)) }
+  found
+}
+
+fn table_findings(strip: Strip, terms: Terms, direction: Direction) -> List<Finding> {
+  performance = terms.performance else return [:no_tables]
+  var found = List<Finding>()
+  slope = strip.slope(direction)
+  if factor_at(performance.slope_factors, slope) is none {
+    found.push(:slope_off_table(Reading { actual: slope }))
+  }
+
+  if terms.leg.weather is some(weather) and weather.covers(terms.leg.at) {
+    headwind = weather.wind(strip.heading(direction)).headwind_kt
+    if factor_at(performance.wind_factors, headwind) is none {
+      found.push(:wind_off_table(Reading { actual: headwind }))
+    }
+  }
+
+  found
+}
