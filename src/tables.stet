@@ -15,6 +15,16 @@ pub type Factor = Hundredths where 0.01 <= it <= 10
 
 pub data Fraction { numerator: Int, denominator: Int } where numerator >= 0, denominator >= 1
 
+// Returns the product, rounded up to a whole number.
+pub fn Fraction.times_rounded_up(self, other: Fraction) -> Int {
+  claim (result - 1) * (@denominator * other.denominator) < @numerator * other.numerator
+  claim @numerator * other.numerator <= result * (@denominator * other.denominator)
+
+  numerator = i128(@numerator) * other.numerator
+  denominator = i128(@denominator) * other.denominator
+  Int((numerator + denominator - 1) / denominator)
+}
+
 // Where a value lies on an axis: between the points at two indexes, each of which has a share in
 // the result. A value that's exactly on a point has that point at both ends.
 data Bracket { low: Size, high: Size, low_share: Size, high_share: Size } where low_share >= 1
