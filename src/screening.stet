@@ -1,0 +1,134 @@
+// The library's entry point: `screen` judges a plan, and finds its payload limit.
+import json { Json }
+import ./findings { Finding, Verdict, better, verdict_on, worse }
+import ./plan { Phase, Plan }
+import ./run { Run }
+import ./strip { Direction }
+import ./tables { Kilograms, Meters }
+
+pub data Assessment {
+  verdict: Verdict,
+  payload_kg: Kilograms,  // as planned
+  limit: Limit,
+  runs: List<RunAssessment>,  // the landing and then the departure, in each permitted direction
+}
+
+pub Assessment is Json { writes_null = true }
+
+pub data Limit {
+  // The greatest payload that passes both legs. It's none if no payload is known to pass.
+  payload_kg: Kilograms?,
+  // The payload that `set_by` is about: one kilogram over the limit, or if there's no limit, the
+  // lightest that the tables cover.
+  stopped_at_kg: Int,
+  set_by: List<Restriction>,  // There's more than one if conditions tie.
+}
+
+pub Limit is Json { writes_null = true }
+
+pub data Restriction { phase: Phase, direction: Direction, finding: Finding }
+
+// How one run fares with the planned payload.
+pub data RunAssessment {
+  phase: Phase,
+  direction: Direction,
+  verdict: Verdict,
+  weight_kg: Int,
+  required_m: Int?,
+  available_m: Meters?,
+  payload_limit_kg: Kilograms?,  // for this run alone
+  findings: List<Finding>,
+}
+
+pub RunAssessment is Json { writes_null = true }
+
+// `now` is when the check is made.
+pub fn screen(plan: Plan, now: Moment) -> Assessment {
+  landing = Choices.new(plan, now, :landing)
+  departure = Choices.new(plan, now, :departure)
+  payload_kg = plan.flight.payload_kg
+  max_payload_kg = plan.aircraft.max_payload_kg
+  Assessment {
+    verdict: worse(landing.verdict(payload_kg), departure.verdict(payload_kg)),
+    payload_kg,
+    limit: find_limit(landing, departure, max_payload_kg),
+    runs: (landing.runs + departure.runs).map(run => assess(run, payload_kg, max_payload_kg)),
+  }
+}
+
+// One leg's runs, of which the pilot needs just one to pass.
+type Choices { runs: List<Run> }
+
+fn Choices.new(plan: Plan, now: Moment, phase: Phase) -> Choices {
+  directions = plan.terms(phase).permitted.directions()
+  Choices { runs: directions.map(direction => Run.new(plan, now, phase, direction)) }
+}
+
+fn Choices.passes(self, payload_kg: Int) -> Bool { @runs.any(run => run.passes(payload_kg)) }
+
+fn Choices.verdict(self, payload_kg: Int) -> Verdict {
+  var best = Verdict.outside_limits
+  for run in @runs { best = better(best, verdict_on(run.findings(payload_kg))) }
+  best
+}
+
+// Why this leg can't take `payload_kg`, if it can't. A run that can't even take the flight's limit
+// isn't what sets it, so it's left out.
+fn Choices.restrictions(self, payload_kg: Int, limit_kg: Kilograms?) -> List<Restriction> {
+  if @passes(payload_kg) { return [] }
+  var found = List<Restriction>()
+  for run in @runs {
+    if limit_kg is some(limit) and not run.passes(limit) { continue }
+    for finding in run.findings(payload_kg) {
+      found.push(Restriction { phase: run.phase, direction: run.direction, finding })
+    }
+  }
+
+  found
+}
+
+fn find_limit(landing: Choices, departure: Choices, max_payload_kg: Kilograms) -> Limit {
+  limit_kg = greatest_payload(max_payload_kg, kg => landing.passes(kg) and departure.passes(kg))
+  stopped_at_kg = if limit_kg is some(limit) {
+    limit + 1
+  } else {
+    max(landing.lightest_payload_kg(), departure.lightest_payload_kg())
+  }
+
+  Limit {
+    payload_kg: limit_kg,
+    stopped_at_kg,
+    set_by: landing.restrictions(stopped_at_kg, limit_kg)
+      + departure.restrictions(stopped_at_kg, limit_kg),
+  }
+}
+
+fn Choices.lightest_payload_kg(self) -> Int {
+  var lightest = 0
+  for run in @runs { lightest = max(lightest, run.lightest_payload_kg()) }
+  lightest
+}
+
+// This tries each whole kilogram from the top. Bisecting could miss the answer, since a table's
+// lower edge and its blank cells can leave a light payload failing where a heavier one passes.
+fn greatest_payload(max_payload_kg: Kilograms, passes: pure fn(Int) -> Bool) -> Kilograms? {
+  for payload_kg in reverse 0..max_payload_kg + 1 {
+    if passes(payload_kg) { return payload_kg }
+  }
+
+  none
+}
+
+fn assess(run: Run, payload_kg: Kilograms, max_payload_kg: Kilograms) -> RunAssessment {
+  findings = run.findings(payload_kg)
+  RunAssessment {
+    phase: run.phase,
+    direction: run.direction,
+    verdict: verdict_on(findings),
+    weight_kg: run.weight_kg(payload_kg),
+    required_m: run.required_m(payload_kg),
+    available_m: run.available_m(),
+    payload_limit_kg: greatest_payload(max_payload_kg, kg => run.passes(kg)),
+    findings,
+  }
+}

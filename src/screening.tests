@@ -1,0 +1,105 @@
+import ./findings { Compared, Reading }
+import ./samples { change_weather, example, local, morning }
+
+fn screen_after(change: fn(edit Plan)) -> Assessment {
+  var plan = example()
+  change(edit plan)
+  screen(plan, morning())
+}
+
+fn on_landing(finding: Finding) -> Restriction {
+  Restriction { phase: :landing, direction: :uphill, finding }
+}
+
+fn on_departure(finding: Finding) -> Restriction {
+  Restriction { phase: :departure, direction: :downhill, finding }
+}
+
+const a_meter_short: Finding = :distance(Compared { actual: 561, limit: 560 })
+
+test "the limit is rounded down, and the verdict turns just above it" {
+  // The landing's 560 m allows 348.65 m from the table, which is a payload of 631.7 kg.
+  limit = Limit { payload_kg: 631, stopped_at_kg: 632, set_by: [on_landing(a_meter_short)] }
+  (payload_kg, verdict) = each((631, Verdict.within_limits), (632, Verdict.outside_limits))
+  assessment = screen_after(plan => plan.flight.payload_kg = payload_kg)
+  expect assessment.verdict == verdict and assessment.limit == limit
+}
+
+test "a departure that fails stops a flight whose landing passes" {
+  // The departure's 560 m allows 519.48 m from the table, which is a payload of 688.8 kg.
+  assessment = screen_after(plan => {
+    plan.operator.landing.distance_factor = 1.2
+    plan.flight.payload_kg = 700
+  })
+
+  expect assessment.runs.map(run => run.verdict) == [:within_limits, :outside_limits]
+  expect assessment.verdict == :outside_limits
+  expect assessment.limit.payload_kg == 688
+  expect assessment.limit.set_by == [on_departure(a_meter_short)]
+}
+
+test "conditions that tie are all named" {
+  over: Finding = :max_payload(Compared { actual: 632, limit: 631 })
+  expect screen_after(plan => plan.aircraft.max_payload_kg = 631).limit.set_by
+    == [on_landing(over), on_landing(a_meter_short), on_departure(over)]
+}
+
+test "the top of a table can set the limit, and a load above it is unknown" {
+  assessment = screen_after(plan => {
+    plan.strip.length_m = 2000
+    plan.flight.payload_kg = 951
+    if edit plan.aircraft.landing is some(performance) { performance.max_weight_kg = 3300 }
+  })
+
+  expect assessment.verdict == :insufficient_information and assessment.limit.payload_kg == 950
+  expect assessment.limit.set_by == [on_landing(:weight_off_table(Reading { actual: 3201 }))]
+}
+
+test "a report that expires before the departure leaves no limit" {
+  assessment = screen_after(plan => plan.strip.reports[0].expires_at = local("09:15"))
+  expect assessment.verdict == :insufficient_information
+  expect assessment.limit
+    == Limit { payload_kg: none, stopped_at_kg: 0, set_by: [on_departure(:report_expired)] }
+}
+
+test "a broken limit on one leg outweighs a gap on the other" {
+  assessment = screen_after(plan => {
+    plan.flight.payload_kg = 650
+    plan.flight.departure.weather = none
+  })
+
+  expect assessment.verdict == :outside_limits
+}
+
+test "a strip that's too short for any payload is blamed, and not the table's lower edge" {
+  assessment = screen_after(plan => {
+    plan.aircraft.empty_weight_kg = 1600
+    plan.strip.length_m = 400
+  })
+
+  expect assessment.limit.payload_kg is none and assessment.limit.stopped_at_kg == 60
+  expect assessment.limit.set_by == [on_landing(:distance(Compared { actual: 430, limit: 400 }))]
+}
+
+test "a direction that would pass is no help unless it's permitted" {
+  var plan = example()
+  plan.strip.slope_percent = 0
+  plan.strip.length_m = 700
+  change_weather(edit plan.flight.landing, weather => weather.wind_kt = 10)
+  expect screen(plan, morning()).verdict == :outside_limits
+
+  plan.strip.landing_direction = :either
+  assessment = screen(plan, morning())
+  expect assessment.verdict == :within_limits
+  expect assessment.runs.map(run => (run.phase, run.direction, run.verdict)) == [
+    (:landing, :uphill, :outside_limits),
+    (:landing, :downhill, :within_limits),
+    (:departure, :downhill, :within_limits),
+  ]
+}
+
+test "a direction that's no use anyway isn't what sets the limit" {
+  assessment = screen_after(plan => plan.strip.landing_direction = :either)
+  expect assessment.runs.map(run => run.payload_limit_kg) == [631, none, 688]
+  expect assessment.limit.set_by == [on_landing(a_meter_short)]
+}
