@@ -1,0 +1,76 @@
+// An assessment in words, for a dispatcher to read to the pilot.
+import ./findings { Finding, Verdict }
+import ./screening { Assessment, Limit, RunAssessment }
+
+pub fn briefing(assessment: Assessment) -> Text {
+  verdict = describe_verdict(assessment.verdict).upper_ascii()
+  var text = "{verdict} with a payload of {assessment.payload_kg} kg\n"
+  text += describe_limit(assessment.limit)
+  for run in assessment.runs { text += "\n" + describe_run(run) }
+  text + "\nThis is a planning check. The decision is the pilot's.\n"
+}
+
+table describe_verdict(verdict: Verdict) -> Str {
+  :within_limits            => "within limits"
+  :insufficient_information => "insufficient information"
+  :outside_limits           => "outside limits"
+}
+
+fn describe_limit(limit: Limit) -> Text {
+  var text = if limit.payload_kg is some(payload_kg) {
+    "Payload limit: {payload_kg} kg. At {limit.stopped_at_kg} kg:\n"
+  } else {
+    "No payload passes. At {limit.stopped_at_kg} kg:\n"
+  }
+
+  for restriction in limit.set_by {
+    run = "{restriction.phase} {restriction.direction}"
+    text += "  - {run}: {describe_finding(restriction.finding)}\n"
+  }
+
+  text
+}
+
+fn describe_run(run: RunAssessment) -> Text {
+  var text = "{run.phase} {run.direction}: {describe_verdict(run.verdict)}\n"
+  text += "  weighs {run.weight_kg} kg"
+  if run.required_m is some(required) and run.available_m is some(available) {
+    text += ", needs {required} m of {available} m"
+  }
+
+  if run.payload_limit_kg is some(limit) { text += ", could carry {limit} kg" }
+  text += "\n"
+  for finding in run.findings { text += "  - {describe_finding(finding)}\n" }
+  text
+}
+
+pub fn describe_finding(finding: Finding) -> Text {
+  match finding {
+    :strip_closed => "the strip is reported closed"
+    :pilot_not_approved => "the pilot isn't approved for this strip and aircraft at that time"
+    :tailwind(kt) => "tailwind of {kt.actual} kt is over the limit of {kt.limit} kt"
+    :crosswind(kt) => "crosswind of {kt.actual} kt is over the limit of {kt.limit} kt"
+    :visibility(m) => "visibility of {m.actual} m is under the minimum of {m.limit} m"
+    :cloud_base(ft) => "cloud base of {ft.actual} ft is under the minimum of {ft.limit} ft"
+    :max_payload(kg) => "payload of {kg.actual} kg is over the aircraft's maximum of {kg.limit} kg"
+    :max_weight(kg) => "weight of {kg.actual} kg is over the aircraft's maximum of {kg.limit} kg"
+    :distance(m) => "needs {m.actual} m with margins, and only {m.limit} m is available"
+    :time_has_passed => "the planned time has already passed"
+    :no_pilot_approvals => "the pilot's approvals weren't supplied"
+    :no_report => "there is no strip report"
+    :reports_conflict => "the newest strip reports have the same time, and disagree"
+    :report_dated_in_future => "the newest strip report is dated in the future"
+    :report_expired => "the newest strip report has expired by the planned time"
+    :no_weather => "there is no weather"
+    :weather_not_valid => "the weather isn't valid at the planned time"
+    :no_tables => "there are no performance tables"
+    :no_surface_factor => "the operator has no factor for the reported surface"
+    :slope_off_table(percent) => "slope of {percent.actual}% is beyond the table"
+    :wind_off_table(kt) if kt.actual < 0 => "tailwind of {-kt.actual} kt is beyond the table"
+    :wind_off_table(kt) => "headwind of {kt.actual} kt is beyond the table"
+    :altitude_off_table(ft) => "pressure altitude of {ft.actual} ft is beyond the table"
+    :temperature_off_table(c) => "temperature of {c.actual} C is beyond the table"
+    :weight_off_table(kg) => "weight of {kg.actual} kg is beyond the table"
+    :blank_table_cell => "the table is blank at this weight, altitude and temperature"
+  }
+}
