@@ -1,0 +1,234 @@
+// A slow, plain model of the spec, compared with `screen` on variations of the example. It shares
+// the input types with the library, and none of its functions.
+import ./findings { Verdict }
+import ./plan { Leg, Margins, Performance, Plan }
+import ./samples { example, local, morning }
+import ./screening { screen }
+import ./strip { Permitted, Report, Surface }
+import ./tables { Point, Tenths }
+
+data Exact { top: i128, bottom: i128 }
+
+fn Exact.times(self, other: Exact) -> Exact {
+  Exact { top: @top * other.top, bottom: @bottom * other.bottom }
+}
+
+// How much each point of an axis counts toward a value. They're all 0 beyond the axis.
+fn shares(points: [Int], value: Int) -> List<Int> {
+  List.filled_by(points.size, i => {
+    if points[i] == value { return 1 }
+    if i > 0 and points[i - 1] < value < points[i] { return value - points[i - 1] }
+    if i + 1 < points.size and points[i] < value < points[i + 1] { return points[i + 1] - value }
+    0
+  })
+}
+
+fn correction(points: [Point], tenths: Int) -> Exact? {
+  var sum = Exact { top: 0, bottom: 0 }
+  for i, share in shares(points.map(point => point.at.units), tenths) {
+    sum.top += share * points[i].factor.units
+    sum.bottom += share * 100
+  }
+
+  if sum.bottom == 0 { none } else { sum }
+}
+
+fn table_distance(performance: Performance, weight: Int, altitude: Int, celsius: Int) -> Exact? {
+  grid = performance.distances
+  var sum = Exact { top: 0, bottom: 0 }
+  for i, a in shares(grid.weights_kg, weight) {
+    for j, b in shares(grid.pressure_altitudes_ft, altitude) {
+      for k, c in shares(grid.temperatures_c, celsius) {
+        if a * b * c == 0 { continue }
+        sum.top += a * b * c * (try grid.distances_m[i][j][k])
+        sum.bottom += a * b * c
+      }
+    }
+  }
+
+  if sum.bottom == 0 { none } else { sum }
+}
+
+fn tenths_down(knots: F64) -> Int {
+  (knots * 10 + 1e-9).floor().to_int() else panic("it's small")
+}
+
+data Side { leg: Leg, performance: Performance?, margins: Margins, permitted: Permitted }
+
+// Each check is true if it passes, false if a limit is broken, and none if that isn't known.
+fn checks(plan: Plan, side: Side, is_uphill: Bool, payload: Int) -> List<Bool?> {
+  Side { leg, margins, .. } = side
+  strip = plan.strip
+  weight = plan.aircraft.empty_weight_kg + plan.flight.crew_kg + leg.fuel_kg + payload
+  report = strip.reports.first_where(it => {
+    it.observed_at <= morning()
+      and leg.at < it.expires_at
+      and strip.reports.all(other => other == it or other.observed_at < it.observed_at)
+  })
+
+  var all: List<Bool?> = [
+    if leg.at >= morning() { true } else { none },
+    payload <= plan.aircraft.max_payload_kg,
+    side.performance.map(it => weight <= it.max_weight_kg),
+    report.map(it => it.surface != :closed),
+    plan.pilot_approvals.map(approvals => approvals.any(it => {
+      (it.strip, it.aircraft) == (strip.name, plan.aircraft.model)
+        and it.valid_from <= leg.at < it.expires_at
+    })),
+  ]
+
+  weather = leg.weather else return all + [none]
+  if not (weather.valid_from <= leg.at < weather.expires_at) { return all + [none] }
+  angle = F64(weather.wind_from_deg - strip.uphill_heading_deg).to_radians()
+  along = if is_uphill { angle.cos() } else { -angle.cos() }
+  gust = F64(weather.gust_kt else weather.wind_kt)
+  headwind = tenths_down(min(along * gust, along * F64(weather.wind_kt)))
+  all.push(-headwind <= margins.max_tailwind_kt * 10)
+  all.push(gust * angle.sin().abs() <= F64(margins.max_crosswind_kt) + 1e-9)
+  all.push(weather.visibility_m >= margins.min_visibility_m)
+  all.push(weather.cloud_base_ft >= margins.min_cloud_base_ft)
+
+  performance = side.performance else return all + [none]
+  latest = report else return all + [none]
+  factors = margins.surface_factors
+  surface =
+    [factors.dry, factors.wet, factors.soft, none][Int(latest.surface)] else return all + [none]
+  rise = strip.slope_percent.units * if is_uphill { 1 } else { -1 }
+  altitude = strip.elevation_ft + 30 * (1013 - weather.qnh_hpa)
+  base =
+    table_distance(performance, weight, altitude, weather.temperature_c) else return all + [none]
+  slope = correction(performance.slope_factors, rise) else return all + [none]
+  wind = correction(performance.wind_factors, headwind) else return all + [none]
+  margin = Exact { top: surface.units * margins.distance_factor.units, bottom: 10_000 }
+  needed = base.times(slope).times(wind).times(margin)
+  all.push(needed.top <= needed.bottom * strip.length_m)
+  if latest.usable_length_m is some(usable) { all.push(needed.top <= needed.bottom * usable) }
+  all
+}
+
+fn model_verdict(plan: Plan, payload: Int) -> Verdict {
+  Plan { flight, aircraft, operator, strip, .. } = plan
+  sides = [
+    Side {
+      leg: flight.landing,
+      performance: aircraft.landing,
+      margins: operator.landing,
+      permitted: strip.landing_direction,
+    },
+    Side {
+      leg: flight.departure,
+      performance: aircraft.departure,
+      margins: operator.departure,
+      permitted: strip.departure_direction,
+    },
+  ]
+  var is_certain = true
+  for side in sides {
+    var ways = List<List<Bool?>>()
+    if side.permitted != :downhill { ways.push(checks(plan, side, true, payload)) }
+    if side.permitted != :uphill { ways.push(checks(plan, side, false, payload)) }
+    if ways.all(way => way.has(false)) { return :outside_limits }
+    if not ways.any(way => way.all(it => it == true)) { is_certain = false }
+  }
+
+  if is_certain { :within_limits } else { :insufficient_information }
+}
+
+// A variation is scaled from a byte into a range where the answer can go either way.
+type Change =
+  | length(u8)
+  | slope(u8)
+  | elevation(u8)
+  | directions(Permitted, Permitted)
+  | empty_weight(u8)
+  | max_payload(u8)
+  | report(observed: u8, lasts: u8, surface: Surface, usable: u8?)
+  | approval_ends(u8)
+  | leg(is_landing: Bool, LegChange)
+
+type LegChange = fuel(u8) | time(u8) | air(u8, u8) | wind(u8, u8, u8?) | view(u8, u8) | no_weather
+
+fn apply(edit plan: Plan, change: Change) {
+  match change {
+    :length(n) => plan.strip.length_m = 400 + 2 * Int(n)
+    :slope(n) => plan.strip.slope_percent = Tenths.units(n / 2)
+    :elevation(n) => plan.strip.elevation_ft = 3900 + 17 * Int(n)
+    :directions(landing, departure) => {
+      plan.strip.landing_direction = landing
+      plan.strip.departure_direction = departure
+    }
+    :empty_weight(n) => plan.aircraft.empty_weight_kg = 1300 + 4 * Int(n)
+    :max_payload(n) => plan.aircraft.max_payload_kg = 5 * Int(n)
+    :report(observed, lasts, surface, usable) => {
+      observed_at = local("05:30") + 30m * (observed % 5)
+      plan.strip.reports.push(Report {
+        observed_at,
+        expires_at: observed_at + 6h - 15m * (lasts % 20),
+        surface,
+        usable_length_m: usable.map(n => 700 - Int(n)),
+      })
+    }
+    :approval_ends(n) => if edit plan.pilot_approvals is some(approvals) {
+      approvals[0].expires_at = local("12:00") - 15m * (n % 16)
+    }
+    :leg(true, leg_change) => apply_to_leg(edit plan.flight.landing, leg_change)
+    :leg(false, leg_change) => apply_to_leg(edit plan.flight.departure, leg_change)
+  }
+}
+
+fn apply_to_leg(edit leg: Leg, change: LegChange) {
+  if change is :fuel(n) { leg.fuel_kg = 2 * Int(n) }
+  if change is :time(n) { leg.at = local("06:45") + 15m * (n % 18) }
+  if change is :no_weather { leg.weather = none }
+  edit weather = leg.weather else return
+  if change is :air(warmth, pressure) {
+    weather.temperature_c = 9 + warmth % 23
+    weather.qnh_hpa = 1000 + Int(pressure % 25)
+  }
+
+  if change is :view(visibility, cloud) {
+    weather.visibility_m = 4999 + Int(visibility)
+    weather.cloud_base_ft = 499 + 10 * Int(cloud)
+  }
+
+  if change is :wind(from, knots, gust) {
+    weather.gust_kt = none
+    weather.wind_from_deg = 10 * Int(from % 37)
+    weather.wind_kt = knots % 23
+    weather.gust_kt = gust.map(extra => Int(knots % 23 + extra % 8))
+  }
+}
+
+fn expect_agreement(take plan: Plan) {
+  limit = screen(plan, morning()).limit
+  var greatest: Int? = none
+  for payload in 0..=plan.aircraft.max_payload_kg {
+    if model_verdict(plan, payload) == :within_limits { greatest = payload }
+  }
+
+  expect limit.payload_kg == greatest and not limit.set_by.is_empty()
+  for payload in [0, 600, greatest else 0, limit.stopped_at_kg] {
+    plan.flight.payload_kg = payload
+    expect screen(plan, morning()).verdict == model_verdict(plan, payload)
+  }
+}
+
+// Most long lists of changes ground the flight, so these take only a few.
+test "screening agrees with the model" (first: Change, second: Change?, third: Change?) {
+  var plan = example()
+  apply(edit plan, first)
+  if second is some(change) { apply(edit plan, change) }
+  if third is some(change) { apply(edit plan, change) }
+  expect_agreement(plan)
+}
+
+test "screening agrees with the model on a two-way strip, with the wind all around" {
+  var plan = example()
+  plan.strip.slope_percent = 1.5
+  plan.strip.length_m = 700
+  apply(edit plan, :directions(:either, :either))
+  from = u8(each(0..12) * 3 + 1)
+  apply(edit plan, :leg(true, :wind(from, 7, 2)))
+  apply(edit plan, :leg(false, :wind(36 - from, 9, none)))
+  expect_agreement(plan)
+}
