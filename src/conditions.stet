@@ -1,6 +1,7 @@
 // The checks of a landing or a departure that don't depend on the payload.
 import ./findings { Compared, Finding, Reading }
 import ./plan { Phase, Plan, Terms }
+import ./rules
 import ./strip { Direction, Strip }
 import ./tables { Tenths, factor_at }
 
@@ -10,6 +11,8 @@ pub fn standing_findings(
   phase: Phase,
   direction: Direction,
 ) -> List<Finding> {
+  claim result.is_empty() == rules.conditions_allow(plan, now, plan.terms(phase), direction)
+
   terms = plan.terms(phase)
   time_findings(terms.leg.at, now)
     + pilot_findings(plan, terms.leg.at)
@@ -24,12 +27,16 @@ fn time_findings(time: Moment, now: Moment) -> List<Finding> {
 }
 
 fn pilot_findings(plan: Plan, time: Moment) -> List<Finding> {
+  claim result.is_empty() == rules.is_approved(plan, time)
+
   approvals = plan.pilot_approvals else return [:no_pilot_approvals]
   is_approved = approvals.any(each => each.covers(plan.strip.name, plan.aircraft.model, time))
   if is_approved { [] } else { [:pilot_not_approved] }
 }
 
 fn report_findings(strip: Strip, terms: Terms, now: Moment) -> List<Finding> {
+  claim result.is_empty() == rules.has_usable_report(strip, terms, now)
+
   report = strip.report_in_force(now, terms.leg.at) catch problem {
     return match problem {
       :missing => [:no_report]
@@ -45,6 +52,8 @@ fn report_findings(strip: Strip, terms: Terms, now: Moment) -> List<Finding> {
 }
 
 fn weather_findings(strip: Strip, terms: Terms, direction: Direction) -> List<Finding> {
+  claim result.is_empty() == rules.has_flyable_weather(strip, terms, direction)
+
   weather = terms.leg.weather else return [:no_weather]
   if not weather.covers(terms.leg.at) { return [:weather_not_valid] }
 
