@@ -1,7 +1,7 @@
 // What it takes for a flight to pass, stated for the proofs. None of this is run.
 import ./plan { Approval, Margins, Performance, Phase, Plan, Terms }
 import ./strip { Direction, Report, Strip, is_in_force }
-import ./tables { factor_at, is_in_correction }
+import ./tables { DistanceTable, factor_at, is_in_correction }
 
 pub spec fn is_approved(plan: Plan, time: Moment) -> Bool {
   plan.pilot_approvals is some(approvals) and any approval in approvals {
@@ -45,4 +45,68 @@ pub spec fn conditions_allow(plan: Plan, now: Moment, terms: Terms, direction: D
     and has_usable_report(plan.strip, terms, now)
     and has_flyable_weather(plan.strip, terms, direction)
     and is_in_corrections(plan.strip, terms, direction)
+}
+
+// The table's distance, times `top / bottom`, is at most `length_m`. Nothing here is rounded.
+pub spec fn fits_in(
+  distances: DistanceTable,
+  weight_kg: Int,
+  altitude_ft: Int,
+  celsius: Int,
+  top: Int,
+  bottom: Int,
+  length_m: Int,
+) -> Bool {
+  if distances.distance(weight_kg, altitude_ft, celsius) returns base {
+    return base.numerator * top <= length_m * (base.denominator * bottom)
+  }
+
+  false
+}
+
+// The distance, with this leg's own corrections and margins, fits what the report leaves usable.
+pub spec fn distance_fits(
+  strip: Strip,
+  report: Report,
+  terms: Terms,
+  direction: Direction,
+  weight_kg: Int,
+) -> Bool {
+  performance = terms.performance else return false
+  weather = terms.leg.weather else return false
+  headwind_kt = weather.wind(strip.heading(direction)).headwind_kt
+  slope = factor_at(performance.slope_factors, strip.slope(direction)) else return false
+  wind = factor_at(performance.wind_factors, headwind_kt) else return false
+  surface = terms.margins.surface_factors.on(report.surface) else return false
+  fits_in(
+    performance.distances,
+    weight_kg,
+    strip.elevation_ft + (1013 - weather.qnh_hpa) * 30,
+    weather.temperature_c,
+    slope.numerator * wind.numerator * surface.units * terms.margins.distance_factor.units,
+    slope.denominator * wind.denominator * 10_000,
+    min(strip.length_m, report.usable_length_m else strip.length_m),
+  )
+}
+
+pub spec fn gross_weight(plan: Plan, terms: Terms, payload_kg: Int) -> Int {
+  plan.aircraft.empty_weight_kg + plan.flight.crew_kg + terms.leg.fuel_kg + payload_kg
+}
+
+pub spec fn run_passes(
+  plan: Plan,
+  now: Moment,
+  terms: Terms,
+  direction: Direction,
+  payload_kg: Int,
+) -> Bool {
+  weight_kg = gross_weight(plan, terms, payload_kg)
+  conditions_allow(plan, now, terms, direction)
+    and payload_kg <= plan.aircraft.max_payload_kg
+    and terms.performance is some(performance)
+    and weight_kg <= performance.max_weight_kg
+    and any report in plan.strip.reports {
+      is_in_force(report, plan.strip.reports, now, terms.leg.at)
+        and distance_fits(plan.strip, report, terms, direction, weight_kg)
+    }
 }

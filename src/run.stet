@@ -2,6 +2,7 @@
 import ./conditions { standing_findings }
 import ./findings { Compared, Finding, Reading }
 import ./plan { Phase, Plan, Terms }
+import ./rules
 import ./strip { Direction, Strip }
 import ./tables { DistanceTable, Fraction, Kilograms, Meters, factor_at }
 
@@ -17,6 +18,11 @@ pub type Run {
 }
 
 pub fn Run.new(plan: Plan, now: Moment, phase: Phase, direction: Direction) -> Run {
+  claim result.phase == phase and result.direction == direction
+  claim every kg: Int {
+    result.allows(kg) == rules.run_passes(plan, now, plan.terms(phase), direction, kg)
+  }
+
   terms = plan.terms(phase)
   Run {
     phase,
@@ -27,6 +33,14 @@ pub fn Run.new(plan: Plan, now: Moment, phase: Phase, direction: Direction) -> R
     max_weight_kg: terms.performance?.max_weight_kg,
     basis: find_basis(plan.strip, terms, now, direction),
   }
+}
+
+pub spec fn Run.allows(self, payload_kg: Int) -> Bool {
+  weight_kg = @unloaded_kg + payload_kg
+  @standing_findings.size == 0
+    and payload_kg <= @max_payload_kg
+    and (if @max_weight_kg is some(limit) { weight_kg <= limit } else { true })
+    and (if @basis is some(basis) { basis.fits(weight_kg) } else { true })
 }
 
 pub fn Run.weight_kg(self, payload_kg: Int) -> Int { @unloaded_kg + payload_kg }
@@ -49,6 +63,8 @@ pub fn Run.passes(self, payload_kg: Int) -> Bool { @findings(payload_kg).is_empt
 
 // Everything that stands in the way of this run with this payload.
 pub fn Run.findings(self, payload_kg: Int) -> List<Finding> {
+  claim result.is_empty() == @allows(payload_kg)
+
   var found = copy @standing_findings
   if payload_kg > @max_payload_kg {
     found.push(:max_payload(Compared { actual: payload_kg, limit: @max_payload_kg }))
@@ -70,6 +86,13 @@ data Basis {
   celsius: Int,
   factor: Fraction,  // for the slope, the wind, the surface and the operator's margin together
   available_m: Meters,
+}
+
+spec fn Basis.fits(self, weight_kg: Int) -> Bool {
+  rules.fits_in(
+    @distances, weight_kg, @altitude_ft, @celsius, @factor.numerator, @factor.denominator,
+    @available_m,
+  )
 }
 
 fn find_basis(strip: Strip, terms: Terms, now: Moment, direction: Direction) -> Basis? {
@@ -101,6 +124,8 @@ fn Basis.required_m(self, weight_kg: Int) -> Int {
 }
 
 fn Basis.finding(self, weight_kg: Int) -> Finding? {
+  claim (result is none) == @fits(weight_kg)
+
   required_m = @required_m(weight_kg) catch miss {
     return match miss {
       :weight => :weight_off_table(Reading { actual: weight_kg })
