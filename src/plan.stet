@@ -75,6 +75,14 @@ pub type Phase is Json = landing | departure
 pub data Terms { leg: Leg, performance: Performance?, margins: Margins, permitted: Permitted }
 
 pub fn Plan.terms(self, phase: Phase) -> Terms {
+  // The landing never borrows the departure's margins, tables or direction, nor the reverse.
+  claim (result.leg, result.performance, result.margins, result.permitted)
+    == if phase is :landing {
+      (@flight.landing, @aircraft.landing, @operator.landing, @strip.landing_direction)
+    } else {
+      (@flight.departure, @aircraft.departure, @operator.departure, @strip.departure_direction)
+    }
+
   match phase {
     :landing => Terms {
       leg: @flight.landing,

@@ -1,7 +1,7 @@
 // What it takes for a flight to pass, stated for the proofs. None of this is run.
 import ./plan { Approval, Margins, Performance, Phase, Plan, Terms }
 import ./strip { Direction, Report, Strip, is_in_force }
-import ./tables { DistanceTable, factor_at, is_in_correction }
+import ./tables { DistanceTable, factor_at, is_in_correction, is_on_axis }
 
 pub spec fn is_approved(plan: Plan, time: Moment) -> Bool {
   plan.pilot_approvals is some(approvals) and any approval in approvals {
@@ -47,7 +47,8 @@ pub spec fn conditions_allow(plan: Plan, now: Moment, terms: Terms, direction: D
     and is_in_corrections(plan.strip, terms, direction)
 }
 
-// The table's distance, times `top / bottom`, is at most `length_m`. Nothing here is rounded.
+// The table covers these values, and its distance times `top / bottom` is at most `length_m`.
+// Nothing here is rounded.
 pub spec fn fits_in(
   distances: DistanceTable,
   weight_kg: Int,
@@ -57,6 +58,11 @@ pub spec fn fits_in(
   bottom: Int,
   length_m: Int,
 ) -> Bool {
+  opaque
+
+  if not is_on_axis(distances.weights_kg, weight_kg) { return false }
+  if not is_on_axis(distances.pressure_altitudes_ft, altitude_ft) { return false }
+  if not is_on_axis(distances.temperatures_c, celsius) { return false }
   if distances.distance(weight_kg, altitude_ft, celsius) returns base {
     return base.numerator * top <= length_m * (base.denominator * bottom)
   }
@@ -100,6 +106,10 @@ pub spec fn run_passes(
   direction: Direction,
   payload_kg: Int,
 ) -> Bool {
+  opaque
+
+  claim if result { payload_kg <= plan.aircraft.max_payload_kg }
+
   weight_kg = gross_weight(plan, terms, payload_kg)
   conditions_allow(plan, now, terms, direction)
     and payload_kg <= plan.aircraft.max_payload_kg
@@ -109,4 +119,14 @@ pub spec fn run_passes(
       is_in_force(report, plan.strip.reports, now, terms.leg.at)
         and distance_fits(plan.strip, report, terms, direction, weight_kg)
     }
+}
+
+pub spec fn leg_passes(plan: Plan, now: Moment, terms: Terms, payload_kg: Int) -> Bool {
+  (terms.permitted != :downhill and run_passes(plan, now, terms, :uphill, payload_kg))
+    or (terms.permitted != :uphill and run_passes(plan, now, terms, :downhill, payload_kg))
+}
+
+pub spec fn flight_passes(plan: Plan, now: Moment, payload_kg: Int) -> Bool {
+  leg_passes(plan, now, plan.terms(:landing), payload_kg)
+    and leg_passes(plan, now, plan.terms(:departure), payload_kg)
 }

@@ -3,7 +3,7 @@ import ./conditions { standing_findings }
 import ./findings { Compared, Finding, Reading }
 import ./plan { Phase, Plan, Terms }
 import ./rules
-import ./strip { Direction, Strip }
+import ./strip { Direction, Strip, is_in_force }
 import ./tables { DistanceTable, Fraction, Kilograms, Meters, factor_at }
 
 // All that doesn't depend on the payload is worked out once, so that many payloads can be tried.
@@ -36,6 +36,8 @@ pub fn Run.new(plan: Plan, now: Moment, phase: Phase, direction: Direction) -> R
 }
 
 pub spec fn Run.allows(self, payload_kg: Int) -> Bool {
+  opaque
+
   weight_kg = @unloaded_kg + payload_kg
   @standing_findings.size == 0
     and payload_kg <= @max_payload_kg
@@ -96,6 +98,22 @@ spec fn Basis.fits(self, weight_kg: Int) -> Bool {
 }
 
 fn find_basis(strip: Strip, terms: Terms, now: Moment, direction: Direction) -> Basis? {
+  claim if result is some(basis) {
+    every report in strip.reports {
+      if is_in_force(report, strip.reports, now, terms.leg.at) {
+        every kg: Int {
+          basis.fits(kg) == rules.distance_fits(strip, report, terms, direction, kg)
+        }
+      }
+    }
+  }
+
+  claim if result is none {
+    not (rules.has_usable_report(strip, terms, now)
+      and rules.has_flyable_weather(strip, terms, direction)
+      and rules.is_in_corrections(strip, terms, direction))
+  }
+
   performance = try terms.performance
   weather = try terms.leg.weather
   if not weather.covers(terms.leg.at) { return none }

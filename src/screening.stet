@@ -2,6 +2,7 @@
 import json { Json }
 import ./findings { Finding, Verdict, better, verdict_on, worse }
 import ./plan { Phase, Plan }
+import ./rules
 import ./run { Run }
 import ./strip { Direction }
 import ./tables { Kilograms, Meters }
@@ -44,10 +45,28 @@ pub RunAssessment is Json { writes_null = true }
 
 // `now` is when the check is made.
 pub fn screen(plan: Plan, now: Moment) -> Assessment {
+  claim (result.verdict == :within_limits) == rules.flight_passes(plan, now, plan.flight.payload_kg)
+
+  // The limit passes, and nothing above it does. If there's no limit, nothing passes.
+  claim if result.limit.payload_kg is some(limit) { rules.flight_passes(plan, now, limit) }
+  claim every kg: Int {
+    if kg > (result.limit.payload_kg else -1) { not rules.flight_passes(plan, now, kg) }
+  }
+
+  claim result.limit.set_by.size > 0
+
   landing = Choices.new(plan, now, :landing)
   departure = Choices.new(plan, now, :departure)
   payload_kg = plan.flight.payload_kg
   max_payload_kg = plan.aircraft.max_payload_kg
+  prove every kg: Int {
+    if kg > max_payload_kg { not rules.leg_passes(plan, now, plan.terms(:landing), kg) }
+  }
+
+  prove every kg: Int {
+    if kg > max_payload_kg { not landing.allows(kg) }
+  }
+
   Assessment {
     verdict: worse(landing.verdict(payload_kg), departure.verdict(payload_kg)),
     payload_kg,
@@ -60,13 +79,28 @@ pub fn screen(plan: Plan, now: Moment) -> Assessment {
 type Choices { runs: List<Run> }
 
 fn Choices.new(plan: Plan, now: Moment, phase: Phase) -> Choices {
+  claim result.runs.size > 0
+  claim every kg: Int {
+    result.allows(kg) == rules.leg_passes(plan, now, plan.terms(phase), kg)
+  }
+
   directions = plan.terms(phase).permitted.directions()
   Choices { runs: directions.map(direction => Run.new(plan, now, phase, direction)) }
 }
 
-fn Choices.passes(self, payload_kg: Int) -> Bool { @runs.any(run => run.passes(payload_kg)) }
+spec fn Choices.allows(self, payload_kg: Int) -> Bool {
+  any run in @runs { run.allows(payload_kg) }
+}
+
+fn Choices.passes(self, payload_kg: Int) -> Bool {
+  claim result == @allows(payload_kg)
+
+  @runs.any(run => run.passes(payload_kg))
+}
 
 fn Choices.verdict(self, payload_kg: Int) -> Verdict {
+  claim (result == :within_limits) == @allows(payload_kg)
+
   var best = Verdict.outside_limits
   for run in @runs { best = better(best, verdict_on(run.findings(payload_kg))) }
   best
@@ -75,6 +109,12 @@ fn Choices.verdict(self, payload_kg: Int) -> Verdict {
 // Why this leg can't take `payload_kg`, if it can't. A run that can't even take the flight's limit
 // isn't what sets it, so it's left out.
 fn Choices.restrictions(self, payload_kg: Int, limit_kg: Kilograms?) -> List<Restriction> {
+  claim if not @allows(payload_kg)
+      and @runs.size > 0
+      and (if limit_kg is some(limit) { @allows(limit) }) {
+    result.size > 0
+  }
+
   if @passes(payload_kg) { return [] }
   var found = List<Restriction>()
   for run in @runs {
@@ -88,11 +128,28 @@ fn Choices.restrictions(self, payload_kg: Int, limit_kg: Kilograms?) -> List<Res
 }
 
 fn find_limit(landing: Choices, departure: Choices, max_payload_kg: Kilograms) -> Limit {
+  claim if result.payload_kg is some(limit) { landing.allows(limit) and departure.allows(limit) }
+  claim every kg: Int {
+    if (result.payload_kg else -1) < kg <= max_payload_kg {
+      not (landing.allows(kg) and departure.allows(kg))
+    }
+  }
+
+  claim if landing.runs.size > 0 and departure.runs.size > 0 and every kg: Int {
+    if kg > max_payload_kg { not landing.allows(kg) }
+  } {
+    result.set_by.size > 0
+  }
+
   limit_kg = greatest_payload(max_payload_kg, kg => landing.passes(kg) and departure.passes(kg))
   stopped_at_kg = if limit_kg is some(limit) {
     limit + 1
   } else {
     max(landing.lightest_payload_kg(), departure.lightest_payload_kg())
+  }
+
+  prove if stopped_at_kg <= max_payload_kg {
+    not (landing.allows(stopped_at_kg) and departure.allows(stopped_at_kg))
   }
 
   Limit {
@@ -104,6 +161,8 @@ fn find_limit(landing: Choices, departure: Choices, max_payload_kg: Kilograms) -
 }
 
 fn Choices.lightest_payload_kg(self) -> Int {
+  claim result >= 0
+
   var lightest = 0
   for run in @runs { lightest = max(lightest, run.lightest_payload_kg()) }
   lightest
