@@ -209,7 +209,11 @@ fn expect_agreement(take plan: Plan) {
   expect limit.payload_kg == greatest and not limit.set_by.is_empty()
   for payload in [0, 600, greatest else 0, limit.stopped_at_kg] {
     plan.flight.payload_kg = payload
-    expect screen(plan, morning()).verdict == model_verdict(plan, payload)
+    verdict = screen(plan, morning()).verdict
+    expect verdict == model_verdict(plan, payload)
+
+    // Taking load off never breaks a limit, though it can leave the tables.
+    if greatest is some(most) and payload <= most { expect verdict != :outside_limits }
   }
 }
 

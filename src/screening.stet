@@ -45,6 +45,7 @@ pub RunAssessment is Json { writes_null = true }
 
 // `now` is when the check is made.
 pub fn screen(plan: Plan, now: Moment) -> Assessment {
+  claim result.payload_kg == plan.flight.payload_kg
   claim (result.verdict == :within_limits) == rules.flight_passes(plan, now, plan.flight.payload_kg)
 
   // The limit passes, and nothing above it does. If there's no limit, nothing passes.
