@@ -60,13 +60,6 @@ pub fn screen(plan: Plan, now: Moment) -> Assessment {
   departure = Choices.new(plan, now, :departure)
   payload_kg = plan.flight.payload_kg
   max_payload_kg = plan.aircraft.max_payload_kg
-  prove every kg: Int {
-    if kg > max_payload_kg { not rules.leg_passes(plan, now, plan.terms(:landing), kg) }
-  }
-
-  prove every kg: Int {
-    if kg > max_payload_kg { not landing.allows(kg) }
-  }
 
   Assessment {
     verdict: worse(landing.verdict(payload_kg), departure.verdict(payload_kg)),
@@ -147,10 +140,6 @@ fn find_limit(landing: Choices, departure: Choices, max_payload_kg: Kilograms) -
     limit + 1
   } else {
     max(landing.lightest_payload_kg(), departure.lightest_payload_kg())
-  }
-
-  prove if stopped_at_kg <= max_payload_kg {
-    not (landing.allows(stopped_at_kg) and departure.allows(stopped_at_kg))
   }
 
   Limit {

@@ -59,6 +59,7 @@ fn locate(points: [Int], value: Int) -> Bracket? {
   if value < first or value > points[high] { return none }
 
   while high - low > 1 {
+    // The value stays between the two points as they close in.
     invariant 0 <= low <= high < points.size and points[low] <= value <= points[high]
 
     middle = (low + high) / 2
