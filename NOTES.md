@@ -19,3 +19,24 @@
    and the answer says why.
 5. A flight never passes on missing information, or with a pilot who isn't approved for it.
 6. Rounding never makes a distance look shorter than the tables and margins make it.
+
+## Other rules that a user would notice
+- Anything with an `expires_at` is good up to that moment, but not at it.
+- If the newest report is dated in the future, or two newest reports disagree, the information is
+  insufficient. An expired report that says closed also gives insufficient information.
+- A leg whose planned time has already passed gives insufficient information.
+- Beyond a table is insufficient information even on the helpful side, as with a stronger headwind
+  or a lighter load. So a payload under the limit can fail to pass, by being too light for a table.
+- A table's top weight or a blank cell can be what sets the payload limit.
+- When no payload passes, for any reason, there's no limit, which differs from a limit of 0 kg.
+- A figure that's exactly at a limit passes. Conditions that tie for the limit are all named.
+- A gust counts toward a tailwind or a crosswind, and earns no headwind. Each is rounded to the
+  worse tenth of a knot. There's no way to say that a wind is variable.
+- With no cloud, `cloud_base_ft` still needs a number, and any above the operator's minimum will do.
+- Leaving out `pilot_approvals` is insufficient information. A list with no match is outside limits.
+  An approval has to spell the strip's name and the aircraft's model exactly as the plan does.
+- A plan is refused if it has an unknown field, an operator's factor below 1, a table whose axes
+  don't rise, or a distance that gets shorter as the weight rises.
+- A plan is refused beyond these ranges, which keep the arithmetic exact: weights to 100,000 kg,
+  lengths of 1 to 10,000 m, altitudes of -2,000 to 20,000 ft, -60 to 60 C, QNH of 850 to 1100 hPa,
+  winds to 200 kt, slopes to 100%, corrections at -100 to 100, and factors of 0.01 to 10.
