@@ -32,10 +32,11 @@ pub fn Weather.pressure_altitude(self, elevation_ft: Altitude) -> Int {
 // The wind along and across a heading. A tailwind is a negative headwind.
 pub data Wind { headwind_kt: Tenths, crosswind_kt: Tenths }
 
-// The cosine of each whole degree, in millionths. Rounding them makes 0, 1/2 and 1 exact, so that a
-// wind straight across the strip has no trace of a tailwind.
+// The cosine of each whole degree, in billionths. Rounding them makes 0, 1/2 and 1 exact, so that a
+// wind straight across the strip has no trace of a tailwind. Millionths would put a few winds on
+// the wrong side of a tenth of a knot.
 const cosines: List<Int> = List.filled_by(360, degrees => {
-  (F64(degrees).to_radians().cos() * 1e6).round().to_int() else panic("a cosine is small")
+  (F64(degrees).to_radians().cos() * 1e9).round().to_int() else panic("a cosine is small")
 })
 
 // Everything here leans against the flight. A gust counts toward a tailwind or a crosswind but
@@ -47,7 +48,7 @@ pub fn Weather.wind(self, heading: Degrees) -> Wind {
   strongest = @gust_kt else @wind_kt
   speed = if along < 0 { strongest } else { @wind_kt }
   Wind {
-    headwind_kt: Tenths.units((speed * along).floor_div(100_000)),
-    crosswind_kt: Tenths.units((strongest * across).ceil_div(100_000)),
+    headwind_kt: Tenths.units((speed * along).floor_div(100_000_000)),
+    crosswind_kt: Tenths.units((strongest * across).ceil_div(100_000_000)),
   }
 }

@@ -25,18 +25,25 @@ test "a gust counts against the flight, and never for it" {
 }
 
 test "every wind is rounded to the worse tenth of a knot" {
-  // This allows for the cosines' millionths.
-  slack = 0.0001
+  // This allows only for the floats' own error.
+  slack = 1e-11
   for degrees in 0..=360 {
     for knots in 0..=200 {
       wind = blowing(degrees, knots).wind(0)
       angle = F64(degrees).to_radians()
       headwind_lost = F64(knots) * angle.cos() - F64(wind.headwind_kt)
       crosswind_added = F64(wind.crosswind_kt) - F64(knots) * angle.sin().abs()
-      expect -slack <= headwind_lost < 0.1 + slack
-      expect -slack <= crosswind_added < 0.1 + slack
+      expect -slack <= headwind_lost < 0.1 - slack
+      expect -slack <= crosswind_added < 0.1 - slack
     }
   }
+}
+
+test "a wind that's a hair from a tenth isn't rounded in the flight's favor" {
+  // These come to 9.49998 kt and 5.20003 kt.
+  expect blowing(85, 109).wind(0).headwind_kt == 9.4
+  expect blowing(92, 149).wind(0).headwind_kt == -5.3
+  expect blowing(2, 149).wind(0).crosswind_kt == 5.3
 }
 
 test "low pressure raises the pressure altitude" {
