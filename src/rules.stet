@@ -1,7 +1,8 @@
 // What it takes for a flight to pass, stated for the proofs. None of this is run.
+import ./interpolation { is_on_axis }
 import ./plan { Approval, Margins, Performance, Phase, Plan, Terms }
 import ./strip { Direction, Report, Strip, is_in_force }
-import ./tables { DistanceTable, factor_at, is_in_correction, is_on_axis }
+import ./tables { DistanceTable, factor_at, is_in_correction }
 
 pub spec fn is_approved(plan: Plan, time: Moment) -> Bool {
   plan.pilot_approvals is some(approvals) and any approval in approvals {

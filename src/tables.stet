@@ -4,6 +4,7 @@
 // ranges below are far wider than any airstrip needs, and keep that arithmetic from overflowing.
 
 import json { Json }
+import ./interpolation { Neighbors, Ratio, is_on_axis, neighbors, rises }
 
 pub type Kilograms = Int where 0 <= it <= 100_000
 pub type Meters = Int where 1 <= it <= 10_000
@@ -14,6 +15,8 @@ pub type Hundredths = Decimal(2)
 pub type Factor = Hundredths where 0.01 <= it <= 10
 
 pub data Fraction { numerator: Int, denominator: Int } where numerator >= 0, denominator >= 1
+
+pub spec fn Fraction.ratio(self) -> Ratio { Ratio { top: @numerator, bottom: @denominator } }
 
 // Returns the product, rounded up to a whole number.
 pub fn Fraction.times_rounded_up(self, other: Fraction) -> Int {
@@ -29,22 +32,30 @@ pub fn Fraction.times_rounded_up(self, other: Fraction) -> Int {
 // the result. A value that's exactly on a point has that point at both ends.
 data Bracket { low: Size, high: Size, low_share: Size, high_share: Size } where low_share >= 1
 
+spec fn Bracket.neighbors(self) -> Neighbors {
+  Neighbors { below: @low, above: @high, offset: @high_share, width: @low_share + @high_share }
+}
+
 fn Bracket.span(self) -> Int { @low_share + @high_share }
 
 // Returns the value between `low` and `high`, times the span.
-fn Bracket.blend(self, low: Int, high: Int) -> Int { low * @low_share + high * @high_share }
+fn Bracket.blend(self, low: Int, high: Int) -> Int {
+  claim result == @neighbors().line(low, high)
+
+  low * @low_share + high * @high_share
+}
 
 fn is_rising(points: [Int]) -> Bool {
+  claim result == (points.size > 0 and rises(points))
+
   not points.is_empty() and every i in 1..points.size { points[i - 1] < points[i] }
 }
 
-pub spec fn is_on_axis(points: [Int], value: Int) -> Bool {
-  points.size > 0 and points[0] <= value <= points[points.size - 1]
-}
-
-// Returns none if the value is beyond either end of the axis, whose points have to be rising.
+// Returns none if the value is beyond either end of the axis.
 fn locate(points: [Int], value: Int) -> Bracket? {
+  proved require rises(points)
   claim (result is not none) == is_on_axis(points, value)
+  claim if result is some(bracket) { neighbors(points, value) == bracket.neighbors() }
 
   // The two points are neighbors, and their shares blend them into the value itself.
   claim if result is some(bracket) {
@@ -90,6 +101,7 @@ pub spec fn is_in_correction(correction: [Point], at: Tenths) -> Bool {
 // Returns none if `at` is beyond the correction's points.
 pub fn factor_at(correction: Correction, at: Tenths) -> Fraction? {
   claim (result is not none) == is_in_correction(correction, at)
+  claim result?.ratio() == interpolation.factor(correction, at.units)
 
   bracket = try locate(correction.map(point => point.at.units), at.units)
   low = correction[bracket.low].factor
@@ -139,6 +151,9 @@ pub type Miss = weight | pressure_altitude | temperature | blank_cell
 
 // Returns the distance in meters, or fails with a Miss.
 pub fn DistanceTable.distance(self, weight_kg: Int, altitude_ft: Int, celsius: Int) -> Fraction {
+  spec exact = interpolation.distance(self, weight_kg, altitude_ft, celsius)
+
+  claim if succeeds { exact == result.ratio() } else { exact is none }
   claim if succeeds {
     is_on_axis(@weights_kg, weight_kg)
       and is_on_axis(@pressure_altitudes_ft, altitude_ft)
@@ -148,6 +163,12 @@ pub fn DistanceTable.distance(self, weight_kg: Int, altitude_ft: Int, celsius: I
   altitude = locate(@pressure_altitudes_ft, altitude_ft) else fail Miss.pressure_altitude
   temperature = locate(@temperatures_c, celsius) else fail Miss.temperature
   weight = locate(@weights_kg, weight_kg) else fail Miss.weight
+  prove if exact is some(ratio) {
+    ratio.bottom
+      == weight.neighbors().width * altitude.neighbors().width * temperature.neighbors().width
+  } by {
+    unfold interpolation.distance(self, weight_kg, altitude_ft, celsius)
+  }
 
   lighter = blend_sheet(@distances_m[weight.low], altitude, temperature) else fail Miss.blank_cell
   heavier = blend_sheet(@distances_m[weight.high], altitude, temperature) else fail Miss.blank_cell

@@ -1,0 +1,181 @@
+// What must never be read from a table, said of its cells alone, without any formula.
+import ./interpolation { Neighbors, across_sheet, along_row, cell, neighbors, rises }
+import ./tables { Correction, DistanceTable, factor_at }
+
+// No other point lies on the way from the one at `index` to the value.
+spec fn is_beside(points: [Int], index: Int, value: Int) -> Bool {
+  opaque
+
+  0 <= index < points.size and every other in points {
+    not (points[index] < other <= value or value <= other < points[index])
+  }
+}
+
+// A manual leaves a cell blank where the aircraft can't be flown, so it's never skipped over.
+pub proof fn never_beside_a_blank(grid: DistanceTable, kg: Int, feet: Int, celsius: Int) {
+  claim if grid.distance(kg, feet, celsius) returns _ {
+    every sheet: Int, row: Int, column: Int {
+      if is_beside(grid.weights_kg, sheet, kg)
+          and is_beside(grid.pressure_altitudes_ft, row, feet)
+          and is_beside(grid.temperatures_c, column, celsius) {
+        cell(grid, sheet, row, column) is not none
+      }
+    }
+  }
+
+  only_neighbors_are_beside(grid.weights_kg, kg)
+  only_neighbors_are_beside(grid.pressure_altitudes_ft, feet)
+  only_neighbors_are_beside(grid.temperatures_c, celsius)
+}
+
+// A distance is never below all the cells around it, or above them all. So at one of the table's
+// own points, it's the figure that the manual prints.
+pub proof fn never_beyond_its_cells(
+  grid: DistanceTable,
+  kg: Int,
+  feet: Int,
+  celsius: Int,
+  least: Int,
+  most: Int,
+) {
+  require every sheet: Int, row: Int, column: Int {
+    if is_beside(grid.weights_kg, sheet, kg)
+        and is_beside(grid.pressure_altitudes_ft, row, feet)
+        and is_beside(grid.temperatures_c, column, celsius)
+        and cell(grid, sheet, row, column) is some(meters) {
+      least <= meters <= most
+    }
+  }
+
+  claim if grid.distance(kg, feet, celsius) returns found {
+    least * found.denominator <= found.numerator <= most * found.denominator
+  }
+
+  only_neighbors_are_beside(grid.weights_kg, kg)
+  only_neighbors_are_beside(grid.pressure_altitudes_ft, feet)
+  only_neighbors_are_beside(grid.temperatures_c, celsius)
+  if neighbors(grid.weights_kg, kg) is some(sheets)
+      and neighbors(grid.pressure_altitudes_ft, feet) is some(rows)
+      and neighbors(grid.temperatures_c, celsius) is some(columns)
+      and across_sheet(grid, sheets.below, rows, columns) is some(lighter)
+      and across_sheet(grid, sheets.above, rows, columns) is some(heavier) {
+    sheet_is_between(grid, sheets.below, rows, columns, least, most)
+    sheet_is_between(grid, sheets.above, rows, columns, least, most)
+    area = rows.width * columns.width
+    line_is_between(sheets, lighter, heavier, least * area, most * area)
+  }
+}
+
+// The same goes for a slope's or a wind's factor, here in hundredths.
+pub proof fn never_beyond_its_factors(
+  correction: Correction,
+  at: tables.Tenths,
+  least: Int,
+  most: Int,
+) {
+  require every index, point in correction {
+    if is_beside(correction.map(each => each.at.units), index, at.units) {
+      least <= point.factor.units <= most
+    }
+  }
+
+  claim if factor_at(correction, at) returns some(found) {
+    least * found.denominator <= 100 * found.numerator <= most * found.denominator
+  }
+
+  points = correction.map(each => each.at.units)
+  only_neighbors_are_beside(points, at.units)
+  if neighbors(points, at.units) is some(near) {
+    line_is_between(
+      near,
+      correction[near.below].factor.units,
+      correction[near.above].factor.units,
+      least,
+      most,
+    )
+  }
+}
+
+proof fn only_neighbors_are_beside(points: [Int], value: Int) {
+  require rises(points)
+
+  claim if neighbors(points, value) is some(near) {
+    is_beside(points, near.below, value) and is_beside(points, near.above, value)
+  }
+
+  claim if neighbors(points, value) is some(near) {
+    every index: Int {
+      if is_beside(points, index, value) { index == near.below or index == near.above }
+    }
+  }
+}
+
+proof fn line_is_between(near: Neighbors, from: Int, to: Int, least: Int, most: Int) {
+  require 0 <= near.offset < near.width, least <= from <= most, least <= to <= most
+
+  claim least * near.width <= near.line(from, to) <= most * near.width
+}
+
+spec fn row_is_within(
+  grid: DistanceTable,
+  sheet: Int,
+  row: Int,
+  columns: Neighbors,
+  least: Int,
+  most: Int,
+) -> Bool {
+  (if cell(grid, sheet, row, columns.below) is some(meters) {
+    least <= meters <= most
+  } else {
+    true
+  })
+    and (if cell(grid, sheet, row, columns.above) is some(meters) {
+      least <= meters <= most
+    } else {
+      true
+    })
+}
+
+proof fn row_is_between(
+  grid: DistanceTable,
+  sheet: Int,
+  row: Int,
+  columns: Neighbors,
+  least: Int,
+  most: Int,
+) {
+  require 0 <= columns.offset < columns.width, row_is_within(grid, sheet, row, columns, least, most)
+
+  claim if along_row(grid, sheet, row, columns) is some(top) {
+    least * columns.width <= top <= most * columns.width
+  }
+
+  if cell(grid, sheet, row, columns.below) is some(cooler)
+      and cell(grid, sheet, row, columns.above) is some(hotter) {
+    line_is_between(columns, cooler, hotter, least, most)
+  }
+}
+
+proof fn sheet_is_between(
+  grid: DistanceTable,
+  sheet: Int,
+  rows: Neighbors,
+  columns: Neighbors,
+  least: Int,
+  most: Int,
+) {
+  require 0 <= rows.offset < rows.width, 0 <= columns.offset < columns.width
+  require row_is_within(grid, sheet, rows.below, columns, least, most)
+  require row_is_within(grid, sheet, rows.above, columns, least, most)
+
+  claim if across_sheet(grid, sheet, rows, columns) is some(top) {
+    least * (rows.width * columns.width) <= top <= most * (rows.width * columns.width)
+  }
+
+  row_is_between(grid, sheet, rows.below, columns, least, most)
+  row_is_between(grid, sheet, rows.above, columns, least, most)
+  if along_row(grid, sheet, rows.below, columns) is some(lower)
+      and along_row(grid, sheet, rows.above, columns) is some(higher) {
+    line_is_between(rows, lower, higher, least * columns.width, most * columns.width)
+  }
+}
