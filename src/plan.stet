@@ -1,6 +1,7 @@
 // All that a dispatcher supplies for one flight. What's optional here may be unknown, and the
 // flight can't pass without it.
 import json { Json }
+import ./figures
 import ./strip { Name, Permitted, Strip, Surface }
 import ./tables { Correction, DistanceTable, Factor, Kilograms }
 import ./weather { Knots, Weather }
@@ -48,6 +49,8 @@ pub data Margins {
 pub data SurfaceFactors { dry: Margin? = none, wet: Margin? = none, soft: Margin? = none }
 
 pub fn SurfaceFactors.on(self, surface: Surface) -> Margin? {
+  claim result == figures.surface_factor(self, surface)
+
   match surface {
     :dry => @dry
     :wet => @wet

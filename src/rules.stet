@@ -1,8 +1,10 @@
-// What it takes for a flight to pass, stated for the proofs. None of this is run.
-import ./interpolation { is_on_axis }
+// What it takes for a flight to pass, stated for the proofs. None of this is run, and it takes no
+// figure from the code that it judges.
+import ./figures
+import ./interpolation
 import ./plan { Approval, Margins, Performance, Phase, Plan, Terms }
 import ./strip { Direction, Report, Strip, is_in_force }
-import ./tables { DistanceTable, factor_at, is_in_correction }
+import ./tables { DistanceTable, is_in_correction }
 
 pub spec fn is_approved(plan: Plan, time: Moment) -> Bool {
   plan.pilot_approvals is some(approvals) and any approval in approvals {
@@ -16,16 +18,16 @@ pub spec fn has_usable_report(strip: Strip, terms: Terms, now: Moment) -> Bool {
   any report in strip.reports {
     is_in_force(report, strip.reports, now, terms.leg.at)
       and report.surface != :closed
-      and terms.margins.surface_factors.on(report.surface) is not none
+      and figures.surface_factor(terms.margins.surface_factors, report.surface) is not none
   }
 }
 
 pub spec fn has_flyable_weather(strip: Strip, terms: Terms, direction: Direction) -> Bool {
   weather = terms.leg.weather else return false
-  wind = weather.wind(strip.heading(direction))
+  heading = figures.heading(strip, direction)
   weather.valid_from <= terms.leg.at < weather.expires_at
-    and -wind.headwind_kt.units <= 10 * terms.margins.max_tailwind_kt
-    and wind.crosswind_kt.units <= 10 * terms.margins.max_crosswind_kt
+    and -figures.headwind(weather, heading) <= 10 * terms.margins.max_tailwind_kt
+    and figures.crosswind(weather, heading) <= 10 * terms.margins.max_crosswind_kt
     and weather.visibility_m >= terms.margins.min_visibility_m
     and weather.cloud_base_ft >= terms.margins.min_cloud_base_ft
 }
@@ -33,10 +35,10 @@ pub spec fn has_flyable_weather(strip: Strip, terms: Terms, direction: Direction
 pub spec fn is_in_corrections(strip: Strip, terms: Terms, direction: Direction) -> Bool {
   terms.performance is some(performance)
     and terms.leg.weather is some(weather)
-    and is_in_correction(performance.slope_factors, strip.slope(direction))
+    and is_in_correction(performance.slope_factors, figures.slope(strip, direction))
     and is_in_correction(
       performance.wind_factors,
-      weather.wind(strip.heading(direction)).headwind_kt,
+      figures.headwind(weather, figures.heading(strip, direction)),
     )
 }
 
@@ -61,14 +63,8 @@ pub spec fn fits_in(
 ) -> Bool {
   opaque
 
-  if not is_on_axis(distances.weights_kg, weight_kg) { return false }
-  if not is_on_axis(distances.pressure_altitudes_ft, altitude_ft) { return false }
-  if not is_on_axis(distances.temperatures_c, celsius) { return false }
-  if distances.distance(weight_kg, altitude_ft, celsius) returns base {
-    return base.numerator * top <= length_m * (base.denominator * bottom)
-  }
-
-  false
+  base = interpolation.distance(distances, weight_kg, altitude_ft, celsius) else return false
+  base.top * top <= length_m * (base.bottom * bottom)
 }
 
 // The distance, with this leg's own corrections and margins, fits what the report leaves usable.
@@ -81,17 +77,18 @@ pub spec fn distance_fits(
 ) -> Bool {
   performance = terms.performance else return false
   weather = terms.leg.weather else return false
-  headwind_kt = weather.wind(strip.heading(direction)).headwind_kt
-  slope = factor_at(performance.slope_factors, strip.slope(direction)) else return false
-  wind = factor_at(performance.wind_factors, headwind_kt) else return false
-  surface = terms.margins.surface_factors.on(report.surface) else return false
+  headwind = figures.headwind(weather, figures.heading(strip, direction))
+  slope = interpolation.factor(performance.slope_factors, figures.slope(strip, direction))
+    else return false
+  wind = interpolation.factor(performance.wind_factors, headwind) else return false
+  surface = figures.surface_factor(terms.margins.surface_factors, report.surface) else return false
   fits_in(
     performance.distances,
     weight_kg,
     strip.elevation_ft + (1013 - weather.qnh_hpa) * 30,
     weather.temperature_c,
-    slope.numerator * wind.numerator * surface.units * terms.margins.distance_factor.units,
-    slope.denominator * wind.denominator * 10_000,
+    slope.top * wind.top * surface.units * terms.margins.distance_factor.units,
+    slope.bottom * wind.bottom * 10_000,
     min(strip.length_m, report.usable_length_m else strip.length_m),
   )
 }

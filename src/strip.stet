@@ -1,5 +1,6 @@
 // An airstrip, its directions, and the reports on its surface.
 import json { Json }
+import ./figures
 import ./tables { Altitude, Meters, Tenths }
 import ./weather { Degrees }
 
@@ -30,6 +31,8 @@ pub data Strip is Json {
 }
 
 pub fn Strip.heading(self, direction: Direction) -> Degrees {
+  claim result == figures.heading(self, direction)
+
   match direction {
     :uphill => @uphill_heading_deg
     :downhill => (@uphill_heading_deg + 180) % 360
@@ -38,6 +41,8 @@ pub fn Strip.heading(self, direction: Direction) -> Degrees {
 
 // The slope that an aircraft meets, which is negative going downhill.
 pub fn Strip.slope(self, direction: Direction) -> Tenths {
+  claim result.units == figures.slope(self, direction)
+
   match direction {
     :uphill => @slope_percent
     :downhill => -@slope_percent

@@ -94,13 +94,14 @@ pub data Point { at: Tenths, factor: Factor } where -100 <= at <= 100, "must be 
 pub type Correction = List<Point>
   where is_rising(it.map(point => point.at.units)), "needs one or more points, in rising order"
 
-pub spec fn is_in_correction(correction: [Point], at: Tenths) -> Bool {
-  correction.size > 0 and correction[0].at <= at <= correction[correction.size - 1].at
+pub spec fn is_in_correction(correction: [Point], tenths: Int) -> Bool {
+  correction.size > 0
+    and correction[0].at.units <= tenths <= correction[correction.size - 1].at.units
 }
 
 // Returns none if `at` is beyond the correction's points.
 pub fn factor_at(correction: Correction, at: Tenths) -> Fraction? {
-  claim (result is not none) == is_in_correction(correction, at)
+  claim (result is not none) == is_in_correction(correction, at.units)
   claim result?.ratio() == interpolation.factor(correction, at.units)
 
   bracket = try locate(correction.map(point => point.at.units), at.units)

@@ -1,5 +1,6 @@
 // The weather for one leg, and what it comes to on the strip.
 import json { Json }
+import ./figures
 import ./tables { Altitude, Celsius, Tenths }
 
 pub type Degrees = Int where 0 <= it <= 360
@@ -35,13 +36,16 @@ pub data Wind { headwind_kt: Tenths, crosswind_kt: Tenths }
 // The cosine of each whole degree, in billionths. Rounding them makes 0, 1/2 and 1 exact, so that a
 // wind straight across the strip has no trace of a tailwind. Millionths would put a few winds on
 // the wrong side of a tenth of a knot.
-const cosines: List<Int> = List.filled_by(360, degrees => {
+pub const cosines: List<Int> = List.filled_by(360, degrees => {
   (F64(degrees).to_radians().cos() * 1e9).round().to_int() else panic("a cosine is small")
 })
 
 // Everything here leans against the flight. A gust counts toward a tailwind or a crosswind but
 // earns no headwind, and each part is rounded to the worse tenth of a knot.
 pub fn Weather.wind(self, heading: Degrees) -> Wind {
+  claim result.headwind_kt.units == figures.headwind(self, heading)
+  claim result.crosswind_kt.units == figures.crosswind(self, heading)
+
   angle = @wind_from_deg - heading
   along = cosines[angle.floor_mod(360)]
   across = cosines[(angle - 90).floor_mod(360)].abs()
