@@ -21,6 +21,10 @@ pub spec fn surface_factor(factors: SurfaceFactors, surface: Surface) -> Margin?
   none
 }
 
+pub spec fn pressure_altitude(strip: Strip, weather: Weather) -> Int {
+  strip.elevation_ft + (1013 - weather.qnh_hpa) * 30
+}
+
 // The part of a wind that lies along a line at this angle to it, in tenths of a knot, rounded down.
 spec fn component(knots: Int, angle: Int) -> Int {
   (knots * cosines[angle.floor_mod(360)]).floor_div(100_000_000)

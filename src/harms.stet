@@ -1,5 +1,5 @@
 // What must never happen, said of the plan and the answer alone, without the terms of rules.stet.
-import ./plan { Leg, Performance, Plan, Terms }
+import ./plan { Leg, Performance, Phase, Plan }
 import ./rules
 import ./screening { Assessment, screen }
 
@@ -41,13 +41,13 @@ pub proof fn never_overweight_or_uncharted(plan: Plan, now: Moment, payload_kg: 
       and is_charted(plan, plan.flight.departure, plan.aircraft.departure, payload_kg)
   }
 
-  passing_leg_is_charted(plan, now, plan.terms(:landing), payload_kg)
-  passing_leg_is_charted(plan, now, plan.terms(:departure), payload_kg)
+  passing_leg_is_charted(plan, now, :landing, payload_kg)
+  passing_leg_is_charted(plan, now, :departure, payload_kg)
 }
 
-proof fn passing_leg_is_charted(plan: Plan, now: Moment, terms: Terms, payload_kg: Int) {
-  claim if rules.leg_passes(plan, now, terms, payload_kg) {
-    is_charted(plan, terms.leg, terms.performance, payload_kg)
+proof fn passing_leg_is_charted(plan: Plan, now: Moment, phase: Phase, payload_kg: Int) {
+  claim if rules.leg_passes(plan, now, phase, payload_kg) {
+    is_charted(plan, plan.terms(phase).leg, plan.terms(phase).performance, payload_kg)
   }
 }
 

@@ -5,6 +5,16 @@ import ./tables { DistanceTable, Meters, Point }
 // A fraction, which is never rounded.
 pub spec data Ratio { top: Int, bottom: Int }
 
+pub spec fn Ratio.times(self, other: Ratio) -> Ratio {
+  Ratio { top: @top * other.top, bottom: @bottom * other.bottom }
+}
+
+pub spec fn Ratio.is_at_most(self, whole: Int) -> Bool { @top <= whole * @bottom }
+
+pub spec fn Ratio.rounds_up_to(self, whole: Int) -> Bool {
+  @is_at_most(whole) and not @is_at_most(whole - 1)
+}
+
 pub spec fn rises(points: [Int]) -> Bool {
   every j in 0..points.size {
     every i in 0..j { points[i] < points[j] }

@@ -1,10 +1,11 @@
 // What it takes for a flight to pass, stated for the proofs. None of this is run, and it takes no
 // figure from the code that it judges.
 import ./figures
-import ./interpolation
-import ./plan { Approval, Margins, Performance, Phase, Plan, Terms }
-import ./strip { Direction, Report, Strip, is_in_force }
-import ./tables { DistanceTable, is_in_correction }
+import ./interpolation { Ratio }
+import ./plan { Leg, Phase, Plan, Terms }
+import ./strip { Direction, Permitted, Report, Strip, is_in_force }
+import ./tables { is_in_correction }
+import ./weather { Weather }
 
 pub spec fn is_approved(plan: Plan, time: Moment) -> Bool {
   plan.pilot_approvals is some(approvals) and any approval in approvals {
@@ -50,81 +51,102 @@ pub spec fn conditions_allow(plan: Plan, now: Moment, terms: Terms, direction: D
     and is_in_corrections(plan.strip, terms, direction)
 }
 
-// The table covers these values, and its distance times `top / bottom` is at most `length_m`.
-// Nothing here is rounded.
-pub spec fn fits_in(
-  distances: DistanceTable,
-  weight_kg: Int,
-  altitude_ft: Int,
-  celsius: Int,
-  top: Int,
-  bottom: Int,
-  length_m: Int,
-) -> Bool {
+// The one report that a leg at `time` can rely on.
+pub spec fn current_report(strip: Strip, now: Moment, time: Moment) -> Report? {
   opaque
 
-  base = interpolation.distance(distances, weight_kg, altitude_ft, celsius) else return false
-  base.top * top <= length_m * (base.bottom * bottom)
+  claim if result is some(report) { strip.reports.has(report) }
+  claim every report in strip.reports {
+    is_in_force(report, strip.reports, now, time) == (result == report)
+  }
+
+  strip.reports.first_where(report => is_in_force(report, strip.reports, now, time))
 }
 
-// The distance, with this leg's own corrections and margins, fits what the report leaves usable.
-pub spec fn distance_fits(
-  strip: Strip,
-  report: Report,
-  terms: Terms,
-  direction: Direction,
-  weight_kg: Int,
-) -> Bool {
-  performance = terms.performance else return false
-  weather = terms.leg.weather else return false
-  headwind = figures.headwind(weather, figures.heading(strip, direction))
-  slope = interpolation.factor(performance.slope_factors, figures.slope(strip, direction))
-    else return false
-  wind = interpolation.factor(performance.wind_factors, headwind) else return false
-  surface = figures.surface_factor(terms.margins.surface_factors, report.surface) else return false
-  fits_in(
-    performance.distances,
-    weight_kg,
-    strip.elevation_ft + (1013 - weather.qnh_hpa) * 30,
+pub spec fn valid_weather(leg: Leg) -> Weather? {
+  weather = try leg.weather
+  if weather.valid_from <= leg.at < weather.expires_at { weather } else { none }
+}
+
+// A plan's landing or departure in one direction, as checked at `now`.
+pub spec data Attempt { plan: Plan, now: Moment, phase: Phase, direction: Direction }
+
+pub spec fn Attempt.terms(self) -> Terms { @plan.terms(@phase) }
+
+pub spec fn Attempt.report(self) -> Report? { current_report(@plan.strip, @now, @terms().leg.at) }
+
+pub spec fn Attempt.weight_kg(self, payload_kg: Int) -> Int {
+  @plan.aircraft.empty_weight_kg + @plan.flight.crew_kg + @terms().leg.fuel_kg + payload_kg
+}
+
+pub spec fn Attempt.available_m(self) -> Int? {
+  report = try @report()
+  min(@plan.strip.length_m, report.usable_length_m else @plan.strip.length_m)
+}
+
+// This leg's own corrections and margins, multiplied together.
+pub spec fn Attempt.factor(self) -> Ratio? {
+  opaque
+
+  Terms { leg, margins, .. } = @terms()
+  performance = try @terms().performance
+  headwind = figures.headwind(try valid_weather(leg), figures.heading(@plan.strip, @direction))
+  slope =
+    try interpolation.factor(performance.slope_factors, figures.slope(@plan.strip, @direction))
+  wind = try interpolation.factor(performance.wind_factors, headwind)
+  surface = try figures.surface_factor(margins.surface_factors, (try @report()).surface)
+  Ratio {
+    top: slope.top * wind.top * surface.units * margins.distance_factor.units,
+    bottom: slope.bottom * wind.bottom * 10_000,
+  }
+}
+
+// The distance with its corrections and margins, before any rounding.
+pub spec fn Attempt.needed_m(self, payload_kg: Int) -> Ratio? {
+  opaque
+
+  weather = try @terms().leg.weather
+  base = try interpolation.distance(
+    (try @terms().performance).distances,
+    @weight_kg(payload_kg),
+    figures.pressure_altitude(@plan.strip, weather),
     weather.temperature_c,
-    slope.top * wind.top * surface.units * terms.margins.distance_factor.units,
-    slope.bottom * wind.bottom * 10_000,
-    min(strip.length_m, report.usable_length_m else strip.length_m),
   )
+  base.times(try @factor())
 }
 
-pub spec fn gross_weight(plan: Plan, terms: Terms, payload_kg: Int) -> Int {
-  plan.aircraft.empty_weight_kg + plan.flight.crew_kg + terms.leg.fuel_kg + payload_kg
+// A distance is shown whenever it's known, and is rounded up to a whole meter.
+pub spec fn Attempt.shows_distance(self, payload_kg: Int, shown_m: Int?) -> Bool {
+  needed = @needed_m(payload_kg) else return shown_m is none
+  shown_m is some(meters) and needed.rounds_up_to(meters)
 }
 
-pub spec fn run_passes(
-  plan: Plan,
-  now: Moment,
-  terms: Terms,
-  direction: Direction,
-  payload_kg: Int,
-) -> Bool {
+pub spec fn Attempt.passes(self, payload_kg: Int) -> Bool {
   opaque
 
-  claim if result { payload_kg <= plan.aircraft.max_payload_kg }
+  claim if result { payload_kg <= @plan.aircraft.max_payload_kg }
 
-  weight_kg = gross_weight(plan, terms, payload_kg)
-  conditions_allow(plan, now, terms, direction)
-    and payload_kg <= plan.aircraft.max_payload_kg
-    and terms.performance is some(performance)
-    and weight_kg <= performance.max_weight_kg
-    and any report in plan.strip.reports {
-      is_in_force(report, plan.strip.reports, now, terms.leg.at)
-        and distance_fits(plan.strip, report, terms, direction, weight_kg)
-    }
+  conditions_allow(@plan, @now, @terms(), @direction)
+    and payload_kg <= @plan.aircraft.max_payload_kg
+    and @terms().performance is some(performance)
+    and @weight_kg(payload_kg) <= performance.max_weight_kg
+    and @needed_m(payload_kg) is some(needed)
+    and @available_m() is some(available)
+    and needed.is_at_most(available)
 }
 
-pub spec fn leg_passes(plan: Plan, now: Moment, terms: Terms, payload_kg: Int) -> Bool {
-  (terms.permitted != :downhill and run_passes(plan, now, terms, :uphill, payload_kg))
-    or (terms.permitted != :uphill and run_passes(plan, now, terms, :downhill, payload_kg))
+pub spec fn permitted_directions(plan: Plan, phase: Phase) -> [Direction] {
+  permitted = plan.terms(phase).permitted
+  if permitted == :either { return [:uphill, :downhill] }
+  if permitted == :uphill { [:uphill] } else { [:downhill] }
+}
+
+pub spec fn leg_passes(plan: Plan, now: Moment, phase: Phase, payload_kg: Int) -> Bool {
+  any direction in permitted_directions(plan, phase) {
+    Attempt { plan, now, phase, direction }.passes(payload_kg)
+  }
 }
 
 pub spec fn flight_passes(plan: Plan, now: Moment, payload_kg: Int) -> Bool {
-  leg_passes(plan, now, plan.terms(:landing), payload_kg)
-    and leg_passes(plan, now, plan.terms(:departure), payload_kg)
+  leg_passes(plan, now, :landing, payload_kg) and leg_passes(plan, now, :departure, payload_kg)
 }

@@ -1,9 +1,11 @@
 // A run is the landing or the departure, in one direction.
 import ./conditions { standing_findings }
+import ./figures
 import ./findings { Compared, Finding, Reading }
-import ./plan { Phase, Plan, Terms }
-import ./rules
-import ./strip { Direction, Strip, is_in_force }
+import ./interpolation { Ratio }
+import ./plan { Phase, Plan }
+import ./rules { Attempt }
+import ./strip { Direction }
 import ./tables { DistanceTable, Fraction, Kilograms, Meters, factor_at }
 
 // All that doesn't depend on the payload is worked out once, so that many payloads can be tried.
@@ -14,14 +16,20 @@ pub type Run {
   unloaded_kg: Int,
   max_payload_kg: Kilograms,
   max_weight_kg: Kilograms?,
-  basis: Basis?,  // If this is none, a standing finding says why.
+  basis: Basis?,                             // If this is none, a standing finding says why.
+  pub readonly attempt: ProofOnly<Attempt>,  // what all of the above was worked out from
 }
+  claim @phase == @attempt.phase and @direction == @attempt.direction
+  claim @standing_findings.is_empty()
+    == rules.conditions_allow(@attempt.plan, @attempt.now, @attempt.terms(), @direction)
+  claim @unloaded_kg == @attempt.weight_kg(0)
+  claim @max_payload_kg == @attempt.plan.aircraft.max_payload_kg
+  claim @max_weight_kg == @attempt.terms().performance?.max_weight_kg
+  claim if @basis is some(basis) { basis.is_for(@attempt) } else { @attempt.factor() is none }
+  claim if @basis is none { @standing_findings.size > 0 }
 
 pub fn Run.new(plan: Plan, now: Moment, phase: Phase, direction: Direction) -> Run {
-  claim result.phase == phase and result.direction == direction
-  claim every kg: Int {
-    result.allows(kg) == rules.run_passes(plan, now, plan.terms(phase), direction, kg)
-  }
+  claim result.attempt == Attempt { plan, now, phase, direction }
 
   terms = plan.terms(phase)
   Run {
@@ -31,26 +39,31 @@ pub fn Run.new(plan: Plan, now: Moment, phase: Phase, direction: Direction) -> R
     unloaded_kg: plan.aircraft.empty_weight_kg + plan.flight.crew_kg + terms.leg.fuel_kg,
     max_payload_kg: plan.aircraft.max_payload_kg,
     max_weight_kg: terms.performance?.max_weight_kg,
-    basis: find_basis(plan.strip, terms, now, direction),
+    basis: find_basis(plan, now, phase, direction),
+    attempt: proof_only(Attempt { plan, now, phase, direction }),
   }
 }
 
-pub spec fn Run.allows(self, payload_kg: Int) -> Bool {
-  opaque
+pub fn Run.weight_kg(self, payload_kg: Int) -> Int {
+  claim result == @attempt.weight_kg(payload_kg)
 
-  weight_kg = @unloaded_kg + payload_kg
-  @standing_findings.size == 0
-    and payload_kg <= @max_payload_kg
-    and (if @max_weight_kg is some(limit) { weight_kg <= limit } else { true })
-    and (if @basis is some(basis) { basis.fits(weight_kg) } else { true })
+  @unloaded_kg + payload_kg
 }
 
-pub fn Run.weight_kg(self, payload_kg: Int) -> Int { @unloaded_kg + payload_kg }
+pub fn Run.available_m(self) -> Meters? {
+  claim if result is some(meters) {
+    @attempt.available_m() == meters
+  } else {
+    @attempt.factor() is none
+  }
 
-pub fn Run.available_m(self) -> Meters? { @basis?.available_m }
+  @basis?.available_m
+}
 
 // Returns none if the tables or the reports don't give the distance.
 pub fn Run.required_m(self, payload_kg: Int) -> Int? {
+  claim @attempt.shows_distance(payload_kg, result)
+
   basis = try @basis
   basis.required_m(@weight_kg(payload_kg)) catch _ { return none }
 }
@@ -65,7 +78,7 @@ pub fn Run.passes(self, payload_kg: Int) -> Bool { @findings(payload_kg).is_empt
 
 // Everything that stands in the way of this run with this payload.
 pub fn Run.findings(self, payload_kg: Int) -> List<Finding> {
-  claim result.is_empty() == @allows(payload_kg)
+  claim result.is_empty() == @attempt.passes(payload_kg)
 
   var found = copy @standing_findings
   if payload_kg > @max_payload_kg {
@@ -90,30 +103,30 @@ data Basis {
   available_m: Meters,
 }
 
-spec fn Basis.fits(self, weight_kg: Int) -> Bool {
-  rules.fits_in(
-    @distances, weight_kg, @altitude_ft, @celsius, @factor.numerator, @factor.denominator,
-    @available_m,
-  )
+spec fn Basis.is_for(self, attempt: Attempt) -> Bool {
+  attempt.terms().performance is some(performance)
+    and attempt.terms().leg.weather is some(weather)
+    and @distances == performance.distances
+    and @altitude_ft == figures.pressure_altitude(attempt.plan.strip, weather)
+    and @celsius == weather.temperature_c
+    and attempt.factor() == @factor.ratio()
+    and attempt.available_m() == @available_m
 }
 
-fn find_basis(strip: Strip, terms: Terms, now: Moment, direction: Direction) -> Basis? {
-  claim if result is some(basis) {
-    every report in strip.reports {
-      if is_in_force(report, strip.reports, now, terms.leg.at) {
-        every kg: Int {
-          basis.fits(kg) == rules.distance_fits(strip, report, terms, direction, kg)
-        }
-      }
-    }
-  }
+spec fn Basis.needed_m(self, weight_kg: Int) -> Ratio? {
+  (try interpolation.distance(@distances, weight_kg, @altitude_ft, @celsius)).times(@factor.ratio())
+}
 
+fn find_basis(plan: Plan, now: Moment, phase: Phase, direction: Direction) -> Basis? {
+  spec attempt = Attempt { plan, now, phase, direction }
+
+  claim if result is some(basis) { basis.is_for(attempt) } else { attempt.factor() is none }
   claim if result is none {
-    not (rules.has_usable_report(strip, terms, now)
-      and rules.has_flyable_weather(strip, terms, direction)
-      and rules.is_in_corrections(strip, terms, direction))
+    not rules.conditions_allow(plan, now, attempt.terms(), direction)
   }
 
+  strip = plan.strip
+  terms = plan.terms(phase)
   performance = try terms.performance
   weather = try terms.leg.weather
   if not weather.covers(terms.leg.at) { return none }
@@ -138,11 +151,18 @@ fn find_basis(strip: Strip, terms: Terms, now: Moment, direction: Direction) -> 
 // Fails with a tables.Miss. Lengths are whole meters, so rounding up here never changes whether a
 // distance fits.
 fn Basis.required_m(self, weight_kg: Int) -> Int {
+  claim if @needed_m(weight_kg) is some(needed) {
+    succeeds and needed.rounds_up_to(result)
+  } else {
+    fails
+  }
+
   @distances.distance(weight_kg, @altitude_ft, @celsius).times_rounded_up(@factor)
 }
 
 fn Basis.finding(self, weight_kg: Int) -> Finding? {
-  claim (result is none) == @fits(weight_kg)
+  claim (result is none)
+    == (@needed_m(weight_kg) is some(needed) and needed.is_at_most(@available_m))
 
   required_m = @required_m(weight_kg) catch miss {
     return match miss {

@@ -2,7 +2,7 @@
 import json { Json }
 import ./findings { Finding, Verdict, better, verdict_on, worse }
 import ./plan { Phase, Plan }
-import ./rules
+import ./rules { Attempt }
 import ./run { Run }
 import ./strip { Direction }
 import ./tables { Kilograms, Meters }
@@ -43,6 +43,25 @@ pub data RunAssessment {
 
 pub RunAssessment is Json { writes_null = true }
 
+// All that's shown for a run is true of that attempt. A dispatcher may load to its own limit, so
+// that has to pass, and be the greatest payload that does.
+pub spec fn RunAssessment.describes(self, attempt: Attempt, payload_kg: Int) -> Bool {
+  opaque
+
+  (@verdict == :within_limits) == attempt.passes(payload_kg)
+    and @weight_kg == attempt.weight_kg(payload_kg)
+    and attempt.shows_distance(payload_kg, @required_m)
+    and (if @available_m is some(meters) {
+      attempt.available_m() == meters
+    } else {
+      @required_m is none
+    })
+    and (if @payload_limit_kg is some(limit) { attempt.passes(limit) } else { true })
+    and every kg: Int {
+      if kg > (@payload_limit_kg else -1) { not attempt.passes(kg) }
+    }
+}
+
 // `now` is when the check is made.
 pub fn screen(plan: Plan, now: Moment) -> Assessment {
   claim result.payload_kg == plan.flight.payload_kg
@@ -55,6 +74,17 @@ pub fn screen(plan: Plan, now: Moment) -> Assessment {
   }
 
   claim result.limit.set_by.size > 0
+
+  // Each leg is shown in each of its permitted directions, with its own figures.
+  claim result.runs.map(run => (run.phase, run.direction))
+    == rules.permitted_directions(plan, :landing).map(direction => (Phase.landing, direction))
+      + rules.permitted_directions(plan, :departure).map(direction => (Phase.departure, direction))
+  claim every run in result.runs {
+    run.describes(
+      Attempt { plan, now, phase: run.phase, direction: run.direction },
+      plan.flight.payload_kg,
+    )
+  }
 
   landing = Choices.new(plan, now, :landing)
   departure = Choices.new(plan, now, :departure)
@@ -74,8 +104,11 @@ type Choices { runs: List<Run> }
 
 fn Choices.new(plan: Plan, now: Moment, phase: Phase) -> Choices {
   claim result.runs.size > 0
-  claim every kg: Int {
-    result.allows(kg) == rules.leg_passes(plan, now, plan.terms(phase), kg)
+  claim every kg: Int { result.allows(kg) == rules.leg_passes(plan, now, phase, kg) }
+
+  claim result.runs.map(run => run.direction) == rules.permitted_directions(plan, phase)
+  claim every run in result.runs {
+    run.attempt == Attempt { plan, now, phase, direction: run.direction }
   }
 
   directions = plan.terms(phase).permitted.directions()
@@ -83,7 +116,7 @@ fn Choices.new(plan: Plan, now: Moment, phase: Phase) -> Choices {
 }
 
 spec fn Choices.allows(self, payload_kg: Int) -> Bool {
-  any run in @runs { run.allows(payload_kg) }
+  any run in @runs { run.attempt.passes(payload_kg) }
 }
 
 fn Choices.passes(self, payload_kg: Int) -> Bool {
@@ -169,6 +202,11 @@ fn greatest_payload(max_payload_kg: Kilograms, passes: pure fn(Int) -> Bool) -> 
 }
 
 fn assess(run: Run, payload_kg: Kilograms, max_payload_kg: Kilograms) -> RunAssessment {
+  claim result.phase == run.phase and result.direction == run.direction
+  claim if max_payload_kg == run.attempt.plan.aircraft.max_payload_kg {
+    result.describes(run.attempt, payload_kg)
+  }
+
   findings = run.findings(payload_kg)
   RunAssessment {
     phase: run.phase,
