@@ -1,7 +1,8 @@
 // The checks of a landing or a departure that don't depend on the payload.
 import ./findings { Compared, Finding, Reading }
 import ./plan { Phase, Plan, Terms }
-import ./rules
+import ./reasons
+import ./rules { Attempt }
 import ./strip { Direction, Strip }
 import ./tables { Tenths, factor_at }
 
@@ -12,6 +13,10 @@ pub fn standing_findings(
   direction: Direction,
 ) -> List<Finding> {
   claim result.is_empty() == rules.conditions_allow(plan, now, plan.terms(phase), direction)
+  claim every finding: Finding {
+    result.has(finding)
+      == reasons.holds_at_any_load(finding, Attempt { plan, now, phase, direction })
+  }
 
   terms = plan.terms(phase)
   time_findings(terms.leg.at, now)
@@ -28,6 +33,9 @@ fn time_findings(time: Moment, now: Moment) -> List<Finding> {
 
 fn pilot_findings(plan: Plan, time: Moment) -> List<Finding> {
   claim result.is_empty() == rules.is_approved(plan, time)
+  claim every finding: Finding {
+    result.has(finding) == reasons.holds_of_pilot(finding, plan, time)
+  }
 
   approvals = plan.pilot_approvals else return [:no_pilot_approvals]
   is_approved = approvals.any(each => each.covers(plan.strip.name, plan.aircraft.model, time))
@@ -36,6 +44,9 @@ fn pilot_findings(plan: Plan, time: Moment) -> List<Finding> {
 
 fn report_findings(strip: Strip, terms: Terms, now: Moment) -> List<Finding> {
   claim result.is_empty() == rules.has_usable_report(strip, terms, now)
+  claim every finding: Finding {
+    result.has(finding) == reasons.holds_of_reports(finding, strip, terms, now)
+  }
 
   report = strip.report_in_force(now, terms.leg.at) catch problem {
     return match problem {
@@ -53,6 +64,9 @@ fn report_findings(strip: Strip, terms: Terms, now: Moment) -> List<Finding> {
 
 fn weather_findings(strip: Strip, terms: Terms, direction: Direction) -> List<Finding> {
   claim result.is_empty() == rules.has_flyable_weather(strip, terms, direction)
+  claim every finding: Finding {
+    result.has(finding) == reasons.holds_of_weather(finding, strip, terms, direction)
+  }
 
   weather = terms.leg.weather else return [:no_weather]
   if not weather.covers(terms.leg.at) { return [:weather_not_valid] }
@@ -73,6 +87,10 @@ fn weather_findings(strip: Strip, terms: Terms, direction: Direction) -> List<Fi
 }
 
 fn table_findings(strip: Strip, terms: Terms, direction: Direction) -> List<Finding> {
+  claim every finding: Finding {
+    result.has(finding) == reasons.holds_of_corrections(finding, strip, terms, direction)
+  }
+
   performance = terms.performance else return [:no_tables]
   var found = List<Finding>()
   slope = strip.slope(direction)

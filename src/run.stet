@@ -4,6 +4,7 @@ import ./figures
 import ./findings { Compared, Finding, Reading }
 import ./interpolation { Ratio }
 import ./plan { Phase, Plan }
+import ./reasons
 import ./rules { Attempt }
 import ./strip { Direction }
 import ./tables { DistanceTable, Fraction, Kilograms, Meters, factor_at }
@@ -22,6 +23,9 @@ pub type Run {
   claim @phase == @attempt.phase and @direction == @attempt.direction
   claim @standing_findings.is_empty()
     == rules.conditions_allow(@attempt.plan, @attempt.now, @attempt.terms(), @direction)
+  claim every finding: Finding {
+    @standing_findings.has(finding) == reasons.holds_at_any_load(finding, @attempt)
+  }
   claim @unloaded_kg == @attempt.weight_kg(0)
   claim @max_payload_kg == @attempt.plan.aircraft.max_payload_kg
   claim @max_weight_kg == @attempt.terms().performance?.max_weight_kg
@@ -79,6 +83,9 @@ pub fn Run.passes(self, payload_kg: Int) -> Bool { @findings(payload_kg).is_empt
 // Everything that stands in the way of this run with this payload.
 pub fn Run.findings(self, payload_kg: Int) -> List<Finding> {
   claim result.is_empty() == @attempt.passes(payload_kg)
+  claim every finding: Finding {
+    result.has(finding) == reasons.holds(finding, @attempt, payload_kg)
+  }
 
   var found = copy @standing_findings
   if payload_kg > @max_payload_kg {
@@ -163,6 +170,17 @@ fn Basis.required_m(self, weight_kg: Int) -> Int {
 fn Basis.finding(self, weight_kg: Int) -> Finding? {
   claim (result is none)
     == (@needed_m(weight_kg) is some(needed) and needed.is_at_most(@available_m))
+  claim every finding: Finding {
+    (result == finding) == reasons.holds_of_table(
+      finding,
+      @distances,
+      weight_kg,
+      @altitude_ft,
+      @celsius,
+      @factor.ratio(),
+      @available_m,
+    )
+  }
 
   required_m = @required_m(weight_kg) catch miss {
     return match miss {

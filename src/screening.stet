@@ -2,6 +2,7 @@
 import json { Json }
 import ./findings { Finding, Verdict, better, verdict_on, worse }
 import ./plan { Phase, Plan }
+import ./reasons
 import ./rules { Attempt }
 import ./run { Run }
 import ./strip { Direction }
@@ -49,6 +50,9 @@ pub spec fn RunAssessment.describes(self, attempt: Attempt, payload_kg: Int) -> 
   opaque
 
   (@verdict == :within_limits) == attempt.passes(payload_kg)
+    and every finding: Finding {
+      @findings.has(finding) == reasons.holds(finding, attempt, payload_kg)
+    }
     and @weight_kg == attempt.weight_kg(payload_kg)
     and attempt.shows_distance(payload_kg, @required_m)
     and (if @available_m is some(meters) {

@@ -1,6 +1,7 @@
 // An airstrip, its directions, and the reports on its surface.
 import json { Json }
 import ./figures
+import ./reasons
 import ./tables { Altitude, Meters, Tenths }
 import ./weather { Degrees }
 
@@ -85,6 +86,8 @@ pub fn Strip.report_in_force(self, now: Moment, time: Moment) -> Report {
   claim if fails {
     every report in @reports { not is_in_force(report, @reports, now, time) }
   }
+
+  claim if fails problem { problem == reasons.report_problem(@reports, now) }
 
   newest = @reports.max_by(report => report.observed_at) else fail ReportProblem.missing
   if @reports.any(other => other.observed_at == newest.observed_at and other != newest) {

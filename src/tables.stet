@@ -5,6 +5,7 @@
 
 import json { Json }
 import ./interpolation { Neighbors, Ratio, is_on_axis, neighbors, rises }
+import ./reasons
 
 pub type Kilograms = Int where 0 <= it <= 100_000
 pub type Meters = Int where 1 <= it <= 10_000
@@ -155,6 +156,10 @@ pub fn DistanceTable.distance(self, weight_kg: Int, altitude_ft: Int, celsius: I
   spec exact = interpolation.distance(self, weight_kg, altitude_ft, celsius)
 
   claim if succeeds { exact == result.ratio() } else { exact is none }
+  claim if fails miss {
+    miss == reasons.table_miss(self, weight_kg, altitude_ft, celsius)
+  }
+
   claim if succeeds {
     is_on_axis(@weights_kg, weight_kg)
       and is_on_axis(@pressure_altitudes_ft, altitude_ft)
