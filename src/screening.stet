@@ -66,6 +66,24 @@ pub spec fn RunAssessment.describes(self, attempt: Attempt, payload_kg: Int) -> 
     }
 }
 
+// The condition stops a permitted run at `stopped_at_kg`, and that leg has no other way to go. If
+// there's a limit, the same run passes with it, so it's the extra kilogram that stops the run.
+pub spec fn Restriction.applies(
+  self,
+  plan: Plan,
+  now: Moment,
+  stopped_at_kg: Int,
+  limit_kg: Kilograms?,
+) -> Bool {
+  opaque
+
+  attempt = Attempt { plan, now, phase: @phase, direction: @direction }
+  rules.permitted_directions(plan, @phase).has(@direction)
+    and reasons.holds(@finding, attempt, stopped_at_kg)
+    and not rules.leg_passes(plan, now, @phase, stopped_at_kg)
+    and (if limit_kg is some(limit) { attempt.passes(limit) } else { true })
+}
+
 // `now` is when the check is made.
 pub fn screen(plan: Plan, now: Moment) -> Assessment {
   claim result.payload_kg == plan.flight.payload_kg
@@ -77,7 +95,13 @@ pub fn screen(plan: Plan, now: Moment) -> Assessment {
     if kg > (result.limit.payload_kg else -1) { not rules.flight_passes(plan, now, kg) }
   }
 
+  // The conditions that are named are just those that stop the flight a kilogram over the limit.
   claim result.limit.set_by.size > 0
+  claim if result.limit.payload_kg is some(limit) { result.limit.stopped_at_kg == limit + 1 }
+  claim every restriction: Restriction {
+    result.limit.set_by.has(restriction)
+      == restriction.applies(plan, now, result.limit.stopped_at_kg, result.limit.payload_kg)
+  }
 
   // Each leg is shown in each of its permitted directions, with its own figures.
   claim result.runs.map(run => (run.phase, run.direction))
@@ -104,23 +128,32 @@ pub fn screen(plan: Plan, now: Moment) -> Assessment {
 }
 
 // One leg's runs, of which the pilot needs just one to pass.
-type Choices { runs: List<Run> }
-
-fn Choices.new(plan: Plan, now: Moment, phase: Phase) -> Choices {
-  claim result.runs.size > 0
-  claim every kg: Int { result.allows(kg) == rules.leg_passes(plan, now, phase, kg) }
-
-  claim result.runs.map(run => run.direction) == rules.permitted_directions(plan, phase)
-  claim every run in result.runs {
-    run.attempt == Attempt { plan, now, phase, direction: run.direction }
+type Choices {
+  runs: List<Run>,
+  plan: ProofOnly<Plan>,
+  now: ProofOnly<Moment>,
+  phase: ProofOnly<Phase>,
+}
+  claim @runs.size == rules.permitted_directions(@plan, @phase).size
+  claim every index, run in @runs {
+    rules.permitted_directions(@plan, @phase).get(index) == run.direction
+      and run.attempt == Attempt { plan: @plan, now: @now, phase: @phase, direction: run.direction }
   }
 
+fn Choices.new(plan: Plan, now: Moment, phase: Phase) -> Choices {
+  claim result.plan == plan and result.now == now and result.phase == phase
+
   directions = plan.terms(phase).permitted.directions()
-  Choices { runs: directions.map(direction => Run.new(plan, now, phase, direction)) }
+  Choices {
+    runs: directions.map(direction => Run.new(plan, now, phase, direction)),
+    plan: proof_only(plan),
+    now: proof_only(now),
+    phase: proof_only(phase),
+  }
 }
 
 spec fn Choices.allows(self, payload_kg: Int) -> Bool {
-  any run in @runs { run.attempt.passes(payload_kg) }
+  rules.leg_passes(@plan, @now, @phase, payload_kg)
 }
 
 fn Choices.passes(self, payload_kg: Int) -> Bool {
@@ -137,6 +170,15 @@ fn Choices.verdict(self, payload_kg: Int) -> Verdict {
   best
 }
 
+spec fn Choices.is_stopped_by(
+  self,
+  restriction: Restriction,
+  payload_kg: Int,
+  limit_kg: Kilograms?,
+) -> Bool {
+  restriction.phase == @phase and restriction.applies(@plan, @now, payload_kg, limit_kg)
+}
+
 // Why this leg can't take `payload_kg`, if it can't. A run that can't even take the flight's limit
 // isn't what sets it, so it's left out.
 fn Choices.restrictions(self, payload_kg: Int, limit_kg: Kilograms?) -> List<Restriction> {
@@ -146,16 +188,37 @@ fn Choices.restrictions(self, payload_kg: Int, limit_kg: Kilograms?) -> List<Res
     result.size > 0
   }
 
+  claim every restriction: Restriction {
+    result.has(restriction) == @is_stopped_by(restriction, payload_kg, limit_kg)
+  }
+
   if @passes(payload_kg) { return [] }
   var found = List<Restriction>()
-  for run in @runs {
-    if limit_kg is some(limit) and not run.passes(limit) { continue }
-    for finding in run.findings(payload_kg) {
-      found.push(Restriction { phase: run.phase, direction: run.direction, finding })
+  for done, run in @runs {
+    invariant every restriction: Restriction {
+      found.has(restriction)
+        == (@is_stopped_by(restriction, payload_kg, limit_kg)
+          and any earlier in @runs[..done] { earlier.direction == restriction.direction })
     }
+
+    if limit_kg is some(limit) and not run.passes(limit) { continue }
+    found += restrictions_on(run, payload_kg)
   }
 
   found
+}
+
+fn restrictions_on(run: Run, payload_kg: Int) -> List<Restriction> {
+  claim result.is_empty() == run.attempt.passes(payload_kg)
+  claim every restriction: Restriction {
+    result.has(restriction)
+      == (restriction.phase == run.phase
+        and restriction.direction == run.direction
+        and reasons.holds(restriction.finding, run.attempt, payload_kg))
+  }
+
+  findings = run.findings(payload_kg)
+  findings.map(finding => Restriction { phase: run.phase, direction: run.direction, finding })
 }
 
 fn find_limit(landing: Choices, departure: Choices, max_payload_kg: Kilograms) -> Limit {
@@ -170,6 +233,13 @@ fn find_limit(landing: Choices, departure: Choices, max_payload_kg: Kilograms) -
     if kg > max_payload_kg { not landing.allows(kg) }
   } {
     result.set_by.size > 0
+  }
+
+  claim if result.payload_kg is some(limit) { result.stopped_at_kg == limit + 1 }
+  claim every restriction: Restriction {
+    result.set_by.has(restriction)
+      == (landing.is_stopped_by(restriction, result.stopped_at_kg, result.payload_kg)
+        or departure.is_stopped_by(restriction, result.stopped_at_kg, result.payload_kg))
   }
 
   limit_kg = greatest_payload(max_payload_kg, kg => landing.passes(kg) and departure.passes(kg))
