@@ -1,5 +1,5 @@
 // The checks of a landing or a departure that don't depend on the payload.
-import ./findings { Compared, Finding, Reading }
+import ./findings { Compared, Finding, Reading, has_broken_limit }
 import ./plan { Phase, Plan, Terms }
 import ./reasons
 import ./rules { Attempt }
@@ -13,6 +13,8 @@ pub fn standing_findings(
   direction: Direction,
 ) -> List<Finding> {
   claim result.is_empty() == rules.conditions_allow(plan, now, plan.terms(phase), direction)
+  claim has_broken_limit(result)
+    == Attempt { plan, now, phase, direction }.breaks_a_limit_at_any_load()
   claim every finding: Finding {
     result.has(finding)
       == reasons.holds_at_any_load(finding, Attempt { plan, now, phase, direction })
@@ -33,6 +35,8 @@ fn time_findings(time: Moment, now: Moment) -> List<Finding> {
 
 fn pilot_findings(plan: Plan, time: Moment) -> List<Finding> {
   claim result.is_empty() == rules.is_approved(plan, time)
+  claim has_broken_limit(result)
+    == (plan.pilot_approvals is not none and not rules.is_approved(plan, time))
   claim every finding: Finding {
     result.has(finding) == reasons.holds_of_pilot(finding, plan, time)
   }
@@ -44,6 +48,8 @@ fn pilot_findings(plan: Plan, time: Moment) -> List<Finding> {
 
 fn report_findings(strip: Strip, terms: Terms, now: Moment) -> List<Finding> {
   claim result.is_empty() == rules.has_usable_report(strip, terms, now)
+  claim has_broken_limit(result)
+    == (rules.current_report(strip, now, terms.leg.at)?.surface == :closed)
   claim every finding: Finding {
     result.has(finding) == reasons.holds_of_reports(finding, strip, terms, now)
   }
@@ -64,6 +70,7 @@ fn report_findings(strip: Strip, terms: Terms, now: Moment) -> List<Finding> {
 
 fn weather_findings(strip: Strip, terms: Terms, direction: Direction) -> List<Finding> {
   claim result.is_empty() == rules.has_flyable_weather(strip, terms, direction)
+  claim has_broken_limit(result) == rules.weather_breaks_a_limit(strip, terms, direction)
   claim every finding: Finding {
     result.has(finding) == reasons.holds_of_weather(finding, strip, terms, direction)
   }
@@ -87,6 +94,7 @@ fn weather_findings(strip: Strip, terms: Terms, direction: Direction) -> List<Fi
 }
 
 fn table_findings(strip: Strip, terms: Terms, direction: Direction) -> List<Finding> {
+  claim not has_broken_limit(result)
   claim every finding: Finding {
     result.has(finding) == reasons.holds_of_corrections(finding, strip, terms, direction)
   }

@@ -52,8 +52,15 @@ pub fn Finding.breaks_a_limit(self) -> Bool {
   }
 }
 
+pub spec fn has_broken_limit(findings: [Finding]) -> Bool {
+  any finding in findings { finding.breaks_a_limit() }
+}
+
 // A broken limit settles the matter, whatever else is unknown.
 pub fn verdict_on(findings: [Finding]) -> Verdict {
+  claim (result == :within_limits) == findings.is_empty()
+  claim (result == :outside_limits) == has_broken_limit(findings)
+
   if findings.is_empty() { return :within_limits }
   if findings.any(finding => finding.breaks_a_limit()) { return :outside_limits }
   :insufficient_information

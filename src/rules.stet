@@ -1,5 +1,5 @@
-// What it takes for a flight to pass, stated for the proofs. None of this is run, and it takes no
-// figure from the code that it judges.
+// What it takes for a flight to get each verdict, stated for the proofs. None of this is run, and
+// it takes no figure from the code that it judges.
 import ./figures
 import ./interpolation { Ratio }
 import ./plan { Leg, Phase, Plan, Terms }
@@ -149,4 +149,39 @@ pub spec fn leg_passes(plan: Plan, now: Moment, phase: Phase, payload_kg: Int) -
 
 pub spec fn flight_passes(plan: Plan, now: Moment, payload_kg: Int) -> Bool {
   leg_passes(plan, now, :landing, payload_kg) and leg_passes(plan, now, :departure, payload_kg)
+}
+
+pub spec fn weather_breaks_a_limit(strip: Strip, terms: Terms, direction: Direction) -> Bool {
+  valid_weather(terms.leg) is not none and not has_flyable_weather(strip, terms, direction)
+}
+
+pub spec fn Attempt.breaks_a_limit_at_any_load(self) -> Bool {
+  opaque
+
+  (@plan.pilot_approvals is not none and not is_approved(@plan, @terms().leg.at))
+    or (@report() is some(report) and report.surface == :closed)
+    or weather_breaks_a_limit(@plan.strip, @terms(), @direction)
+}
+
+// A limit only counts as broken on information that was supplied and is still good.
+pub spec fn Attempt.breaks_a_limit(self, payload_kg: Int) -> Bool {
+  opaque
+
+  @breaks_a_limit_at_any_load()
+    or payload_kg > @plan.aircraft.max_payload_kg
+    or (@terms().performance is some(tables) and @weight_kg(payload_kg) > tables.max_weight_kg)
+    or (@needed_m(payload_kg) is some(needed)
+      and @available_m() is some(available)
+      and not needed.is_at_most(available))
+}
+
+pub spec fn leg_breaks_a_limit(plan: Plan, now: Moment, phase: Phase, payload_kg: Int) -> Bool {
+  every direction in permitted_directions(plan, phase) {
+    Attempt { plan, now, phase, direction }.breaks_a_limit(payload_kg)
+  }
+}
+
+pub spec fn flight_breaks_a_limit(plan: Plan, now: Moment, payload_kg: Int) -> Bool {
+  leg_breaks_a_limit(plan, now, :landing, payload_kg)
+    or leg_breaks_a_limit(plan, now, :departure, payload_kg)
 }

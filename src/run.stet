@@ -1,7 +1,7 @@
 // A run is the landing or the departure, in one direction.
 import ./conditions { standing_findings }
 import ./figures
-import ./findings { Compared, Finding, Reading }
+import ./findings { Compared, Finding, Reading, has_broken_limit }
 import ./interpolation { Ratio }
 import ./plan { Phase, Plan }
 import ./reasons
@@ -26,6 +26,7 @@ pub type Run {
   claim every finding: Finding {
     @standing_findings.has(finding) == reasons.holds_at_any_load(finding, @attempt)
   }
+  claim has_broken_limit(@standing_findings) == @attempt.breaks_a_limit_at_any_load()
   claim @unloaded_kg == @attempt.weight_kg(0)
   claim @max_payload_kg == @attempt.plan.aircraft.max_payload_kg
   claim @max_weight_kg == @attempt.terms().performance?.max_weight_kg
@@ -83,6 +84,7 @@ pub fn Run.passes(self, payload_kg: Int) -> Bool { @findings(payload_kg).is_empt
 // Everything that stands in the way of this run with this payload.
 pub fn Run.findings(self, payload_kg: Int) -> List<Finding> {
   claim result.is_empty() == @attempt.passes(payload_kg)
+  claim has_broken_limit(result) == @attempt.breaks_a_limit(payload_kg)
   claim every finding: Finding {
     result.has(finding) == reasons.holds(finding, @attempt, payload_kg)
   }

@@ -50,6 +50,7 @@ pub spec fn RunAssessment.describes(self, attempt: Attempt, payload_kg: Int) -> 
   opaque
 
   (@verdict == :within_limits) == attempt.passes(payload_kg)
+    and (@verdict == :outside_limits) == attempt.breaks_a_limit(payload_kg)
     and every finding: Finding {
       @findings.has(finding) == reasons.holds(finding, attempt, payload_kg)
     }
@@ -88,6 +89,10 @@ pub spec fn Restriction.applies(
 pub fn screen(plan: Plan, now: Moment) -> Assessment {
   claim result.payload_kg == plan.flight.payload_kg
   claim (result.verdict == :within_limits) == rules.flight_passes(plan, now, plan.flight.payload_kg)
+
+  // A flight that neither passes nor is known to break a limit has insufficient information.
+  claim (result.verdict == :outside_limits)
+    == rules.flight_breaks_a_limit(plan, now, plan.flight.payload_kg)
 
   // The limit passes, and nothing above it does. If there's no limit, nothing passes.
   claim if result.limit.payload_kg is some(limit) { rules.flight_passes(plan, now, limit) }
@@ -164,6 +169,7 @@ fn Choices.passes(self, payload_kg: Int) -> Bool {
 
 fn Choices.verdict(self, payload_kg: Int) -> Verdict {
   claim (result == :within_limits) == @allows(payload_kg)
+  claim (result == :outside_limits) == rules.leg_breaks_a_limit(@plan, @now, @phase, payload_kg)
 
   var best = Verdict.outside_limits
   for run in @runs { best = better(best, verdict_on(run.findings(payload_kg))) }
