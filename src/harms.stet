@@ -1,12 +1,29 @@
 // What must never happen, said of the plan and the answer alone, without the terms of rules.stet.
+import ./figures
 import ./plan { Leg, Performance, Phase, Plan }
 import ./rules
 import ./screening { Assessment, screen }
+import ./weather { Weather }
 
 // A dispatcher may act on either of these.
 spec fn offers(assessment: Assessment, payload_kg: Int) -> Bool {
   (assessment.verdict == :within_limits and assessment.payload_kg == payload_kg)
     or (assessment.limit.payload_kg is some(limit) and limit == payload_kg)
+}
+
+// A dispatcher may also load to one leg's own verdict, or to what that leg could carry.
+spec fn offers_on(assessment: Assessment, phase: Phase, payload_kg: Int) -> Bool {
+  offers(assessment, payload_kg) or any run in assessment.runs {
+    run.phase == phase
+      and ((run.verdict == :within_limits and assessment.payload_kg == payload_kg)
+        or (run.payload_limit_kg is some(limit) and limit == payload_kg))
+  }
+}
+
+proof fn offered_leg_passes(plan: Plan, now: Moment, phase: Phase, payload_kg: Int) {
+  claim if screen(plan, now) returns assessment and offers_on(assessment, phase, payload_kg) {
+    rules.leg_passes(plan, now, phase, payload_kg)
+  }
 }
 
 // Nobody is sent to a strip whose latest word is that it's closed, or whose latest word is stale,
@@ -55,5 +72,94 @@ proof fn passing_leg_is_charted(plan: Plan, now: Moment, phase: Phase, payload_k
 pub proof fn never_passes_above_the_limit(plan: Plan, now: Moment) {
   claim if screen(plan, now) returns assessment and assessment.verdict == :within_limits {
     assessment.limit.payload_kg is some(limit) and plan.flight.payload_kg <= limit
+  }
+}
+
+// What one leg could carry is never overweight or uncharted either, and never rests on a report
+// that's stale or says closed.
+pub proof fn never_a_bad_load_for_one_leg(plan: Plan, now: Moment, phase: Phase, payload_kg: Int) {
+  spec terms = plan.terms(phase)
+
+  claim if screen(plan, now) returns assessment and offers_on(assessment, phase, payload_kg) {
+    payload_kg <= plan.aircraft.max_payload_kg
+      and is_charted(plan, terms.leg, terms.performance, payload_kg)
+      and plan.strip.reports.size > 0
+      and every report in plan.strip.reports {
+        if every other in plan.strip.reports { other.observed_at <= report.observed_at } {
+          report.surface != :closed and now < report.expires_at and terms.leg.at < report.expires_at
+        }
+      }
+  }
+
+  offered_leg_passes(plan, now, phase, payload_kg)
+  passing_leg_is_charted(plan, now, phase, payload_kg)
+}
+
+// No pilot flies a leg without an approval for this strip and this aircraft at that time.
+pub proof fn never_with_an_unapproved_pilot(
+  plan: Plan,
+  now: Moment,
+  phase: Phase,
+  payload_kg: Int,
+) {
+  claim if screen(plan, now) returns assessment and offers_on(assessment, phase, payload_kg) {
+    plan.pilot_approvals is some(approvals) and any approval in approvals {
+      approval.strip == plan.strip.name
+        and approval.aircraft == plan.aircraft.model
+        and approval.valid_from <= plan.terms(phase).leg.at < approval.expires_at
+    }
+  }
+
+  offered_leg_passes(plan, now, phase, payload_kg)
+}
+
+// The pilot is never shown a forbidden direction, and a pass always shows a way in and a way out.
+pub proof fn never_in_a_forbidden_direction(plan: Plan, now: Moment, phase: Phase) {
+  spec permitted = plan.terms(phase).permitted
+
+  claim if screen(plan, now) returns assessment {
+    every run in assessment.runs {
+      if run.phase == phase {
+        not (permitted == :uphill and run.direction == :downhill)
+          and not (permitted == :downhill and run.direction == :uphill)
+      }
+    }
+  }
+
+  claim if screen(plan, now) returns assessment and assessment.verdict == :within_limits {
+    any run in assessment.runs { run.phase == phase and run.verdict == :within_limits }
+  }
+}
+
+// A one-way strip is never judged as if it could be flown the other way: a wind that's straight
+// behind the aircraft, and gusts over the operator's limit, grounds it.
+pub proof fn never_downwind_on_a_one_way_strip(
+  plan: Plan,
+  now: Moment,
+  phase: Phase,
+  payload_kg: Int,
+) {
+  spec terms = plan.terms(phase)
+
+  claim if screen(plan, now) returns assessment
+      and offers_on(assessment, phase, payload_kg)
+      and terms.leg.weather is some(weather) {
+    off_uphill = (weather.wind_from_deg - plan.strip.uphill_heading_deg).floor_mod(360)
+    if (terms.permitted == :uphill and off_uphill == 180)
+        or (terms.permitted == :downhill and off_uphill == 0) {
+      (weather.gust_kt else weather.wind_kt) <= terms.margins.max_tailwind_kt
+    }
+  }
+
+  offered_leg_passes(plan, now, phase, payload_kg)
+  if terms.leg.weather is some(weather) {
+    wind_from_behind(weather, figures.heading(plan.strip, :uphill))
+    wind_from_behind(weather, figures.heading(plan.strip, :downhill))
+  }
+}
+
+proof fn wind_from_behind(weather: Weather, heading: Int) {
+  claim if (weather.wind_from_deg - heading).floor_mod(360) == 180 {
+    figures.headwind(weather, heading) == -10 * (weather.gust_kt else weather.wind_kt)
   }
 }
