@@ -12,7 +12,7 @@ spec fn offers(assessment: Assessment, payload_kg: Int) -> Bool {
 }
 
 // A dispatcher may also load to one leg's own verdict, or to what that leg could carry.
-spec fn offers_on(assessment: Assessment, phase: Phase, payload_kg: Int) -> Bool {
+pub spec fn offers_on(assessment: Assessment, phase: Phase, payload_kg: Int) -> Bool {
   offers(assessment, payload_kg) or any run in assessment.runs {
     run.phase == phase
       and ((run.verdict == :within_limits and assessment.payload_kg == payload_kg)
@@ -20,7 +20,7 @@ spec fn offers_on(assessment: Assessment, phase: Phase, payload_kg: Int) -> Bool
   }
 }
 
-proof fn offered_leg_passes(plan: Plan, now: Moment, phase: Phase, payload_kg: Int) {
+pub proof fn offered_leg_passes(plan: Plan, now: Moment, phase: Phase, payload_kg: Int) {
   claim if screen(plan, now) returns assessment and offers_on(assessment, phase, payload_kg) {
     rules.leg_passes(plan, now, phase, payload_kg)
   }

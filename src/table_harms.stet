@@ -1,6 +1,6 @@
 // What must never be read from a table, said of its cells alone, without any formula.
 import ./interpolation { Neighbors, across_sheet, along_row, cell, neighbors, rises }
-import ./tables { Correction, DistanceTable, factor_at }
+import ./tables { Correction, DistanceTable, Point, Tenths, factor_at }
 
 // No other point lies on the way from the one at `index` to the value.
 spec fn is_beside(points: [Int], index: Int, value: Int) -> Bool {
@@ -28,6 +28,38 @@ pub proof fn never_beside_a_blank(grid: DistanceTable, kg: Int, feet: Int, celsi
   only_neighbors_are_beside(grid.temperatures_c, celsius)
 }
 
+pub spec fn cells_around_are_between(
+  grid: DistanceTable,
+  kg: Int,
+  feet: Int,
+  celsius: Int,
+  least: Int,
+  most: Int,
+) -> Bool {
+  every sheet: Int, row: Int, column: Int {
+    if is_beside(grid.weights_kg, sheet, kg)
+        and is_beside(grid.pressure_altitudes_ft, row, feet)
+        and is_beside(grid.temperatures_c, column, celsius)
+        and cell(grid, sheet, row, column) is some(meters) {
+      least <= meters <= most
+    }
+  }
+}
+
+// The bounds are in hundredths.
+pub spec fn factors_around_are_between(
+  correction: [Point],
+  tenths: Int,
+  least: Int,
+  most: Int,
+) -> Bool {
+  every index, point in correction {
+    if is_beside(correction.map(each => each.at.units), index, tenths) {
+      least <= point.factor.units <= most
+    }
+  }
+}
+
 // A distance is never below all the cells around it, or above them all. So at one of the table's
 // own points, it's the figure that the manual prints.
 pub proof fn never_beyond_its_cells(
@@ -38,17 +70,40 @@ pub proof fn never_beyond_its_cells(
   least: Int,
   most: Int,
 ) {
-  require every sheet: Int, row: Int, column: Int {
-    if is_beside(grid.weights_kg, sheet, kg)
-        and is_beside(grid.pressure_altitudes_ft, row, feet)
-        and is_beside(grid.temperatures_c, column, celsius)
-        and cell(grid, sheet, row, column) is some(meters) {
-      least <= meters <= most
-    }
-  }
+  require cells_around_are_between(grid, kg, feet, celsius, least, most)
 
   claim if grid.distance(kg, feet, celsius) returns found {
     least * found.denominator <= found.numerator <= most * found.denominator
+  }
+
+  distance_is_between(grid, kg, feet, celsius, least, most)
+}
+
+// The same goes for a slope's or a wind's factor.
+pub proof fn never_beyond_its_factors(correction: Correction, at: Tenths, least: Int, most: Int) {
+  require factors_around_are_between(correction, at.units, least, most)
+
+  claim if factor_at(correction, at) returns some(found) {
+    least * found.denominator <= 100 * found.numerator <= most * found.denominator
+  }
+
+  factor_is_between(correction, at.units, least, most)
+}
+
+// The rest are lemmas.
+
+pub proof fn distance_is_between(
+  grid: DistanceTable,
+  kg: Int,
+  feet: Int,
+  celsius: Int,
+  least: Int,
+  most: Int,
+) {
+  require cells_around_are_between(grid, kg, feet, celsius, least, most)
+
+  claim if interpolation.distance(grid, kg, feet, celsius) is some(exact) {
+    exact.bottom > 0 and least * exact.bottom <= exact.top <= most * exact.bottom
   }
 
   only_neighbors_are_beside(grid.weights_kg, kg)
@@ -66,26 +121,16 @@ pub proof fn never_beyond_its_cells(
   }
 }
 
-// The same goes for a slope's or a wind's factor, here in hundredths.
-pub proof fn never_beyond_its_factors(
-  correction: Correction,
-  at: tables.Tenths,
-  least: Int,
-  most: Int,
-) {
-  require every index, point in correction {
-    if is_beside(correction.map(each => each.at.units), index, at.units) {
-      least <= point.factor.units <= most
-    }
-  }
+pub proof fn factor_is_between(correction: Correction, tenths: Int, least: Int, most: Int) {
+  require factors_around_are_between(correction, tenths, least, most)
 
-  claim if factor_at(correction, at) returns some(found) {
-    least * found.denominator <= 100 * found.numerator <= most * found.denominator
+  claim if interpolation.factor(correction, tenths) is some(exact) {
+    exact.bottom > 0 and least * exact.bottom <= 100 * exact.top <= most * exact.bottom
   }
 
   points = correction.map(each => each.at.units)
-  only_neighbors_are_beside(points, at.units)
-  if neighbors(points, at.units) is some(near) {
+  only_neighbors_are_beside(points, tenths)
+  if neighbors(points, tenths) is some(near) {
     line_is_between(
       near,
       correction[near.below].factor.units,
