@@ -4,7 +4,9 @@
 // ranges below are far wider than any airstrip needs, and keep that arithmetic from overflowing.
 
 import json { Json }
-import ./interpolation { Neighbors, Ratio, is_on_axis, neighbors, rises }
+import ./interpolation {
+  Neighbors, Ratio, cell_on, grows_with_weight, is_on_axis, neighbors, rises,
+}
 import ./reasons
 
 pub type Kilograms = Int where 0 <= it <= 100_000
@@ -126,23 +128,35 @@ pub data DistanceTable is Json {
     has_shape(distances_m, weights_kg.size, pressure_altitudes_ft.size, temperatures_c.size),
     "distances_m needs a cell for each weight, pressure altitude and temperature",
     // That would be a slip in copying the table, and could make a heavy load look safe.
-    never_falls(distances_m), "distances_m can't get shorter as the weight rises"
+    never_falls(distances_m, pressure_altitudes_ft.size, temperatures_c.size),
+    "distances_m can't get shorter as the weight rises"
 
 fn has_shape(cells: [List<List<Meters?>>], sheets: Int, rows: Int, columns: Int) -> Bool {
   cells.size == sheets
     and cells.all(sheet => sheet.size == rows and sheet.all(row => row.size == columns))
 }
 
-fn never_falls(cells: [List<List<Meters?>>]) -> Bool {
-  var longest = Map<(Int, Int), Meters>()
-  for sheet in cells {
-    for row, distances in sheet {
-      for column, cell in distances {
-        distance = cell else continue
-        if longest.get((row, column)) is some(lighter) and distance < lighter { return false }
-        longest[(row, column)] = distance
-      }
+fn never_falls(cells: [List<List<Meters?>>], rows: Int, columns: Int) -> Bool {
+  every row in 0..rows {
+    every column in 0..columns { never_falls_at(cells, row, column) }
+  }
+}
+
+fn never_falls_at(cells: [List<List<Meters?>>], row: Int, column: Int) -> Bool {
+  claim result == grows_with_weight(cells, row, column)
+
+  var longest = 0
+  for done, sheet in cells {
+    invariant grows_with_weight(cells[..done], row, column)
+    invariant every earlier in cells[..done] { (cell_on(earlier, row, column) else 0) <= longest }
+    invariant longest == 0 or any earlier in cells[..done] {
+      cell_on(earlier, row, column) is some(meters) and meters == longest
     }
+
+    distances = sheet.get(row) else continue
+    some(some(distance)) = distances.get(column) else continue
+    if distance < longest { return false }
+    longest = distance
   }
 
   true

@@ -1,0 +1,186 @@
+// A dispatcher takes "limit" to mean that any less will do too.
+import ./figures
+import ./interpolation { Neighbors, Ratio, across_sheet, along_row, cell, neighbors, rises }
+import ./plan { Phase, Plan }
+import ./rules { Attempt }
+import ./screening { screen }
+import ./strip { Direction }
+import ./table_harms { factor_is_between }
+import ./tables { DistanceTable }
+
+// A payload under the limit is never outside limits, though it may be too light for the tables.
+pub proof fn never_outside_limits_under_the_limit(plan: Plan, now: Moment) {
+  claim if screen(plan, now) returns assessment
+      and assessment.limit.payload_kg is some(limit)
+      and plan.flight.payload_kg <= limit {
+    assessment.verdict != :outside_limits
+  }
+
+  // The same goes for what one leg could carry.
+  claim if screen(plan, now) returns assessment {
+    every run in assessment.runs {
+      if run.payload_limit_kg is some(limit) and plan.flight.payload_kg <= limit {
+        run.verdict != :outside_limits
+      }
+    }
+  }
+
+  prove every phase: Phase, direction: Direction, limit: Int {
+    attempt = Attempt { plan, now, phase, direction }
+    if attempt.passes(limit) and plan.flight.payload_kg <= limit {
+      not attempt.breaks_a_limit(plan.flight.payload_kg)
+    }
+  } by {
+    less_breaks_no_limit(Attempt { plan, now, phase, direction }, plan.flight.payload_kg, limit)
+  }
+}
+
+proof fn less_breaks_no_limit(attempt: Attempt, less_kg: Int, more_kg: Int) {
+  require less_kg <= more_kg, attempt.passes(more_kg)
+
+  claim not attempt.breaks_a_limit(less_kg)
+
+  strip = attempt.plan.strip
+  prove not attempt.breaks_a_limit_at_any_load()
+  if attempt.terms().performance is some(tables)
+      and attempt.terms().leg.weather is some(weather)
+      and attempt.factor() is some(factor)
+      and attempt.available_m() is some(available) {
+    headwind = figures.headwind(weather, figures.heading(strip, attempt.direction))
+    prove factor.top >= 0 by {
+      factor_is_between(tables.slope_factors, figures.slope(strip, attempt.direction), 0, 1000)
+      factor_is_between(tables.wind_factors, headwind, 0, 1000)
+    }
+
+    feet = figures.pressure_altitude(strip, weather)
+    (lighter_kg, heavier_kg) = (attempt.weight_kg(less_kg), attempt.weight_kg(more_kg))
+    if interpolation.distance(tables.distances, lighter_kg, feet, weather.temperature_c)
+          is some(lighter)
+        and interpolation.distance(tables.distances, heavier_kg, feet, weather.temperature_c)
+          is some(heavier) {
+      distance_grows(tables.distances, lighter_kg, heavier_kg, feet, weather.temperature_c)
+      prove attempt.needed_m(more_kg) == heavier.times(factor)
+      prove attempt.needed_m(less_kg) == lighter.times(factor)
+      less_fits(lighter, heavier, factor, available)
+    }
+  }
+}
+
+proof fn less_fits(less: Ratio, more: Ratio, factor: Ratio, length_m: Int) {
+  require less.bottom > 0, more.bottom > 0, less.top * more.bottom <= more.top * less.bottom
+  require factor.top >= 0, more.times(factor).is_at_most(length_m)
+
+  claim less.times(factor).is_at_most(length_m)
+
+  mul_monotonic(less.top * more.bottom, more.top * less.bottom, factor.top)
+  mul_monotonic(more.top * factor.top, length_m * more.bottom * factor.bottom, less.bottom)
+}
+
+proof fn distance_grows(grid: DistanceTable, less_kg: Int, more_kg: Int, feet: Int, celsius: Int) {
+  require less_kg <= more_kg
+
+  claim if interpolation.distance(grid, less_kg, feet, celsius) is some(less)
+      and interpolation.distance(grid, more_kg, feet, celsius) is some(more) {
+    less.bottom > 0 and more.bottom > 0 and less.top * more.bottom <= more.top * less.bottom
+  }
+
+  if neighbors(grid.weights_kg, less_kg) is some(less)
+      and neighbors(grid.weights_kg, more_kg) is some(more)
+      and neighbors(grid.pressure_altitudes_ft, feet) is some(rows)
+      and neighbors(grid.temperatures_c, celsius) is some(columns)
+      and across_sheet(grid, less.below, rows, columns) is some(a)
+      and across_sheet(grid, less.above, rows, columns) is some(b)
+      and across_sheet(grid, more.below, rows, columns) is some(c)
+      and across_sheet(grid, more.above, rows, columns) is some(d) {
+    neighbors_are_in_order(grid.weights_kg, less_kg, more_kg)
+    sheet_grows(grid, less.below, less.above, rows, columns)
+    sheet_grows(grid, more.below, more.above, rows, columns)
+    if less.above <= more.below {
+      sheet_grows(grid, less.above, more.below, rows, columns)
+      later_line_is_higher(less, a, b, more, c, d)
+    } else {
+      mul_monotonic(less.offset, more.offset, (b - a) * less.width)
+    }
+
+    mul_monotonic(
+      less.line(a, b) * more.width,
+      more.line(c, d) * less.width,
+      rows.width * columns.width,
+    )
+  }
+}
+
+proof fn later_line_is_higher(first: Neighbors, a: Int, b: Int, later: Neighbors, c: Int, d: Int) {
+  require a <= b <= c <= d, 0 <= first.offset < first.width, 0 <= later.offset < later.width
+
+  claim first.line(a, b) * later.width <= later.line(c, d) * first.width
+
+  mul_monotonic(first.line(a, b), b * first.width, later.width)
+  mul_monotonic(b * later.width, later.line(c, d), first.width)
+}
+
+proof fn neighbors_are_in_order(points: [Int], smaller: Int, larger: Int) {
+  require rises(points), smaller <= larger
+
+  claim if neighbors(points, smaller) is some(less) and neighbors(points, larger) is some(more) {
+    less.above <= more.below
+      or (less == Neighbors { ..more, offset: less.offset } and less.offset <= more.offset)
+  }
+}
+
+proof fn sheet_grows(
+  grid: DistanceTable,
+  lighter: Int,
+  heavier: Int,
+  rows: Neighbors,
+  columns: Neighbors,
+) {
+  require lighter <= heavier, 0 <= rows.offset < rows.width, 0 <= columns.offset < columns.width
+
+  claim if across_sheet(grid, lighter, rows, columns) is some(less)
+      and across_sheet(grid, heavier, rows, columns) is some(more) {
+    less <= more
+  }
+
+  row_grows(grid, lighter, heavier, rows.below, columns)
+  row_grows(grid, lighter, heavier, rows.above, columns)
+  if along_row(grid, lighter, rows.below, columns) is some(from)
+      and along_row(grid, lighter, rows.above, columns) is some(to)
+      and along_row(grid, heavier, rows.below, columns) is some(higher_from)
+      and along_row(grid, heavier, rows.above, columns) is some(higher_to) {
+    line_grows(rows, from, to, higher_from, higher_to)
+  }
+}
+
+proof fn row_grows(grid: DistanceTable, lighter: Int, heavier: Int, row: Int, columns: Neighbors) {
+  require lighter <= heavier, 0 <= columns.offset < columns.width
+
+  claim if along_row(grid, lighter, row, columns) is some(less)
+      and along_row(grid, heavier, row, columns) is some(more) {
+    less <= more
+  }
+
+  cell_grows(grid, lighter, heavier, row, columns.below)
+  cell_grows(grid, lighter, heavier, row, columns.above)
+  if cell(grid, lighter, row, columns.below) is some(from)
+      and cell(grid, lighter, row, columns.above) is some(to)
+      and cell(grid, heavier, row, columns.below) is some(higher_from)
+      and cell(grid, heavier, row, columns.above) is some(higher_to) {
+    line_grows(columns, from, to, higher_from, higher_to)
+  }
+}
+
+proof fn cell_grows(grid: DistanceTable, lighter: Int, heavier: Int, row: Int, column: Int) {
+  require lighter <= heavier
+
+  claim if cell(grid, lighter, row, column) is some(less)
+      and cell(grid, heavier, row, column) is some(more) {
+    less <= more
+  }
+}
+
+proof fn line_grows(near: Neighbors, from: Int, to: Int, higher_from: Int, higher_to: Int) {
+  require 0 <= near.offset < near.width, from <= higher_from, to <= higher_to
+
+  claim near.line(from, to) <= near.line(higher_from, higher_to)
+}
