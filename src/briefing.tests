@@ -1,4 +1,4 @@
-import ./findings { Reading }
+import ./findings { Compared, Reading }
 import ./samples { example, local, morning }
 import ./screening { screen }
 
@@ -44,4 +44,72 @@ test "a wind beyond the table is called by its side" {
     == "tailwind of 10.5 kt is beyond the table"
   expect describe_finding(:wind_off_table(Reading { actual: 21 }))
     == "headwind of 21.0 kt is beyond the table"
+}
+
+test "a flight outside limits shows each direction, and every condition that ties" {
+  var plan = example()
+  plan.strip.landing_direction = :either
+  plan.aircraft.max_payload_kg = 631
+  plan.flight.payload_kg = 650
+  expect briefing(screen(plan, morning())) == """
+    OUTSIDE LIMITS with a payload of 650 kg
+    Payload limit: 631 kg. At 632 kg:
+      - landing uphill: payload of 632 kg is over the aircraft's maximum of 631 kg
+      - landing uphill: needs 561 m with margins, and only 560 m is available
+      - departure downhill: payload of 632 kg is over the aircraft's maximum of 631 kg
+
+    landing uphill: outside limits
+      weighs 2900 kg, needs 563 m of 560 m, could carry 631 kg
+      - payload of 650 kg is over the aircraft's maximum of 631 kg
+      - needs 563 m with margins, and only 560 m is available
+
+    landing downhill: outside limits
+      weighs 2900 kg
+      - slope of -8.0% is beyond the table
+      - payload of 650 kg is over the aircraft's maximum of 631 kg
+
+    departure downhill: outside limits
+      weighs 2890 kg, needs 546 m of 560 m, could carry 631 kg
+      - payload of 650 kg is over the aircraft's maximum of 631 kg
+
+    This is a planning check. The decision is the pilot's.
+
+    """
+}
+
+test "a broken limit is worded with the figure and the limit the right way round" {
+  expect describe_finding(:tailwind(Compared { actual: 5.1, limit: 5 }))
+    == "tailwind of 5.1 kt is over the limit of 5.0 kt"
+  expect describe_finding(:crosswind(Compared { actual: 13, limit: 12 }))
+    == "crosswind of 13.0 kt is over the limit of 12.0 kt"
+  expect describe_finding(:visibility(Compared { actual: 800, limit: 5000 }))
+    == "visibility of 800 m is under the minimum of 5000 m"
+  expect describe_finding(:cloud_base(Compared { actual: 300, limit: 500 }))
+    == "cloud base of 300 ft is under the minimum of 500 ft"
+  expect describe_finding(:max_weight(Compared { actual: 3201, limit: 3200 }))
+    == "weight of 3201 kg is over the aircraft's maximum of 3200 kg"
+}
+
+test "a value beyond the distance table is called by its axis" {
+  expect describe_finding(:altitude_off_table(Reading { actual: 8030 }))
+    == "pressure altitude of 8030 ft is beyond the table"
+  expect describe_finding(:temperature_off_table(Reading { actual: -2 }))
+    == "temperature of -2 C is beyond the table"
+  expect describe_finding(:weight_off_table(Reading { actual: 1999 }))
+    == "weight of 1999 kg is beyond the table"
+}
+
+test describe_finding {
+  :strip_closed           => "the strip is reported closed"
+  :pilot_not_approved     => "the pilot isn't approved for this strip and aircraft at that time"
+  :time_has_passed        => "the planned time has already passed"
+  :no_pilot_approvals     => "the pilot's approvals weren't supplied"
+  :no_report              => "there is no strip report"
+  :reports_conflict       => "the newest strip reports have the same time, and disagree"
+  :report_dated_in_future => "the newest strip report is dated in the future"
+  :no_weather             => "there is no weather"
+  :weather_not_valid      => "the weather isn't valid at the planned time"
+  :no_tables              => "there are no performance tables"
+  :no_surface_factor      => "the operator has no factor for the reported surface"
+  :blank_table_cell       => "the table is blank at this weight, altitude and temperature"
 }

@@ -10,3 +10,10 @@ test "verdicts are ranked, with the unknown in the middle" {
   expect better(good, bad) == good and better(bad, good) == good
   expect worse(good, bad) == bad and worse(bad, good) == bad
 }
+
+test "a finding's figures are named in its JSON" {
+  expect json.encode(Finding.tailwind(Compared { actual: 5.1, limit: 5 }))
+    == `{"condition":"tailwind","actual":5.1,"limit":5.0}`
+  expect json.encode(Finding.weight_off_table(Reading { actual: 1999 }))
+    == `{"condition":"weight_off_table","actual":1999}`
+}

@@ -43,6 +43,12 @@ test "a slip in a plan is refused, with its place" {
     (`"payload_kg": 600`, `"payload_kg": 600.5`, "flight.payload_kg"),
     (`"crew_kg": 90,`, "", "crew_kg"),
     ("1.43", "0.43", "operator.landing.distance_factor"),
+    (`"wet": 1.3`, `"wet": 0.99`, "operator.landing.surface_factors.wet"),
+    (`"dry": 1,`, `"dry": 0.99,`, "operator.landing.surface_factors.dry"),
+    (`"dry": 1,`, `"soft": 0.99,`, "operator.landing.surface_factors.soft"),
+    ("Example Ridge", " ", "strip.name"),
+    ("2027-07-01", "2026-07-01", "expires_at has to be after valid_from"),
+    ("T11:00", "T09:00", "expires_at has to be after valid_from"),
     ("1.43", "1.434", "operator.landing.distance_factor"),
     (`"at": 12,`, `"at": -12,`, "aircraft.landing.slope_factors"),
     (`"at": 12,`, `"at": 120,`, "aircraft.landing.slope_factors[2]"),
@@ -51,4 +57,21 @@ test "a slip in a plan is refused, with its place" {
     ("T12:00:00+10:00", "T12:00:00", "strip.reports[0].expires_at"),
   )
   expect refusal(good, bad).contains(place)
+}
+
+test "each range is accepted up to its ends, and refused a step beyond" {
+  (field, usual, under, least, most, over) = each(
+    ("crew_kg", "90", "-1", "0", "100000", "100001"),
+    ("length_m", "560", "0", "1", "10000", "10001"),
+    ("elevation_ft", "5200", "-2001", "-2000", "20000", "20001"),
+    ("temperature_c", "18", "-61", "-60", "60", "61"),
+    ("qnh_hpa", "1013", "849", "850", "1100", "1101"),
+    ("wind_kt", "2", "-1", "0", "200", "201"),
+    ("wind_from_deg", "320", "-1", "0", "360", "361"),
+    ("slope_percent", "8", "-0.1", "0", "100", "100.1"),
+    ("factor", "0.85", "0", "0.01", "10", "10.01"),
+  )
+  key = "\"{field}\": "
+  expect refusal(key + usual, key + each(least, most)) == "accepted"
+  expect refusal(key + usual, key + each(under, over)).contains(field)
 }

@@ -55,6 +55,8 @@ test "a table with a slip in it is refused" {
     ("[4000,8000]", "[8000,4000]", "pressure_altitudes_ft needs"),
     ("[10,30]", "[]", "temperatures_c needs"),
     ("[260,300]", "[260]", "a cell for each"),
+    (",[260,300]", "", "a cell for each"),
+    ("[2000,3000,3500]", "[2000,3000]", "a cell for each"),
     ("[400,480]", "[400,48]", "can't get shorter"),
     ("[[300,340],[400,480]],[[400,450]", "[[null,340],[400,480]],[[199,450]", "can't get shorter"),
   )
