@@ -3,7 +3,7 @@
 import ./findings { Verdict }
 import ./plan { Leg, Margins, Performance, Plan }
 import ./samples { example, local, morning }
-import ./screening { screen }
+import ./screening { Assessment, screen }
 import ./strip { Permitted, Report, Surface }
 import ./tables { Point, Tenths }
 
@@ -106,9 +106,10 @@ fn checks(plan: Plan, side: Side, is_uphill: Bool, payload: Int) -> List<Bool?> 
   all
 }
 
-fn model_verdict(plan: Plan, payload: Int) -> Verdict {
+// The landing, and then the departure.
+fn sides(plan: Plan) -> List<Side> {
   Plan { flight, aircraft, operator, strip, .. } = plan
-  sides = [
+  [
     Side {
       leg: flight.landing,
       performance: aircraft.landing,
@@ -122,8 +123,11 @@ fn model_verdict(plan: Plan, payload: Int) -> Verdict {
       permitted: strip.departure_direction,
     },
   ]
+}
+
+fn model_verdict(plan: Plan, payload: Int) -> Verdict {
   var is_certain = true
-  for side in sides {
+  for side in sides(plan) {
     var ways = List<List<Bool?>>()
     if side.permitted != :downhill { ways.push(checks(plan, side, true, payload)) }
     if side.permitted != :uphill { ways.push(checks(plan, side, false, payload)) }
@@ -132,6 +136,34 @@ fn model_verdict(plan: Plan, payload: Int) -> Verdict {
   }
 
   if is_certain { :within_limits } else { :insufficient_information }
+}
+
+// Each permitted run's own verdict, and what it could carry.
+fn model_runs(plan: Plan) -> List<(Verdict, Int?)> {
+  var runs = List<(Verdict, Int?)>()
+  for side in sides(plan) {
+    for is_uphill in [true, false] {
+      if side.permitted == if is_uphill { Permitted.downhill } else { Permitted.uphill } {
+        continue
+      }
+
+      var greatest: Int? = none
+      for payload in reverse 0..=plan.aircraft.max_payload_kg {
+        if checks(plan, side, is_uphill, payload).all(it => it == true) {
+          greatest = payload
+          break
+        }
+      }
+
+      way = checks(plan, side, is_uphill, plan.flight.payload_kg)
+      var verdict = Verdict.insufficient_information
+      if way.all(it => it == true) { verdict = :within_limits }
+      if way.has(false) { verdict = :outside_limits }
+      runs.push((verdict, greatest))
+    }
+  }
+
+  runs
 }
 
 // A variation is scaled from a byte into a range where the answer can go either way.
@@ -144,7 +176,10 @@ type Change =
   | max_payload(u8)
   | report(observed: u8, lasts: u8, surface: Surface, usable: u8?)
   | approval_ends(u8)
+  | leave_out(Gap)
   | leg(is_landing: Bool, LegChange)
+
+type Gap = approvals | reports | landing_tables | departure_wet_factor | landing_cell
 
 type LegChange = fuel(u8) | time(u8) | air(u8, u8) | wind(u8, u8, u8?) | view(u8, u8) | no_weather
 
@@ -170,6 +205,13 @@ fn apply(edit plan: Plan, change: Change) {
     }
     :approval_ends(n) => if edit plan.pilot_approvals is some(approvals) {
       approvals[0].expires_at = local("12:00") - 15m * (n % 16)
+    }
+    :leave_out(:approvals) => plan.pilot_approvals = none
+    :leave_out(:reports) => plan.strip.reports = []
+    :leave_out(:landing_tables) => plan.aircraft.landing = none
+    :leave_out(:departure_wet_factor) => plan.operator.departure.surface_factors.wet = none
+    :leave_out(:landing_cell) => if edit plan.aircraft.landing is some(performance) {
+      performance.distances.distances_m[2][1][1] = none
     }
     :leg(true, leg_change) => apply_to_leg(edit plan.flight.landing, leg_change)
     :leg(false, leg_change) => apply_to_leg(edit plan.flight.departure, leg_change)
@@ -200,7 +242,13 @@ fn apply_to_leg(edit leg: Leg, change: LegChange) {
 }
 
 fn expect_agreement(take plan: Plan) {
-  limit = screen(plan, morning()).limit
+  Assessment { limit, runs, .. } = screen(plan, morning())
+  expected_runs = model_runs(plan)
+  expect runs.size == expected_runs.size
+  for index, (verdict, could_carry) in expected_runs {
+    expect runs[index].verdict == verdict and runs[index].payload_limit_kg == could_carry
+  }
+
   var greatest: Int? = none
   for payload in 0..=plan.aircraft.max_payload_kg {
     if model_verdict(plan, payload) == :within_limits { greatest = payload }
@@ -234,5 +282,21 @@ test "screening agrees with the model on a two-way strip, with the wind all arou
   from = u8(each(0..12) * 3 + 1)
   apply(edit plan, :leg(true, :wind(from, 7, 2)))
   apply(edit plan, :leg(false, :wind(36 - from, 9, none)))
+  expect_agreement(plan)
+}
+
+test "screening agrees with the model when a gap meets a broken limit" {
+  var plan = example()
+  apply(
+    edit plan,
+    each(
+      Change.length(80),
+      :length(0),
+      :max_payload(100),
+      :approval_ends(15),
+      :leg(false, :view(0, 0)),
+    ),
+  )
+  apply(edit plan, :leave_out(each(Gap.all)))
   expect_agreement(plan)
 }

@@ -103,3 +103,32 @@ test "a direction that's no use anyway isn't what sets the limit" {
   expect assessment.runs.map(run => run.payload_limit_kg) == [631, none, 688]
   expect assessment.limit.set_by == [on_landing(a_meter_short)]
 }
+
+test "both directions of a leg are named when they tie" {
+  assessment = screen_after(plan => {
+    plan.strip.landing_direction = :either
+    plan.strip.slope_percent = 0
+    plan.strip.length_m = 2000
+    if edit plan.aircraft.landing is some(performance) { performance.max_weight_kg = 3000 }
+  })
+
+  over = on_landing(:max_weight(Compared { actual: 3001, limit: 3000 }))
+  expect assessment.limit.set_by == [over, Restriction { ..over, direction: :downhill }]
+}
+
+test "a blank cell can set the limit, at the last weight that has a figure" {
+  assessment = screen_after(plan => if edit plan.aircraft.landing is some(performance) {
+    performance.distances.distances_m[2][1][1] = none
+  })
+
+  expect assessment.verdict == :insufficient_information
+  expect assessment.limit
+    == Limit { payload_kg: 350, stopped_at_kg: 351, set_by: [on_landing(:blank_table_cell)] }
+}
+
+test "a limit of 0 kg is still a limit" {
+  expect screen_after(plan => plan.flight.landing.fuel_kg += 631).limit
+    == Limit { payload_kg: 0, stopped_at_kg: 1, set_by: [on_landing(a_meter_short)] }
+  expect screen_after(plan => plan.flight.landing.fuel_kg += 632).limit
+    == Limit { payload_kg: none, stopped_at_kg: 0, set_by: [on_landing(a_meter_short)] }
+}
