@@ -188,9 +188,7 @@ spec fn Choices.is_stopped_by(
 // Why this leg can't take `payload_kg`, if it can't. A run that can't even take the flight's limit
 // isn't what sets it, so it's left out.
 fn Choices.restrictions(self, payload_kg: Int, limit_kg: Kilograms?) -> List<Restriction> {
-  claim if not @allows(payload_kg)
-      and @runs.size > 0
-      and (if limit_kg is some(limit) { @allows(limit) }) {
+  claim if not @allows(payload_kg) and (if limit_kg is some(limit) { @allows(limit) }) {
     result.size > 0
   }
 
@@ -235,7 +233,7 @@ fn find_limit(landing: Choices, departure: Choices, max_payload_kg: Kilograms) -
     }
   }
 
-  claim if landing.runs.size > 0 and departure.runs.size > 0 and every kg: Int {
+  claim if every kg: Int {
     if kg > max_payload_kg { not landing.allows(kg) }
   } {
     result.set_by.size > 0
@@ -281,6 +279,15 @@ fn greatest_payload(max_payload_kg: Kilograms, passes: pure fn(Int) -> Bool) -> 
   none
 }
 
+fn run_limit(run: Run, max_payload_kg: Kilograms) -> Kilograms? {
+  claim if result is some(limit) { run.attempt.passes(limit) }
+  claim every kg: Int {
+    if (result else -1) < kg <= max_payload_kg { not run.attempt.passes(kg) }
+  }
+
+  greatest_payload(max_payload_kg, kg => run.passes(kg))
+}
+
 fn assess(run: Run, payload_kg: Kilograms, max_payload_kg: Kilograms) -> RunAssessment {
   claim result.phase == run.phase and result.direction == run.direction
   claim if max_payload_kg == run.attempt.plan.aircraft.max_payload_kg {
@@ -295,7 +302,7 @@ fn assess(run: Run, payload_kg: Kilograms, max_payload_kg: Kilograms) -> RunAsse
     weight_kg: run.weight_kg(payload_kg),
     required_m: run.required_m(payload_kg),
     available_m: run.available_m(),
-    payload_limit_kg: greatest_payload(max_payload_kg, kg => run.passes(kg)),
+    payload_limit_kg: run_limit(run, max_payload_kg),
     findings,
   }
 }
