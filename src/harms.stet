@@ -59,7 +59,7 @@ pub proof fn never_overweight_or_uncharted(plan: Plan, now: Moment, payload_kg: 
   }
 
   passing_leg_is_charted(plan, now, :landing, payload_kg)
-  passing_leg_is_charted(plan, now, :departure, payload_kg)
+  passing_leg_is_charted(plan, now, :departure, payload_kg)  // Both legs have to pass.
 }
 
 proof fn passing_leg_is_charted(plan: Plan, now: Moment, phase: Phase, payload_kg: Int) {
@@ -91,6 +91,7 @@ pub proof fn never_a_bad_load_for_one_leg(plan: Plan, now: Moment, phase: Phase,
       }
   }
 
+  // A leg that's offered passes, and one that passes is charted.
   offered_leg_passes(plan, now, phase, payload_kg)
   passing_leg_is_charted(plan, now, phase, payload_kg)
 }

@@ -129,6 +129,8 @@ proof fn product_fits(
 
   corrections = best.slope * slope.bottom * (best.wind * wind.bottom)
   factors = corrections * (best.surface * margin)
+
+  // Multiply the bounds together one at a time, and then cancel the denominators.
   product_grows(best.slope * slope.bottom, 100 * slope.top, best.wind * wind.bottom, 100 * wind.top)
   product_grows(corrections, 10_000 * slope.top * wind.top, best.surface * margin, surface * margin)
   product_grows(best.meters * base.bottom, base.top, factors, 10_000 * top)

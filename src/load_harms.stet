@@ -48,8 +48,9 @@ proof fn less_breaks_no_limit(attempt: Attempt, less_kg: Int, more_kg: Int) {
       and attempt.available_m() is some(available) {
     headwind = figures.headwind(weather, figures.heading(strip, attempt.direction))
     prove factor.top >= 0 by {
-      factor_is_between(tables.slope_factors, figures.slope(strip, attempt.direction), 0, 1000)
+      // Neither correction is negative.
       factor_is_between(tables.wind_factors, headwind, 0, 1000)
+      factor_is_between(tables.slope_factors, figures.slope(strip, attempt.direction), 0, 1000)
     }
 
     feet = figures.pressure_altitude(strip, weather)
@@ -59,8 +60,10 @@ proof fn less_breaks_no_limit(attempt: Attempt, less_kg: Int, more_kg: Int) {
         and interpolation.distance(tables.distances, heavier_kg, feet, weather.temperature_c)
           is some(heavier) {
       distance_grows(tables.distances, lighter_kg, heavier_kg, feet, weather.temperature_c)
-      prove attempt.needed_m(more_kg) == heavier.times(factor)
+
+      // The factor is the same at both weights.
       prove attempt.needed_m(less_kg) == lighter.times(factor)
+      prove attempt.needed_m(more_kg) == heavier.times(factor)
       less_fits(lighter, heavier, factor, available)
     }
   }
@@ -72,7 +75,6 @@ proof fn less_fits(less: Ratio, more: Ratio, factor: Ratio, length_m: Int) {
 
   claim less.times(factor).is_at_most(length_m)
 
-  mul_monotonic(less.top * more.bottom, more.top * less.bottom, factor.top)
   mul_monotonic(more.top * factor.top, length_m * more.bottom * factor.bottom, less.bottom)
 }
 
@@ -98,8 +100,6 @@ proof fn distance_grows(grid: DistanceTable, less_kg: Int, more_kg: Int, feet: I
     if less.above <= more.below {
       sheet_grows(grid, less.above, more.below, rows, columns)
       later_line_is_higher(less, a, b, more, c, d)
-    } else {
-      mul_monotonic(less.offset, more.offset, (b - a) * less.width)
     }
 
     mul_monotonic(
@@ -114,9 +114,6 @@ proof fn later_line_is_higher(first: Neighbors, a: Int, b: Int, later: Neighbors
   require a <= b <= c <= d, 0 <= first.offset < first.width, 0 <= later.offset < later.width
 
   claim first.line(a, b) * later.width <= later.line(c, d) * first.width
-
-  mul_monotonic(first.line(a, b), b * first.width, later.width)
-  mul_monotonic(b * later.width, later.line(c, d), first.width)
 }
 
 proof fn neighbors_are_in_order(points: [Int], smaller: Int, larger: Int) {
@@ -144,12 +141,6 @@ proof fn sheet_grows(
 
   row_grows(grid, lighter, heavier, rows.below, columns)
   row_grows(grid, lighter, heavier, rows.above, columns)
-  if along_row(grid, lighter, rows.below, columns) is some(from)
-      and along_row(grid, lighter, rows.above, columns) is some(to)
-      and along_row(grid, heavier, rows.below, columns) is some(higher_from)
-      and along_row(grid, heavier, rows.above, columns) is some(higher_to) {
-    line_grows(rows, from, to, higher_from, higher_to)
-  }
 }
 
 proof fn row_grows(grid: DistanceTable, lighter: Int, heavier: Int, row: Int, columns: Neighbors) {
@@ -162,12 +153,6 @@ proof fn row_grows(grid: DistanceTable, lighter: Int, heavier: Int, row: Int, co
 
   cell_grows(grid, lighter, heavier, row, columns.below)
   cell_grows(grid, lighter, heavier, row, columns.above)
-  if cell(grid, lighter, row, columns.below) is some(from)
-      and cell(grid, lighter, row, columns.above) is some(to)
-      and cell(grid, heavier, row, columns.below) is some(higher_from)
-      and cell(grid, heavier, row, columns.above) is some(higher_to) {
-    line_grows(columns, from, to, higher_from, higher_to)
-  }
 }
 
 proof fn cell_grows(grid: DistanceTable, lighter: Int, heavier: Int, row: Int, column: Int) {
@@ -177,10 +162,4 @@ proof fn cell_grows(grid: DistanceTable, lighter: Int, heavier: Int, row: Int, c
       and cell(grid, heavier, row, column) is some(more) {
     less <= more
   }
-}
-
-proof fn line_grows(near: Neighbors, from: Int, to: Int, higher_from: Int, higher_to: Int) {
-  require 0 <= near.offset < near.width, from <= higher_from, to <= higher_to
-
-  claim near.line(from, to) <= near.line(higher_from, higher_to)
 }

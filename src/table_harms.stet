@@ -127,18 +127,6 @@ pub proof fn factor_is_between(correction: Correction, tenths: Int, least: Int, 
   claim if interpolation.factor(correction, tenths) is some(exact) {
     exact.bottom > 0 and least * exact.bottom <= 100 * exact.top <= most * exact.bottom
   }
-
-  points = correction.map(each => each.at.units)
-  only_neighbors_are_beside(points, tenths)
-  if neighbors(points, tenths) is some(near) {
-    line_is_between(
-      near,
-      correction[near.below].factor.units,
-      correction[near.above].factor.units,
-      least,
-      most,
-    )
-  }
 }
 
 proof fn only_neighbors_are_beside(points: [Int], value: Int) {
@@ -194,11 +182,6 @@ proof fn row_is_between(
   claim if along_row(grid, sheet, row, columns) is some(top) {
     least * columns.width <= top <= most * columns.width
   }
-
-  if cell(grid, sheet, row, columns.below) is some(cooler)
-      and cell(grid, sheet, row, columns.above) is some(hotter) {
-    line_is_between(columns, cooler, hotter, least, most)
-  }
 }
 
 proof fn sheet_is_between(
@@ -219,8 +202,4 @@ proof fn sheet_is_between(
 
   row_is_between(grid, sheet, rows.below, columns, least, most)
   row_is_between(grid, sheet, rows.above, columns, least, most)
-  if along_row(grid, sheet, rows.below, columns) is some(lower)
-      and along_row(grid, sheet, rows.above, columns) is some(higher) {
-    line_is_between(rows, lower, higher, least * columns.width, most * columns.width)
-  }
 }

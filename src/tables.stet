@@ -147,7 +147,6 @@ fn never_falls_at(cells: [List<List<Meters?>>], row: Int, column: Int) -> Bool {
 
   var longest = 0
   for done, sheet in cells {
-    invariant grows_with_weight(cells[..done], row, column)
     invariant every earlier in cells[..done] { (cell_on(earlier, row, column) else 0) <= longest }
     invariant longest == 0 or any earlier in cells[..done] {
       cell_on(earlier, row, column) is some(meters) and meters == longest
@@ -186,8 +185,6 @@ pub fn DistanceTable.distance(self, weight_kg: Int, altitude_ft: Int, celsius: I
   prove if exact is some(ratio) {
     ratio.bottom
       == weight.neighbors().width * altitude.neighbors().width * temperature.neighbors().width
-  } by {
-    unfold interpolation.distance(self, weight_kg, altitude_ft, celsius)
   }
 
   lighter = blend_sheet(@distances_m[weight.low], altitude, temperature) else fail Miss.blank_cell
