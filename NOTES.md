@@ -19,6 +19,7 @@
    and the answer says why.
 5. A flight never passes on missing information, or with a pilot who isn't approved for it.
 6. Rounding never makes a distance look shorter than the tables and margins make it.
+7. Taking load off a flight or a leg that passes never puts it outside limits.
 
 ## Other rules that a user would notice
 - Anything with an `expires_at` is good up to that moment, but not at it.
@@ -30,6 +31,9 @@
 - A table's top weight or a blank cell can be what sets the payload limit.
 - When no payload passes, for any reason, there's no limit, which differs from a limit of 0 kg.
 - A figure that's exactly at a limit passes. Conditions that tie for the limit are all named.
+- A distance is worked out only once its report, weather and factors are all known. If the table
+  then has no figure, only the first cause is named: altitude, temperature, weight or a blank cell.
+- A direction that can't take the payload limit itself isn't named as setting it.
 - A gust counts toward a tailwind or a crosswind, and earns no headwind. Each is rounded to the
   worse tenth of a knot. There's no way to say that a wind is variable.
 - With no cloud, `cloud_base_ft` still needs a number, and any above the operator's minimum will do.

@@ -65,26 +65,63 @@ that the QNH is below 1013, or minus that above it.
 
 ## What's proved
 
-For every plan that gets an answer:
+These hold of the library's answer, for every plan that gets one.
+
+**The verdict**
 - It's within limits exactly when the landing and the departure each pass in a permitted direction,
   with that phase's own tables and margins. To pass, a leg needs an approved pilot, a current
   report, valid weather inside the operator's limits, weights inside the aircraft's, and a distance
   that fits before any rounding.
-- The payload limit passes in that sense, and no greater whole payload does. If there's no limit, no
-  payload passes. At least one restricting condition is always given.
-- There's no pass and no limit if the newest strip report says closed, or has expired at the time of
-  the check, the landing or the departure.
-- No distance or factor is read from beyond the edge of its table.
+- It's outside limits exactly when one leg is known to break a limit in every permitted direction.
+  Any other flight has insufficient information.
 
-src/rules.stet says what passing means, and src/harms.stet what must never happen.
+**The payload limit**
+- It passes, and no greater whole payload does. If there's no limit, no payload passes.
+- The conditions named for it are exactly those that fail one kilogram over it, on a leg that can't
+  take that kilogram, in a permitted direction that could take the limit. All that tie are named.
+- With no limit, they're those that stop a leg at the payload shown. There's always at least one.
+- A payload under the limit is never outside limits, though the tables may have no figure for it.
+
+**Each leg**
+- It's shown in each of its permitted directions, and in no other. Its verdict, its weight and its
+  conditions, with the figures that they quote, follow the same rules.
+- Its distance is the exact one, rounded up to a meter. The length beside it is the strip's, or the
+  current report's if that's shorter.
+- What it "could carry" passes in that direction, and no greater payload does. That says nothing of
+  the other leg.
+
+**The figures**
+- A distance or a factor is the exact linear interpolation of its table, and lies between the cells
+  around it. None is read from beyond an edge, or from beside a blank cell.
+- Going downhill reverses the slope and the heading, and each surface gets its own factor.
+- The wind is split by its angle to that heading, using the gust wherever that's worse. This takes a
+  list of cosines on trust, and that list is only tested.
+
+**What never happens.** No pass, limit or "could carry" figure is given for a leg with
+- a newest strip report that says closed, or has expired at the time of the check or of that leg,
+- a pilot who isn't approved for that strip and aircraft at that time,
+- a weight over the aircraft's maximum, or beyond its table,
+- a wind over the tailwind limit that's straight behind it on a one-way strip, or
+- a strip that's too short, with the operator's margins, even by the most favorable of the
+  neighboring cells and slope factors and of all the wind factors.
+
+The main claims are on `screen`, in src/screening.stet. Most of their terms are defined in
+src/rules.stet, reasons.stet, figures.stet and interpolation.stet. The files named `*harms.stet` say
+what must never happen, straight from the plan's own figures.
 
 ## What's only tested
 
-- The figures that those proofs start from: the values interpolated inside a table, the wind's
-  components, each direction's heading and slope, and the choice of a surface's factor.
-- Which of the two other verdicts a failing flight gets, which conditions are named, and the figures
-  shown for each leg.
-- Reading a plan, the printed answer and the exit codes.
+- The cosines, and so that a wind is rounded to the worse tenth of a knot. Every angle and speed is
+  tried.
+- Which payload the conditions are shown for when none passes, the order of the conditions, and that
+  none is named twice.
+- Reading a plan, the printed answer, its JSON and the exit codes.
 
-The tests use figures worked by hand, and compare verdicts and limits with a separate plain model.
-Ranges and the shape of tables are checked as a plan is read, and overflow is checked at run time.
+The tests use figures worked by hand, and compare the verdicts and limits of the flight and of each
+leg with a separate plain model.
+
+## What's checked at run time
+
+Ranges and the shape of tables are checked as a plan is read or built, and so is that distances
+don't fall as weight rises. The proofs rely on those checks. Overflow is checked too, so it isn't
+proved that every plan gets an answer. The widest tables and the largest factors are tested.
