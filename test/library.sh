@@ -1,5 +1,6 @@
 #!/bin/sh
-# Adds the library to a new program, as its users would, and calls it from there.
+# Adds the library to a new program, as its users would, and expects of it all that the command
+# can print.
 set -eu
 project=$(cd "$(dirname "$0")/.." && pwd)
 plan=$project/examples/plan.json
@@ -9,14 +10,21 @@ cd dispatch
 stet add "$project" highland/airstrip
 cat > src/main.stet <<'END'
 import io
+import json
 import time
-import highland/airstrip { Plan, screen }
+import highland/airstrip { Assessment, Plan, briefing, screen }
 
 fn main() {
   now = time.parse("2027-01-07T07:00:00+10:00") else panic("that's a time")
-  Console.print("{screen(Plan.from_json(io.read_stdin()), now).verdict}")
+  assessment: Assessment = screen(Plan.from_json(io.read_stdin()), now)
+  Console.print("{assessment.verdict}")
+  Console.print(briefing(assessment) + json.pretty(json.encode(assessment)))
 }
 END
 
 stet run < "$plan" > actual
-echo within_limits | diff - actual
+{
+  echo within_limits
+  "$PROGRAM" --now 2027-01-07T07:00:00+10:00 "$plan"
+  "$PROGRAM" --now 2027-01-07T07:00:00+10:00 --json "$plan"
+} | diff - actual
