@@ -32,15 +32,17 @@ insufficient information, 2 for input that it can't read, and 4 if the answer co
 
 ## The library
 
-    import ./plan { Plan }
-    import ./screening { screen }
+Add it to a Stet program with `stet add THIS_FOLDER highland/airstrip`.
 
-    fn payload_limit(plan_json: [u8], now: Moment) -> Int? {
-      screen(Plan.from_json(plan_json), now).limit.payload_kg
+    import highland/airstrip { Plan, screen }
+
+    fn is_within_limits(plan_json: [u8], now: Moment) -> Bool {
+      screen(Plan.from_json(plan_json), now).verdict == :within_limits
     }
 
-src/plan.stet has the input's types, and src/screening.stet the answer's. The library reads no file
-or clock.
+The answer's `limit` has the greatest payload and what sets it, and `briefing` puts it all in words.
+Go by the verdict, since a payload under the limit can still be too light for the tables.
+[airstrip.stet](airstrip.stet) lists all that a caller can use. The library reads no file or clock.
 
 ## A plan
 

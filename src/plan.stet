@@ -16,7 +16,7 @@ pub data Plan is Json {
 
 // Fails with a json.Error that says where and why. An unknown name is refused, since skipping a
 // misspelled "gust_kt" or "usable_length_m" could turn into a pass.
-pub fn Plan.from_json(source: [u8]) -> Plan { json.decode_strict<Plan>(source) }
+pub fn Plan.from_json(source: [u8]) -> Plan fails json.Error { json.decode_strict<Plan>(source) }
 
 pub data Aircraft {
   model: Name,
@@ -48,7 +48,7 @@ pub data Margins {
 
 pub data SurfaceFactors { dry: Margin? = none, wet: Margin? = none, soft: Margin? = none }
 
-pub fn SurfaceFactors.on(self, surface: Surface) -> Margin? {
+internal fn SurfaceFactors.on(self, surface: Surface) -> Margin? {
   claim result == figures.surface_factor(self, surface)
 
   match surface {
@@ -63,7 +63,7 @@ pub fn SurfaceFactors.on(self, surface: Surface) -> Margin? {
 pub data Approval { strip: Name, aircraft: Name, valid_from: Moment, expires_at: Moment }
   where valid_from < expires_at, "expires_at has to be after valid_from"
 
-pub fn Approval.covers(self, strip: Str, aircraft: Str, time: Moment) -> Bool {
+internal fn Approval.covers(self, strip: Str, aircraft: Str, time: Moment) -> Bool {
   @strip == strip and @aircraft == aircraft and @valid_from <= time < @expires_at
 }
 
@@ -77,7 +77,7 @@ pub type Phase is Json = landing | departure
 // The parts of a plan that differ between the landing and the departure.
 pub data Terms { leg: Leg, performance: Performance?, margins: Margins, permitted: Permitted }
 
-pub fn Plan.terms(self, phase: Phase) -> Terms {
+internal fn Plan.terms(self, phase: Phase) -> Terms {
   // The landing never borrows the departure's margins, tables or direction, nor the reverse.
   claim (result.leg, result.performance, result.margins, result.permitted)
     == if phase is :landing {

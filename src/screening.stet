@@ -1,4 +1,4 @@
-// The library's entry point: `screen` judges a plan, and finds its payload limit.
+// `screen` judges a plan, and finds its payload limit.
 import json { Json }
 import ./findings { Finding, Verdict, better, verdict_on, worse }
 import ./plan { Phase, Plan }
@@ -46,7 +46,7 @@ pub RunAssessment is Json { writes_null = true }
 
 // All that's shown for a run is true of that attempt. A dispatcher may load to its own limit, so
 // that has to pass, and be the greatest payload that does.
-pub spec fn RunAssessment.describes(self, attempt: Attempt, payload_kg: Int) -> Bool {
+internal spec fn RunAssessment.describes(self, attempt: Attempt, payload_kg: Int) -> Bool {
   opaque
 
   (@verdict == :within_limits) == attempt.passes(payload_kg)
@@ -69,7 +69,7 @@ pub spec fn RunAssessment.describes(self, attempt: Attempt, payload_kg: Int) -> 
 
 // The condition stops a permitted run at `stopped_at_kg`, and that leg has no other way to go. If
 // there's a limit, the same run passes with it, so it's the extra kilogram that stops the run.
-pub spec fn Restriction.applies(
+internal spec fn Restriction.applies(
   self,
   plan: Plan,
   now: Moment,

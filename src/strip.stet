@@ -12,7 +12,7 @@ pub type Direction is Json = uphill | downhill
 
 pub type Permitted = uphill | downhill | either
 
-pub fn Permitted.directions(self) -> List<Direction> {
+internal fn Permitted.directions(self) -> List<Direction> {
   match self {
     :uphill => [:uphill]
     :downhill => [:downhill]
@@ -31,7 +31,7 @@ pub data Strip is Json {
   reports: List<Report> = [],  // in any order
 }
 
-pub fn Strip.heading(self, direction: Direction) -> Degrees {
+internal fn Strip.heading(self, direction: Direction) -> Degrees {
   claim result == figures.heading(self, direction)
 
   match direction {
@@ -41,7 +41,7 @@ pub fn Strip.heading(self, direction: Direction) -> Degrees {
 }
 
 // The slope that an aircraft meets, which is negative going downhill.
-pub fn Strip.slope(self, direction: Direction) -> Tenths {
+internal fn Strip.slope(self, direction: Direction) -> Tenths {
   claim result.units == figures.slope(self, direction)
 
   match direction {
@@ -51,7 +51,7 @@ pub fn Strip.slope(self, direction: Direction) -> Tenths {
 }
 
 // A report can shorten the strip, but can't lengthen it.
-pub fn Strip.available_length(self, report: Report) -> Meters {
+internal fn Strip.available_length(self, report: Report) -> Meters {
   min(@length_m, report.usable_length_m else @length_m)
 }
 
@@ -78,7 +78,7 @@ pub spec fn is_in_force(report: Report, reports: [Report], now: Moment, time: Mo
 //
 // Only the newest report counts. If that one can't be used, an older one doesn't stand in for it,
 // since the newer one may have been made because the strip got worse.
-pub fn Strip.report_in_force(self, now: Moment, time: Moment) -> Report {
+internal fn Strip.report_in_force(self, now: Moment, time: Moment) -> Report {
   claim if succeeds {
     @reports.has(result) and is_in_force(result, @reports, now, time)
   }

@@ -165,7 +165,12 @@ fn never_falls_at(cells: [List<List<Meters?>>], row: Int, column: Int) -> Bool {
 pub type Miss = weight | pressure_altitude | temperature | blank_cell
 
 // Returns the distance in meters, or fails with a Miss.
-pub fn DistanceTable.distance(self, weight_kg: Int, altitude_ft: Int, celsius: Int) -> Fraction {
+internal fn DistanceTable.distance(
+  self,
+  weight_kg: Int,
+  altitude_ft: Int,
+  celsius: Int,
+) -> Fraction {
   spec exact = interpolation.distance(self, weight_kg, altitude_ft, celsius)
 
   claim if succeeds { exact == result.ratio() } else { exact is none }

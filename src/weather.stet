@@ -24,9 +24,9 @@ pub data Weather is Json {
   where valid_from < expires_at, "expires_at has to be after valid_from",
     (gust_kt else wind_kt) >= wind_kt, "gust_kt can't be below wind_kt"
 
-pub fn Weather.covers(self, time: Moment) -> Bool { @valid_from <= time < @expires_at }
+internal fn Weather.covers(self, time: Moment) -> Bool { @valid_from <= time < @expires_at }
 
-pub fn Weather.pressure_altitude(self, elevation_ft: Altitude) -> Int {
+internal fn Weather.pressure_altitude(self, elevation_ft: Altitude) -> Int {
   elevation_ft + (standard_pressure_hpa - @qnh_hpa) * feet_per_hpa
 }
 
@@ -42,7 +42,7 @@ pub const cosines: List<Int> = List.filled_by(360, degrees => {
 
 // Everything here leans against the flight. A gust counts toward a tailwind or a crosswind but
 // earns no headwind, and each part is rounded to the worse tenth of a knot.
-pub fn Weather.wind(self, heading: Degrees) -> Wind {
+internal fn Weather.wind(self, heading: Degrees) -> Wind {
   claim result.headwind_kt.units == figures.headwind(self, heading)
   claim result.crosswind_kt.units == figures.crosswind(self, heading)
 
