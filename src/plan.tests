@@ -75,3 +75,11 @@ test "each range is accepted up to its ends, and refused a step beyond" {
   expect refusal(key + usual, key + each(least, most)) == "accepted"
   expect refusal(key + usual, key + each(under, over)).contains(field)
 }
+
+test "a wind table that takes a tailwind as positive is refused" {
+  // With this table, gusts of 5 kt from behind would shorten the landing.
+  reversed = example_json()
+    .replace(`{ "at": -10, "factor": 1.4 }`, `{ "at": -20, "factor": 0.85 }`)
+    .replace(`{ "at": 20, "factor": 0.85 }`, `{ "at": 10, "factor": 1.4 }`)
+  expect Plan.from_json(reversed) fails json.Error { .. }
+}
