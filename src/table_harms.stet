@@ -1,5 +1,6 @@
 // What must never be read from a table, said of its cells alone, without any formula.
 import ./interpolation { Neighbors, across_sheet, along_row, cell, neighbors, rises }
+import ./plan { Performance }
 import ./tables { Correction, DistanceTable, Point, Tenths, factor_at }
 
 // No other point lies on the way from the one at `index` to the value.
@@ -88,6 +89,17 @@ pub proof fn never_beyond_its_factors(correction: Correction, at: Tenths, least:
   }
 
   factor_is_between(correction, at.units, least, most)
+}
+
+// A gust and rounding each take the least headwind. That's only safe if less headwind, or more
+// tailwind, never earns a smaller factor.
+pub proof fn never_helped_by_a_worse_wind(performance: Performance, worse: Tenths, better: Tenths) {
+  require worse <= better
+
+  claim if factor_at(performance.wind_factors, worse) returns some(longer)
+      and factor_at(performance.wind_factors, better) returns some(shorter) {
+    shorter.numerator * longer.denominator <= longer.numerator * shorter.denominator
+  }
 }
 
 // The rest are lemmas.
