@@ -40,7 +40,8 @@
 - Leaving out `pilot_approvals` is insufficient information. A list with no match is outside limits.
   An approval has to spell the strip's name and the aircraft's model exactly as the plan does.
 - A plan is refused if it has an unknown field, an operator's factor below 1, a table whose axes
-  don't rise, or a distance that gets shorter as the weight rises.
+  don't rise, a distance that gets shorter as the weight rises, or a wind factor that grows as the
+  headwind rises.
 - A plan is refused beyond these ranges, which keep the arithmetic exact: weights to 100,000 kg,
   lengths of 1 to 10,000 m, altitudes of -2,000 to 20,000 ft, -60 to 60 C, QNH of 850 to 1100 hPa,
   winds to 200 kt, slopes to 100%, corrections at -100 to 100, and factors of 0.01 to 10.

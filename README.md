@@ -98,6 +98,7 @@ These hold of the library's answer, for every plan that gets one.
 - Going downhill reverses the slope and the heading, and each surface gets its own factor.
 - The wind is split by its angle to that heading, using the gust wherever that's worse. This takes a
   list of cosines on trust, and that list is only tested.
+- Less headwind, or more tailwind, never gets a smaller wind factor.
 
 **What never happens.** No pass, limit or "could carry" figure is given for a leg with
 - a newest strip report that says closed, or has expired at the time of the check or of that leg,
@@ -125,5 +126,6 @@ leg with a separate plain model.
 ## What's checked at run time
 
 Ranges and the shape of tables are checked as a plan is read or built, and so is that distances
-don't fall as weight rises. The proofs rely on those checks. Overflow is checked too, so it isn't
+don't fall as weight rises, and that wind factors don't grow with the headwind. The proofs rely on
+those checks. Overflow is checked too, so it isn't
 proved that every plan gets an answer. The widest tables and the largest factors are tested.

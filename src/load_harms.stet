@@ -5,7 +5,7 @@ import ./plan { Phase, Plan }
 import ./rules { Attempt }
 import ./screening { screen }
 import ./strip { Direction }
-import ./table_harms { factor_is_between }
+import ./table_harms { factor_is_between, later_line_is_higher, neighbors_are_in_order }
 import ./tables { DistanceTable }
 
 // A payload under the limit is never outside limits, though it may be too light for the tables.
@@ -107,21 +107,6 @@ proof fn distance_grows(grid: DistanceTable, less_kg: Int, more_kg: Int, feet: I
       more.line(c, d) * less.width,
       rows.width * columns.width,
     )
-  }
-}
-
-proof fn later_line_is_higher(first: Neighbors, a: Int, b: Int, later: Neighbors, c: Int, d: Int) {
-  require a <= b <= c <= d, 0 <= first.offset < first.width, 0 <= later.offset < later.width
-
-  claim first.line(a, b) * later.width <= later.line(c, d) * first.width
-}
-
-proof fn neighbors_are_in_order(points: [Int], smaller: Int, larger: Int) {
-  require rises(points), smaller <= larger
-
-  claim if neighbors(points, smaller) is some(less) and neighbors(points, larger) is some(more) {
-    less.above <= more.below
-      or (less == Neighbors { ..more, offset: less.offset } and less.offset <= more.offset)
   }
 }
 

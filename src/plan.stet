@@ -3,7 +3,7 @@
 import json { Json }
 import ./figures
 import ./strip { Name, Permitted, Strip, Surface }
-import ./tables { Correction, DistanceTable, Factor, Kilograms }
+import ./tables { Correction, DistanceTable, Factor, Kilograms, never_rises }
 import ./weather { Knots, Weather }
 
 pub data Plan is Json {
@@ -32,6 +32,9 @@ pub data Performance {
   slope_factors: Correction,  // at a slope in percent, which is negative going downhill
   wind_factors: Correction,   // at a headwind in knots, which is negative for a tailwind
 }
+  // Gusts and rounding take the least headwind as the worst, so it has to be.
+  where never_rises(wind_factors),
+    "wind_factors can't grow as the headwind rises (a tailwind is negative)"
 
 pub data Operator { landing: Margins, departure: Margins }
 

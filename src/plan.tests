@@ -51,6 +51,7 @@ test "a slip in a plan is refused, with its place" {
     ("T11:00", "T09:00", "expires_at has to be after valid_from"),
     ("1.43", "1.434", "operator.landing.distance_factor"),
     (`"at": 12,`, `"at": -12,`, "aircraft.landing.slope_factors"),
+    (`"factor": 0.8 `, `"factor": 1.01 `, "wind_factors can't grow"),
     (`"at": 12,`, `"at": 120,`, "aircraft.landing.slope_factors[2]"),
     (`"surface": "wet"`, `"surface": "damp"`, "strip.reports[0].surface"),
     ("T12:00:00+10:00", "T06:00:00+10:00", "expires_at has to be after observed_at"),
@@ -69,7 +70,7 @@ test "each range is accepted up to its ends, and refused a step beyond" {
     ("wind_kt", "2", "-1", "0", "200", "201"),
     ("wind_from_deg", "320", "-1", "0", "360", "361"),
     ("slope_percent", "8", "-0.1", "0", "100", "100.1"),
-    ("factor", "0.85", "0", "0.01", "10", "10.01"),
+    ("factor", "1.2", "0", "0.01", "10", "10.01"),
   )
   key = "\"{field}\": "
   expect refusal(key + usual, key + each(least, most)) == "accepted"
@@ -82,4 +83,8 @@ test "a wind table that takes a tailwind as positive is refused" {
     .replace(`{ "at": -10, "factor": 1.4 }`, `{ "at": -20, "factor": 0.85 }`)
     .replace(`{ "at": 20, "factor": 0.85 }`, `{ "at": 10, "factor": 1.4 }`)
   expect Plan.from_json(reversed) fails json.Error { .. }
+}
+
+test "a wind table may give no credit for a headwind" {
+  expect refusal(`"factor": 0.85`, `"factor": 1`) == "accepted"
 }

@@ -1,7 +1,7 @@
 // What must never be read from a table, said of its cells alone, without any formula.
 import ./interpolation { Neighbors, across_sheet, along_row, cell, neighbors, rises }
 import ./plan { Performance }
-import ./tables { Correction, DistanceTable, Point, Tenths, factor_at }
+import ./tables { Correction, DistanceTable, Point, Tenths, factor_at, never_rises }
 
 // No other point lies on the way from the one at `index` to the value.
 spec fn is_beside(points: [Int], index: Int, value: Int) -> Bool {
@@ -100,6 +100,8 @@ pub proof fn never_helped_by_a_worse_wind(performance: Performance, worse: Tenth
       and factor_at(performance.wind_factors, better) returns some(shorter) {
     shorter.numerator * longer.denominator <= longer.numerator * shorter.denominator
   }
+
+  factor_falls(performance.wind_factors, worse.units, better.units)
 }
 
 // The rest are lemmas.
@@ -141,6 +143,26 @@ pub proof fn factor_is_between(correction: Correction, tenths: Int, least: Int, 
   }
 }
 
+proof fn factor_falls(correction: Correction, smaller: Int, larger: Int) {
+  require never_rises(correction), smaller <= larger
+
+  claim if interpolation.factor(correction, smaller) is some(first)
+      and interpolation.factor(correction, larger) is some(later) {
+    later.top * first.bottom <= first.top * later.bottom
+  }
+
+  points = correction.map(point => point.at.units)
+  if neighbors(points, smaller) is some(first) and neighbors(points, larger) is some(later) {
+    neighbors_are_in_order(points, smaller, larger)
+    (a, b) = (correction[first.below].factor.units, correction[first.above].factor.units)
+    (c, d) = (correction[later.below].factor.units, correction[later.above].factor.units)
+
+    // Turned upside down, the factors rise.
+    if first.above <= later.below { later_line_is_higher(first, -a, -b, later, -c, -d) }
+    prove later.line(c, d) * first.width <= first.line(a, b) * later.width
+  }
+}
+
 proof fn only_neighbors_are_beside(points: [Int], value: Int) {
   require rises(points)
 
@@ -153,6 +175,28 @@ proof fn only_neighbors_are_beside(points: [Int], value: Int) {
       if is_beside(points, index, value) { index == near.below or index == near.above }
     }
   }
+}
+
+pub proof fn neighbors_are_in_order(points: [Int], smaller: Int, larger: Int) {
+  require rises(points), smaller <= larger
+
+  claim if neighbors(points, smaller) is some(less) and neighbors(points, larger) is some(more) {
+    less.above <= more.below
+      or (less == Neighbors { ..more, offset: less.offset } and less.offset <= more.offset)
+  }
+}
+
+pub proof fn later_line_is_higher(
+  first: Neighbors,
+  a: Int,
+  b: Int,
+  later: Neighbors,
+  c: Int,
+  d: Int,
+) {
+  require a <= b <= c <= d, 0 <= first.offset < first.width, 0 <= later.offset < later.width
+
+  claim first.line(a, b) * later.width <= later.line(c, d) * first.width
 }
 
 proof fn line_is_between(near: Neighbors, from: Int, to: Int, least: Int, most: Int) {

@@ -97,6 +97,14 @@ pub data Point { at: Tenths, factor: Factor } where -100 <= at <= 100, "must be 
 pub type Correction = List<Point>
   where is_rising(it.map(point => point.at.units)), "needs one or more points, in rising order"
 
+pub fn never_rises(correction: [Point]) -> Bool {
+  claim result == every j in 0..correction.size {
+    every i in 0..j { correction[i].factor >= correction[j].factor }
+  }
+
+  every i in 1..correction.size { correction[i - 1].factor >= correction[i].factor }
+}
+
 pub spec fn is_in_correction(correction: [Point], tenths: Int) -> Bool {
   correction.size > 0
     and correction[0].at.units <= tenths <= correction[correction.size - 1].at.units
