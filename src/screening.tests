@@ -132,3 +132,35 @@ test "a limit of 0 kg is still a limit" {
   expect screen_after(plan => plan.flight.landing.fuel_kg += 632).limit
     == Limit { payload_kg: none, stopped_at_kg: 0, set_by: [on_landing(a_meter_short)] }
 }
+
+test "tables that start above any load are blamed, and not the maximum payload" {
+  limit = screen_after(plan => plan.aircraft.empty_weight_kg = 190).limit
+  expect limit.payload_kg is none and limit.stopped_at_kg == 0
+  expect limit.set_by == [
+    on_landing(:weight_off_table(Reading { actual: 540 })),
+    on_departure(:weight_off_table(Reading { actual: 530 })),
+  ]
+}
+
+test "a strip that's too short for any payload is blamed, and not a blank for light loads" {
+  assessment = screen_after(plan => {
+    plan.strip.length_m = 500
+    if edit plan.aircraft.landing is some(performance) {
+      performance.distances.distances_m[0][0][0] = none
+    }
+  })
+
+  // The first figure is 320.48 m, at 2,600 kg. With the margins, that's 514.7 m.
+  too_short = on_landing(:distance(Compared { actual: 515, limit: 500 }))
+  expect assessment.limit == Limit { payload_kg: none, stopped_at_kg: 350, set_by: [too_short] }
+}
+
+test "air that's beyond one leg's table is blamed, and not the other table's lower edge" {
+  assessment = screen_after(plan => {
+    plan.aircraft.empty_weight_kg = 1600
+    change_weather(edit plan.flight.landing, weather => weather.temperature_c = 31)
+  })
+
+  too_hot = on_landing(:temperature_off_table(Reading { actual: 31 }))
+  expect assessment.limit == Limit { payload_kg: none, stopped_at_kg: 60, set_by: [too_hot] }
+}
