@@ -185,3 +185,34 @@ pub spec fn flight_breaks_a_limit(plan: Plan, now: Moment, payload_kg: Int) -> B
   leg_breaks_a_limit(plan, now, :landing, payload_kg)
     or leg_breaks_a_limit(plan, now, :departure, payload_kg)
 }
+
+// All else is known, but the distance table has no figure for this payload.
+pub spec fn Attempt.is_off_table(self, payload_kg: Int) -> Bool {
+  opaque
+
+  @factor() is not none and @needed_m(payload_kg) is none
+}
+
+pub spec fn leg_is_off_table(plan: Plan, now: Moment, phase: Phase, payload_kg: Int) -> Bool {
+  any direction in permitted_directions(plan, phase) {
+    Attempt { plan, now, phase, direction }.is_off_table(payload_kg)
+  }
+}
+
+pub spec fn legs_off_table(plan: Plan, now: Moment, payload_kg: Int) -> Int {
+  opaque
+
+  Int(leg_is_off_table(plan, now, :landing, payload_kg))
+    + Int(leg_is_off_table(plan, now, :departure, payload_kg))
+}
+
+// Of the payloads that the aircraft may carry, the tables cover none for more legs than this one,
+// and no lighter one for as many.
+pub spec fn is_lightest_covered(plan: Plan, now: Moment, payload_kg: Int) -> Bool {
+  opaque
+
+  gaps = legs_off_table(plan, now, payload_kg)
+  0 <= payload_kg <= plan.aircraft.max_payload_kg
+    and every kg in 0..=plan.aircraft.max_payload_kg { legs_off_table(plan, now, kg) >= gaps }
+    and every kg in 0..payload_kg { legs_off_table(plan, now, kg) > gaps }
+}

@@ -108,6 +108,12 @@ pub fn screen(plan: Plan, now: Moment) -> Assessment {
       == restriction.applies(plan, now, result.limit.stopped_at_kg, result.limit.payload_kg)
   }
 
+  // With no limit, they're for the lightest payload that the tables cover. So neither a load that
+  // could be taken off nor a gap that more load would cross takes the blame.
+  claim if result.limit.payload_kg is none {
+    rules.is_lightest_covered(plan, now, result.limit.stopped_at_kg)
+  }
+
   // Each leg is shown in each of its permitted directions, with its own figures.
   claim result.runs.map(run => (run.phase, run.direction))
     == rules.permitted_directions(plan, :landing).map(direction => (Phase.landing, direction))
