@@ -82,6 +82,9 @@ These hold of the library's answer, for every plan that gets one.
 - The conditions named for it are exactly those that fail one kilogram over it, on a leg that can't
   take that kilogram, in a permitted direction that could take the limit. All that tie are named.
 - With no limit, they're those that stop a leg at the payload shown. There's always at least one.
+  That payload is the lightest, up to the aircraft's maximum, that both distance tables cover. Failing
+  that, it's the lightest that one covers, or else 0. A table is ignored while its leg lacks a
+  report, weather or a factor.
 - A payload under the limit is never outside limits, though the tables may have no figure for it.
 
 **Each leg**
@@ -116,8 +119,7 @@ what must never happen, straight from the plan's own figures.
 
 - The cosines, and so that a wind is rounded to the worse tenth of a knot. Every angle and speed is
   tried.
-- Which payload the conditions are shown for when none passes, the order of the conditions, and that
-  none is named twice.
+- The order of the conditions, and that none is named twice.
 - Reading a plan, the printed answer, its JSON and the exit codes.
 
 The tests use figures worked by hand, and compare the verdicts and limits of the flight and of each

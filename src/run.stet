@@ -73,10 +73,11 @@ pub fn Run.required_m(self, payload_kg: Int) -> Int? {
   basis.required_m(@weight_kg(payload_kg)) catch _ { return none }
 }
 
-// The least payload that isn't too light for the distance table.
-pub fn Run.lightest_payload_kg(self) -> Int {
-  basis = @basis else return 0
-  max(basis.distances.weights_kg[0] - @unloaded_kg, 0)
+// Whether all else is known, but the distance table has no figure for this payload.
+pub fn Run.is_off_table(self, payload_kg: Int) -> Bool {
+  claim result == @attempt.is_off_table(payload_kg)
+
+  @basis is not none and @required_m(payload_kg) is none
 }
 
 pub fn Run.passes(self, payload_kg: Int) -> Bool { @findings(payload_kg).is_empty() }

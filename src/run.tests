@@ -51,7 +51,8 @@ test "the aircraft's limits hold on a long strip" {
 test "a load that's too light for the table has no distance" {
   var plan = example()
   plan.aircraft.empty_weight_kg = 1600
-  expect landing(plan).lightest_payload_kg() == 50 and landing(plan).passes(50)
+  expect landing(plan).is_off_table(49) and not landing(plan).is_off_table(50)
+  expect landing(plan).passes(50)
   expect landing(plan).findings(49) == [:weight_off_table(Reading { actual: 1999 })]
   expect landing(plan).required_m(49) is none
 }

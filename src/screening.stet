@@ -21,7 +21,7 @@ pub data Limit {
   // The greatest payload that passes both legs. It's none if no payload is known to pass.
   payload_kg: Kilograms?,
   // The payload that `set_by` is about: one kilogram over the limit, or if there's no limit, the
-  // lightest that the tables cover.
+  // lightest that the tables cover, up to the aircraft's maximum. It's 0 if they cover none.
   stopped_at_kg: Int,
   set_by: List<Restriction>,  // There's more than one if conditions tie.
 }
@@ -173,6 +173,12 @@ fn Choices.passes(self, payload_kg: Int) -> Bool {
   @runs.any(run => run.passes(payload_kg))
 }
 
+fn Choices.is_off_table(self, payload_kg: Int) -> Bool {
+  claim result == rules.leg_is_off_table(@plan, @now, @phase, payload_kg)
+
+  @runs.any(run => run.is_off_table(payload_kg))
+}
+
 fn Choices.verdict(self, payload_kg: Int) -> Verdict {
   claim (result == :within_limits) == @allows(payload_kg)
   claim (result == :outside_limits) == rules.leg_breaks_a_limit(@plan, @now, @phase, payload_kg)
@@ -231,6 +237,14 @@ fn restrictions_on(run: Run, payload_kg: Int) -> List<Restriction> {
   findings.map(finding => Restriction { phase: run.phase, direction: run.direction, finding })
 }
 
+spec fn are_one_flight(landing: Choices, departure: Choices, max_payload_kg: Int) -> Bool {
+  landing.phase == :landing
+    and departure.phase == :departure
+    and departure.plan == landing.plan
+    and departure.now == landing.now
+    and max_payload_kg == landing.plan.aircraft.max_payload_kg
+}
+
 fn find_limit(landing: Choices, departure: Choices, max_payload_kg: Kilograms) -> Limit {
   claim if result.payload_kg is some(limit) { landing.allows(limit) and departure.allows(limit) }
   claim every kg: Int {
@@ -246,6 +260,10 @@ fn find_limit(landing: Choices, departure: Choices, max_payload_kg: Kilograms) -
   }
 
   claim if result.payload_kg is some(limit) { result.stopped_at_kg == limit + 1 }
+  claim if result.payload_kg is none and are_one_flight(landing, departure, max_payload_kg) {
+    rules.is_lightest_covered(landing.plan, landing.now, result.stopped_at_kg)
+  }
+
   claim every restriction: Restriction {
     result.set_by.has(restriction)
       == (landing.is_stopped_by(restriction, result.stopped_at_kg, result.payload_kg)
@@ -256,7 +274,7 @@ fn find_limit(landing: Choices, departure: Choices, max_payload_kg: Kilograms) -
   stopped_at_kg = if limit_kg is some(limit) {
     limit + 1
   } else {
-    max(landing.lightest_payload_kg(), departure.lightest_payload_kg())
+    lightest_covered(landing, departure, max_payload_kg)
   }
 
   Limit {
@@ -267,12 +285,34 @@ fn find_limit(landing: Choices, departure: Choices, max_payload_kg: Kilograms) -
   }
 }
 
-fn Choices.lightest_payload_kg(self) -> Int {
-  claim result >= 0
+// If no payload is on both legs' tables, this settles for one leg's, and then for 0.
+fn lightest_covered(landing: Choices, departure: Choices, max_payload_kg: Kilograms) -> Kilograms {
+  claim if are_one_flight(landing, departure, max_payload_kg) {
+    rules.is_lightest_covered(landing.plan, landing.now, result)
+  }
 
-  var lightest = 0
-  for run in @runs { lightest = max(lightest, run.lightest_payload_kg()) }
+  var lightest: Kilograms = 0, fewest_gaps = legs_off_table(landing, departure, 0)
+  for payload_kg in 1..max_payload_kg + 1 {
+    invariant lightest < payload_kg
+    invariant if are_one_flight(landing, departure, max_payload_kg) {
+      fewest_gaps == rules.legs_off_table(landing.plan, landing.now, lightest)
+        and every kg in 0..payload_kg {
+          rules.legs_off_table(landing.plan, landing.now, kg) >= fewest_gaps + Int(kg < lightest)
+        }
+    }
+
+    gaps = legs_off_table(landing, departure, payload_kg)
+    if gaps < fewest_gaps {
+      lightest = payload_kg
+      fewest_gaps = gaps
+    }
+  }
+
   lightest
+}
+
+fn legs_off_table(landing: Choices, departure: Choices, payload_kg: Int) -> Int {
+  Int(landing.is_off_table(payload_kg)) + Int(departure.is_off_table(payload_kg))
 }
 
 // This tries each whole kilogram from the top. Bisecting could miss the answer, since a table's
