@@ -164,3 +164,13 @@ test "air that's beyond one leg's table is blamed, and not the other table's low
   too_hot = on_landing(:temperature_off_table(Reading { actual: 31 }))
   expect assessment.limit == Limit { payload_kg: none, stopped_at_kg: 60, set_by: [too_hot] }
 }
+
+test "a report that has expired by the check isn't used for a leg that's past" {
+  var plan = example()
+  plan.strip.reports[0].surface = each(:wet, :closed)
+  assessment = screen(plan, local("12:00"))
+  expect assessment.verdict == :insufficient_information
+  for run in assessment.runs {
+    expect run.required_m is none and run.findings == [:time_has_passed, :report_expired]
+  }
+}
