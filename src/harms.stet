@@ -41,6 +41,17 @@ pub proof fn never_on_a_stale_or_closed_strip(plan: Plan, now: Moment, payload_k
   }
 }
 
+// Once every report has expired, the answer shows no distance or length, and no closure.
+pub proof fn never_quotes_an_expired_report(plan: Plan, now: Moment) {
+  require every report in plan.strip.reports { report.expires_at <= now }
+
+  claim if screen(plan, now) returns assessment {
+    every run in assessment.runs {
+      run.required_m is none and run.available_m is none and not run.findings.has(:strip_closed)
+    }
+  }
+}
+
 spec fn is_charted(plan: Plan, leg: Leg, performance: Performance?, payload_kg: Int) -> Bool {
   weight_kg = plan.aircraft.empty_weight_kg + plan.flight.crew_kg + leg.fuel_kg + payload_kg
   performance is some(tables)
