@@ -25,7 +25,8 @@
 - Anything with an `expires_at` is good up to that moment, but not at it.
 - If the newest report is dated in the future, or two newest reports disagree, the information is
   insufficient. An expired report that says closed also gives insufficient information.
-- A leg whose planned time has already passed gives insufficient information.
+- A leg whose planned time has already passed can't pass. Its weather and the pilot's approval are
+  still judged at the planned time, but a report has to be good at the time of the check too.
 - Beyond a table is insufficient information even on the helpful side, as with a stronger headwind
   or a lighter load. So a payload under the limit can fail to pass, by being too light for a table.
 - A table's top weight or a blank cell can be what sets the payload limit.

@@ -91,7 +91,7 @@ These hold of the library's answer, for every plan that gets one.
 - It's shown in each of its permitted directions, and in no other. Its verdict, its weight and its
   conditions, with the figures that they quote, follow the same rules.
 - Its distance is the exact one, rounded up to a meter. The length beside it is the strip's, or the
-  current report's if that's shorter.
+  current report's if that's shorter. Once every report has expired, neither is shown.
 - What it "could carry" passes in that direction, and no greater payload does. That says nothing of
   the other leg.
 

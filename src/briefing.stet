@@ -60,7 +60,7 @@ pub fn describe_finding(finding: Finding) -> Text {
     :no_report => "there is no strip report"
     :reports_conflict => "the newest strip reports have the same time, and disagree"
     :report_dated_in_future => "the newest strip report is dated in the future"
-    :report_expired => "the newest strip report has expired by the planned time"
+    :report_expired => "the newest strip report has expired, or will have by the planned time"
     :no_weather => "there is no weather"
     :weather_not_valid => "the weather isn't valid at the planned time"
     :no_tables => "there are no performance tables"

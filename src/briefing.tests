@@ -25,14 +25,14 @@ test "a flight with no limit shows no distance that rests on an expired report" 
   expect briefing(screen(plan, morning())) == """
     INSUFFICIENT INFORMATION with a payload of 600 kg
     No payload passes. At 0 kg:
-      - departure downhill: the newest strip report has expired by the planned time
+      - departure downhill: the newest strip report has expired, or will have by the planned time
 
     landing uphill: within limits
       weighs 2850 kg, needs 555 m of 560 m, could carry 631 kg
 
     departure downhill: insufficient information
       weighs 2840 kg
-      - the newest strip report has expired by the planned time
+      - the newest strip report has expired, or will have by the planned time
 
     This is a planning check. The decision is the pilot's.
 

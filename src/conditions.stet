@@ -28,7 +28,7 @@ pub fn standing_findings(
     + table_findings(plan.strip, terms, direction)
 }
 
-// Otherwise a stale plan could pass on a report that has expired since its planned time.
+// Otherwise a stale plan could pass on weather that has expired since its planned time.
 fn time_findings(time: Moment, now: Moment) -> List<Finding> {
   if time < now { [:time_has_passed] } else { [] }
 }

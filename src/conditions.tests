@@ -46,7 +46,9 @@ test "a report that expires on the ground covers only the landing" {
 
 test "a stale plan can't lean on a report that has since expired" {
   expect standing_findings(example(), local("08:30"), :landing, :uphill) == []
-  expect standing_findings(example(), local("13:00"), :landing, :uphill) == [:time_has_passed]
+  expect standing_findings(example(), local("11:59"), :landing, :uphill) == [:time_has_passed]
+  expect standing_findings(example(), local("13:00"), :landing, :uphill)
+    == [:time_has_passed, :report_expired]
 }
 
 test "weather for another time isn't used" {

@@ -61,7 +61,7 @@ fn checks(plan: Plan, side: Side, is_uphill: Bool, payload: Int) -> List<Bool?> 
   strip = plan.strip
   weight = plan.aircraft.empty_weight_kg + plan.flight.crew_kg + leg.fuel_kg + payload
   report = strip.reports.first_where(it => {
-    it.observed_at <= morning()
+    it.observed_at <= morning() < it.expires_at
       and leg.at < it.expires_at
       and strip.reports.all(other => other == it or other.observed_at < it.observed_at)
   })

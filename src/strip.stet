@@ -67,9 +67,9 @@ pub data Report {
 // Why no report can be relied on.
 pub type ReportProblem = missing | conflicting | dated_in_future | expired
 
-// Whether a report had been made by `now`, is still good at `time`, and has no rival.
+// Whether a report had been made by `now`, is good both then and at `time`, and has no rival.
 pub spec fn is_in_force(report: Report, reports: [Report], now: Moment, time: Moment) -> Bool {
-  report.observed_at <= now
+  report.observed_at <= now < report.expires_at
     and time < report.expires_at
     and every other in reports { other == report or other.observed_at < report.observed_at }
 }
@@ -95,6 +95,6 @@ internal fn Strip.report_in_force(self, now: Moment, time: Moment) -> Report {
   }
 
   if newest.observed_at > now { fail ReportProblem.dated_in_future }
-  if newest.expires_at <= time { fail ReportProblem.expired }
+  if newest.expires_at <= max(now, time) { fail ReportProblem.expired }
   newest
 }
