@@ -19,10 +19,10 @@ prints
       - landing uphill: needs 561 m with margins, and only 560 m is available
 
     landing uphill: within limits
-      weighs 2850 kg, needs 555 m of 560 m, could carry 631 kg
+      weighs 2850 kg, needs 555 m of 560 m, this leg alone could carry 631 kg
 
     departure downhill: within limits
-      weighs 2840 kg, needs 527 m of 560 m, could carry 688 kg
+      weighs 2840 kg, needs 527 m of 560 m, this leg alone could carry 688 kg
 
     This is a planning check. The decision is the pilot's.
 

@@ -19,6 +19,8 @@ table describe_verdict(verdict: Verdict) -> Str {
 fn describe_limit(limit: Limit) -> Text {
   var text = if limit.payload_kg is some(payload_kg) {
     "Payload limit: {payload_kg} kg. At {limit.stopped_at_kg} kg:\n"
+  } else if limit.stopped_at_kg > 0 {
+    "No payload passes. At {limit.stopped_at_kg} kg, as the tables don't cover less:\n"
   } else {
     "No payload passes. At {limit.stopped_at_kg} kg:\n"
   }
@@ -38,7 +40,7 @@ fn describe_run(run: RunAssessment) -> Text {
     text += ", needs {required} m of {available} m"
   }
 
-  if run.payload_limit_kg is some(limit) { text += ", could carry {limit} kg" }
+  if run.payload_limit_kg is some(limit) { text += ", this leg alone could carry {limit} kg" }
   text += "\n"
   for finding in run.findings { text += "  - {describe_finding(finding)}\n" }
   text

@@ -9,10 +9,10 @@ test "a flight that passes" {
       - landing uphill: needs 561 m with margins, and only 560 m is available
 
     landing uphill: within limits
-      weighs 2850 kg, needs 555 m of 560 m, could carry 631 kg
+      weighs 2850 kg, needs 555 m of 560 m, this leg alone could carry 631 kg
 
     departure downhill: within limits
-      weighs 2840 kg, needs 527 m of 560 m, could carry 688 kg
+      weighs 2840 kg, needs 527 m of 560 m, this leg alone could carry 688 kg
 
     This is a planning check. The decision is the pilot's.
 
@@ -28,11 +28,34 @@ test "a flight with no limit shows no distance that rests on an expired report" 
       - departure downhill: the newest strip report has expired, or will have by the planned time
 
     landing uphill: within limits
-      weighs 2850 kg, needs 555 m of 560 m, could carry 631 kg
+      weighs 2850 kg, needs 555 m of 560 m, this leg alone could carry 631 kg
 
     departure downhill: insufficient information
       weighs 2840 kg
       - the newest strip report has expired, or will have by the planned time
+
+    This is a planning check. The decision is the pilot's.
+
+    """
+}
+
+test "legs that pass with no payload in common aren't read as a limit for the flight" {
+  var plan = example()
+  if edit plan.aircraft.landing is some(performance) {
+    performance.distances.weights_kg = [3000, 3100, 3200]
+  }
+
+  expect briefing(screen(plan, morning())) == """
+    INSUFFICIENT INFORMATION with a payload of 600 kg
+    No payload passes. At 750 kg, as the tables don't cover less:
+      - departure downhill: needs 583 m with margins, and only 560 m is available
+
+    landing uphill: insufficient information
+      weighs 2850 kg, this leg alone could carry 896 kg
+      - weight of 2850 kg is beyond the table
+
+    departure downhill: within limits
+      weighs 2840 kg, needs 527 m of 560 m, this leg alone could carry 688 kg
 
     This is a planning check. The decision is the pilot's.
 
@@ -59,7 +82,7 @@ test "a flight outside limits shows each direction, and every condition that tie
       - departure downhill: payload of 632 kg is over the aircraft's maximum of 631 kg
 
     landing uphill: outside limits
-      weighs 2900 kg, needs 563 m of 560 m, could carry 631 kg
+      weighs 2900 kg, needs 563 m of 560 m, this leg alone could carry 631 kg
       - payload of 650 kg is over the aircraft's maximum of 631 kg
       - needs 563 m with margins, and only 560 m is available
 
@@ -69,7 +92,7 @@ test "a flight outside limits shows each direction, and every condition that tie
       - payload of 650 kg is over the aircraft's maximum of 631 kg
 
     departure downhill: outside limits
-      weighs 2890 kg, needs 546 m of 560 m, could carry 631 kg
+      weighs 2890 kg, needs 546 m of 560 m, this leg alone could carry 631 kg
       - payload of 650 kg is over the aircraft's maximum of 631 kg
 
     This is a planning check. The decision is the pilot's.
