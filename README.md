@@ -67,7 +67,8 @@ that the QNH is below 1013, or minus that above it.
 
 ## What's proved
 
-These hold of the library's answer, for every plan that gets one.
+Every plan that's accepted gets an answer: `screen` always ends, and never overflows or panics. The
+rest is about that answer.
 
 **The verdict**
 - It's within limits exactly when the landing and the departure each pass in a permitted direction,
@@ -129,5 +130,4 @@ leg with a separate plain model.
 
 Ranges and the shape of tables are checked as a plan is read or built, and so is that distances
 don't fall as weight rises, and that wind factors don't grow with the headwind. The proofs rely on
-those checks. Overflow is checked too, so it isn't
-proved that every plan gets an answer. The widest tables and the largest factors are tested.
+those checks.

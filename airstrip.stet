@@ -14,6 +14,8 @@ import ./src/weather
 pub fn screen(plan: Plan, now: Moment) -> Assessment {
   // So all that's proved of that answer holds of this one.
   claim result == screening.screen(plan, now)
+  claim never panics
+  claim terminates
 
   screening.screen(plan, now)
 }

@@ -3,11 +3,15 @@ import ./conditions { standing_findings }
 import ./figures
 import ./findings { Compared, Finding, Reading, has_broken_limit }
 import ./interpolation { Ratio }
-import ./plan { Phase, Plan }
+import ./plan { Margin, Phase, Plan }
 import ./reasons
 import ./rules { Attempt }
 import ./strip { Direction }
+import ./table_harms { distance_is_between }
 import ./tables { DistanceTable, Fraction, Kilograms, Meters, factor_at }
+
+// A payload to try, which may be a kilogram over the largest that a plan can give.
+pub type Payload = Int where 0 <= it <= 100_001
 
 // All that doesn't depend on the payload is worked out once, so that many payloads can be tried.
 pub type Run {
@@ -31,6 +35,7 @@ pub type Run {
   claim @max_payload_kg == @attempt.plan.aircraft.max_payload_kg
   claim @max_weight_kg == @attempt.terms().performance?.max_weight_kg
   claim if @basis is some(basis) { basis.is_for(@attempt) } else { @attempt.factor() is none }
+  claim if @basis is some(basis) { basis.factor.is_at_most(10_000) }
   claim if @basis is none { @standing_findings.size > 0 }
 
 pub fn Run.new(plan: Plan, now: Moment, phase: Phase, direction: Direction) -> Run {
@@ -49,7 +54,7 @@ pub fn Run.new(plan: Plan, now: Moment, phase: Phase, direction: Direction) -> R
   }
 }
 
-pub fn Run.weight_kg(self, payload_kg: Int) -> Int {
+pub fn Run.weight_kg(self, payload_kg: Payload) -> Int {
   claim result == @attempt.weight_kg(payload_kg)
 
   @unloaded_kg + payload_kg
@@ -66,7 +71,7 @@ pub fn Run.available_m(self) -> Meters? {
 }
 
 // Returns none if the tables or the reports don't give the distance.
-pub fn Run.required_m(self, payload_kg: Int) -> Int? {
+pub fn Run.required_m(self, payload_kg: Payload) -> Int? {
   claim @attempt.shows_distance(payload_kg, result)
 
   basis = try @basis
@@ -74,16 +79,16 @@ pub fn Run.required_m(self, payload_kg: Int) -> Int? {
 }
 
 // Whether all else is known, but the distance table has no figure for this payload.
-pub fn Run.is_off_table(self, payload_kg: Int) -> Bool {
+pub fn Run.is_off_table(self, payload_kg: Payload) -> Bool {
   claim result == @attempt.is_off_table(payload_kg)
 
   @basis is not none and @required_m(payload_kg) is none
 }
 
-pub fn Run.passes(self, payload_kg: Int) -> Bool { @findings(payload_kg).is_empty() }
+pub fn Run.passes(self, payload_kg: Payload) -> Bool { @findings(payload_kg).is_empty() }
 
 // Everything that stands in the way of this run with this payload.
-pub fn Run.findings(self, payload_kg: Int) -> List<Finding> {
+pub fn Run.findings(self, payload_kg: Payload) -> List<Finding> {
   claim result.is_empty() == @attempt.passes(payload_kg)
   claim has_broken_limit(result) == @attempt.breaks_a_limit(payload_kg)
   claim every finding: Finding {
@@ -131,6 +136,7 @@ fn find_basis(plan: Plan, now: Moment, phase: Phase, direction: Direction) -> Ba
   spec attempt = Attempt { plan, now, phase, direction }
 
   claim if result is some(basis) { basis.is_for(attempt) } else { attempt.factor() is none }
+  claim if result is some(basis) { basis.factor.is_at_most(10_000) }
   claim if result is none {
     not rules.conditions_allow(plan, now, attempt.terms(), direction)
   }
@@ -150,27 +156,43 @@ fn find_basis(plan: Plan, now: Moment, phase: Phase, direction: Direction) -> Ba
     distances: performance.distances,
     altitude_ft: weather.pressure_altitude(strip.elevation_ft),
     celsius: weather.temperature_c,
-    factor: Fraction {
-      numerator: slope.numerator * wind.numerator * surface.units * margin.units,
-      denominator: slope.denominator * wind.denominator * 100 * 100,
-    },
+    factor: combined_factor(slope, wind, surface, margin),
     available_m: strip.available_length(report),
+  }
+}
+
+fn combined_factor(slope: Fraction, wind: Fraction, surface: Margin, margin: Margin) -> Fraction {
+  proved require slope.is_at_most(10), slope.denominator <= 200_000
+  proved require wind.is_at_most(10), wind.denominator <= 200_000
+  claim result.is_at_most(10_000)
+
+  numerator = slope.numerator * wind.numerator
+  denominator = slope.denominator * wind.denominator
+  prove denominator <= 200_000 * 200_000
+  prove numerator <= 100 * denominator
+  prove numerator * surface.units <= 100_000 * denominator
+  Fraction {
+    numerator: numerator * surface.units * margin.units,
+    denominator: denominator * 100 * 100,
   }
 }
 
 // Fails with a tables.Miss. Lengths are whole meters, so rounding up here never changes whether a
 // distance fits.
 fn Basis.required_m(self, weight_kg: Int) -> Int {
+  proved require @factor.is_at_most(10_000)
   claim if @needed_m(weight_kg) is some(needed) {
     succeeds and needed.rounds_up_to(result)
   } else {
     fails
   }
 
+  proof distance_is_between(@distances, weight_kg, @altitude_ft, @celsius, 1, 10_000)
   @distances.distance(weight_kg, @altitude_ft, @celsius).times_rounded_up(@factor)
 }
 
 fn Basis.finding(self, weight_kg: Int) -> Finding? {
+  proved require @factor.is_at_most(10_000)
   claim (result is none)
     == (@needed_m(weight_kg) is some(needed) and needed.is_at_most(@available_m))
   claim every finding: Finding {

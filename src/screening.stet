@@ -4,7 +4,7 @@ import ./findings { Finding, Verdict, better, verdict_on, worse }
 import ./plan { Phase, Plan }
 import ./reasons
 import ./rules { Attempt }
-import ./run { Run }
+import ./run { Payload, Run }
 import ./strip { Direction }
 import ./tables { Kilograms, Meters }
 
@@ -87,6 +87,10 @@ internal spec fn Restriction.applies(
 
 // `now` is when the check is made.
 pub fn screen(plan: Plan, now: Moment) -> Assessment {
+  // Every plan gets an answer.
+  claim never panics
+  claim terminates
+
   claim result.payload_kg == plan.flight.payload_kg
   claim (result.verdict == :within_limits) == rules.flight_passes(plan, now, plan.flight.payload_kg)
 
@@ -167,19 +171,19 @@ spec fn Choices.allows(self, payload_kg: Int) -> Bool {
   rules.leg_passes(@plan, @now, @phase, payload_kg)
 }
 
-fn Choices.passes(self, payload_kg: Int) -> Bool {
+fn Choices.passes(self, payload_kg: Payload) -> Bool {
   claim result == @allows(payload_kg)
 
   @runs.any(run => run.passes(payload_kg))
 }
 
-fn Choices.is_off_table(self, payload_kg: Int) -> Bool {
+fn Choices.is_off_table(self, payload_kg: Payload) -> Bool {
   claim result == rules.leg_is_off_table(@plan, @now, @phase, payload_kg)
 
   @runs.any(run => run.is_off_table(payload_kg))
 }
 
-fn Choices.verdict(self, payload_kg: Int) -> Verdict {
+fn Choices.verdict(self, payload_kg: Payload) -> Verdict {
   claim (result == :within_limits) == @allows(payload_kg)
   claim (result == :outside_limits) == rules.leg_breaks_a_limit(@plan, @now, @phase, payload_kg)
 
@@ -199,7 +203,7 @@ spec fn Choices.is_stopped_by(
 
 // Why this leg can't take `payload_kg`, if it can't. A run that can't even take the flight's limit
 // isn't what sets it, so it's left out.
-fn Choices.restrictions(self, payload_kg: Int, limit_kg: Kilograms?) -> List<Restriction> {
+fn Choices.restrictions(self, payload_kg: Payload, limit_kg: Kilograms?) -> List<Restriction> {
   claim if not @allows(payload_kg) and (if limit_kg is some(limit) { @allows(limit) }) {
     result.size > 0
   }
@@ -224,7 +228,7 @@ fn Choices.restrictions(self, payload_kg: Int, limit_kg: Kilograms?) -> List<Res
   found
 }
 
-fn restrictions_on(run: Run, payload_kg: Int) -> List<Restriction> {
+fn restrictions_on(run: Run, payload_kg: Payload) -> List<Restriction> {
   claim result.is_empty() == run.attempt.passes(payload_kg)
   claim every restriction: Restriction {
     result.has(restriction)
@@ -311,13 +315,13 @@ fn lightest_covered(landing: Choices, departure: Choices, max_payload_kg: Kilogr
   lightest
 }
 
-fn legs_off_table(landing: Choices, departure: Choices, payload_kg: Int) -> Int {
+fn legs_off_table(landing: Choices, departure: Choices, payload_kg: Payload) -> Int {
   Int(landing.is_off_table(payload_kg)) + Int(departure.is_off_table(payload_kg))
 }
 
 // This tries each whole kilogram from the top. Bisecting could miss the answer, since a table's
 // lower edge and its blank cells can leave a light payload failing where a heavier one passes.
-fn greatest_payload(max_payload_kg: Kilograms, passes: pure fn(Int) -> Bool) -> Kilograms? {
+fn greatest_payload(max_payload_kg: Kilograms, passes: pure fn(Kilograms) -> Bool) -> Kilograms? {
   for payload_kg in reverse 0..max_payload_kg + 1 {
     if passes(payload_kg) { return payload_kg }
   }

@@ -21,8 +21,11 @@ pub data Fraction { numerator: Int, denominator: Int } where numerator >= 0, den
 
 pub spec fn Fraction.ratio(self) -> Ratio { Ratio { top: @numerator, bottom: @denominator } }
 
+pub spec fn Fraction.is_at_most(self, whole: Int) -> Bool { @ratio().is_at_most(whole) }
+
 // Returns the product, rounded up to a whole number.
 pub fn Fraction.times_rounded_up(self, other: Fraction) -> Int {
+  proved require @is_at_most(10_000), other.is_at_most(10_000)
   claim (result - 1) * (@denominator * other.denominator) < @numerator * other.numerator
   claim @numerator * other.numerator <= result * (@denominator * other.denominator)
 
@@ -56,7 +59,7 @@ fn is_rising(points: [Int]) -> Bool {
 
 // Returns none if the value is beyond either end of the axis.
 fn locate(points: [Int], value: Int) -> Bracket? {
-  proved require rises(points)
+  proved require rises(points), every point in points { -100_000 <= point <= 100_000 }
   claim (result is not none) == is_on_axis(points, value)
   claim if result is some(bracket) { neighbors(points, value) == bracket.neighbors() }
 
@@ -66,6 +69,8 @@ fn locate(points: [Int], value: Int) -> Bracket? {
       and bracket.high < points.size
       and points[bracket.low] * bracket.low_share + points[bracket.high] * bracket.high_share
         == value * (bracket.low_share + bracket.high_share)
+      and bracket.low_share + bracket.high_share
+        == max(points[bracket.high] - points[bracket.low], 1)
   }
 
   first = try points.first()
@@ -114,6 +119,7 @@ pub spec fn is_in_correction(correction: [Point], tenths: Int) -> Bool {
 pub fn factor_at(correction: Correction, at: Tenths) -> Fraction? {
   claim (result is not none) == is_in_correction(correction, at.units)
   claim result?.ratio() == interpolation.factor(correction, at.units)
+  claim if result is some(factor) { factor.is_at_most(10) and factor.denominator <= 200_000 }
 
   bracket = try locate(correction.map(point => point.at.units), at.units)
   low = correction[bracket.low].factor
