@@ -241,8 +241,14 @@ fn apply_to_leg(edit leg: Leg, change: LegChange) {
   }
 }
 
+fn has_no_repeats<T: Equal>(items: [T]) -> Bool {
+  items.all(item => items.count(other => other == item) == 1)
+}
+
 fn expect_agreement(take plan: Plan) {
   Assessment { limit, runs, .. } = screen(plan, morning())
+  expect has_no_repeats(limit.set_by) and runs.all(run => has_no_repeats(run.findings))
+
   expected_runs = model_runs(plan)
   expect runs.size == expected_runs.size
   for index, (verdict, could_carry) in expected_runs {
