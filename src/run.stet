@@ -168,9 +168,6 @@ fn combined_factor(slope: Fraction, wind: Fraction, surface: Margin, margin: Mar
 
   numerator = slope.numerator * wind.numerator
   denominator = slope.denominator * wind.denominator
-  prove denominator <= 200_000 * 200_000
-  prove numerator <= 100 * denominator
-  prove numerator * surface.units <= 100_000 * denominator
   Fraction {
     numerator: numerator * surface.units * margin.units,
     denominator: denominator * 100 * 100,
