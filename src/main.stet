@@ -8,7 +8,8 @@ import ./plan { Plan }
 import ./screening { screen }
 
 // Screens a planned flight to a highland airstrip, and finds its payload limit. Exits with 0 for
-// within limits, 1 for outside limits, 3 for insufficient information, and 2 for bad input.
+// within limits, 1 for outside limits, 3 for insufficient information, 2 for bad input, and 4 if
+// the answer couldn't be written.
 data Options {
   plan: cli.File?,  // the plan, in JSON (default: standard input)
   as_json: Bool,    // print the assessment as JSON
