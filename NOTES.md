@@ -9,6 +9,19 @@
    the missing information couldn't turn it into a pass.
 4. **What form do the operator's tables have?** The spec gives none. They're taken to be a flight
    manual's: distance by weight, pressure altitude and temperature, with factors for slope and wind.
+5. **Should a departure that's timed before the landing be refused?** It's accepted, as for a flight
+   that starts at the strip and returns. So a mistyped time could hide that a report will expire.
+6. **Is there a greatest age for a report?** Its own `expires_at` is trusted, even years ahead. The
+   alternative is a limit that the operator sets.
+7. **Should slope factors, altitudes and temperatures have to run one way?** Only weight and wind
+   are checked, so a slope table that's copied with its signs reversed is accepted. A check would
+   also refuse an operator's deliberate penalty for a steep slope.
+8. **Should a gust from ahead have a limit?** It's ignored, so 15 kt gusting to 60 can pass with a
+   table that ends at 20. It could be insufficient information, or meet an operator's limit.
+9. **Is a load beyond a table outside limits, if a lighter one is already too long?** It's
+   insufficient information, since nothing is extrapolated. So more load can soften the verdict.
+10. **Is 30 ft for each hPa the operator's rule?** Above 1013 hPa it gives a pressure altitude a few
+    feet too low for each hPa, in the flight's favor. The alternative is no credit for a high QNH.
 
 ## Rules that must always hold
 1. A flight is within limits only if both its landing and its departure pass, each in a direction
@@ -18,7 +31,7 @@
 4. The payload limit is the greatest whole number of kilograms that passes. One more doesn't pass,
    and the answer says why.
 5. A flight never passes on missing information, or with a pilot who isn't approved for it.
-6. Rounding never makes a distance look shorter than the tables and margins make it.
+6. A gust or rounding never makes a distance look shorter than the tables and margins make it.
 7. Taking load off a flight or a leg that passes never puts it outside limits.
 
 ## Other rules that a user would notice

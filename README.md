@@ -83,9 +83,9 @@ rest is about that answer.
 - The conditions named for it are exactly those that fail one kilogram over it, on a leg that can't
   take that kilogram, in a permitted direction that could take the limit. All that tie are named.
 - With no limit, they're those that stop a leg at the payload shown. There's always at least one.
-  That payload is the lightest, up to the aircraft's maximum, that both distance tables cover. Failing
-  that, it's the lightest that one covers, or else 0. A table is ignored while its leg lacks a
-  report, weather or a factor.
+  That payload is the lightest, up to the aircraft's maximum, that both distance tables cover.
+  Failing that, it's the lightest that one covers, or else 0. A table is ignored while its leg lacks
+  a report, weather or a factor.
 - A payload under the limit is never outside limits, though the tables may have no figure for it.
 
 **Each leg**
