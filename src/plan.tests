@@ -1,10 +1,12 @@
 import ./samples { example, example_json, local }
 
-// Returns why the example is refused once `good` is replaced with `bad`.
-fn refusal(good: Str, bad: Str) -> Text {
-  _ = Plan.from_json(example_json().replace(good, bad)) catch e { return "{e}" }
+fn refusal_of(source: Str) -> Text {
+  _ = Plan.from_json(source) catch e { return "{e}" }
   "accepted"
 }
+
+// Returns why the example is refused once `good` is replaced with `bad`.
+fn refusal(good: Str, bad: Str) -> Text { refusal_of(example_json().replace(good, bad)) }
 
 test "a plan reads back as it was written" {
   expect Plan.from_json(json.encode(example())) == example()
@@ -87,4 +89,40 @@ test "a wind table that takes a tailwind as positive is refused" {
 
 test "a wind table may give no credit for a headwind" {
   expect refusal(`"factor": 0.85`, `"factor": 1`) == "accepted"
+}
+
+test "a landing's slope table with its signs reversed is refused" {
+  // With this table, a downhill landing that needs 760 m would pass on 700 m.
+  reversed = example_json()
+    .replace(`"length_m": 560`, `"length_m": 700`)
+    .replace(`"slope_percent": 8`, `"slope_percent": 2`)
+    .replace(`"landing_direction": "uphill"`, `"landing_direction": "downhill"`)
+    .replace(`{ "at": -2, "factor": 1.2 }`, `{ "at": -12, "factor": 0.7 }`)
+    .replace(`{ "at": 12, "factor": 0.7 }`, `{ "at": 2, "factor": 1.2 }`)
+  expect refusal_of(reversed).contains("landing.slope_factors can't grow as the slope rises")
+}
+
+test "a departure's slope table with its signs reversed is refused" {
+  reversed = example_json()
+    .replace(`{ "at": -12, "factor": 0.7 }`, `{ "at": -2, "factor": 1.2 }`)
+    .replace(`{ "at": 2, "factor": 1.2 }`, `{ "at": 12, "factor": 0.7 }`)
+  expect refusal_of(reversed).contains("departure.slope_factors can't fall as the slope rises")
+}
+
+test "a distance that falls as the temperature rises is refused, even across a blank" {
+  why = refusal("[250, 258, 266]", each("[266, 258, 250]", "[250, null, 249]"))
+  expect why.contains("aircraft.landing.distances")
+  expect why.contains("can't get shorter as the temperature rises")
+}
+
+test "a distance that falls as the altitude rises is refused, even across a blank" {
+  why = refusal(
+    "[[250, 258, 266], [266, 275, 284], [284, 294, 304]]",
+    each(
+      "[[284, 294, 304], [266, 275, 284], [250, 258, 266]]",
+      "[[250, 258, 266], [null, 275, 284], [249, 294, 304]]",
+    ),
+  )
+  expect why.contains("aircraft.landing.distances")
+  expect why.contains("can't get shorter as the pressure altitude rises")
 }

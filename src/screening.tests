@@ -1,5 +1,5 @@
 import ./findings { Compared, Reading }
-import ./samples { change_weather, example, local, morning }
+import ./samples { change_weather, example, example_json, local, morning }
 
 fn screen_after(change: fn(edit Plan)) -> Assessment {
   var plan = example()
@@ -173,4 +173,34 @@ test "a report that has expired by the check isn't used for a leg that's past" {
   for run in assessment.runs {
     expect run.required_m is none and run.findings == [:time_has_passed, :report_expired]
   }
+}
+
+test "a downhill landing pays for its slope" {
+  assessment = screen_after(plan => {
+    plan.strip.length_m = 700
+    plan.strip.slope_percent = 2
+    plan.strip.landing_direction = :downhill
+  })
+
+  expect assessment.verdict == :outside_limits and assessment.limit.payload_kg == 328
+  expect assessment.runs[0].required_m == 760
+}
+
+test "a slope table may give no credit for a slope" {
+  level = example_json()
+    .replace(`"length_m": 560`, `"length_m": 700`)
+    .replace(`"factor": 1.2`, `"factor": 1`)
+    .replace(`"factor": 0.7`, `"factor": 1`)
+  assessment = screen(Plan.from_json(level), morning())
+  expect assessment.verdict == :within_limits and assessment.limit.payload_kg == 631
+  expect assessment.runs.map(run => run.required_m) == [694, 659]
+}
+
+test "a distance may stay the same as the temperature or the altitude rises" {
+  (usual, level) = each(
+    ("[250, 258, 266]", "[250, null, 250]"),
+    ("[266, 275, 284], [284, 294, 304]", "[null, 275, 284], [250, 294, 304]"),
+  )
+  plan = Plan.from_json(example_json().replace(usual, level))
+  expect plan != example() and screen(plan, morning()) == screen(example(), morning())
 }
