@@ -13,9 +13,6 @@
    that starts at the strip and returns. So a mistyped time could hide that a report will expire.
 6. **Is there a greatest age for a report?** Its own `expires_at` is trusted, even years ahead. The
    alternative is a limit that the operator sets.
-7. **Should slope factors, altitudes and temperatures have to run one way?** Only weight and wind
-   are checked, so a slope table that's copied with its signs reversed is accepted. A check would
-   also refuse an operator's deliberate penalty for a steep slope.
 8. **Should a gust from ahead have a limit?** It's ignored, so 15 kt gusting to 60 can pass with a
    table that ends at 20. It could be insufficient information, or meet an operator's limit.
 9. **Is a load beyond a table outside limits, if a lighter one is already too long?** It's
@@ -33,6 +30,8 @@
 5. A flight never passes on missing information, or with a pilot who isn't approved for it.
 6. A gust or rounding never makes a distance look shorter than the tables and margins make it.
 7. Taking load off a flight or a leg that passes never puts it outside limits.
+8. In a plan that's accepted, hotter air, a higher pressure altitude, or a worse slope (more downhill
+   to land, more uphill to depart) never gives a shorter distance, all else being equal.
 
 ## Other rules that a user would notice
 - Anything with an `expires_at` is good up to that moment, but not at it.
@@ -53,9 +52,8 @@
 - With no cloud, `cloud_base_ft` still needs a number, and any above the operator's minimum will do.
 - Leaving out `pilot_approvals` is insufficient information. A list with no match is outside limits.
   An approval has to spell the strip's name and the aircraft's model exactly as the plan does.
-- A plan is refused if it has an unknown field, an operator's factor below 1, a table whose axes
-  don't rise, a distance that gets shorter as the weight rises, or a wind factor that grows as the
-  headwind rises.
+- A plan is refused if it has an unknown field, an operator's factor below 1, or a table whose axes
+  don't rise.
 - A plan is refused beyond these ranges, which keep the arithmetic exact: weights to 100,000 kg,
   lengths of 1 to 10,000 m, altitudes of -2,000 to 20,000 ft, -60 to 60 C, QNH of 850 to 1100 hPa,
   winds to 200 kt, slopes to 100%, corrections at -100 to 100, and factors of 0.01 to 10.

@@ -65,6 +65,15 @@ left out. If it's needed, the flight can't pass. A leg's distance is
 with each table interpolated linearly. Pressure altitude is the elevation plus 30 ft for each hPa
 that the QNH is below 1013, or minus that above it.
 
+A table that runs backward could pass an overloaded flight, so a plan is refused if
+- a distance falls as the weight, the pressure altitude or the temperature rises, with the other two
+  held, even across blank cells,
+- a landing's slope factor grows as the slope rises, or a departure's falls, or
+- a wind factor grows as the headwind rises.
+
+Equal figures are accepted. This also refuses a deliberate penalty for a steep slope, as for landing
+up it or departing down it. Such a penalty belongs in the operator's `distance_factor`.
+
 ## What's proved
 
 Every plan that's accepted gets an answer: `screen` always ends, and never overflows or panics. The
@@ -103,6 +112,8 @@ rest is about that answer.
 - The wind is split by its angle to that heading, using the gust wherever that's worse. This takes a
   list of cosines on trust, and that list is only tested.
 - Less headwind, or more tailwind, never gets a smaller wind factor.
+- Hotter air, a higher pressure altitude, or a worse slope (more downhill to land, more uphill to
+  depart) never shows a shorter distance, all else being equal.
 
 **What never happens.** No pass, limit or "could carry" figure is given for a leg with
 - a newest strip report that says closed, or has expired at the time of the check or of that leg,
@@ -128,6 +139,5 @@ leg with a separate plain model.
 
 ## What's checked at run time
 
-Ranges and the shape of tables are checked as a plan is read or built, and so is that distances
-don't fall as weight rises, and that wind factors don't grow with the headwind. The proofs rely on
-those checks.
+Ranges and the shape of tables are checked as a plan is read or built, and so is that no table runs
+backward. The proofs rely on those checks.

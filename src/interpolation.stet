@@ -68,18 +68,6 @@ pub spec fn cell(grid: DistanceTable, sheet: Int, row: Int, column: Int) -> Mete
   cell_on(try grid.distances_m.get(sheet), row, column)
 }
 
-// At one altitude and temperature, no heavier weight has a shorter distance.
-pub spec fn grows_with_weight(sheets: [List<List<Meters?>>], row: Int, column: Int) -> Bool {
-  every j in 0..sheets.size {
-    every i in 0..j {
-      if cell_on(sheets[i], row, column) is some(lighter)
-          and cell_on(sheets[j], row, column) is some(heavier) {
-        lighter <= heavier
-      }
-    }
-  }
-}
-
 pub spec fn along_row(grid: DistanceTable, sheet: Int, row: Int, columns: Neighbors) -> Int? {
   columns.line(try cell(grid, sheet, row, columns.below), try cell(grid, sheet, row, columns.above))
 }

@@ -1,11 +1,12 @@
 // A slow, plain model of the spec, compared with `screen` on variations of the example. It shares
 // the input types with the library, and none of its functions.
+import json
 import ./findings { Verdict }
 import ./plan { Leg, Margins, Performance, Plan }
-import ./samples { example, local, morning }
+import ./samples { example, example_json, local, morning }
 import ./screening { Assessment, screen }
 import ./strip { Permitted, Report, Surface }
-import ./tables { Point, Tenths }
+import ./tables { DistanceTable, Point, Tenths }
 
 data Exact { top: i128, bottom: i128 }
 
@@ -305,4 +306,53 @@ test "screening agrees with the model when a gap meets a broken limit" {
   )
   apply(edit plan, :leave_out(each(Gap.all)))
   expect_agreement(plan)
+}
+
+// Some cell is shorter than another that comes before it on one axis.
+fn runs_backward(cells: [List<List<Int?>>]) -> Bool {
+  var figures = List<([Int; 3], Int)>()
+  for i, sheet in cells {
+    for j, row in sheet {
+      for k, cell in row {
+        if cell is some(meters) { figures.push(([i, j, k], meters)) }
+      }
+    }
+  }
+
+  figures.any(((from, earlier)) => figures.any(((to, later)) => {
+    axes = [0, 1, 2]
+    later < earlier
+      and axes.count(axis => from[axis] == to[axis]) == 2
+      and axes.any(axis => from[axis] < to[axis])
+  }))
+}
+
+data CellChange { sheet: u8, row: u8, column: u8, offset: u8? }
+type CellChanges = List<CellChange> where it.size <= 6
+
+test "a distance table is refused exactly when it runs backward" (changes: CellChanges) {
+  // Neighbors start a meter apart, so a change can leave them in order, level or reversed.
+  var cells = List.filled_by(3, i => List.filled_by(4, j => {
+    List.filled_by(5, k => some(100 + i + j + k))
+  }))
+
+  for change in changes {
+    (i, j, k) = (Int(change.sheet % 3), Int(change.row % 4), Int(change.column % 5))
+    cells[i][j][k] = change.offset.map(n => 98 + i + j + k + Int(n % 5))
+  }
+
+  source = `{"weights_kg": [1, 2, 3], "pressure_altitudes_ft": [1, 2, 3, 4], `
+    + `"temperatures_c": [1, 2, 3, 4, 5], "distances_m": `
+    + json.encode(cells)
+    + `}`
+  expect (json.try_decode<DistanceTable>(source) is none) == runs_backward(cells)
+}
+
+test "a slope table is refused exactly when a worse slope has a smaller factor" {
+  (best, worst) = (each(0.9, 1, 1.1), each(0.9, 1, 1.1))
+  (best_at, worst_at) = each((12, -2), (-12, 2))  // the landing's table, or the departure's
+  source = example_json()
+    .replace(" {best_at}, \"factor\": 0.7", " {best_at}, \"factor\": {best}")
+    .replace(" {worst_at}, \"factor\": 1.2", " {worst_at}, \"factor\": {worst}")
+  expect (json.try_decode<Plan>(source) is none) == (best > 1 or worst < 1)
 }

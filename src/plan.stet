@@ -3,7 +3,7 @@
 import json { Json }
 import ./figures
 import ./strip { Name, Permitted, Strip, Surface }
-import ./tables { Correction, DistanceTable, Factor, Kilograms, never_rises }
+import ./tables { Correction, DistanceTable, Factor, Kilograms, never_falls, never_rises }
 import ./weather { Knots, Weather }
 
 pub data Plan is Json {
@@ -25,6 +25,11 @@ pub data Aircraft {
   landing: Performance? = none,
   departure: Performance? = none,
 }
+  // A slope table with its signs reversed would give credit for the worse direction.
+  where if landing is some(tables) { never_rises(tables.slope_factors) } else { true },
+    "landing.slope_factors can't grow as the slope rises (downhill is negative)",
+    if departure is some(tables) { never_falls(tables.slope_factors) } else { true },
+    "departure.slope_factors can't fall as the slope rises (downhill is negative)"
 
 pub data Performance {
   max_weight_kg: Kilograms,

@@ -72,11 +72,18 @@ test "each range is accepted up to its ends, and refused a step beyond" {
     ("wind_kt", "2", "-1", "0", "200", "201"),
     ("wind_from_deg", "320", "-1", "0", "360", "361"),
     ("slope_percent", "8", "-0.1", "0", "100", "100.1"),
-    ("factor", "1.2", "0", "0.01", "10", "10.01"),
   )
   key = "\"{field}\": "
   expect refusal(key + usual, key + each(least, most)) == "accepted"
   expect refusal(key + usual, key + each(under, over)).contains(field)
+}
+
+test "a factor is accepted up to the ends of its range, and refused a step beyond" {
+  // Each end is tried on the side of the slope tables where it keeps them in order.
+  (usual, end, beyond) = each(("0.7", "0.01", "0"), ("1.2", "10", "10.01"))
+  key = `"factor": `
+  expect refusal(key + usual, key + end) == "accepted"
+  expect refusal(key + usual, key + beyond).contains("].factor")
 }
 
 test "a wind table that takes a tailwind as positive is refused" {

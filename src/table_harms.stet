@@ -1,7 +1,7 @@
 // What must never be read from a table, said of its cells alone, without any formula.
 import ./interpolation { Neighbors, across_sheet, along_row, cell, neighbors, rises }
 import ./plan { Performance }
-import ./tables { Correction, DistanceTable, Point, Tenths, factor_at, never_rises }
+import ./tables { Correction, DistanceTable, Point, Tenths, factor_at, never_falls, never_rises }
 
 // No other point lies on the way from the one at `index` to the value.
 spec fn is_beside(points: [Int], index: Int, value: Int) -> Bool {
@@ -143,7 +143,7 @@ pub proof fn factor_is_between(correction: Correction, tenths: Int, least: Int, 
   }
 }
 
-proof fn factor_falls(correction: Correction, smaller: Int, larger: Int) {
+pub proof fn factor_falls(correction: Correction, smaller: Int, larger: Int) {
   require never_rises(correction), smaller <= larger
 
   claim if interpolation.factor(correction, smaller) is some(first)
@@ -160,6 +160,24 @@ proof fn factor_falls(correction: Correction, smaller: Int, larger: Int) {
     // Turned upside down, the factors rise.
     if first.above <= later.below { later_line_is_higher(first, -a, -b, later, -c, -d) }
     prove later.line(c, d) * first.width <= first.line(a, b) * later.width
+  }
+}
+
+pub proof fn factor_rises(correction: Correction, smaller: Int, larger: Int) {
+  require never_falls(correction), smaller <= larger
+
+  claim if interpolation.factor(correction, smaller) is some(first)
+      and interpolation.factor(correction, larger) is some(later) {
+    first.top * later.bottom <= later.top * first.bottom
+  }
+
+  points = correction.map(point => point.at.units)
+  if neighbors(points, smaller) is some(first) and neighbors(points, larger) is some(later) {
+    neighbors_are_in_order(points, smaller, larger)
+    (a, b) = (correction[first.below].factor.units, correction[first.above].factor.units)
+    (c, d) = (correction[later.below].factor.units, correction[later.above].factor.units)
+    if first.above <= later.below { later_line_is_higher(first, a, b, later, c, d) }
+    prove first.line(a, b) * later.width <= later.line(c, d) * first.width
   }
 }
 

@@ -4,9 +4,7 @@
 // ranges below are far wider than any airstrip needs, and keep that arithmetic from overflowing.
 
 import json { Json }
-import ./interpolation {
-  Neighbors, Ratio, cell_on, grows_with_weight, is_on_axis, neighbors, rises,
-}
+import ./interpolation { Neighbors, Ratio, is_on_axis, neighbors, rises }
 import ./reasons
 
 pub type Kilograms = Int where 0 <= it <= 100_000
@@ -110,6 +108,14 @@ pub fn never_rises(correction: [Point]) -> Bool {
   every i in 1..correction.size { correction[i - 1].factor >= correction[i].factor }
 }
 
+pub fn never_falls(correction: [Point]) -> Bool {
+  claim result == every j in 0..correction.size {
+    every i in 0..j { correction[i].factor <= correction[j].factor }
+  }
+
+  every i in 1..correction.size { correction[i - 1].factor <= correction[i].factor }
+}
+
 pub spec fn is_in_correction(correction: [Point], tenths: Int) -> Bool {
   correction.size > 0
     and correction[0].at.units <= tenths <= correction[correction.size - 1].at.units
@@ -141,33 +147,50 @@ pub data DistanceTable is Json {
     is_rising(temperatures_c), "temperatures_c needs one or more values, in rising order",
     has_shape(distances_m, weights_kg.size, pressure_altitudes_ft.size, temperatures_c.size),
     "distances_m needs a cell for each weight, pressure altitude and temperature",
-    // That would be a slip in copying the table, and could make a heavy load look safe.
-    never_falls(distances_m, pressure_altitudes_ft.size, temperatures_c.size),
-    "distances_m can't get shorter as the weight rises"
+    // Each of these would be a slip in copying the table, and could make a heavy load look safe.
+    grows_with_weight(distances_m, pressure_altitudes_ft.size, temperatures_c.size),
+    "distances_m can't get shorter as the weight rises",
+    grows_with_altitude(distances_m, temperatures_c.size),
+    "distances_m can't get shorter as the pressure altitude rises",
+    grows_with_temperature(distances_m), "distances_m can't get shorter as the temperature rises"
 
 fn has_shape(cells: [List<List<Meters?>>], sheets: Int, rows: Int, columns: Int) -> Bool {
   cells.size == sheets
     and cells.all(sheet => sheet.size == rows and sheet.all(row => row.size == columns))
 }
 
-fn never_falls(cells: [List<List<Meters?>>], rows: Int, columns: Int) -> Bool {
+fn grows_with_weight(cells: [List<List<Meters?>>], rows: Int, columns: Int) -> Bool {
   every row in 0..rows {
-    every column in 0..columns { never_falls_at(cells, row, column) }
+    every column in 0..columns {
+      never_shortens(cells.map(sheet => try (try sheet.get(row)).get(column)))
+    }
   }
 }
 
-fn never_falls_at(cells: [List<List<Meters?>>], row: Int, column: Int) -> Bool {
-  claim result == grows_with_weight(cells, row, column)
+fn grows_with_altitude(cells: [List<List<Meters?>>], columns: Int) -> Bool {
+  every sheet in 0..cells.size {
+    every column in 0..columns { never_shortens(cells[sheet].map(row => try row.get(column))) }
+  }
+}
+
+fn grows_with_temperature(cells: [List<List<Meters?>>]) -> Bool {
+  cells.all(sheet => sheet.all(row => never_shortens(row)))
+}
+
+// Takes the cells along one axis, and compares them across any blanks.
+fn never_shortens(line: [Meters?]) -> Bool {
+  claim result == every j in 0..line.size {
+    every i in 0..j {
+      if line[i] is some(earlier) and line[j] is some(later) { earlier <= later }
+    }
+  }
 
   var longest = 0
-  for done, sheet in cells {
-    invariant every earlier in cells[..done] { (cell_on(earlier, row, column) else 0) <= longest }
-    invariant longest == 0 or any earlier in cells[..done] {
-      cell_on(earlier, row, column) is some(meters) and meters == longest
-    }
+  for done, cell in line {
+    invariant every earlier in line[..done] { (earlier else 0) <= longest }
+    invariant longest == 0 or any earlier in line[..done] { (earlier else 0) == longest }
 
-    distances = sheet.get(row) else continue
-    some(some(distance)) = distances.get(column) else continue
+    distance = cell else continue
     if distance < longest { return false }
     longest = distance
   }
