@@ -1,5 +1,7 @@
 import ./findings { Compared, Reading }
+import ./plan { Leg }
 import ./samples { change_weather, example, example_json, local, morning }
+import ./weather { Degrees, Knots, Weather }
 
 fn screen_after(change: fn(edit Plan)) -> Assessment {
   var plan = example()
@@ -203,4 +205,26 @@ test "a distance may stay the same as the temperature or the altitude rises" {
   )
   plan = Plan.from_json(example_json().replace(usual, level))
   expect plan != example() and screen(plan, morning()) == screen(example(), morning())
+}
+
+fn blow(edit leg: Leg, from: Degrees, knots: Knots, gust: Knots) {
+  change_weather(edit leg, weather => {
+    weather = Weather { ..weather, wind_from_deg: from, wind_kt: knots, gust_kt: gust }
+  })
+}
+
+test "a gust from ahead that's beyond the table doesn't pass, on either leg" {
+  gust = each(21, 60)
+  landing = screen_after(plan => blow(edit plan.flight.landing, 140, 15, gust))
+  expect landing.verdict == :insufficient_information and landing.limit.payload_kg is none
+  expect landing.runs.map(run => run.payload_limit_kg) == [none, 688]
+
+  departure = screen_after(plan => blow(edit plan.flight.departure, 320, 15, gust))
+  expect departure.verdict == :insufficient_information and departure.limit.payload_kg is none
+  expect departure.runs.map(run => run.payload_limit_kg) == [631, none]
+}
+
+test "a gust that's exactly at the table's last point passes" {
+  assessment = screen_after(plan => blow(edit plan.flight.landing, 140, 15, 20))
+  expect assessment.verdict == :within_limits and assessment.limit.payload_kg == 688
 }
