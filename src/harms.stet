@@ -3,7 +3,8 @@ import ./figures
 import ./plan { Leg, Performance, Phase, Plan }
 import ./rules
 import ./screening { Assessment, screen }
-import ./weather { Weather }
+import ./strip { Direction }
+import ./weather { Weather, cosines }
 
 // A dispatcher may act on either of these.
 spec fn offers(assessment: Assessment, payload_kg: Int) -> Bool {
@@ -173,5 +174,35 @@ pub proof fn never_downwind_on_a_one_way_strip(
 proof fn wind_from_behind(weather: Weather, heading: Int) {
   claim if (weather.wind_from_deg - heading).floor_mod(360) == 180 {
     figures.headwind(weather, heading) == -10 * (weather.gust_kt else weather.wind_kt)
+  }
+}
+
+// The wind table goes as far as the strongest wind from ahead, in whole tenths of a knot.
+spec fn is_gust_charted(plan: Plan, phase: Phase, direction: Direction) -> Bool {
+  tables = plan.terms(phase).performance else return false
+  weather = plan.terms(phase).leg.weather else return false
+  angle = (weather.wind_from_deg - figures.heading(plan.strip, direction)).floor_mod(360)
+  ahead = (weather.gust_kt else weather.wind_kt) * cosines[angle]  // in billionths of a knot
+  any point in tables.wind_factors { ahead < (point.at.units + 1) * 100_000_000 }
+}
+
+// Nothing that's offered rests on a direction whose gusts the manual has no figure for.
+pub proof fn never_in_an_uncharted_gust(plan: Plan, now: Moment, phase: Phase, payload_kg: Int) {
+  claim if screen(plan, now) returns assessment {
+    every run in assessment.runs {
+      if run.verdict == :within_limits or run.payload_limit_kg is not none {
+        is_gust_charted(plan, run.phase, run.direction)
+      }
+    }
+  }
+
+  // The flight's own pass or limit has such a direction for each leg, which could carry that load.
+  claim if screen(plan, now) returns assessment and offers(assessment, payload_kg) {
+    any run in assessment.runs {
+      run.phase == phase
+        and is_gust_charted(plan, phase, run.direction)
+        and run.payload_limit_kg is some(limit)
+        and payload_kg <= limit
+    }
   }
 }
