@@ -13,8 +13,6 @@
    that starts at the strip and returns. So a mistyped time could hide that a report will expire.
 6. **Is there a greatest age for a report?** Its own `expires_at` is trusted, even years ahead. The
    alternative is a limit that the operator sets.
-8. **Should a gust from ahead have a limit?** It's ignored, so 15 kt gusting to 60 can pass with a
-   table that ends at 20. It could be insufficient information, or meet an operator's limit.
 9. **Is a load beyond a table outside limits, if a lighter one is already too long?** It's
    insufficient information, since nothing is extrapolated. So more load can soften the verdict.
 10. **Is 30 ft for each hPa the operator's rule?** Above 1013 hPa it gives a pressure altitude a few
@@ -32,6 +30,8 @@
 7. Taking load off a flight or a leg that passes never puts it outside limits.
 8. In a plan that's accepted, hotter air, a higher pressure altitude, or a worse slope (more downhill
    to land, more uphill to depart) never gives a shorter distance, all else being equal.
+9. No pass, payload limit or "could carry" figure rests on a direction whose gust is beyond its wind
+   table.
 
 ## Other rules that a user would notice
 - Anything with an `expires_at` is good up to that moment, but not at it.
@@ -49,6 +49,10 @@
 - A direction that can't take the payload limit itself isn't named as setting it.
 - A gust counts toward a tailwind or a crosswind, and earns no headwind. Each is rounded to the
   worse tenth of a knot. There's no way to say that a wind is variable.
+- A gust's own headwind is worked out as if it blew steadily, and rounded down to a tenth of a knot.
+  If that's above the wind table's last point, the direction has insufficient information at any
+  payload, as `gust_off_table`, unless `wind_off_table` is named. Its distance is still shown, from
+  the steady wind, and can still be outside limits.
 - With no cloud, `cloud_base_ft` still needs a number, and any above the operator's minimum will do.
 - Leaving out `pilot_approvals` is insufficient information. A list with no match is outside limits.
   An approval has to spell the strip's name and the aircraft's model exactly as the plan does.

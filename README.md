@@ -82,8 +82,8 @@ rest is about that answer.
 **The verdict**
 - It's within limits exactly when the landing and the departure each pass in a permitted direction,
   with that phase's own tables and margins. To pass, a leg needs an approved pilot, a current
-  report, valid weather inside the operator's limits, weights inside the aircraft's, and a distance
-  that fits before any rounding.
+  report, valid weather inside the operator's limits, no gust beyond the wind table, weights inside
+  the aircraft's, and a distance that fits before any rounding.
 - It's outside limits exactly when one leg is known to break a limit in every permitted direction.
   Any other flight has insufficient information.
 
@@ -119,7 +119,9 @@ rest is about that answer.
 - a newest strip report that says closed, or has expired at the time of the check or of that leg,
 - a pilot who isn't approved for that strip and aircraft at that time,
 - a weight over the aircraft's maximum, or beyond its table,
-- a wind over the tailwind limit that's straight behind it on a one-way strip, or
+- a wind over the tailwind limit that's straight behind it on a one-way strip,
+- a gust whose headwind in that direction, rounded down to a tenth of a knot, is above its wind
+  table, or
 - a strip that's too short, with the operator's margins, even by the most favorable of the
   neighboring cells and slope factors and of all the wind factors.
 

@@ -70,6 +70,7 @@ pub fn describe_finding(finding: Finding) -> Text {
     :slope_off_table(percent) => "slope of {percent.actual}% is beyond the table"
     :wind_off_table(kt) if kt.actual < 0 => "tailwind of {-kt.actual} kt is beyond the table"
     :wind_off_table(kt) => "headwind of {kt.actual} kt is beyond the table"
+    :gust_off_table(kt) => "headwind of {kt.actual} kt in gusts is beyond the table"
     :altitude_off_table(ft) => "pressure altitude of {ft.actual} ft is beyond the table"
     :temperature_off_table(c) => "temperature of {c.actual} C is beyond the table"
     :weight_off_table(kg) => "weight of {kg.actual} kg is beyond the table"

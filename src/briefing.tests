@@ -67,6 +67,8 @@ test "a wind beyond the table is called by its side" {
     == "tailwind of 10.5 kt is beyond the table"
   expect describe_finding(:wind_off_table(Reading { actual: 21 }))
     == "headwind of 21.0 kt is beyond the table"
+  expect describe_finding(:gust_off_table(Reading { actual: 60 }))
+    == "headwind of 60.0 kt in gusts is beyond the table"
 }
 
 test "a flight outside limits shows each direction, and every condition that ties" {

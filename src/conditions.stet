@@ -107,9 +107,13 @@ fn table_findings(strip: Strip, terms: Terms, direction: Direction) -> List<Find
   }
 
   if terms.leg.weather is some(weather) and weather.covers(terms.leg.at) {
-    headwind = weather.wind(strip.heading(direction)).headwind_kt
+    heading = strip.heading(direction)
+    headwind = weather.wind(heading).headwind_kt
+    gust = weather.gust_headwind(heading)
     if factor_at(performance.wind_factors, headwind) is none {
       found.push(:wind_off_table(Reading { actual: headwind }))
+    } else if performance.wind_factors.all(point => point.at < gust) {
+      found.push(:gust_off_table(Reading { actual: gust }))
     }
   }
 

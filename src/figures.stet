@@ -38,6 +38,13 @@ pub spec fn headwind(weather: Weather, heading_deg: Int) -> Int {
   min(component(weather.wind_kt, angle), component(weather.gust_kt else weather.wind_kt, angle))
 }
 
+// In tenths of a knot, as if the gust blew steadily.
+pub spec fn gust_headwind(weather: Weather, heading_deg: Int) -> Int {
+  opaque
+
+  component(weather.gust_kt else weather.wind_kt, weather.wind_from_deg - heading_deg)
+}
+
 // In tenths of a knot, from either side, in the gust and rounded up.
 pub spec fn crosswind(weather: Weather, heading_deg: Int) -> Int {
   opaque

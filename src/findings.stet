@@ -32,6 +32,7 @@ pub type Finding =
   | no_surface_factor
   | slope_off_table(Reading<Tenths>)
   | wind_off_table(Reading<Tenths>)
+  | gust_off_table(Reading<Tenths>)
   | altitude_off_table(Reading<Int>)
   | temperature_off_table(Reading<Int>)
   | weight_off_table(Reading<Int>)
@@ -47,8 +48,8 @@ pub fn Finding.breaks_a_limit(self) -> Bool {
     :time_has_passed | :no_pilot_approvals | :no_weather | :weather_not_valid => false
     :no_report | :reports_conflict | :report_dated_in_future | :report_expired => false
     :no_tables | :no_surface_factor | :blank_table_cell => false
-    :slope_off_table(_) | :wind_off_table(_) | :weight_off_table(_) => false
-    :altitude_off_table(_) | :temperature_off_table(_) => false
+    :slope_off_table(_) | :wind_off_table(_) | :gust_off_table(_) => false
+    :weight_off_table(_) | :altitude_off_table(_) | :temperature_off_table(_) => false
   }
 }
 

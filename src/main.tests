@@ -43,6 +43,20 @@ test "the assessment as JSON" with scenarios {
   })
 }
 
+test "a gust that's beyond the table is named in the JSON" with scenarios {
+  with_tool(() => {
+    gusty = example_json()
+      .replace(`"wind_from_deg": 320`, `"wind_from_deg": 140`)
+      .replace(`"wind_kt": 2,`, `"wind_kt": 15, "gust_kt": 21,`)
+    result = run_command("{at_seven} --json", input: gusty)
+    expect result.exit_code == 3
+    expect result.stdout.words()
+      .list()
+      .join("")
+      .contains(`"findings":[{"condition":"gust_off_table","actual":21.0}]`)
+  })
+}
+
 test "bad input gets a message and no verdict" with scenarios {
   with_tool(() => {
     expect run_command("x")

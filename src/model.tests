@@ -90,6 +90,8 @@ fn checks(plan: Plan, side: Side, is_uphill: Bool, payload: Int) -> List<Bool?> 
   all.push(weather.cloud_base_ft >= margins.min_cloud_base_ft)
 
   performance = side.performance else return all + [none]
+  strongest = performance.wind_factors[performance.wind_factors.size - 1].at.units
+  if tenths_down(along * gust) > strongest { all.push(none) }
   latest = report else return all + [none]
   factors = margins.surface_factors
   surface =
@@ -289,6 +291,17 @@ test "screening agrees with the model on a two-way strip, with the wind all arou
   from = u8(each(0..12) * 3 + 1)
   apply(edit plan, :leg(true, :wind(from, 7, 2)))
   apply(edit plan, :leg(false, :wind(36 - from, 9, none)))
+  expect_agreement(plan)
+}
+
+test "screening agrees with the model on a two-way strip, in gusts around the table's end" {
+  var plan = example()
+  plan.strip.slope_percent = 1.5
+  plan.strip.length_m = each(600, 800)
+  plan.operator.landing.max_tailwind_kt = 25
+  apply(edit plan, :directions(:either, :either))
+  (from, gust) = each((u8(14), u8(4)), (14, 5), (16, 5), (16, 6), (32, 5))
+  apply(edit plan, :leg(each(true, false), :wind(from, 16, gust)))
   expect_agreement(plan)
 }
 

@@ -6,7 +6,7 @@ import ./interpolation { is_on_axis }
 import ./plan { Plan, Terms }
 import ./rules { Attempt, current_report, valid_weather }
 import ./strip { Direction, Report, ReportProblem, Strip }
-import ./tables { DistanceTable, Miss, is_in_correction }
+import ./tables { DistanceTable, Miss, is_above_correction, is_in_correction }
 
 pub spec fn holds(finding: Finding, attempt: Attempt, payload_kg: Int) -> Bool {
   opaque
@@ -109,6 +109,13 @@ pub spec fn holds_of_corrections(
     :wind_off_table(kt) => valid_weather(terms.leg) is some(weather)
       and kt.actual.units == figures.headwind(weather, figures.heading(strip, direction))
       and not is_in_correction(performance.wind_factors, kt.actual.units)
+    :gust_off_table(kt) => valid_weather(terms.leg) is some(weather)
+      and kt.actual.units == figures.gust_headwind(weather, figures.heading(strip, direction))
+      and is_above_correction(performance.wind_factors, kt.actual.units)
+      and is_in_correction(
+        performance.wind_factors,
+        figures.headwind(weather, figures.heading(strip, direction)),
+      )
     else => false
   }
 }

@@ -4,7 +4,7 @@ import ./figures
 import ./interpolation { Ratio }
 import ./plan { Leg, Phase, Plan, Terms }
 import ./strip { Direction, Permitted, Report, Strip, is_in_force }
-import ./tables { is_in_correction }
+import ./tables { is_above_correction, is_in_correction }
 import ./weather { Weather }
 
 pub spec fn is_approved(plan: Plan, time: Moment) -> Bool {
@@ -40,6 +40,10 @@ pub spec fn is_in_corrections(strip: Strip, terms: Terms, direction: Direction) 
     and is_in_correction(
       performance.wind_factors,
       figures.headwind(weather, figures.heading(strip, direction)),
+    )
+    and not is_above_correction(
+      performance.wind_factors,
+      figures.gust_headwind(weather, figures.heading(strip, direction)),
     )
 }
 

@@ -228,3 +228,38 @@ test "a gust that's exactly at the table's last point passes" {
   assessment = screen_after(plan => blow(edit plan.flight.landing, 140, 15, 20))
   expect assessment.verdict == :within_limits and assessment.limit.payload_kg == 688
 }
+
+test "a gust that's beyond the table is named, and the steady wind's distance is still shown" {
+  run = screen_after(plan => blow(edit plan.flight.landing, 140, 15, 21)).runs[0]
+  expect run.findings == [:gust_off_table(Reading { actual: 21 })]
+  expect run.required_m == 456 and run.available_m == 560
+}
+
+test "a gust isn't named if the steady wind is beyond the table too" {
+  run = screen_after(plan => blow(edit plan.flight.landing, 140, 21, 30)).runs[0]
+  expect run.findings == [:wind_off_table(Reading { actual: 21 })] and run.required_m is none
+}
+
+test "a gust at an angle counts by its part from ahead, rounded down" {
+  // These come to 19.92 kt and 20.78 kt.
+  inside = screen_after(plan => blow(edit plan.flight.landing, 170, 10, 23))
+  expect inside.verdict == :within_limits and inside.runs[0].required_m == 481
+
+  beyond = screen_after(plan => blow(edit plan.flight.landing, 170, 10, 24))
+  expect beyond.verdict == :insufficient_information
+  expect beyond.runs[0].findings == [:gust_off_table(Reading { actual: 20.7 })]
+
+  // This comes to 20.08 kt.
+  expect screen_after(plan => blow(edit plan.flight.landing, 157, 10, 21)).verdict == :within_limits
+}
+
+test "a broken limit outweighs a gust that's beyond the table" {
+  assessment = screen_after(plan => {
+    blow(edit plan.flight.landing, 140, 15, 60)
+    plan.operator.landing.distance_factor = 1.8
+  })
+
+  expect assessment.verdict == :outside_limits and assessment.limit.payload_kg is none
+  expect assessment.runs[0].findings
+    == [:gust_off_table(Reading { actual: 60 }), :distance(Compared { actual: 574, limit: 560 })]
+}

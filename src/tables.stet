@@ -121,6 +121,10 @@ pub spec fn is_in_correction(correction: [Point], tenths: Int) -> Bool {
     and correction[0].at.units <= tenths <= correction[correction.size - 1].at.units
 }
 
+pub spec fn is_above_correction(correction: [Point], tenths: Int) -> Bool {
+  correction.last() is some(last) and tenths > last.at.units
+}
+
 // Returns none if `at` is beyond the correction's points.
 pub fn factor_at(correction: Correction, at: Tenths) -> Fraction? {
   claim (result is not none) == is_in_correction(correction, at.units)

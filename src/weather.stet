@@ -56,3 +56,10 @@ internal fn Weather.wind(self, heading: Degrees) -> Wind {
     crosswind_kt: Tenths.units((strongest * across).ceil_div(100_000_000)),
   }
 }
+
+// The headwind if the gust blew steadily, rounded down. With no gust, it's the steady wind's.
+internal fn Weather.gust_headwind(self, heading: Degrees) -> Tenths {
+  claim result.units == figures.gust_headwind(self, heading)
+
+  Weather { ..self, wind_kt: @gust_kt else @wind_kt }.wind(heading).headwind_kt
+}

@@ -35,6 +35,7 @@ test "every wind is rounded to the worse tenth of a knot" {
       crosswind_added = F64(wind.crosswind_kt) - F64(knots) * angle.sin().abs()
       expect -slack <= headwind_lost < 0.1 - slack
       expect -slack <= crosswind_added < 0.1 - slack
+      expect blowing(degrees, 0, knots).gust_headwind(0) == wind.headwind_kt
     }
   }
 }
