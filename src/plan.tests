@@ -1,4 +1,5 @@
-import ./samples { example, example_json, local }
+import ./samples { example, example_json, local, morning }
+import ./screening { screen }
 
 fn refusal_of(source: Str) -> Text {
   _ = Plan.from_json(source) catch e { return "{e}" }
@@ -132,4 +133,24 @@ test "a distance that falls as the altitude rises is refused, even across a blan
   )
   expect why.contains("aircraft.landing.distances")
   expect why.contains("can't get shorter as the pressure altitude rises")
+}
+
+// The example, with a report that expires at 09:00 and the departure's weather valid from 07:00.
+fn departing_at(time: Str) -> Text {
+  example_json()
+    .replace("T12:00", "T09:00")
+    .replace(`"valid_from": "2027-01-07T09:00`, `"valid_from": "2027-01-07T07:00`)
+    .replace("2027-01-07T09:15:00+10:00", time)
+}
+
+test "a departure that's timed before the landing is refused, whatever its offset" {
+  // The landing is at 08:30, so a slip of an hour would hide that the report expires on the ground.
+  time = each("2027-01-07T08:15:00+10:00", "2027-01-06T22:29:59Z", "2027-01-07T09:15:00+11:00")
+  expect refusal_of(departing_at(time)) == `"flight": departure.at can't be before landing.at`
+}
+
+test "a departure at the moment of the landing is accepted, whatever its offset" {
+  plan = Plan.from_json(departing_at(each("2027-01-07T08:30:00+10:00", "2027-01-06T22:30:00Z")))
+  assessment = screen(plan, morning())
+  expect assessment.verdict == :within_limits and assessment.limit.payload_kg == 631
 }
