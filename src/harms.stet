@@ -42,6 +42,11 @@ pub proof fn never_on_a_stale_or_closed_strip(plan: Plan, now: Moment, payload_k
   }
 }
 
+// Times that are out of order could hide that a report or an approval ends during the visit.
+pub proof fn never_departs_before_it_lands(plan: Plan, now: Moment) {
+  claim if screen(plan, now) returns _ { plan.flight.landing.at <= plan.flight.departure.at }
+}
+
 // Once every report has expired, the answer shows no distance or length, and no closure.
 pub proof fn never_quotes_an_expired_report(plan: Plan, now: Moment) {
   require every report in plan.strip.reports { report.expires_at <= now }
