@@ -9,8 +9,6 @@
    the missing information couldn't turn it into a pass.
 4. **What form do the operator's tables have?** The spec gives none. They're taken to be a flight
    manual's: distance by weight, pressure altitude and temperature, with factors for slope and wind.
-5. **Should a departure that's timed before the landing be refused?** It's accepted, as for a flight
-   that starts at the strip and returns. So a mistyped time could hide that a report will expire.
 6. **Is there a greatest age for a report?** Its own `expires_at` is trusted, even years ahead. The
    alternative is a limit that the operator sets.
 9. **Is a load beyond a table outside limits, if a lighter one is already too long?** It's
@@ -32,6 +30,7 @@
    to land, more uphill to depart) never gives a shorter distance, all else being equal.
 9. No pass, payload limit or "could carry" figure rests on a direction whose gust is beyond its wind
    table.
+10. No plan that departs before it lands gets an answer.
 
 ## Other rules that a user would notice
 - Anything with an `expires_at` is good up to that moment, but not at it.

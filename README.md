@@ -55,7 +55,7 @@ correction's `at` may have one decimal place, and factors two. Times need an off
 | `operator` | Margins for `landing` and for `departure`: a distance factor, a factor for each surface, and weather limits. |
 | `strip` | Its length, elevation, slope and uphill heading. `landing_direction` and `departure_direction` are `uphill`, `downhill` or `either`. Each of the `reports` says `dry`, `wet`, `soft` or `closed`, and may give a shorter `usable_length_m`. |
 | `pilot_approvals` | The strips and aircraft that the pilot is approved for, and when. |
-| `flight` | The crew's weight and the payload, and each leg's time, fuel on board and weather. The wind and the strip's heading have to use the same north. |
+| `flight` | The crew's weight and the payload, and each leg's time, fuel on board and weather. It's one visit, so a departure before the landing is refused, though both may be at the same moment. The wind and the strip's heading have to use the same north. |
 
 A leg's `weather`, the `reports`, `pilot_approvals`, a phase's tables or a surface's factor may be
 left out. If it's needed, the flight can't pass. A leg's distance is
@@ -76,8 +76,8 @@ up it or departing down it. Such a penalty belongs in the operator's `distance_f
 
 ## What's proved
 
-Every plan that's accepted gets an answer: `screen` always ends, and never overflows or panics. The
-rest is about that answer.
+Every plan that's accepted gets an answer: `screen` always ends, and never overflows or panics. No
+such plan departs before it lands. The rest is about that answer.
 
 **The verdict**
 - It's within limits exactly when the landing and the departure each pass in a permitted direction,
@@ -142,4 +142,4 @@ leg with a separate plain model.
 ## What's checked at run time
 
 Ranges and the shape of tables are checked as a plan is read or built, and so is that no table runs
-backward. The proofs rely on those checks.
+backward, and that the departure isn't before the landing. The proofs rely on those checks.

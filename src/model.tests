@@ -2,7 +2,7 @@
 // the input types with the library, and none of its functions.
 import json
 import ./findings { Verdict }
-import ./plan { Leg, Margins, Performance, Plan }
+import ./plan { Flight, Leg, Margins, Performance, Plan }
 import ./samples { example, example_json, local, morning }
 import ./screening { Assessment, screen }
 import ./strip { Permitted, Report, Surface }
@@ -216,8 +216,19 @@ fn apply(edit plan: Plan, change: Change) {
     :leave_out(:landing_cell) => if edit plan.aircraft.landing is some(performance) {
       performance.distances.distances_m[2][1][1] = none
     }
-    :leg(true, leg_change) => apply_to_leg(edit plan.flight.landing, leg_change)
-    :leg(false, leg_change) => apply_to_leg(edit plan.flight.departure, leg_change)
+    // A plan whose times are out of order is refused, so one leg's time pushes the other's along.
+    :leg(is_landing, leg_change) => {
+      var landing = copy plan.flight.landing, departure = copy plan.flight.departure
+      if is_landing {
+        apply_to_leg(edit landing, leg_change)
+        departure.at = max(departure.at, landing.at)
+      } else {
+        apply_to_leg(edit departure, leg_change)
+        landing.at = min(landing.at, departure.at)
+      }
+
+      plan.flight = Flight { ..plan.flight, landing, departure }
+    }
   }
 }
 

@@ -75,7 +75,9 @@ internal fn Approval.covers(self, strip: Str, aircraft: Str, time: Moment) -> Bo
   @strip == strip and @aircraft == aircraft and @valid_from <= time < @expires_at
 }
 
+// One visit to the strip, landing first.
 pub data Flight { crew_kg: Kilograms, payload_kg: Kilograms, landing: Leg, departure: Leg }
+  where landing.at <= departure.at, "departure.at can't be before landing.at"
 
 // The landing or the departure. Its fuel is what's on board at that time.
 pub data Leg { at: Moment, fuel_kg: Kilograms, weather: Weather? = none }
