@@ -1,20 +1,8 @@
 # Notes
 
 ## Open questions about the spec
-1. **Is the payload the same in and out?** The spec speaks of one payload limit, so a plan has one
-   payload, which has to pass both legs. Each leg's own limit is reported too.
-2. **Must a leg pass in every permitted direction, or in one?** One is taken to be enough, since the
-   pilot chooses. The answer names the directions that pass.
-3. **What if a limit is broken and information is missing too?** The answer is outside limits, since
-   the missing information couldn't turn it into a pass.
-4. **What form do the operator's tables have?** The spec gives none. They're taken to be a flight
-   manual's: distance by weight, pressure altitude and temperature, with factors for slope and wind.
-6. **Is there a greatest age for a report?** Its own `expires_at` is trusted, even years ahead. The
-   alternative is a limit that the operator sets.
-9. **Is a load beyond a table outside limits, if a lighter one is already too long?** It's
-   insufficient information, since nothing is extrapolated. So more load can soften the verdict.
-10. **Is 30 ft for each hPa the operator's rule?** Above 1013 hPa it gives a pressure altitude a few
-    feet too low for each hPa, in the flight's favor. The alternative is no credit for a high QNH.
+1. **Should a wet or soft factor below the dry one be refused?** It's accepted, so swapping the two
+   could pass an overloaded flight on a wet strip, as a table copied backward would.
 
 ## Rules that must always hold
 1. A flight is within limits only if both its landing and its departure pass, each in a direction
@@ -33,6 +21,13 @@
 10. No plan that departs before it lands gets an answer.
 
 ## Other rules that a user would notice
+- One payload serves both legs, and has to pass both. Each leg's own limit is reported too.
+- One permitted direction is enough for a leg, since the pilot chooses.
+- A broken limit outweighs missing information, so with both the answer is outside limits.
+- Tables have a flight manual's form: distance by weight, pressure altitude and temperature, with
+  factors for slope and wind.
+- The operator's rule for pressure altitude is 30 ft for each hPa, on both sides of 1013.
+- A report's own `expires_at` is trusted, however distant.
 - Anything with an `expires_at` is good up to that moment, but not at it.
 - If the newest report is dated in the future, or two newest reports disagree, the information is
   insufficient. An expired report that says closed also gives insufficient information.
@@ -40,6 +35,7 @@
   still judged at the planned time, but a report has to be good at the time of the check too.
 - Beyond a table is insufficient information even on the helpful side, as with a stronger headwind
   or a lighter load. So a payload under the limit can fail to pass, by being too light for a table.
+- A load beyond a table is insufficient information, even if a lighter one is already too long.
 - A table's top weight or a blank cell can be what sets the payload limit.
 - When no payload passes, for any reason, there's no limit, which differs from a limit of 0 kg.
 - A figure that's exactly at a limit passes. Conditions that tie for the limit are all named.
