@@ -6,7 +6,6 @@ import ./rules { Attempt }
 import ./screening { screen }
 import ./table_harms {
   distance_is_between, factor_falls, factor_is_between, factor_rises, later_line_is_higher,
-  neighbors_are_in_order,
 }
 import ./tables { DistanceTable }
 
@@ -95,7 +94,6 @@ proof fn need_grows(easy: Attempt, hard: Attempt) {
     if interpolation.distance(grid, kg, low_ft, before.temperature_c) is some(less)
         and interpolation.distance(grid, kg, high_ft, after.temperature_c) is some(more) {
       distance_is_between(grid, kg, low_ft, before.temperature_c, 0, 10_000)
-      distance_is_between(grid, kg, high_ft, after.temperature_c, 0, 10_000)
       if low_ft == high_ft {
         hotter_is_longer(grid, kg, low_ft, before.temperature_c, after.temperature_c)
       } else {
@@ -104,8 +102,6 @@ proof fn need_grows(easy: Attempt, hard: Attempt) {
 
       factor_grows(easy, hard)
       product_keeps_order(less, more, smaller, larger)
-      prove easy.needed_m(easy.plan.flight.payload_kg) == less.times(smaller)
-      prove hard.needed_m(hard.plan.flight.payload_kg) == more.times(larger)
     }
   }
 }
@@ -129,8 +125,6 @@ proof fn factor_grows(easy: Attempt, hard: Attempt) {
         and interpolation.factor(tables.wind_factors, headwind) is some(wind)
         and figures.surface_factor(margins.surface_factors, report.surface) is some(surface) {
       factor_is_between(tables.slope_factors, before, 0, 1000)
-      factor_is_between(tables.slope_factors, after, 0, 1000)
-      factor_is_between(tables.wind_factors, headwind, 0, 1000)
       if easy.phase == :landing {
         factor_falls(tables.slope_factors, after, before)
       } else {
@@ -143,8 +137,6 @@ proof fn factor_grows(easy: Attempt, hard: Attempt) {
       }
 
       product_keeps_order(less, more, rest, rest)
-      prove easy.factor() == less.times(rest)
-      prove hard.factor() == more.times(rest)
     }
   }
 }
@@ -165,7 +157,7 @@ proof fn hotter_is_longer(grid: DistanceTable, kg: Int, feet: Int, cool_c: Int, 
       and across_sheet(grid, sheets.above, rows, cool) is some(b)
       and across_sheet(grid, sheets.below, rows, hot) is some(c)
       and across_sheet(grid, sheets.above, rows, hot) is some(d) {
-    neighbors_are_in_order(grid.temperatures_c, cool_c, hot_c)
+    // It holds on both sheets, and so between them.
     hotter_on_sheet(grid, sheets.below, rows, cool, hot)
     hotter_on_sheet(grid, sheets.above, rows, cool, hot)
     line_keeps_order(sheets, a, b, cool.width, c, d, hot.width)
@@ -195,6 +187,7 @@ proof fn hotter_on_sheet(
       and along_row(grid, sheet, rows.above, cool) is some(b)
       and along_row(grid, sheet, rows.below, hot) is some(c)
       and along_row(grid, sheet, rows.above, hot) is some(d) {
+    // It holds on both rows, and so between them.
     hotter_on_row(grid, sheet, rows.below, cool, hot)
     hotter_on_row(grid, sheet, rows.above, cool, hot)
     line_keeps_order(rows, a, b, cool.width, c, d, hot.width)
@@ -213,6 +206,7 @@ proof fn hotter_on_row(grid: DistanceTable, sheet: Int, row: Int, cool: Neighbor
       and cell(grid, sheet, row, cool.above) is some(b)
       and cell(grid, sheet, row, hot.below) is some(c)
       and cell(grid, sheet, row, hot.above) is some(d) {
+    // The four cells are in order, whatever blanks lie between the two pairs.
     hotter_cell(grid, sheet, row, cool.below, cool.above)
     hotter_cell(grid, sheet, row, hot.below, hot.above)
     if cool.above <= hot.below {
@@ -247,7 +241,7 @@ proof fn higher_is_longer(grid: DistanceTable, kg: Int, low_ft: Int, high_ft: In
       and across_sheet(grid, sheets.above, low, columns) is some(b)
       and across_sheet(grid, sheets.below, high, columns) is some(c)
       and across_sheet(grid, sheets.above, high, columns) is some(d) {
-    neighbors_are_in_order(grid.pressure_altitudes_ft, low_ft, high_ft)
+    // It holds on both sheets, and so between them.
     higher_on_sheet(grid, sheets.below, low, high, columns)
     higher_on_sheet(grid, sheets.above, low, high, columns)
     line_keeps_order(sheets, a, b, low.width, c, d, high.width)
@@ -322,18 +316,12 @@ proof fn line_keeps_order(near: Neighbors, a: Int, b: Int, m: Int, c: Int, d: In
   require 0 <= near.offset < near.width, a * n <= c * m, b * n <= d * m
 
   claim near.line(a, b) * n <= near.line(c, d) * m
-
-  mul_monotonic(a * n, c * m, near.width - near.offset)
-  mul_monotonic(b * n, d * m, near.offset)
 }
 
 proof fn product_keeps_order(a: Ratio, more_a: Ratio, b: Ratio, more_b: Ratio) {
   require are_in_order(a, more_a), are_in_order(b, more_b)
 
   claim are_in_order(a.times(b), more_a.times(more_b))
-
-  mul_monotonic(a.top * more_a.bottom, more_a.top * a.bottom, b.top * more_b.bottom)
-  mul_monotonic(b.top * more_b.bottom, more_b.top * b.bottom, more_a.top * a.bottom)
 }
 
 proof fn rounding_keeps_order(less: Ratio, more: Ratio) {

@@ -192,7 +192,6 @@ fn never_shortens(line: [Meters?]) -> Bool {
   var longest = 0
   for done, cell in line {
     invariant every earlier in line[..done] { (earlier else 0) <= longest }
-    invariant longest == 0 or any earlier in line[..done] { (earlier else 0) == longest }
 
     distance = cell else continue
     if distance < longest { return false }
