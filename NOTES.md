@@ -29,6 +29,7 @@
 - The operator's rule for pressure altitude is 30 ft for each hPa, on both sides of 1013.
 - A report's own `expires_at` is trusted, however distant.
 - Anything with an `expires_at` is good up to that moment, but not at it.
+- Times are compared to the microsecond, and any finer digits are ignored.
 - If the newest report is dated in the future, or two newest reports disagree, the information is
   insufficient. An expired report that says closed also gives insufficient information.
 - A leg whose planned time has already passed can't pass. Its weather and the pilot's approval are

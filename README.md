@@ -119,11 +119,12 @@ such plan departs before it lands. The rest is about that answer.
 - a newest strip report that says closed, or has expired at the time of the check or of that leg,
 - a pilot who isn't approved for that strip and aircraft at that time,
 - a weight over the aircraft's maximum, or beyond its table,
-- a wind over the tailwind limit that's straight behind it on a one-way strip,
-- a gust whose headwind in that direction, rounded down to a tenth of a knot, is above its wind
-  table, or
+- a wind over the tailwind limit that's straight behind it on a one-way strip, or
 - a strip that's too short, with the operator's margins, even by the most favorable of the
   neighboring cells and slope factors and of all the wind factors.
+
+Nor does one rest on a direction in which the gust's headwind, rounded down to a tenth of a knot, is
+above the leg's wind table.
 
 The main claims are on `screen`, in src/screening.stet. Most of their terms are defined in
 src/rules.stet, reasons.stet, figures.stet and interpolation.stet. The files named `*harms.stet` say
@@ -134,6 +135,7 @@ what must never happen, straight from the plan's own figures.
 - The cosines, and so that a wind is rounded to the worse tenth of a knot. Every angle and speed is
   tried.
 - The order of the conditions, and that none is named twice.
+- That tables which run the right way are accepted, equal figures and blank cells included.
 - Reading a plan, the printed answer, its JSON and the exit codes.
 
 The tests use figures worked by hand, and compare the verdicts and limits of the flight and of each
