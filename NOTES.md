@@ -14,8 +14,8 @@
 5. A flight never passes on missing information, or with a pilot who isn't approved for it.
 6. A gust or rounding never makes a distance look shorter than the tables and margins make it.
 7. Taking load off a flight or a leg that passes never puts it outside limits.
-8. In a plan that's accepted, hotter air, a higher pressure altitude, or a worse slope (more downhill
-   to land, more uphill to depart) never gives a shorter distance, all else being equal.
+8. In a plan that's accepted, hotter air, a higher pressure altitude, or a worse slope (more
+   downhill to land, more uphill to depart) never gives a shorter distance, all else being equal.
 9. No pass, payload limit or "could carry" figure rests on a direction whose gust is beyond its wind
    table.
 10. No plan that departs before it lands gets an answer.
