@@ -1,8 +1,7 @@
 # Notes
 
 ## Open questions about the spec
-1. **Should a wet or soft factor below the dry one be refused?** It's accepted, so swapping the two
-   could pass an overloaded flight on a wet strip, as a table copied backward would.
+None.
 
 ## Rules that must always hold
 1. A flight is within limits only if both its landing and its departure pass, each in a direction
@@ -19,9 +18,23 @@
 9. No pass, payload limit or "could carry" figure rests on a direction whose gust is beyond its wind
    table.
 10. No plan that departs before it lands gets an answer.
+11. No plan gets an answer if a wet or soft factor is below that phase's dry one.
+12. With a manifest, each leg is judged with just the items that are aboard for it, and a leg that
+    takes more seats than the aircraft has is outside limits.
+13. A suggested load, entered as the whole manifest and checked at the same moment, is within
+    limits.
+14. A suggested load holds all that must fly, and never splits a party.
+15. No party that's left behind could be added to the suggested load and still be within limits.
 
 ## Other rules that a user would notice
-- One payload serves both legs, and has to pass both. Each leg's own limit is reported too.
+- A `payload_kg` serves both legs, and has to pass both. Each leg's own limit is reported too. The
+  aircraft's `seats` play no part in such a plan.
+- With a manifest, each leg has its own payload limit, found as if there were no other leg. Limits
+  and "could carry" figures are about weight, and ignore seats. `seats` is named last in a direction.
+- Names and party labels can't be blank, and are compared exactly as they're spelled. A label that's
+  also some item's name doesn't put that item in the party.
+- The briefing shows a control character in an item's name as U+FFFD, so that a name can't add a
+  line to it. The JSON has the name as it was given.
 - One permitted direction is enough for a leg, since the pilot chooses.
 - A broken limit outweighs missing information, so with both the answer is outside limits.
 - Tables have a flight manual's form: distance by weight, pressure altitude and temperature, with
