@@ -74,6 +74,9 @@ A table that runs backward could pass an overloaded flight, so a plan is refused
 Equal figures are accepted. This also refuses a deliberate penalty for a steep slope, as for landing
 up it or departing down it. Such a penalty belongs in the operator's `distance_factor`.
 
+A `wet` or `soft` factor that's below the same phase's `dry` one is refused too. It may be equal,
+and wet and soft aren't compared with each other.
+
 ## What's proved
 
 Every plan that's accepted gets an answer: `screen` always ends, and never overflows or panics. No

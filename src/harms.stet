@@ -47,6 +47,15 @@ pub proof fn never_departs_before_it_lands(plan: Plan, now: Moment) {
   claim if screen(plan, now) returns _ { plan.flight.landing.at <= plan.flight.departure.at }
 }
 
+// A strip that's wet or soft is never taken to be better than a dry one.
+pub proof fn never_credits_a_wet_or_soft_strip(plan: Plan, now: Moment, phase: Phase) {
+  spec factors = plan.terms(phase).margins.surface_factors
+
+  claim if screen(plan, now) returns _ and factors.dry is some(dry) {
+    (if factors.wet is some(wet) { wet >= dry }) and (if factors.soft is some(soft) { soft >= dry })
+  }
+}
+
 // Once every report has expired, the answer shows no distance or length, and no closure.
 pub proof fn never_quotes_an_expired_report(plan: Plan, now: Moment) {
   require every report in plan.strip.reports { report.expires_at <= now }

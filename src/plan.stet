@@ -55,6 +55,13 @@ pub data Margins {
 }
 
 pub data SurfaceFactors { dry: Margin? = none, wet: Margin? = none, soft: Margin? = none }
+  // Swapping the factors could pass an overloaded flight on a wet strip.
+  where is_no_better(wet, dry), "wet can't be below dry",
+    is_no_better(soft, dry), "soft can't be below dry"
+
+fn is_no_better(surface: Margin?, dry: Margin?) -> Bool {
+  if surface is some(factor) and dry is some(least) { factor >= least } else { true }
+}
 
 internal fn SurfaceFactors.on(self, surface: Surface) -> Margin? {
   claim result == figures.surface_factor(self, surface)

@@ -154,3 +154,29 @@ test "a departure at the moment of the landing is accepted, whatever its offset"
   assessment = screen(plan, morning())
   expect assessment.verdict == :within_limits and assessment.limit.payload_kg == 631
 }
+
+const landing_surfaces = `"dry": 1, "wet": 1.3`
+const departure_surfaces = `"dry": 1, "wet": 1.1`
+
+test "a wet or soft factor that's below the dry one is refused, in either phase" {
+  (usual, phase) = each((landing_surfaces, "landing"), (departure_surfaces, "departure"))
+  (factors, surface) = each(
+    (`"dry": 1.3, "wet": 1`, "wet"),
+    (`"dry": 1.3, "wet": 1.29`, "wet"),
+    (`"dry": 1.3, "soft": 1.29`, "soft"),
+    (`"dry": 1.3, "wet": 1.4, "soft": 1.29`, "soft"),
+  )
+  expect refusal(usual, factors)
+    == "\"operator.{phase}.surface_factors\": {surface} can't be below dry"
+}
+
+test "a surface factor is only compared with its own phase's dry one, and may equal it" {
+  factors = each(
+    `"dry": 1.3, "wet": 1.3`,
+    `"dry": 1.3, "wet": 1.3, "soft": 1.3`,
+    `"dry": 1, "wet": 1.3, "soft": 1.2`,
+    `"wet": 1.3, "soft": 1`,
+  )
+  plan = Plan.from_json(example_json().replace(landing_surfaces, factors))
+  expect plan != example() and screen(plan, morning()) == screen(example(), morning())
+}
