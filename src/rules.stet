@@ -151,6 +151,10 @@ pub spec fn leg_passes(plan: Plan, now: Moment, phase: Phase, payload_kg: Int) -
   }
 }
 
+pub spec fn legs_pass(plan: Plan, now: Moment, phases: [Phase], payload_kg: Int) -> Bool {
+  every phase in phases { leg_passes(plan, now, phase, payload_kg) }
+}
+
 pub spec fn flight_passes(plan: Plan, now: Moment, payload_kg: Int) -> Bool {
   leg_passes(plan, now, :landing, payload_kg) and leg_passes(plan, now, :departure, payload_kg)
 }
@@ -203,20 +207,21 @@ pub spec fn leg_is_off_table(plan: Plan, now: Moment, phase: Phase, payload_kg: 
   }
 }
 
-pub spec fn legs_off_table(plan: Plan, now: Moment, payload_kg: Int) -> Int {
+pub spec fn legs_off_table(plan: Plan, now: Moment, phases: [Phase], payload_kg: Int) -> Int {
   opaque
 
-  Int(leg_is_off_table(plan, now, :landing, payload_kg))
-    + Int(leg_is_off_table(plan, now, :departure, payload_kg))
+  phases.count(phase => leg_is_off_table(plan, now, phase, payload_kg))
 }
 
-// Of the payloads that the aircraft may carry, the tables cover none for more legs than this one,
-// and no lighter one for as many.
-pub spec fn is_lightest_covered(plan: Plan, now: Moment, payload_kg: Int) -> Bool {
+// Of the payloads that the aircraft may carry, the tables cover none for more of these legs than
+// this one, and no lighter one for as many.
+pub spec fn is_lightest_covered(plan: Plan, now: Moment, phases: [Phase], payload_kg: Int) -> Bool {
   opaque
 
-  gaps = legs_off_table(plan, now, payload_kg)
+  gaps = legs_off_table(plan, now, phases, payload_kg)
   0 <= payload_kg <= plan.aircraft.max_payload_kg
-    and every kg in 0..=plan.aircraft.max_payload_kg { legs_off_table(plan, now, kg) >= gaps }
-    and every kg in 0..payload_kg { legs_off_table(plan, now, kg) > gaps }
+    and every kg in 0..=plan.aircraft.max_payload_kg {
+      legs_off_table(plan, now, phases, kg) >= gaps
+    }
+    and every kg in 0..payload_kg { legs_off_table(plan, now, phases, kg) > gaps }
 }

@@ -85,6 +85,33 @@ internal spec fn Restriction.applies(
     and (if limit_kg is some(limit) { attempt.passes(limit) } else { true })
 }
 
+// This is the limit for one payload that has to serve all of these legs, whatever any other does.
+internal spec fn Limit.describes(self, plan: Plan, now: Moment, phases: [Phase]) -> Bool {
+  // The limit passes, and nothing above it does. If there's no limit, nothing passes.
+  is_greatest = (if @payload_kg is some(limit) { rules.legs_pass(plan, now, phases, limit) })
+    and every kg: Int {
+      if kg > (@payload_kg else -1) { not rules.legs_pass(plan, now, phases, kg) }
+    }
+
+  // It's explained a kilogram over. With no limit, it's explained at the lightest payload that the
+  // tables cover, so neither a load that could be taken off nor a gap that more load would cross
+  // takes the blame.
+  is_stopped_there = if @payload_kg is some(limit) {
+    @stopped_at_kg == limit + 1
+  } else {
+    rules.is_lightest_covered(plan, now, phases, @stopped_at_kg)
+  }
+
+  // The conditions that are named are just those that stop one of the legs there.
+  is_explained = @set_by.size > 0 and every restriction: Restriction {
+    @set_by.has(restriction)
+      == (phases.has(restriction.phase)
+        and restriction.applies(plan, now, @stopped_at_kg, @payload_kg))
+  }
+
+  is_greatest and is_stopped_there and is_explained
+}
+
 // `now` is when the check is made.
 pub fn screen(plan: Plan, now: Moment) -> Assessment {
   // Every plan gets an answer.
@@ -98,25 +125,7 @@ pub fn screen(plan: Plan, now: Moment) -> Assessment {
   claim (result.verdict == :outside_limits)
     == rules.flight_breaks_a_limit(plan, now, plan.flight.payload_kg)
 
-  // The limit passes, and nothing above it does. If there's no limit, nothing passes.
-  claim if result.limit.payload_kg is some(limit) { rules.flight_passes(plan, now, limit) }
-  claim every kg: Int {
-    if kg > (result.limit.payload_kg else -1) { not rules.flight_passes(plan, now, kg) }
-  }
-
-  // The conditions that are named are just those that stop the flight a kilogram over the limit.
-  claim result.limit.set_by.size > 0
-  claim if result.limit.payload_kg is some(limit) { result.limit.stopped_at_kg == limit + 1 }
-  claim every restriction: Restriction {
-    result.limit.set_by.has(restriction)
-      == restriction.applies(plan, now, result.limit.stopped_at_kg, result.limit.payload_kg)
-  }
-
-  // With no limit, they're for the lightest payload that the tables cover. So neither a load that
-  // could be taken off nor a gap that more load would cross takes the blame.
-  claim if result.limit.payload_kg is none {
-    rules.is_lightest_covered(plan, now, result.limit.stopped_at_kg)
-  }
+  claim result.limit.describes(plan, now, [:landing, :departure])
 
   // Each leg is shown in each of its permitted directions, with its own figures.
   claim result.runs.map(run => (run.phase, run.direction))
@@ -129,15 +138,15 @@ pub fn screen(plan: Plan, now: Moment) -> Assessment {
     )
   }
 
-  landing = Choices.new(plan, now, :landing)
-  departure = Choices.new(plan, now, :departure)
+  legs = [Choices.new(plan, now, :landing), Choices.new(plan, now, :departure)]
+  (landing, departure) = (legs[0], legs[1])
   payload_kg = plan.flight.payload_kg
   max_payload_kg = plan.aircraft.max_payload_kg
 
   Assessment {
     verdict: worse(landing.verdict(payload_kg), departure.verdict(payload_kg)),
     payload_kg,
-    limit: find_limit(landing, departure, max_payload_kg),
+    limit: find_limit(legs, max_payload_kg),
     runs: (landing.runs + departure.runs).map(run => assess(run, payload_kg, max_payload_kg)),
   }
 }
@@ -241,71 +250,49 @@ fn restrictions_on(run: Run, payload_kg: Payload) -> List<Restriction> {
   findings.map(finding => Restriction { phase: run.phase, direction: run.direction, finding })
 }
 
-spec fn are_one_flight(landing: Choices, departure: Choices, max_payload_kg: Int) -> Bool {
-  landing.phase == :landing
-    and departure.phase == :departure
-    and departure.plan == landing.plan
-    and departure.now == landing.now
-    and max_payload_kg == landing.plan.aircraft.max_payload_kg
+// One or more legs of the same plan, which allows this much payload.
+spec fn are_one_flight(legs: [Choices], max_payload_kg: Int) -> Bool {
+  legs.size > 0
+    and max_payload_kg == legs[0].plan.aircraft.max_payload_kg
+    and every leg in legs { leg.plan == legs[0].plan and leg.now == legs[0].now }
 }
 
-fn find_limit(landing: Choices, departure: Choices, max_payload_kg: Kilograms) -> Limit {
-  claim if result.payload_kg is some(limit) { landing.allows(limit) and departure.allows(limit) }
-  claim every kg: Int {
-    if (result.payload_kg else -1) < kg <= max_payload_kg {
-      not (landing.allows(kg) and departure.allows(kg))
-    }
-  }
+spec fn phases_of(legs: [Choices]) -> [Phase] { legs.map(leg => leg.phase) }
 
-  claim if every kg: Int {
-    if kg > max_payload_kg { not landing.allows(kg) }
-  } {
-    result.set_by.size > 0
-  }
+// Finds the limit for one payload that has to serve all of these legs.
+fn find_limit(legs: [Choices], max_payload_kg: Kilograms) -> Limit {
+  proved require are_one_flight(legs, max_payload_kg)
+  claim result.describes(legs[0].plan, legs[0].now, phases_of(legs))
 
-  claim if result.payload_kg is some(limit) { result.stopped_at_kg == limit + 1 }
-  claim if result.payload_kg is none and are_one_flight(landing, departure, max_payload_kg) {
-    rules.is_lightest_covered(landing.plan, landing.now, result.stopped_at_kg)
-  }
-
-  claim every restriction: Restriction {
-    result.set_by.has(restriction)
-      == (landing.is_stopped_by(restriction, result.stopped_at_kg, result.payload_kg)
-        or departure.is_stopped_by(restriction, result.stopped_at_kg, result.payload_kg))
-  }
-
-  limit_kg = greatest_payload(max_payload_kg, kg => landing.passes(kg) and departure.passes(kg))
+  limit_kg = greatest_payload(max_payload_kg, kg => legs.all(leg => leg.passes(kg)))
   stopped_at_kg = if limit_kg is some(limit) {
     limit + 1
   } else {
-    lightest_covered(landing, departure, max_payload_kg)
+    lightest_covered(legs, max_payload_kg)
   }
 
   Limit {
     payload_kg: limit_kg,
     stopped_at_kg,
-    set_by: landing.restrictions(stopped_at_kg, limit_kg)
-      + departure.restrictions(stopped_at_kg, limit_kg),
+    set_by: legs.flat_map(leg => leg.restrictions(stopped_at_kg, limit_kg)),
   }
 }
 
-// If no payload is on both legs' tables, this settles for one leg's, and then for 0.
-fn lightest_covered(landing: Choices, departure: Choices, max_payload_kg: Kilograms) -> Kilograms {
-  claim if are_one_flight(landing, departure, max_payload_kg) {
-    rules.is_lightest_covered(landing.plan, landing.now, result)
-  }
+// If no payload is on every leg's table, this settles for one leg's, and then for 0.
+fn lightest_covered(legs: [Choices], max_payload_kg: Kilograms) -> Kilograms {
+  proved require are_one_flight(legs, max_payload_kg)
+  claim rules.is_lightest_covered(legs[0].plan, legs[0].now, phases_of(legs), result)
 
-  var lightest: Kilograms = 0, fewest_gaps = legs_off_table(landing, departure, 0)
+  spec (plan, now, phases) = (legs[0].plan, legs[0].now, phases_of(legs))
+  var lightest: Kilograms = 0, fewest_gaps = legs_off_table(legs, 0)
   for payload_kg in 1..max_payload_kg + 1 {
     invariant lightest < payload_kg
-    invariant if are_one_flight(landing, departure, max_payload_kg) {
-      fewest_gaps == rules.legs_off_table(landing.plan, landing.now, lightest)
-        and every kg in 0..payload_kg {
-          rules.legs_off_table(landing.plan, landing.now, kg) >= fewest_gaps + Int(kg < lightest)
-        }
+    invariant fewest_gaps == rules.legs_off_table(plan, now, phases, lightest)
+    invariant every kg in 0..payload_kg {
+      rules.legs_off_table(plan, now, phases, kg) >= fewest_gaps + Int(kg < lightest)
     }
 
-    gaps = legs_off_table(landing, departure, payload_kg)
+    gaps = legs_off_table(legs, payload_kg)
     if gaps < fewest_gaps {
       lightest = payload_kg
       fewest_gaps = gaps
@@ -315,8 +302,8 @@ fn lightest_covered(landing: Choices, departure: Choices, max_payload_kg: Kilogr
   lightest
 }
 
-fn legs_off_table(landing: Choices, departure: Choices, payload_kg: Payload) -> Int {
-  Int(landing.is_off_table(payload_kg)) + Int(departure.is_off_table(payload_kg))
+fn legs_off_table(legs: [Choices], payload_kg: Payload) -> Int {
+  legs.count(leg => leg.is_off_table(payload_kg))
 }
 
 // This tries each whole kilogram from the top. Bisecting could miss the answer, since a table's

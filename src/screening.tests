@@ -263,3 +263,16 @@ test "a broken limit outweighs a gust that's beyond the table" {
   expect assessment.runs[0].findings
     == [:gust_off_table(Reading { actual: 60 }), :distance(Compared { actual: 574, limit: 560 })]
 }
+
+test "one leg's limit is found as if there were no other leg" {
+  var plan = example()
+  departure = [Choices.new(plan, morning(), :departure)]
+  expect find_limit(departure, 1200)
+    == Limit { payload_kg: 688, stopped_at_kg: 689, set_by: [on_departure(a_meter_short)] }
+
+  // The landing's table starts at a payload of 50 kg, and the departure's at 60.
+  plan.aircraft.empty_weight_kg = 1600
+  plan.strip.length_m = 400
+  limit = find_limit([Choices.new(plan, morning(), :landing)], 1200)
+  expect limit.payload_kg is none and limit.stopped_at_kg == 50
+}
