@@ -1,0 +1,13 @@
+// What some items put aboard each leg, stated for the proofs. None of this is run.
+import ./manifest { Item }
+import ./plan { Phase }
+
+pub spec fn is_aboard(item: Item, phase: Phase) -> Bool {
+  item.travels == :through
+    or (item.travels == :inbound and phase == :landing)
+    or (item.travels == :outbound and phase == :departure)
+}
+
+pub spec fn kg_aboard(items: [Item], phase: Phase) -> Int {
+  items.sum(item => if is_aboard(item, phase) { Int(item.kg) } else { 0 })
+}

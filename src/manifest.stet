@@ -1,0 +1,72 @@
+// What's to be carried in and out, item by item.
+import json { Json }
+import ./loads
+import ./plan { Phase }
+import ./strip { Name }
+import ./tables { Kilograms }
+
+pub type ItemKilograms = Kilograms where it >= 1, "must be 1 or more"
+
+pub type Travels = inbound | outbound | through
+
+pub Travels is Json {
+  inbound as "in"
+  outbound as "out"
+}
+
+pub data Item is Json { name: Name, kg: ItemKilograms, travels: Travels }
+
+// The most important item comes first.
+pub type Manifest = List<Item>
+  where has_payloads_in_range(it), "a leg's payload can't be over 100000 kg",
+    has_unique_names(it), "can't repeat an item's name"
+
+// Each item puts at least a kilogram on one of the two legs, so any more would overload one.
+const max_items = 200_000
+
+fn has_payloads_in_range(items: [Item]) -> Bool {
+  if items.size > max_items { return false }
+  load = Load.of(items)
+  Kilograms.of(load.landing.kg) is not none and Kilograms.of(load.departure.kg) is not none
+}
+
+fn has_unique_names(items: [Item]) -> Bool {
+  Set.of(items.map(item => item.name)).size == items.size
+}
+
+// What's aboard for one leg.
+pub data LegLoad { kg: Size = 0 }
+
+// What's aboard for each leg.
+pub data Load { landing: LegLoad = LegLoad {}, departure: LegLoad = LegLoad {} }
+
+pub fn Load.of(items: [Item]) -> Load {
+  proved require items.size <= max_items
+  claim every phase: Phase { result.on(phase).kg == loads.kg_aboard(items, phase) }
+
+  var load = Load {}
+  for item in items { load = load.plus(item.load()) }
+  load
+}
+
+pub fn Load.on(self, phase: Phase) -> LegLoad {
+  match phase {
+    :landing => @landing
+    :departure => @departure
+  }
+}
+
+pub fn Load.plus(self, other: Load) -> Load {
+  Load { landing: @landing.plus(other.landing), departure: @departure.plus(other.departure) }
+}
+
+fn LegLoad.plus(self, other: LegLoad) -> LegLoad { LegLoad { kg: @kg + other.kg } }
+
+fn Item.load(self) -> Load {
+  aboard = LegLoad { kg: @kg }
+  match @travels {
+    :inbound => Load { landing: aboard }
+    :outbound => Load { departure: aboard }
+    :through => Load { landing: aboard, departure: aboard }
+  }
+}
