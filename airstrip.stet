@@ -4,6 +4,7 @@ pub module
 
 import ./src/briefing as wording
 import ./src/findings
+import ./src/manifest
 import ./src/plan as plans
 import ./src/screening
 import ./src/strip
@@ -39,12 +40,19 @@ pub type Report = strip.Report
 pub type Surface = strip.Surface
 pub type Approval = plans.Approval
 pub type Flight = plans.Flight
+pub type Manifest = manifest.Manifest
+pub type Item = manifest.Item
+pub type Travels = manifest.Travels
 pub type Leg = plans.Leg
 pub type Weather = weather.Weather
 
 // The answer.
 pub type Assessment = screening.Assessment
 pub type Verdict = findings.Verdict
+pub type LoadAssessment = screening.LoadAssessment
+pub type PayloadAssessment = screening.PayloadAssessment
+pub type ManifestAssessment = screening.ManifestAssessment
+pub type LegAssessment = screening.LegAssessment
 pub type Limit = screening.Limit
 pub type Restriction = screening.Restriction
 pub type RunAssessment = screening.RunAssessment
@@ -61,6 +69,7 @@ pub type Degrees = weather.Degrees
 pub type Factor = tables.Factor
 pub type Hectopascals = weather.Hectopascals
 pub type Hundredths = tables.Hundredths
+pub type ItemKilograms = manifest.ItemKilograms
 pub type Kilograms = tables.Kilograms
 pub type Knots = weather.Knots
 pub type Margin = plans.Margin

@@ -1,11 +1,10 @@
 // An assessment in words, for a dispatcher to read to the pilot.
 import ./findings { Finding, Verdict }
-import ./screening { Assessment, Limit, RunAssessment }
+import ./screening { Assessment, Limit, LoadAssessment, RunAssessment }
 
 pub fn briefing(assessment: Assessment) -> Text {
   verdict = describe_verdict(assessment.verdict).upper_ascii()
-  var text = "{verdict} with a payload of {assessment.payload_kg} kg\n"
-  text += describe_limit(assessment.limit)
+  var text = "{verdict} with {describe_load(assessment.load)}"
   for run in assessment.runs { text += "\n" + describe_run(run) }
   text + "\nThis is a planning check. The decision is the pilot's.\n"
 }
@@ -16,13 +15,32 @@ table describe_verdict(verdict: Verdict) -> Str {
   :outside_limits           => "outside limits"
 }
 
-fn describe_limit(limit: Limit) -> Text {
+fn describe_load(load: LoadAssessment) -> Text {
+  match load {
+    :payload(payload) => "a payload of {payload.payload_kg} kg\n"
+      + describe_limit(payload.limit, "Payload limit", "No payload passes")
+    :manifest(manifest) =>
+      "{manifest.landing.payload_kg} kg in and {manifest.departure.payload_kg} kg out\n"
+        + describe_limit(
+          manifest.landing.limit,
+          "Landing payload limit",
+          "No payload passes the landing",
+        )
+        + describe_limit(
+          manifest.departure.limit,
+          "Departure payload limit",
+          "No payload passes the departure",
+        )
+  }
+}
+
+fn describe_limit(limit: Limit, title: Str, title_if_none: Str) -> Text {
   var text = if limit.payload_kg is some(payload_kg) {
-    "Payload limit: {payload_kg} kg. At {limit.stopped_at_kg} kg:\n"
+    "{title}: {payload_kg} kg. At {limit.stopped_at_kg} kg:\n"
   } else if limit.stopped_at_kg > 0 {
-    "No payload passes. At {limit.stopped_at_kg} kg, as the tables don't cover less:\n"
+    "{title_if_none}. At {limit.stopped_at_kg} kg, as the tables don't cover less:\n"
   } else {
-    "No payload passes. At {limit.stopped_at_kg} kg:\n"
+    "{title_if_none}. At {limit.stopped_at_kg} kg:\n"
   }
 
   for restriction in limit.set_by {

@@ -1,5 +1,6 @@
 import ./findings { Compared, Reading }
-import ./samples { example, local, morning }
+import ./plan { Plan }
+import ./samples { example, example_json_with, local, morning }
 import ./screening { screen }
 
 test "a flight that passes" {
@@ -137,4 +138,21 @@ test describe_finding {
   :no_tables              => "there are no performance tables"
   :no_surface_factor      => "the operator has no factor for the reported surface"
   :blank_table_cell       => "the table is blank at this weight, altitude and temperature"
+}
+
+test "with a manifest, each leg that has no limit says so for itself" {
+  // The landing's first figure is 266.48 m, at 2,000 kg. With the margins, that's 428.01 m.
+  var plan = Plan.from_json(example_json_with([`{"name": "Rice", "kg": 500, "travels": "in"}`]))
+  plan.aircraft.empty_weight_kg = 1600
+  plan.strip.length_m = 400
+  plan.strip.reports[0].expires_at = local("09:00")
+  expect briefing(screen(plan, morning())).starts_with("""
+    OUTSIDE LIMITS with 500 kg in and 0 kg out
+    No payload passes the landing. At 50 kg, as the tables don't cover less:
+      - landing uphill: needs 429 m with margins, and only 400 m is available
+    No payload passes the departure. At 0 kg:
+      - departure downhill: the newest strip report has expired, or will have by the planned time
+
+    landing uphill: outside limits
+    """)
 }

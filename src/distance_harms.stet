@@ -14,7 +14,7 @@ spec fn is_otherwise_equal(easy: Attempt, hard: Attempt) -> Bool {
   hard.phase == easy.phase
     and hard.plan.aircraft == easy.plan.aircraft
     and hard.plan.operator == easy.plan.operator
-    and hard.weight_kg(hard.plan.flight.payload_kg) == easy.weight_kg(easy.plan.flight.payload_kg)
+    and hard.weight_kg(hard.planned_kg()) == easy.weight_kg(easy.planned_kg())
     and hard.report()?.surface == easy.report()?.surface
     and easy.terms().leg.weather is some(before)
     and hard.terms().leg.weather is some(after)
@@ -57,8 +57,8 @@ pub proof fn never_shorter_in_worse_conditions(easy: Attempt, hard: Attempt) {
     }
   }
 
-  if easy.needed_m(easy.plan.flight.payload_kg) is some(less)
-      and hard.needed_m(hard.plan.flight.payload_kg) is some(more) {
+  if easy.needed_m(easy.planned_kg()) is some(less)
+      and hard.needed_m(hard.planned_kg()) is some(more) {
     need_grows(easy, hard)
     rounding_keeps_order(less, more)
   }
@@ -77,8 +77,8 @@ proof fn need_grows(easy: Attempt, hard: Attempt) {
   require is_otherwise_equal(easy, hard)
   require has_air_no_better(easy, hard), has_slope_no_better(easy, hard)
 
-  claim if easy.needed_m(easy.plan.flight.payload_kg) is some(less)
-      and hard.needed_m(hard.plan.flight.payload_kg) is some(more) {
+  claim if easy.needed_m(easy.planned_kg()) is some(less)
+      and hard.needed_m(hard.planned_kg()) is some(more) {
     are_in_order(less, more)
   }
 
@@ -88,7 +88,7 @@ proof fn need_grows(easy: Attempt, hard: Attempt) {
       and easy.factor() is some(smaller)
       and hard.factor() is some(larger) {
     grid = tables.distances
-    kg = easy.weight_kg(easy.plan.flight.payload_kg)
+    kg = easy.weight_kg(easy.planned_kg())
     low_ft = figures.pressure_altitude(easy.plan.strip, before)
     high_ft = figures.pressure_altitude(hard.plan.strip, after)
     if interpolation.distance(grid, kg, low_ft, before.temperature_c) is some(less)

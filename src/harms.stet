@@ -1,22 +1,39 @@
 // What must never happen, said of the plan and the answer alone, without the terms of rules.stet.
 import ./figures
+import ./loads { planned_kg }
 import ./plan { Leg, Performance, Phase, Plan }
 import ./rules
 import ./screening { Assessment, screen }
 import ./strip { Direction }
 import ./weather { Weather, cosines }
 
-// A dispatcher may act on either of these.
-spec fn offers(assessment: Assessment, payload_kg: Int) -> Bool {
-  (assessment.verdict == :within_limits and assessment.payload_kg == payload_kg)
-    or (assessment.limit.payload_kg is some(limit) and limit == payload_kg)
+// The payload that the answer shows for a leg, and the limit that it gives for it.
+pub spec fn shown_for(assessment: Assessment, phase: Phase) -> (Int, Int?) {
+  match assessment.load {
+    :payload(payload) => (payload.payload_kg, payload.limit.payload_kg)
+    :manifest(manifest) => {
+      leg = if phase == :landing { manifest.landing } else { manifest.departure }
+      (leg.payload_kg, leg.limit.payload_kg)
+    }
+  }
+}
+
+// A dispatcher may load a leg by either of these.
+spec fn offers_load(assessment: Assessment, phase: Phase, payload_kg: Int) -> Bool {
+  (shown_kg, limit_kg) = shown_for(assessment, phase)
+  (assessment.verdict == :within_limits and shown_kg == payload_kg) or limit_kg == payload_kg
+}
+
+// A load is offered for both ends of the visit.
+spec fn offers(assessment: Assessment, in_kg: Int, out_kg: Int) -> Bool {
+  offers_load(assessment, :landing, in_kg) and offers_load(assessment, :departure, out_kg)
 }
 
 // A dispatcher may also load to one leg's own verdict, or to what that leg could carry.
 pub spec fn offers_on(assessment: Assessment, phase: Phase, payload_kg: Int) -> Bool {
-  offers(assessment, payload_kg) or any run in assessment.runs {
+  offers_load(assessment, phase, payload_kg) or any run in assessment.runs {
     run.phase == phase
-      and ((run.verdict == :within_limits and assessment.payload_kg == payload_kg)
+      and ((run.verdict == :within_limits and shown_for(assessment, phase).0 == payload_kg)
         or (run.payload_limit_kg is some(limit) and limit == payload_kg))
   }
 }
@@ -29,8 +46,8 @@ pub proof fn offered_leg_passes(plan: Plan, now: Moment, phase: Phase, payload_k
 
 // Nobody is sent to a strip whose latest word is that it's closed, or whose latest word is stale,
 // whether now or at either end of the visit.
-pub proof fn never_on_a_stale_or_closed_strip(plan: Plan, now: Moment, payload_kg: Int) {
-  claim if screen(plan, now) returns assessment and offers(assessment, payload_kg) {
+pub proof fn never_on_a_stale_or_closed_strip(plan: Plan, now: Moment, in_kg: Int, out_kg: Int) {
+  claim if screen(plan, now) returns assessment and offers(assessment, in_kg, out_kg) {
     plan.strip.reports.size > 0 and every report in plan.strip.reports {
       if every other in plan.strip.reports { other.observed_at <= report.observed_at } {
         report.surface != :closed
@@ -78,14 +95,14 @@ spec fn is_charted(plan: Plan, leg: Leg, performance: Performance?, payload_kg: 
 }
 
 // No aircraft goes overweight, or heavier, lighter or hotter than its manual has figures for.
-pub proof fn never_overweight_or_uncharted(plan: Plan, now: Moment, payload_kg: Int) {
-  claim if screen(plan, now) returns assessment and offers(assessment, payload_kg) {
-    is_charted(plan, plan.flight.landing, plan.aircraft.landing, payload_kg)
-      and is_charted(plan, plan.flight.departure, plan.aircraft.departure, payload_kg)
+pub proof fn never_overweight_or_uncharted(plan: Plan, now: Moment, in_kg: Int, out_kg: Int) {
+  claim if screen(plan, now) returns assessment and offers(assessment, in_kg, out_kg) {
+    is_charted(plan, plan.flight.landing, plan.aircraft.landing, in_kg)
+      and is_charted(plan, plan.flight.departure, plan.aircraft.departure, out_kg)
   }
 
-  passing_leg_is_charted(plan, now, :landing, payload_kg)
-  passing_leg_is_charted(plan, now, :departure, payload_kg)  // Both legs have to pass.
+  passing_leg_is_charted(plan, now, :landing, in_kg)
+  passing_leg_is_charted(plan, now, :departure, out_kg)  // Both legs have to pass.
 }
 
 proof fn passing_leg_is_charted(plan: Plan, now: Moment, phase: Phase, payload_kg: Int) {
@@ -95,9 +112,9 @@ proof fn passing_leg_is_charted(plan: Plan, now: Moment, phase: Phase, payload_k
 }
 
 // The answer never passes a payload that's above its own limit.
-pub proof fn never_passes_above_the_limit(plan: Plan, now: Moment) {
+pub proof fn never_passes_above_the_limit(plan: Plan, now: Moment, phase: Phase) {
   claim if screen(plan, now) returns assessment and assessment.verdict == :within_limits {
-    assessment.limit.payload_kg is some(limit) and plan.flight.payload_kg <= limit
+    shown_for(assessment, phase).1 is some(limit) and planned_kg(plan.flight, phase) <= limit
   }
 }
 
@@ -211,7 +228,7 @@ pub proof fn never_in_an_uncharted_gust(plan: Plan, now: Moment, phase: Phase, p
   }
 
   // The flight's own pass or limit has such a direction for each leg, which could carry that load.
-  claim if screen(plan, now) returns assessment and offers(assessment, payload_kg) {
+  claim if screen(plan, now) returns assessment and offers_load(assessment, phase, payload_kg) {
     any run in assessment.runs {
       run.phase == phase
         and is_gust_charted(plan, phase, run.direction)

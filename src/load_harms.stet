@@ -1,6 +1,8 @@
 // A dispatcher takes "limit" to mean that any less will do too.
 import ./figures
+import ./harms { shown_for }
 import ./interpolation { Neighbors, Ratio, across_sheet, along_row, cell, neighbors, rises }
+import ./loads { planned_kg }
 import ./plan { Phase, Plan }
 import ./rules { Attempt }
 import ./screening { screen }
@@ -11,15 +13,17 @@ import ./tables { DistanceTable }
 // A payload under the limit is never outside limits, though it may be too light for the tables.
 pub proof fn never_outside_limits_under_the_limit(plan: Plan, now: Moment) {
   claim if screen(plan, now) returns assessment
-      and assessment.limit.payload_kg is some(limit)
-      and plan.flight.payload_kg <= limit {
+      and shown_for(assessment, :landing).1 is some(in_limit)
+      and shown_for(assessment, :departure).1 is some(out_limit)
+      and planned_kg(plan.flight, :landing) <= in_limit
+      and planned_kg(plan.flight, :departure) <= out_limit {
     assessment.verdict != :outside_limits
   }
 
   // The same goes for what one leg could carry.
   claim if screen(plan, now) returns assessment {
     every run in assessment.runs {
-      if run.payload_limit_kg is some(limit) and plan.flight.payload_kg <= limit {
+      if run.payload_limit_kg is some(limit) and planned_kg(plan.flight, run.phase) <= limit {
         run.verdict != :outside_limits
       }
     }
@@ -27,11 +31,15 @@ pub proof fn never_outside_limits_under_the_limit(plan: Plan, now: Moment) {
 
   prove every phase: Phase, direction: Direction, limit: Int {
     attempt = Attempt { plan, now, phase, direction }
-    if attempt.passes(limit) and plan.flight.payload_kg <= limit {
-      not attempt.breaks_a_limit(plan.flight.payload_kg)
+    if attempt.passes(limit) and attempt.planned_kg() <= limit {
+      not attempt.breaks_a_limit(attempt.planned_kg())
     }
   } by {
-    less_breaks_no_limit(Attempt { plan, now, phase, direction }, plan.flight.payload_kg, limit)
+    less_breaks_no_limit(
+      Attempt { plan, now, phase, direction },
+      planned_kg(plan.flight, phase),
+      limit,
+    )
   }
 }
 

@@ -1,6 +1,6 @@
 // What some items put aboard each leg, stated for the proofs. None of this is run.
 import ./manifest { Item }
-import ./plan { Phase }
+import ./plan { Flight, Phase }
 
 pub spec fn is_aboard(item: Item, phase: Phase) -> Bool {
   item.travels == :through
@@ -10,4 +10,10 @@ pub spec fn is_aboard(item: Item, phase: Phase) -> Bool {
 
 pub spec fn kg_aboard(items: [Item], phase: Phase) -> Int {
   items.sum(item => if is_aboard(item, phase) { Int(item.kg) } else { 0 })
+}
+
+pub spec fn planned_kg(flight: Flight, phase: Phase) -> Int {
+  claim 0 <= result <= 100_000
+
+  flight.payload_kg else kg_aboard(flight.manifest else [], phase)
 }

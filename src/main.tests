@@ -1,6 +1,6 @@
 // These tests run the real main on a simulated machine.
 import server/scenarios { CommandResult, run_command, start_command }
-import ./samples { example, example_json, morning }
+import ./samples { example, example_json, limit_of, morning }
 
 const at_seven = "--now 2027-01-07T07:00:00+10:00"
 
@@ -81,5 +81,5 @@ test "a damaged plan is refused or screened, and never panics" (position: u16, d
   index = Int(position) % input.size
   if digit is some(n) { input[index] = '0' + n % 10 } else { _ = input.remove(index) }
   plan = Plan.from_json(input) catch _ { return }
-  expect not screen(plan, morning()).limit.set_by.is_empty()
+  expect not limit_of(screen(plan, morning())).set_by.is_empty()
 }

@@ -3,8 +3,8 @@
 import json
 import ./findings { Verdict }
 import ./plan { Flight, Leg, Margins, Performance, Plan }
-import ./samples { example, example_json, local, morning }
-import ./screening { Assessment, screen }
+import ./samples { example, example_json, limit_of, local, morning }
+import ./screening { screen }
 import ./strip { Permitted, Report, Surface }
 import ./tables { DistanceTable, Point, Tenths }
 
@@ -142,7 +142,7 @@ fn model_verdict(plan: Plan, payload: Int) -> Verdict {
 }
 
 // Each permitted run's own verdict, and what it could carry.
-fn model_runs(plan: Plan) -> List<(Verdict, Int?)> {
+fn model_runs(plan: Plan, planned: Int) -> List<(Verdict, Int?)> {
   var runs = List<(Verdict, Int?)>()
   for side in sides(plan) {
     for is_uphill in [true, false] {
@@ -158,7 +158,7 @@ fn model_runs(plan: Plan) -> List<(Verdict, Int?)> {
         }
       }
 
-      way = checks(plan, side, is_uphill, plan.flight.payload_kg)
+      way = checks(plan, side, is_uphill, planned)
       var verdict = Verdict.insufficient_information
       if way.all(it => it == true) { verdict = :within_limits }
       if way.has(false) { verdict = :outside_limits }
@@ -260,10 +260,11 @@ fn has_no_repeats<T: Equal>(items: [T]) -> Bool {
 }
 
 fn expect_agreement(take plan: Plan) {
-  Assessment { limit, runs, .. } = screen(plan, morning())
+  assessment = screen(plan, morning())
+  (limit, runs) = (limit_of(assessment), assessment.runs)
   expect has_no_repeats(limit.set_by) and runs.all(run => has_no_repeats(run.findings))
 
-  expected_runs = model_runs(plan)
+  expected_runs = model_runs(plan, plan.flight.payload_kg else panic("there's no manifest"))
   expect runs.size == expected_runs.size
   for index, (verdict, could_carry) in expected_runs {
     expect runs[index].verdict == verdict and runs[index].payload_limit_kg == could_carry

@@ -2,6 +2,8 @@
 // flight can't pass without it.
 import json { Json }
 import ./figures
+import ./loads
+import ./manifest { LegLoad, Load, Manifest }
 import ./strip { Name, Permitted, Strip, Surface }
 import ./tables { Correction, DistanceTable, Factor, Kilograms, never_falls, never_rises }
 import ./weather { Knots, Weather }
@@ -83,8 +85,23 @@ internal fn Approval.covers(self, strip: Str, aircraft: Str, time: Moment) -> Bo
 }
 
 // One visit to the strip, landing first.
-pub data Flight { crew_kg: Kilograms, payload_kg: Kilograms, landing: Leg, departure: Leg }
-  where landing.at <= departure.at, "departure.at can't be before landing.at"
+pub data Flight {
+  crew_kg: Kilograms,
+  payload_kg: Kilograms? = none,  // for both legs
+  manifest: Manifest? = none,
+  landing: Leg,
+  departure: Leg,
+}
+  where landing.at <= departure.at, "departure.at can't be before landing.at",
+    (payload_kg is none) != (manifest is none), "needs payload_kg or manifest, and not both"
+
+internal fn Flight.load(self) -> Load {
+  claim every phase: Phase { result.on(phase).kg == loads.planned_kg(self, phase) }
+
+  if @manifest is some(items) { return Load.of(items) }
+  aboard = LegLoad { kg: @payload_kg else panic("a flight with no manifest has a payload") }
+  Load { landing: aboard, departure: aboard }
+}
 
 // The landing or the departure. Its fuel is what's on board at that time.
 pub data Leg { at: Moment, fuel_kg: Kilograms, weather: Weather? = none }

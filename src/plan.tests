@@ -1,4 +1,4 @@
-import ./samples { example, example_json, local, morning }
+import ./samples { example, example_json, example_json_with, limit_of, local, morning }
 import ./screening { screen }
 
 fn refusal_of(source: Str) -> Text {
@@ -152,7 +152,7 @@ test "a departure that's timed before the landing is refused, whatever its offse
 test "a departure at the moment of the landing is accepted, whatever its offset" {
   plan = Plan.from_json(departing_at(each("2027-01-07T08:30:00+10:00", "2027-01-06T22:30:00Z")))
   assessment = screen(plan, morning())
-  expect assessment.verdict == :within_limits and assessment.limit.payload_kg == 631
+  expect assessment.verdict == :within_limits and limit_of(assessment).payload_kg == 631
 }
 
 const landing_surfaces = `"dry": 1, "wet": 1.3`
@@ -179,4 +179,11 @@ test "a surface factor is only compared with its own phase's dry one, and may eq
   )
   plan = Plan.from_json(example_json().replace(landing_surfaces, factors))
   expect plan != example() and screen(plan, morning()) == screen(example(), morning())
+}
+
+test "a flight needs a payload or a manifest, and not both" {
+  expect refusal_of(example_json_with([])) == "accepted"
+  load = each("", `"payload_kg": null,`, `"payload_kg": 600, "manifest": [],`)
+  expect refusal(`"payload_kg": 600,`, load)
+    == `"flight": needs payload_kg or manifest, and not both`
 }

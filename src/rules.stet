@@ -2,6 +2,7 @@
 // it takes no figure from the code that it judges.
 import ./figures
 import ./interpolation { Ratio }
+import ./loads
 import ./plan { Leg, Phase, Plan, Terms }
 import ./strip { Direction, Permitted, Report, Strip, is_in_force }
 import ./tables { is_above_correction, is_in_correction }
@@ -79,6 +80,8 @@ pub spec fn Attempt.terms(self) -> Terms { @plan.terms(@phase) }
 
 pub spec fn Attempt.report(self) -> Report? { current_report(@plan.strip, @now, @terms().leg.at) }
 
+pub spec fn Attempt.planned_kg(self) -> Int { loads.planned_kg(@plan.flight, @phase) }
+
 pub spec fn Attempt.weight_kg(self, payload_kg: Int) -> Int {
   @plan.aircraft.empty_weight_kg + @plan.flight.crew_kg + @terms().leg.fuel_kg + payload_kg
 }
@@ -155,8 +158,10 @@ pub spec fn legs_pass(plan: Plan, now: Moment, phases: [Phase], payload_kg: Int)
   every phase in phases { leg_passes(plan, now, phase, payload_kg) }
 }
 
-pub spec fn flight_passes(plan: Plan, now: Moment, payload_kg: Int) -> Bool {
-  leg_passes(plan, now, :landing, payload_kg) and leg_passes(plan, now, :departure, payload_kg)
+// Each leg passes with what's planned for it.
+pub spec fn flight_passes(plan: Plan, now: Moment) -> Bool {
+  leg_passes(plan, now, :landing, loads.planned_kg(plan.flight, :landing))
+    and leg_passes(plan, now, :departure, loads.planned_kg(plan.flight, :departure))
 }
 
 pub spec fn weather_breaks_a_limit(strip: Strip, terms: Terms, direction: Direction) -> Bool {
@@ -189,9 +194,9 @@ pub spec fn leg_breaks_a_limit(plan: Plan, now: Moment, phase: Phase, payload_kg
   }
 }
 
-pub spec fn flight_breaks_a_limit(plan: Plan, now: Moment, payload_kg: Int) -> Bool {
-  leg_breaks_a_limit(plan, now, :landing, payload_kg)
-    or leg_breaks_a_limit(plan, now, :departure, payload_kg)
+pub spec fn flight_breaks_a_limit(plan: Plan, now: Moment) -> Bool {
+  leg_breaks_a_limit(plan, now, :landing, loads.planned_kg(plan.flight, :landing))
+    or leg_breaks_a_limit(plan, now, :departure, loads.planned_kg(plan.flight, :departure))
 }
 
 // All else is known, but the distance table has no figure for this payload.

@@ -1,6 +1,7 @@
 // The example plan, for other tests to vary.
 import time
 import ./plan { Leg, Plan }
+import ./screening { Assessment, Limit, ManifestAssessment }
 import ./weather { Weather }
 
 const example_bytes: [u8] = embed "../examples/plan.json"
@@ -20,4 +21,20 @@ pub fn morning() -> Moment { local("07:00") }
 pub fn change_weather(edit leg: Leg, change: fn(edit Weather)) {
   edit weather = leg.weather else panic("the example has weather")
   change(edit weather)
+}
+
+// The limit for a flight with one payload.
+pub fn limit_of(assessment: Assessment) -> Limit {
+  :payload(payload) = assessment.load else panic("the flight has a manifest")
+  payload.limit
+}
+
+pub fn manifest_of(assessment: Assessment) -> ManifestAssessment {
+  :manifest(manifest) = assessment.load else panic("the flight has one payload")
+  manifest
+}
+
+// The example, with these items in place of its payload.
+pub fn example_json_with(items: [Str]) -> Text {
+  example_json().replace(`"payload_kg": 600`, `"manifest": [` + items.join(", ") + "]")
 }

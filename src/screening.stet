@@ -1,6 +1,10 @@
 // `screen` judges a plan, and finds its payload limit.
+part assessment_json
+
 import json { Json }
 import ./findings { Finding, Verdict, better, verdict_on, worse }
+import ./loads
+import ./manifest { LegLoad }
 import ./plan { Phase, Plan }
 import ./reasons
 import ./rules { Attempt }
@@ -10,15 +14,23 @@ import ./tables { Kilograms, Meters }
 
 pub data Assessment {
   verdict: Verdict,
-  payload_kg: Kilograms,  // as planned
-  limit: Limit,
+  load: LoadAssessment,
   runs: List<RunAssessment>,  // the landing and then the departure, in each permitted direction
 }
 
-pub Assessment is Json { writes_null = true }
+// This goes by whether the flight has a `payload_kg` or a `manifest`.
+pub type LoadAssessment = payload(PayloadAssessment) | manifest(ManifestAssessment)
+
+// The payload as planned, and the limit for both legs together.
+pub data PayloadAssessment { payload_kg: Kilograms, limit: Limit }
+
+pub data ManifestAssessment { landing: LegAssessment, departure: LegAssessment }
+
+// What the whole manifest puts aboard one leg, and the limit for that leg alone.
+pub data LegAssessment { payload_kg: Kilograms, limit: Limit }
 
 pub data Limit {
-  // The greatest payload that passes both legs. It's none if no payload is known to pass.
+  // The greatest payload that passes. It's none if no payload is known to pass.
   payload_kg: Kilograms?,
   // The payload that `set_by` is about: one kilogram over the limit, or if there's no limit, the
   // lightest that the tables cover, up to the aircraft's maximum. It's 0 if they cover none.
@@ -30,7 +42,7 @@ pub Limit is Json { writes_null = true }
 
 pub data Restriction { phase: Phase, direction: Direction, finding: Finding }
 
-// How one run fares with the planned payload.
+// How one run fares with what's planned for its leg.
 pub data RunAssessment {
   phase: Phase,
   direction: Direction,
@@ -46,9 +58,10 @@ pub RunAssessment is Json { writes_null = true }
 
 // All that's shown for a run is true of that attempt. A dispatcher may load to its own limit, so
 // that has to pass, and be the greatest payload that does.
-internal spec fn RunAssessment.describes(self, attempt: Attempt, payload_kg: Int) -> Bool {
+internal spec fn RunAssessment.describes(self, attempt: Attempt) -> Bool {
   opaque
 
+  payload_kg = attempt.planned_kg()
   (@verdict == :within_limits) == attempt.passes(payload_kg)
     and (@verdict == :outside_limits) == attempt.breaks_a_limit(payload_kg)
     and every finding: Finding {
@@ -112,43 +125,66 @@ internal spec fn Limit.describes(self, plan: Plan, now: Moment, phases: [Phase])
   is_greatest and is_stopped_there and is_explained
 }
 
+internal spec fn LegAssessment.describes(self, plan: Plan, now: Moment, phase: Phase) -> Bool {
+  @payload_kg == loads.planned_kg(plan.flight, phase) and @limit.describes(plan, now, [phase])
+}
+
 // `now` is when the check is made.
 pub fn screen(plan: Plan, now: Moment) -> Assessment {
   // Every plan gets an answer.
   claim never panics
   claim terminates
 
-  claim result.payload_kg == plan.flight.payload_kg
-  claim (result.verdict == :within_limits) == rules.flight_passes(plan, now, plan.flight.payload_kg)
+  claim (result.verdict == :within_limits) == rules.flight_passes(plan, now)
 
   // A flight that neither passes nor is known to break a limit has insufficient information.
-  claim (result.verdict == :outside_limits)
-    == rules.flight_breaks_a_limit(plan, now, plan.flight.payload_kg)
+  claim (result.verdict == :outside_limits) == rules.flight_breaks_a_limit(plan, now)
 
-  claim result.limit.describes(plan, now, [:landing, :departure])
+  // One payload has one limit for both legs. With a manifest, each leg has its own.
+  claim match result.load {
+    :payload(payload) => plan.flight.payload_kg == payload.payload_kg
+      and payload.limit.describes(plan, now, [:landing, :departure])
+    :manifest(manifest) => plan.flight.manifest is not none
+      and manifest.landing.describes(plan, now, :landing)
+      and manifest.departure.describes(plan, now, :departure)
+  }
 
   // Each leg is shown in each of its permitted directions, with its own figures.
   claim result.runs.map(run => (run.phase, run.direction))
     == rules.permitted_directions(plan, :landing).map(direction => (Phase.landing, direction))
       + rules.permitted_directions(plan, :departure).map(direction => (Phase.departure, direction))
   claim every run in result.runs {
-    run.describes(
-      Attempt { plan, now, phase: run.phase, direction: run.direction },
-      plan.flight.payload_kg,
-    )
+    run.describes(Attempt { plan, now, phase: run.phase, direction: run.direction })
   }
 
   legs = [Choices.new(plan, now, :landing), Choices.new(plan, now, :departure)]
   (landing, departure) = (legs[0], legs[1])
-  payload_kg = plan.flight.payload_kg
+  planned = plan.flight.load()
   max_payload_kg = plan.aircraft.max_payload_kg
+  load: LoadAssessment = if plan.flight.payload_kg is some(payload_kg) {
+    :payload(PayloadAssessment { payload_kg, limit: find_limit(legs, max_payload_kg) })
+  } else {
+    :manifest(ManifestAssessment {
+      landing: assess_leg(landing, planned.landing, max_payload_kg),
+      departure: assess_leg(departure, planned.departure, max_payload_kg),
+    })
+  }
 
   Assessment {
-    verdict: worse(landing.verdict(payload_kg), departure.verdict(payload_kg)),
-    payload_kg,
-    limit: find_limit(legs, max_payload_kg),
-    runs: (landing.runs + departure.runs).map(run => assess(run, payload_kg, max_payload_kg)),
+    verdict: worse(landing.verdict(planned.landing.kg), departure.verdict(planned.departure.kg)),
+    load,
+    runs: (landing.runs + departure.runs).map(
+      run => assess(run, planned.on(run.phase).kg, max_payload_kg)
+    ),
   }
+}
+
+fn assess_leg(leg: Choices, aboard: LegLoad, max_payload_kg: Kilograms) -> LegAssessment {
+  proved require max_payload_kg == leg.plan.aircraft.max_payload_kg
+  proved require aboard.kg == loads.planned_kg(leg.plan.flight, leg.phase)
+  claim result.describes(leg.plan, leg.now, leg.phase)
+
+  LegAssessment { payload_kg: aboard.kg, limit: find_limit([leg], max_payload_kg) }
 }
 
 // One leg's runs, of which the pilot needs just one to pass.
@@ -327,8 +363,9 @@ fn run_limit(run: Run, max_payload_kg: Kilograms) -> Kilograms? {
 
 fn assess(run: Run, payload_kg: Kilograms, max_payload_kg: Kilograms) -> RunAssessment {
   claim result.phase == run.phase and result.direction == run.direction
-  claim if max_payload_kg == run.attempt.plan.aircraft.max_payload_kg {
-    result.describes(run.attempt, payload_kg)
+  claim if max_payload_kg == run.attempt.plan.aircraft.max_payload_kg
+      and payload_kg == run.attempt.planned_kg() {
+    result.describes(run.attempt)
   }
 
   findings = run.findings(payload_kg)

@@ -1,6 +1,8 @@
 import ./findings { Compared, Reading }
 import ./plan { Leg }
-import ./samples { change_weather, example, example_json, local, morning }
+import ./samples {
+  change_weather, example, example_json, example_json_with, limit_of, local, manifest_of, morning,
+}
 import ./weather { Degrees, Knots, Weather }
 
 fn screen_after(change: fn(edit Plan)) -> Assessment {
@@ -24,7 +26,7 @@ test "the limit is rounded down, and the verdict turns just above it" {
   limit = Limit { payload_kg: 631, stopped_at_kg: 632, set_by: [on_landing(a_meter_short)] }
   (payload_kg, verdict) = each((631, Verdict.within_limits), (632, Verdict.outside_limits))
   assessment = screen_after(plan => plan.flight.payload_kg = payload_kg)
-  expect assessment.verdict == verdict and assessment.limit == limit
+  expect assessment.verdict == verdict and limit_of(assessment) == limit
 }
 
 test "a departure that fails stops a flight whose landing passes" {
@@ -36,13 +38,13 @@ test "a departure that fails stops a flight whose landing passes" {
 
   expect assessment.runs.map(run => run.verdict) == [:within_limits, :outside_limits]
   expect assessment.verdict == :outside_limits
-  expect assessment.limit.payload_kg == 688
-  expect assessment.limit.set_by == [on_departure(a_meter_short)]
+  expect limit_of(assessment).payload_kg == 688
+  expect limit_of(assessment).set_by == [on_departure(a_meter_short)]
 }
 
 test "conditions that tie are all named" {
   over: Finding = :max_payload(Compared { actual: 632, limit: 631 })
-  expect screen_after(plan => plan.aircraft.max_payload_kg = 631).limit.set_by
+  expect limit_of(screen_after(plan => plan.aircraft.max_payload_kg = 631)).set_by
     == [on_landing(over), on_landing(a_meter_short), on_departure(over)]
 }
 
@@ -53,14 +55,14 @@ test "the top of a table can set the limit, and a load above it is unknown" {
     if edit plan.aircraft.landing is some(performance) { performance.max_weight_kg = 3300 }
   })
 
-  expect assessment.verdict == :insufficient_information and assessment.limit.payload_kg == 950
-  expect assessment.limit.set_by == [on_landing(:weight_off_table(Reading { actual: 3201 }))]
+  expect assessment.verdict == :insufficient_information and limit_of(assessment).payload_kg == 950
+  expect limit_of(assessment).set_by == [on_landing(:weight_off_table(Reading { actual: 3201 }))]
 }
 
 test "a report that expires before the departure leaves no limit" {
   assessment = screen_after(plan => plan.strip.reports[0].expires_at = local("09:15"))
   expect assessment.verdict == :insufficient_information
-  expect assessment.limit
+  expect limit_of(assessment)
     == Limit { payload_kg: none, stopped_at_kg: 0, set_by: [on_departure(:report_expired)] }
 }
 
@@ -79,8 +81,9 @@ test "a strip that's too short for any payload is blamed, and not the table's lo
     plan.strip.length_m = 400
   })
 
-  expect assessment.limit.payload_kg is none and assessment.limit.stopped_at_kg == 60
-  expect assessment.limit.set_by == [on_landing(:distance(Compared { actual: 430, limit: 400 }))]
+  expect limit_of(assessment).payload_kg is none and limit_of(assessment).stopped_at_kg == 60
+  expect limit_of(assessment).set_by
+    == [on_landing(:distance(Compared { actual: 430, limit: 400 }))]
 }
 
 test "a direction that would pass is no help unless it's permitted" {
@@ -103,7 +106,7 @@ test "a direction that would pass is no help unless it's permitted" {
 test "a direction that's no use anyway isn't what sets the limit" {
   assessment = screen_after(plan => plan.strip.landing_direction = :either)
   expect assessment.runs.map(run => run.payload_limit_kg) == [631, none, 688]
-  expect assessment.limit.set_by == [on_landing(a_meter_short)]
+  expect limit_of(assessment).set_by == [on_landing(a_meter_short)]
 }
 
 test "both directions of a leg are named when they tie" {
@@ -115,7 +118,7 @@ test "both directions of a leg are named when they tie" {
   })
 
   over = on_landing(:max_weight(Compared { actual: 3001, limit: 3000 }))
-  expect assessment.limit.set_by == [over, Restriction { ..over, direction: :downhill }]
+  expect limit_of(assessment).set_by == [over, Restriction { ..over, direction: :downhill }]
 }
 
 test "a blank cell can set the limit, at the last weight that has a figure" {
@@ -124,19 +127,19 @@ test "a blank cell can set the limit, at the last weight that has a figure" {
   })
 
   expect assessment.verdict == :insufficient_information
-  expect assessment.limit
+  expect limit_of(assessment)
     == Limit { payload_kg: 350, stopped_at_kg: 351, set_by: [on_landing(:blank_table_cell)] }
 }
 
 test "a limit of 0 kg is still a limit" {
-  expect screen_after(plan => plan.flight.landing.fuel_kg += 631).limit
+  expect limit_of(screen_after(plan => plan.flight.landing.fuel_kg += 631))
     == Limit { payload_kg: 0, stopped_at_kg: 1, set_by: [on_landing(a_meter_short)] }
-  expect screen_after(plan => plan.flight.landing.fuel_kg += 632).limit
+  expect limit_of(screen_after(plan => plan.flight.landing.fuel_kg += 632))
     == Limit { payload_kg: none, stopped_at_kg: 0, set_by: [on_landing(a_meter_short)] }
 }
 
 test "tables that start above any load are blamed, and not the maximum payload" {
-  limit = screen_after(plan => plan.aircraft.empty_weight_kg = 190).limit
+  limit = limit_of(screen_after(plan => plan.aircraft.empty_weight_kg = 190))
   expect limit.payload_kg is none and limit.stopped_at_kg == 0
   expect limit.set_by == [
     on_landing(:weight_off_table(Reading { actual: 540 })),
@@ -154,7 +157,7 @@ test "a strip that's too short for any payload is blamed, and not a blank for li
 
   // The first figure is 320.48 m, at 2,600 kg. With the margins, that's 514.7 m.
   too_short = on_landing(:distance(Compared { actual: 515, limit: 500 }))
-  expect assessment.limit == Limit { payload_kg: none, stopped_at_kg: 350, set_by: [too_short] }
+  expect limit_of(assessment) == Limit { payload_kg: none, stopped_at_kg: 350, set_by: [too_short] }
 }
 
 test "air that's beyond one leg's table is blamed, and not the other table's lower edge" {
@@ -164,7 +167,7 @@ test "air that's beyond one leg's table is blamed, and not the other table's low
   })
 
   too_hot = on_landing(:temperature_off_table(Reading { actual: 31 }))
-  expect assessment.limit == Limit { payload_kg: none, stopped_at_kg: 60, set_by: [too_hot] }
+  expect limit_of(assessment) == Limit { payload_kg: none, stopped_at_kg: 60, set_by: [too_hot] }
 }
 
 test "a report that has expired by the check isn't used for a leg that's past" {
@@ -184,7 +187,7 @@ test "a downhill landing pays for its slope" {
     plan.strip.landing_direction = :downhill
   })
 
-  expect assessment.verdict == :outside_limits and assessment.limit.payload_kg == 328
+  expect assessment.verdict == :outside_limits and limit_of(assessment).payload_kg == 328
   expect assessment.runs[0].required_m == 760
 }
 
@@ -194,7 +197,7 @@ test "a slope table may give no credit for a slope" {
     .replace(`"factor": 1.2`, `"factor": 1`)
     .replace(`"factor": 0.7`, `"factor": 1`)
   assessment = screen(Plan.from_json(level), morning())
-  expect assessment.verdict == :within_limits and assessment.limit.payload_kg == 631
+  expect assessment.verdict == :within_limits and limit_of(assessment).payload_kg == 631
   expect assessment.runs.map(run => run.required_m) == [694, 659]
 }
 
@@ -216,17 +219,17 @@ fn blow(edit leg: Leg, from: Degrees, knots: Knots, gust: Knots) {
 test "a gust from ahead that's beyond the table doesn't pass, on either leg" {
   gust = each(21, 60)
   landing = screen_after(plan => blow(edit plan.flight.landing, 140, 15, gust))
-  expect landing.verdict == :insufficient_information and landing.limit.payload_kg is none
+  expect landing.verdict == :insufficient_information and limit_of(landing).payload_kg is none
   expect landing.runs.map(run => run.payload_limit_kg) == [none, 688]
 
   departure = screen_after(plan => blow(edit plan.flight.departure, 320, 15, gust))
-  expect departure.verdict == :insufficient_information and departure.limit.payload_kg is none
+  expect departure.verdict == :insufficient_information and limit_of(departure).payload_kg is none
   expect departure.runs.map(run => run.payload_limit_kg) == [631, none]
 }
 
 test "a gust that's exactly at the table's last point passes" {
   assessment = screen_after(plan => blow(edit plan.flight.landing, 140, 15, 20))
-  expect assessment.verdict == :within_limits and assessment.limit.payload_kg == 688
+  expect assessment.verdict == :within_limits and limit_of(assessment).payload_kg == 688
 }
 
 test "a gust that's beyond the table is named, and the steady wind's distance is still shown" {
@@ -259,7 +262,7 @@ test "a broken limit outweighs a gust that's beyond the table" {
     plan.operator.landing.distance_factor = 1.8
   })
 
-  expect assessment.verdict == :outside_limits and assessment.limit.payload_kg is none
+  expect assessment.verdict == :outside_limits and limit_of(assessment).payload_kg is none
   expect assessment.runs[0].findings
     == [:gust_off_table(Reading { actual: 60 }), :distance(Compared { actual: 574, limit: 560 })]
 }
@@ -275,4 +278,41 @@ test "one leg's limit is found as if there were no other leg" {
   plan.strip.length_m = 400
   limit = find_limit([Choices.new(plan, morning(), :landing)], 1200)
   expect limit.payload_kg is none and limit.stopped_at_kg == 50
+}
+
+fn rice_and_coffee(rice_kg: Int, coffee_kg: Int) -> Plan {
+  Plan.from_json(example_json_with([
+    `{"name": "Rice", "travels": "in", "kg": ` + "{rice_kg}}",
+    `{"name": "Coffee", "travels": "out", "kg": ` + "{coffee_kg}}",
+  ]))
+}
+
+test "each leg of a manifest is judged with its own payload, and has its own limit" {
+  (coffee_kg, verdict) = each((330, Verdict.within_limits), (331, Verdict.outside_limits))
+  var plan = rice_and_coffee(600, coffee_kg)
+  change_weather(edit plan.flight.departure, weather => {
+    weather = Weather {
+      ..weather,
+      temperature_c: 29,
+      wind_from_deg: 140,
+      wind_kt: 4,
+      gust_kt: none,
+    }
+  })
+
+  assessment = screen(plan, morning())
+  expect assessment.verdict == verdict
+  expect assessment.runs.map(run => run.weight_kg) == [2850, 2240 + coffee_kg]
+
+  ManifestAssessment { landing, departure, .. } = manifest_of(assessment)
+  expect landing.payload_kg == 600 and departure.payload_kg == coffee_kg
+  expect landing.limit
+    == Limit { payload_kg: 631, stopped_at_kg: 632, set_by: [on_landing(a_meter_short)] }
+  expect departure.limit
+    == Limit { payload_kg: 330, stopped_at_kg: 331, set_by: [on_departure(a_meter_short)] }
+}
+
+test "an assessment reads back from its JSON" {
+  assessment = screen(each(example(), rice_and_coffee(600, 700)), morning())
+  expect json.decode_strict<Assessment>(json.encode(assessment)) == assessment
 }
