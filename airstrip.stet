@@ -75,5 +75,6 @@ pub type Knots = weather.Knots
 pub type Margin = plans.Margin
 pub type Meters = tables.Meters
 pub type Name = strip.Name
+pub type Seats = manifest.Seats
 pub type Slope = strip.Slope
 pub type Tenths = tables.Tenths

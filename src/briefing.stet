@@ -75,6 +75,7 @@ pub fn describe_finding(finding: Finding) -> Text {
     :max_payload(kg) => "payload of {kg.actual} kg is over the aircraft's maximum of {kg.limit} kg"
     :max_weight(kg) => "weight of {kg.actual} kg is over the aircraft's maximum of {kg.limit} kg"
     :distance(m) => "needs {m.actual} m with margins, and only {m.limit} m is available"
+    :seats(seats) => "needs {describe_seats(seats.actual)}, and the aircraft has {seats.limit}"
     :time_has_passed => "the planned time has already passed"
     :no_pilot_approvals => "the pilot's approvals weren't supplied"
     :no_report => "there is no strip report"
@@ -94,4 +95,9 @@ pub fn describe_finding(finding: Finding) -> Text {
     :weight_off_table(kg) => "weight of {kg.actual} kg is beyond the table"
     :blank_table_cell => "the table is blank at this weight, altitude and temperature"
   }
+}
+
+// Unlike `with_noun`, this puts no commas in the number, as the briefing doesn't elsewhere.
+fn describe_seats(count: Int) -> Text {
+  if count == 1 { "1 seat" } else { "{count} seats" }
 }

@@ -156,3 +156,10 @@ test "with a manifest, each leg that has no limit says so for itself" {
     landing uphill: outside limits
     """)
 }
+
+test "a want of seats is worded for one or for many" {
+  expect describe_finding(:seats(Compared { actual: 1, limit: 0 }))
+    == "needs 1 seat, and the aircraft has 0"
+  expect describe_finding(:seats(Compared { actual: 1001, limit: 1000 }))
+    == "needs 1001 seats, and the aircraft has 1000"
+}

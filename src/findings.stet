@@ -19,6 +19,7 @@ pub type Finding =
   | max_payload(Compared<Int>)
   | max_weight(Compared<Int>)
   | distance(Compared<Int>)
+  | seats(Compared<Int>)
   // Something isn't known.
   | time_has_passed
   | no_pilot_approvals
@@ -44,7 +45,7 @@ pub fn Finding.breaks_a_limit(self) -> Bool {
   match self {
     :strip_closed | :pilot_not_approved => true
     :tailwind(_) | :crosswind(_) | :visibility(_) | :cloud_base(_) => true
-    :max_payload(_) | :max_weight(_) | :distance(_) => true
+    :max_payload(_) | :max_weight(_) | :distance(_) | :seats(_) => true
     :time_has_passed | :no_pilot_approvals | :no_weather | :weather_not_valid => false
     :no_report | :reports_conflict | :report_dated_in_future | :report_expired => false
     :no_tables | :no_surface_factor | :blank_table_cell => false

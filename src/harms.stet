@@ -1,6 +1,6 @@
 // What must never happen, said of the plan and the answer alone, without the terms of rules.stet.
 import ./figures
-import ./loads { planned_kg }
+import ./loads { planned_kg, seats_taken }
 import ./plan { Leg, Performance, Phase, Plan }
 import ./rules
 import ./screening { Assessment, screen }
@@ -115,6 +115,16 @@ proof fn passing_leg_is_charted(plan: Plan, now: Moment, phase: Phase, payload_k
 pub proof fn never_passes_above_the_limit(plan: Plan, now: Moment, phase: Phase) {
   claim if screen(plan, now) returns assessment and assessment.verdict == :within_limits {
     shown_for(assessment, phase).1 is some(limit) and planned_kg(plan.flight, phase) <= limit
+  }
+}
+
+// Nobody is passed to fly without a seat, even if the aircraft's seats aren't given.
+pub proof fn never_short_of_seats(plan: Plan, now: Moment, phase: Phase) {
+  claim if screen(plan, now) returns assessment and plan.flight.manifest is some(items) {
+    if assessment.verdict == :within_limits
+        or any run in assessment.runs { run.phase == phase and run.verdict == :within_limits } {
+      seats_taken(items, phase) <= (plan.aircraft.seats else 0)
+    }
   }
 }
 

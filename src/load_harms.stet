@@ -4,26 +4,31 @@ import ./harms { shown_for }
 import ./interpolation { Neighbors, Ratio, across_sheet, along_row, cell, neighbors, rises }
 import ./loads { planned_kg }
 import ./plan { Phase, Plan }
-import ./rules { Attempt }
+import ./rules { Attempt, has_seats }
 import ./screening { screen }
 import ./strip { Direction }
 import ./table_harms { factor_is_between, later_line_is_higher, neighbors_are_in_order }
 import ./tables { DistanceTable }
 
-// A payload under the limit is never outside limits, though it may be too light for the tables.
+// A payload under the limit is never outside limits if there are enough seats, though it may be too
+// light for the tables. A flight with one payload takes no seats.
 pub proof fn never_outside_limits_under_the_limit(plan: Plan, now: Moment) {
   claim if screen(plan, now) returns assessment
       and shown_for(assessment, :landing).1 is some(in_limit)
       and shown_for(assessment, :departure).1 is some(out_limit)
       and planned_kg(plan.flight, :landing) <= in_limit
-      and planned_kg(plan.flight, :departure) <= out_limit {
+      and planned_kg(plan.flight, :departure) <= out_limit
+      and has_seats(plan, :landing)
+      and has_seats(plan, :departure) {
     assessment.verdict != :outside_limits
   }
 
   // The same goes for what one leg could carry.
   claim if screen(plan, now) returns assessment {
     every run in assessment.runs {
-      if run.payload_limit_kg is some(limit) and planned_kg(plan.flight, run.phase) <= limit {
+      if run.payload_limit_kg is some(limit)
+          and planned_kg(plan.flight, run.phase) <= limit
+          and has_seats(plan, run.phase) {
         run.verdict != :outside_limits
       }
     }

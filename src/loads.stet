@@ -12,8 +12,16 @@ pub spec fn kg_aboard(items: [Item], phase: Phase) -> Int {
   items.sum(item => if is_aboard(item, phase) { Int(item.kg) } else { 0 })
 }
 
+pub spec fn seats_taken(items: [Item], phase: Phase) -> Int {
+  items.sum(item => if is_aboard(item, phase) { Int(item.seats) } else { 0 })
+}
+
 pub spec fn planned_kg(flight: Flight, phase: Phase) -> Int {
   claim 0 <= result <= 100_000
 
   flight.payload_kg else kg_aboard(flight.manifest else [], phase)
+}
+
+pub spec fn planned_seats(flight: Flight, phase: Phase) -> Int {
+  seats_taken(flight.manifest else [], phase)
 }

@@ -1,11 +1,12 @@
 // What's to be carried in and out, item by item.
 import json { Json }
 import ./loads
-import ./plan { Phase }
+import ./plan { Flight, Phase }
 import ./strip { Name }
 import ./tables { Kilograms }
 
 pub type ItemKilograms = Kilograms where it >= 1, "must be 1 or more"
+pub type Seats = Int where 0 <= it <= 1_000
 
 pub type Travels = inbound | outbound | through
 
@@ -14,7 +15,7 @@ pub Travels is Json {
   outbound as "out"
 }
 
-pub data Item is Json { name: Name, kg: ItemKilograms, travels: Travels }
+pub data Item is Json { name: Name, kg: ItemKilograms, travels: Travels, seats: Seats = 0 }
 
 // The most important item comes first.
 pub type Manifest = List<Item>
@@ -35,14 +36,21 @@ fn has_unique_names(items: [Item]) -> Bool {
 }
 
 // What's aboard for one leg.
-pub data LegLoad { kg: Size = 0 }
+pub data LegLoad { kg: Size = 0, seats: Size = 0 }
+
+pub spec fn LegLoad.is_planned(self, flight: Flight, phase: Phase) -> Bool {
+  @kg == loads.planned_kg(flight, phase) and @seats == loads.planned_seats(flight, phase)
+}
 
 // What's aboard for each leg.
 pub data Load { landing: LegLoad = LegLoad {}, departure: LegLoad = LegLoad {} }
 
 pub fn Load.of(items: [Item]) -> Load {
   proved require items.size <= max_items
-  claim every phase: Phase { result.on(phase).kg == loads.kg_aboard(items, phase) }
+  claim every phase: Phase {
+    result.on(phase).kg == loads.kg_aboard(items, phase)
+      and result.on(phase).seats == loads.seats_taken(items, phase)
+  }
 
   var load = Load {}
   for item in items { load = load.plus(item.load()) }
@@ -60,10 +68,12 @@ pub fn Load.plus(self, other: Load) -> Load {
   Load { landing: @landing.plus(other.landing), departure: @departure.plus(other.departure) }
 }
 
-fn LegLoad.plus(self, other: LegLoad) -> LegLoad { LegLoad { kg: @kg + other.kg } }
+fn LegLoad.plus(self, other: LegLoad) -> LegLoad {
+  LegLoad { kg: @kg + other.kg, seats: @seats + other.seats }
+}
 
 fn Item.load(self) -> Load {
-  aboard = LegLoad { kg: @kg }
+  aboard = LegLoad { kg: @kg, seats: @seats }
   match @travels {
     :inbound => Load { landing: aboard }
     :outbound => Load { departure: aboard }

@@ -29,6 +29,8 @@ test "a slip in an item is refused, with its place" {
     (item_json(" ", 20, "in"), "[1].name"),
     (item_json("Rice", 20, "out"), "can't repeat an item's name"),
     (`{"name": "Mail", "kg": 20.5, "travels": "in"}`, "[1].kg"),
+    (`{"name": "Team", "kg": 20, "travels": "in", "seats": -1}`, "[1].seats"),
+    (`{"name": "Team", "kg": 20, "travels": "in", "seats": 1001}`, "[1].seats"),
     (`{"name": "Mail", "kg": 20}`, "[1].travels"),
     (`{"name": "Mail", "kg": 20, "travels": "in", "mustfly": true}`, "isn't allowed here"),
   )

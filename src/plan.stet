@@ -2,8 +2,7 @@
 // flight can't pass without it.
 import json { Json }
 import ./figures
-import ./loads
-import ./manifest { LegLoad, Load, Manifest }
+import ./manifest { LegLoad, Load, Manifest, Seats }
 import ./strip { Name, Permitted, Strip, Surface }
 import ./tables { Correction, DistanceTable, Factor, Kilograms, never_falls, never_rises }
 import ./weather { Knots, Weather }
@@ -15,6 +14,8 @@ pub data Plan is Json {
   pilot_approvals: List<Approval>? = none,  // An empty list means that the pilot holds none.
   flight: Flight,
 }
+  where aircraft.seats is not none or not flight.takes_seats(),
+    "aircraft.seats is needed, since an item takes seats"
 
 // Fails with a json.Error that says where and why. An unknown name is refused, since skipping a
 // misspelled "gust_kt" or "usable_length_m" could turn into a pass.
@@ -24,6 +25,7 @@ pub data Aircraft {
   model: Name,
   empty_weight_kg: Kilograms,
   max_payload_kg: Kilograms,
+  seats: Seats? = none,  // for passengers
   landing: Performance? = none,
   departure: Performance? = none,
 }
@@ -95,8 +97,12 @@ pub data Flight {
   where landing.at <= departure.at, "departure.at can't be before landing.at",
     (payload_kg is none) != (manifest is none), "needs payload_kg or manifest, and not both"
 
+fn Flight.takes_seats(self) -> Bool {
+  @manifest is some(items) and items.any(item => item.seats > 0)
+}
+
 internal fn Flight.load(self) -> Load {
-  claim every phase: Phase { result.on(phase).kg == loads.planned_kg(self, phase) }
+  claim every phase: Phase { result.on(phase).is_planned(self, phase) }
 
   if @manifest is some(items) { return Load.of(items) }
   aboard = LegLoad { kg: @payload_kg else panic("a flight with no manifest has a payload") }

@@ -187,3 +187,19 @@ test "a flight needs a payload or a manifest, and not both" {
   expect refusal(`"payload_kg": 600,`, load)
     == `"flight": needs payload_kg or manifest, and not both`
 }
+
+test "the aircraft's seats are needed only if an item takes one" {
+  (seats, why) = each(("0", "accepted"), ("1", "aircraft.seats is needed"))
+  source =
+    example_json_with([`{"name": "Nurse", "kg": 70, "travels": "out", "seats": ` + seats + "}"])
+  expect refusal_of(source) == "accepted"
+  expect refusal_of(source.replace(`"seats": 5,`, "")).contains(why)
+}
+
+test "an aircraft has 0 to 1,000 seats, and they play no part with one payload" {
+  usual = `"max_payload_kg": 1200,`
+  seats = usual + ` "seats": `
+  plan = Plan.from_json(example_json().replace(usual, seats + each("0,", "1000,")))
+  expect screen(plan, morning()) == screen(example(), morning())
+  expect refusal(usual, seats + each("-1,", "1001,")).contains("aircraft.seats")
+}

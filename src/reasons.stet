@@ -3,7 +3,8 @@
 import ./figures
 import ./findings { Finding }
 import ./interpolation { is_on_axis }
-import ./plan { Plan, Terms }
+import ./loads
+import ./plan { Phase, Plan, Terms }
 import ./rules { Attempt, current_report, valid_weather }
 import ./strip { Direction, Report, ReportProblem, Strip }
 import ./tables { DistanceTable, Miss, is_above_correction, is_in_correction }
@@ -131,6 +132,14 @@ pub spec fn holds_of_weights(finding: Finding, attempt: Attempt, payload_kg: Int
       and kg.actual > kg.limit
     else => false
   }
+}
+
+// This is no part of `holds`, since a payload limit ignores seats.
+pub spec fn holds_of_seats(finding: Finding, plan: Plan, phase: Phase) -> Bool {
+  finding is :seats(seats)
+    and seats.actual == loads.planned_seats(plan.flight, phase)
+    and plan.aircraft.seats == seats.limit
+    and seats.actual > seats.limit
 }
 
 // The distance table is only looked at if all of its factors are known.

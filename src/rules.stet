@@ -158,10 +158,17 @@ pub spec fn legs_pass(plan: Plan, now: Moment, phases: [Phase], payload_kg: Int)
   every phase in phases { leg_passes(plan, now, phase, payload_kg) }
 }
 
+// An aircraft whose seats aren't given has none to take.
+pub spec fn has_seats(plan: Plan, phase: Phase) -> Bool {
+  loads.planned_seats(plan.flight, phase) <= (plan.aircraft.seats else 0)
+}
+
 // Each leg passes with what's planned for it.
 pub spec fn flight_passes(plan: Plan, now: Moment) -> Bool {
   leg_passes(plan, now, :landing, loads.planned_kg(plan.flight, :landing))
     and leg_passes(plan, now, :departure, loads.planned_kg(plan.flight, :departure))
+    and has_seats(plan, :landing)
+    and has_seats(plan, :departure)
 }
 
 pub spec fn weather_breaks_a_limit(strip: Strip, terms: Terms, direction: Direction) -> Bool {
@@ -197,6 +204,8 @@ pub spec fn leg_breaks_a_limit(plan: Plan, now: Moment, phase: Phase, payload_kg
 pub spec fn flight_breaks_a_limit(plan: Plan, now: Moment) -> Bool {
   leg_breaks_a_limit(plan, now, :landing, loads.planned_kg(plan.flight, :landing))
     or leg_breaks_a_limit(plan, now, :departure, loads.planned_kg(plan.flight, :departure))
+    or not has_seats(plan, :landing)
+    or not has_seats(plan, :departure)
 }
 
 // All else is known, but the distance table has no figure for this payload.

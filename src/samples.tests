@@ -34,7 +34,9 @@ pub fn manifest_of(assessment: Assessment) -> ManifestAssessment {
   manifest
 }
 
-// The example, with these items in place of its payload.
+// The example with 5 seats, and these items in place of its payload.
 pub fn example_json_with(items: [Str]) -> Text {
-  example_json().replace(`"payload_kg": 600`, `"manifest": [` + items.join(", ") + "]")
+  example_json()
+    .replace(`"max_payload_kg": 1200,`, `"max_payload_kg": 1200, "seats": 5,`)
+    .replace(`"payload_kg": 600`, `"manifest": [` + items.join(", ") + "]")
 }

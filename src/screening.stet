@@ -2,10 +2,10 @@
 part assessment_json
 
 import json { Json }
-import ./findings { Finding, Verdict, better, verdict_on, worse }
+import ./findings { Compared, Finding, Verdict, better, verdict_on, worse }
 import ./loads
-import ./manifest { LegLoad }
-import ./plan { Phase, Plan }
+import ./manifest { LegLoad, Load }
+import ./plan { Aircraft, Phase, Plan }
 import ./reasons
 import ./rules { Attempt }
 import ./run { Payload, Run }
@@ -27,7 +27,7 @@ pub data PayloadAssessment { payload_kg: Kilograms, limit: Limit }
 pub data ManifestAssessment { landing: LegAssessment, departure: LegAssessment }
 
 // What the whole manifest puts aboard one leg, and the limit for that leg alone.
-pub data LegAssessment { payload_kg: Kilograms, limit: Limit }
+pub data LegAssessment { payload_kg: Kilograms, seats: Size, limit: Limit }
 
 pub data Limit {
   // The greatest payload that passes. It's none if no payload is known to pass.
@@ -62,10 +62,13 @@ internal spec fn RunAssessment.describes(self, attempt: Attempt) -> Bool {
   opaque
 
   payload_kg = attempt.planned_kg()
-  (@verdict == :within_limits) == attempt.passes(payload_kg)
-    and (@verdict == :outside_limits) == attempt.breaks_a_limit(payload_kg)
+  has_seats = rules.has_seats(attempt.plan, attempt.phase)
+  (@verdict == :within_limits) == (attempt.passes(payload_kg) and has_seats)
+    and (@verdict == :outside_limits) == (attempt.breaks_a_limit(payload_kg) or not has_seats)
     and every finding: Finding {
-      @findings.has(finding) == reasons.holds(finding, attempt, payload_kg)
+      @findings.has(finding)
+        == (reasons.holds(finding, attempt, payload_kg)
+          or reasons.holds_of_seats(finding, attempt.plan, attempt.phase))
     }
     and @weight_kg == attempt.weight_kg(payload_kg)
     and attempt.shows_distance(payload_kg, @required_m)
@@ -126,7 +129,9 @@ internal spec fn Limit.describes(self, plan: Plan, now: Moment, phases: [Phase])
 }
 
 internal spec fn LegAssessment.describes(self, plan: Plan, now: Moment, phase: Phase) -> Bool {
-  @payload_kg == loads.planned_kg(plan.flight, phase) and @limit.describes(plan, now, [phase])
+  @payload_kg == loads.planned_kg(plan.flight, phase)
+    and @seats == loads.planned_seats(plan.flight, phase)
+    and @limit.describes(plan, now, [phase])
 }
 
 // `now` is when the check is made.
@@ -170,21 +175,28 @@ pub fn screen(plan: Plan, now: Moment) -> Assessment {
     })
   }
 
+  runs = landing.runs + departure.runs
   Assessment {
-    verdict: worse(landing.verdict(planned.landing.kg), departure.verdict(planned.departure.kg)),
+    verdict: flight_verdict(landing, departure, planned, plan.aircraft),
     load,
-    runs: (landing.runs + departure.runs).map(
-      run => assess(run, planned.on(run.phase).kg, max_payload_kg)
-    ),
+    runs: runs.map(run => assess(run, planned.on(run.phase), plan.aircraft)),
   }
+}
+
+fn flight_verdict(landing: Choices, departure: Choices, load: Load, aircraft: Aircraft) -> Verdict {
+  worse(landing.verdict(load.landing, aircraft), departure.verdict(load.departure, aircraft))
 }
 
 fn assess_leg(leg: Choices, aboard: LegLoad, max_payload_kg: Kilograms) -> LegAssessment {
   proved require max_payload_kg == leg.plan.aircraft.max_payload_kg
-  proved require aboard.kg == loads.planned_kg(leg.plan.flight, leg.phase)
+  proved require aboard.is_planned(leg.plan.flight, leg.phase)
   claim result.describes(leg.plan, leg.now, leg.phase)
 
-  LegAssessment { payload_kg: aboard.kg, limit: find_limit([leg], max_payload_kg) }
+  LegAssessment {
+    payload_kg: aboard.kg,
+    seats: aboard.seats,
+    limit: find_limit([leg], max_payload_kg),
+  }
 }
 
 // One leg's runs, of which the pilot needs just one to pass.
@@ -228,13 +240,26 @@ fn Choices.is_off_table(self, payload_kg: Payload) -> Bool {
   @runs.any(run => run.is_off_table(payload_kg))
 }
 
-fn Choices.verdict(self, payload_kg: Payload) -> Verdict {
-  claim (result == :within_limits) == @allows(payload_kg)
-  claim (result == :outside_limits) == rules.leg_breaks_a_limit(@plan, @now, @phase, payload_kg)
+fn Choices.verdict(self, aboard: LegLoad, aircraft: Aircraft) -> Verdict {
+  spec has_seats = seat_findings(aboard, aircraft).is_empty()
+
+  proved require aboard.kg <= 100_000
+  claim (result == :within_limits) == (@allows(aboard.kg) and has_seats)
+  claim (result == :outside_limits)
+    == (rules.leg_breaks_a_limit(@plan, @now, @phase, aboard.kg) or not has_seats)
 
   var best = Verdict.outside_limits
-  for run in @runs { best = better(best, verdict_on(run.findings(payload_kg))) }
-  best
+  for run in @runs { best = better(best, verdict_on(run.findings(aboard.kg))) }
+  worse(best, verdict_on(seat_findings(aboard, aircraft)))
+}
+
+// These aren't among a Run's findings, since a payload limit ignores seats.
+fn seat_findings(aboard: LegLoad, aircraft: Aircraft) -> List<Finding> {
+  if aircraft.seats is some(limit) and aboard.seats > limit {
+    return [:seats(Compared { actual: aboard.seats, limit })]
+  }
+
+  []
 }
 
 spec fn Choices.is_stopped_by(
@@ -361,22 +386,21 @@ fn run_limit(run: Run, max_payload_kg: Kilograms) -> Kilograms? {
   greatest_payload(max_payload_kg, kg => run.passes(kg))
 }
 
-fn assess(run: Run, payload_kg: Kilograms, max_payload_kg: Kilograms) -> RunAssessment {
+fn assess(run: Run, aboard: LegLoad, aircraft: Aircraft) -> RunAssessment {
+  proved require aircraft == run.attempt.plan.aircraft
+  proved require aboard.is_planned(run.attempt.plan.flight, run.phase)
   claim result.phase == run.phase and result.direction == run.direction
-  claim if max_payload_kg == run.attempt.plan.aircraft.max_payload_kg
-      and payload_kg == run.attempt.planned_kg() {
-    result.describes(run.attempt)
-  }
+  claim result.describes(run.attempt)
 
-  findings = run.findings(payload_kg)
+  findings = run.findings(aboard.kg) + seat_findings(aboard, aircraft)
   RunAssessment {
     phase: run.phase,
     direction: run.direction,
     verdict: verdict_on(findings),
-    weight_kg: run.weight_kg(payload_kg),
-    required_m: run.required_m(payload_kg),
+    weight_kg: run.weight_kg(aboard.kg),
+    required_m: run.required_m(aboard.kg),
     available_m: run.available_m(),
-    payload_limit_kg: run_limit(run, max_payload_kg),
+    payload_limit_kg: run_limit(run, aircraft.max_payload_kg),
     findings,
   }
 }

@@ -316,3 +316,37 @@ test "an assessment reads back from its JSON" {
   assessment = screen(each(example(), rice_and_coffee(600, 700)), morning())
   expect json.decode_strict<Assessment>(json.encode(assessment)) == assessment
 }
+
+test "each leg may fill the seats, and one more is outside limits whatever the weight" {
+  var plan = Plan.from_json(example_json_with([
+    `{"name": "Nurses", "kg": 140, "travels": "in", "seats": 2}`,
+    `{"name": "Teacher", "kg": 80, "travels": "through", "seats": 1}`,
+    `{"name": "Family", "kg": 200, "travels": "out", "seats": 4}`,
+  ]))
+  full = screen(plan, morning())
+  expect full.verdict == :within_limits
+  expect manifest_of(full).landing.seats == 3 and manifest_of(full).departure.seats == 5
+
+  plan.aircraft.seats = 4
+  short = screen(plan, morning())
+  expect short.verdict == :outside_limits
+  expect short.runs.map(run => run.verdict) == [:within_limits, :outside_limits]
+  expect short.runs[1].findings == [:seats(Compared { actual: 5, limit: 4 })]
+  expect short.runs[1].payload_limit_kg == 688
+  expect manifest_of(short).departure == manifest_of(full).departure
+}
+
+test "too few seats outweigh a gap, and are named last in each direction" {
+  var plan =
+    Plan.from_json(example_json_with([`{"name": "Team", "kg": 500, "travels": "in", "seats": 6}`]))
+  plan.strip.landing_direction = :either
+  plan.flight.landing.weather = none
+  assessment = screen(plan, morning())
+  too_few: Finding = :seats(Compared { actual: 6, limit: 5 })
+  expect assessment.verdict == :outside_limits
+  expect assessment.runs.map(run => run.findings) == [
+    [:no_weather, too_few],
+    [:no_weather, :slope_off_table(Reading { actual: -8 }), too_few],
+    [],
+  ]
+}
