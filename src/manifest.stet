@@ -15,7 +15,21 @@ pub Travels is Json {
   outbound as "out"
 }
 
-pub data Item is Json { name: Name, kg: ItemKilograms, travels: Travels, seats: Seats = 0 }
+pub data Item is Json {
+  name: Name,
+  kg: ItemKilograms,
+  travels: Travels,
+  seats: Seats = 0,
+  party: Name? = none,     // Items that share a label fly or stay together.
+  must_fly: Bool = false,  // This binds the item's whole party.
+}
+
+// An item with no label is a party by itself, even if its name is another party's label.
+pub type Party = labeled(Name) | alone(Name)
+
+internal fn Item.belongs_to(self) -> Party {
+  if @party is some(label) { :labeled(label) } else { :alone(@name) }
+}
 
 // The most important item comes first.
 pub type Manifest = List<Item>
@@ -72,7 +86,7 @@ fn LegLoad.plus(self, other: LegLoad) -> LegLoad {
   LegLoad { kg: @kg + other.kg, seats: @seats + other.seats }
 }
 
-fn Item.load(self) -> Load {
+internal fn Item.load(self) -> Load {
   aboard = LegLoad { kg: @kg, seats: @seats }
   match @travels {
     :inbound => Load { landing: aboard }

@@ -31,6 +31,7 @@ test "a slip in an item is refused, with its place" {
     (`{"name": "Mail", "kg": 20.5, "travels": "in"}`, "[1].kg"),
     (`{"name": "Team", "kg": 20, "travels": "in", "seats": -1}`, "[1].seats"),
     (`{"name": "Team", "kg": 20, "travels": "in", "seats": 1001}`, "[1].seats"),
+    (`{"name": "Mail", "kg": 20, "travels": "in", "party": ""}`, "[1].party"),
     (`{"name": "Mail", "kg": 20}`, "[1].travels"),
     (`{"name": "Mail", "kg": 20, "travels": "in", "mustfly": true}`, "isn't allowed here"),
   )

@@ -1,0 +1,74 @@
+import ./manifest { LegLoad }
+
+// The example's payload limits, with this many seats.
+fn limits_with(seats: Size) -> Load {
+  Load { landing: LegLoad { kg: 631, seats }, departure: LegLoad { kg: 688, seats } }
+}
+
+fn cargo_in(name: Name, kg: Kilograms) -> Item { Item { name, kg, travels: :inbound } }
+
+fn left_on_landing(name: Name, by: Int) -> LeftBehind {
+  LeftBehind { name, over: [Excess { phase: :landing, unit: :kg, by }] }
+}
+
+fn clinic_run(nurse_must_fly: Bool) -> Manifest {
+  [
+    cargo_in("Rice", 600),
+    Item { ..cargo_in("Vaccines", 30), party: "clinic" },
+    cargo_in("Mail", 31),
+    Item { ..cargo_in("Nurse", 70), seats: 1, party: "clinic", must_fly: nurse_must_fly },
+  ]
+}
+
+test "a party stays together, and a later item may fill the load exactly" {
+  expect choose_load(clinic_run(false), limits_with(5)) == Suggestion {
+    landing_kg: 631,
+    departure_kg: 0,
+    carry: ["Rice", "Mail"],
+    leave: [left_on_landing("Vaccines", 100), left_on_landing("Nurse", 100)],
+  }
+}
+
+test "an item that must fly brings its party, ahead of more important ones" {
+  expect choose_load(clinic_run(true), limits_with(5)) == Suggestion {
+    landing_kg: 131,
+    departure_kg: 0,
+    carry: ["Vaccines", "Mail", "Nurse"],
+    leave: [left_on_landing("Rice", 100)],
+  }
+}
+
+test "there's no load if what must fly doesn't fit, counting the rest of its party" {
+  expect choose_load(clinic_run(true), limits_with(0)) is none
+
+  roofer = Item { ..cargo_in("Roofer", 80), party: "roof", must_fly: true }
+  (kg, is_too_heavy) = each((551, false), (552, true))
+  items: Manifest = [roofer, Item { ..cargo_in("Roofing", kg), party: "roof" }]
+  expect (choose_load(items, limits_with(5)) is none) == is_too_heavy
+}
+
+test "a party is as important as its first item" {
+  items: Manifest = [
+    Item { ..cargo_in("Nurse", 70), party: "clinic" },
+    cargo_in("Rice", 500),
+    Item { ..cargo_in("Fridge", 100), party: "clinic" },
+  ]
+  expect choose_load(items, limits_with(5))?.leave == [left_on_landing("Rice", 39)]
+}
+
+test "a label that's also an item's name doesn't put that item in the party" {
+  items: Manifest = [cargo_in("Rice", 600), Item { ..cargo_in("Pot", 40), party: "Rice" }]
+  expect choose_load(items, limits_with(5))?.leave == [left_on_landing("Pot", 9)]
+}
+
+test "each limit that's exceeded is named, landing before departure and weight before seats" {
+  team = Item { name: "Team", kg: 700, travels: :through, seats: 6 }
+  nurse = Item { ..cargo_in("Nurse", 70), seats: 1 }
+  over = [
+    Excess { phase: :landing, unit: :kg, by: 139 },
+    Excess { phase: :landing, unit: :seats, by: 2 },
+    Excess { phase: :departure, unit: :kg, by: 12 },
+    Excess { phase: :departure, unit: :seats, by: 1 },
+  ]
+  expect choose_load([team, nurse], limits_with(5))?.leave == [LeftBehind { name: "Team", over }]
+}
