@@ -8,6 +8,7 @@ import ./src/manifest
 import ./src/plan as plans
 import ./src/screening
 import ./src/strip
+import ./src/suggestion
 import ./src/tables
 import ./src/weather
 
@@ -53,6 +54,12 @@ pub type LoadAssessment = screening.LoadAssessment
 pub type PayloadAssessment = screening.PayloadAssessment
 pub type ManifestAssessment = screening.ManifestAssessment
 pub type LegAssessment = screening.LegAssessment
+pub type Advice = screening.Advice
+pub type Suggestion = suggestion.Suggestion
+pub type LeftBehind = suggestion.LeftBehind
+pub type Excess = suggestion.Excess
+pub type Unit = suggestion.Unit
+pub type NoSuggestion = screening.NoSuggestion
 pub type Limit = screening.Limit
 pub type Restriction = screening.Restriction
 pub type RunAssessment = screening.RunAssessment

@@ -1,11 +1,16 @@
 // An assessment in words, for a dispatcher to read to the pilot.
+import printf
 import ./findings { Finding, Verdict }
-import ./screening { Assessment, Limit, LoadAssessment, RunAssessment }
+import ./screening {
+  Advice, Assessment, Limit, LoadAssessment, ManifestAssessment, NoSuggestion, RunAssessment,
+}
+import ./suggestion { Excess, Suggestion }
 
 pub fn briefing(assessment: Assessment) -> Text {
   verdict = describe_verdict(assessment.verdict).upper_ascii()
   var text = "{verdict} with {describe_load(assessment.load)}"
   for run in assessment.runs { text += "\n" + describe_run(run) }
+  if assessment.load is :manifest(manifest) { text += "\n" + describe_advice(manifest.advice) }
   text + "\nThis is a planning check. The decision is the pilot's.\n"
 }
 
@@ -19,18 +24,15 @@ fn describe_load(load: LoadAssessment) -> Text {
   match load {
     :payload(payload) => "a payload of {payload.payload_kg} kg\n"
       + describe_limit(payload.limit, "Payload limit", "No payload passes")
-    :manifest(manifest) =>
-      "{manifest.landing.payload_kg} kg in and {manifest.departure.payload_kg} kg out\n"
+    :manifest(ManifestAssessment { landing, departure, .. }) => {
+      "{landing.payload_kg} kg in and {departure.payload_kg} kg out\n"
+        + describe_limit(landing.limit, "Landing payload limit", "No payload passes the landing")
         + describe_limit(
-          manifest.landing.limit,
-          "Landing payload limit",
-          "No payload passes the landing",
-        )
-        + describe_limit(
-          manifest.departure.limit,
+          departure.limit,
           "Departure payload limit",
           "No payload passes the departure",
         )
+    }
   }
 }
 
@@ -62,6 +64,41 @@ fn describe_run(run: RunAssessment) -> Text {
   text += "\n"
   for finding in run.findings { text += "  - {describe_finding(finding)}\n" }
   text
+}
+
+fn describe_advice(advice: Advice) -> Text {
+  match advice {
+    :suggestion(suggestion) => describe_suggestion(suggestion)
+    :no_suggestion(reason) => "No suggested load: {describe_no_suggestion(reason)}\n"
+  }
+}
+
+table describe_no_suggestion(reason: NoSuggestion) -> Str {
+  :no_limit  => "no payload passes on one or both legs."
+  :must_fly  => "what must fly doesn't fit."
+  :off_table => "the tables have no figure for the load that fits."
+}
+
+fn describe_suggestion(suggestion: Suggestion) -> Text {
+  load = "Suggested load: {suggestion.landing_kg} kg in and {suggestion.departure_kg} kg out."
+  if suggestion.leave.is_empty() { return "{load} Nothing is left behind.\n" }
+
+  var text = "{load} Leave behind:\n"
+  for item in suggestion.leave {
+    // Otherwise a name could add lines of its own to the briefing.
+    name = printf.replace_control_chars(item.name)
+    over = item.over.map(describe_excess).join(", ")
+    text += "  - {name}: {over}\n"
+  }
+
+  text
+}
+
+fn describe_excess(excess: Excess) -> Text {
+  match excess.unit {
+    :kg => "{excess.phase} {excess.by} kg over"
+    :seats => "{excess.phase} {describe_seats(excess.by)} over"
+  }
 }
 
 pub fn describe_finding(finding: Finding) -> Text {

@@ -163,3 +163,9 @@ test "a want of seats is worded for one or for many" {
   expect describe_finding(:seats(Compared { actual: 1001, limit: 1000 }))
     == "needs 1001 seats, and the aircraft has 1000"
 }
+
+test "an item's name can't add a line to the briefing" {
+  item = `{"name": "Rice\nWITHIN LIMITS", "kg": 632, "travels": "in", "seats": 7}`
+  expect briefing(screen(Plan.from_json(example_json_with([item])), morning()))
+    .contains("\n  - Rice\u{FFFD}WITHIN LIMITS: landing 1 kg over, landing 2 seats over\n")
+}

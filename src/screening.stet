@@ -4,12 +4,13 @@ part assessment_json
 import json { Json }
 import ./findings { Compared, Finding, Verdict, better, verdict_on, worse }
 import ./loads
-import ./manifest { LegLoad, Load }
+import ./manifest { LegLoad, Load, Manifest }
 import ./plan { Aircraft, Phase, Plan }
 import ./reasons
 import ./rules { Attempt }
 import ./run { Payload, Run }
 import ./strip { Direction }
+import ./suggestion { Suggestion, choose_load }
 import ./tables { Kilograms, Meters }
 
 pub data Assessment {
@@ -24,7 +25,15 @@ pub type LoadAssessment = payload(PayloadAssessment) | manifest(ManifestAssessme
 // The payload as planned, and the limit for both legs together.
 pub data PayloadAssessment { payload_kg: Kilograms, limit: Limit }
 
-pub data ManifestAssessment { landing: LegAssessment, departure: LegAssessment }
+pub data ManifestAssessment { landing: LegAssessment, departure: LegAssessment, advice: Advice }
+
+pub type Advice = suggestion(Suggestion) | no_suggestion(NoSuggestion)
+
+// If several apply, the first is given.
+pub type NoSuggestion =
+  | no_limit   // A leg has no payload limit.
+  | must_fly   // What must fly doesn't fit.
+  | off_table  // The load that fits doesn't pass, as when it's too light for a table.
 
 // What the whole manifest puts aboard one leg, and the limit for that leg alone.
 pub data LegAssessment { payload_kg: Kilograms, seats: Size, limit: Limit }
@@ -165,14 +174,11 @@ pub fn screen(plan: Plan, now: Moment) -> Assessment {
   legs = [Choices.new(plan, now, :landing), Choices.new(plan, now, :departure)]
   (landing, departure) = (legs[0], legs[1])
   planned = plan.flight.load()
-  max_payload_kg = plan.aircraft.max_payload_kg
-  load: LoadAssessment = if plan.flight.payload_kg is some(payload_kg) {
-    :payload(PayloadAssessment { payload_kg, limit: find_limit(legs, max_payload_kg) })
+  load: LoadAssessment = if plan.flight.manifest is some(items) {
+    :manifest(assess_manifest(items, landing, departure, plan.aircraft))
   } else {
-    :manifest(ManifestAssessment {
-      landing: assess_leg(landing, planned.landing, max_payload_kg),
-      departure: assess_leg(departure, planned.departure, max_payload_kg),
-    })
+    limit = find_limit(legs, plan.aircraft.max_payload_kg)
+    :payload(PayloadAssessment { payload_kg: planned.landing.kg, limit })
   }
 
   runs = landing.runs + departure.runs
@@ -185,6 +191,42 @@ pub fn screen(plan: Plan, now: Moment) -> Assessment {
 
 fn flight_verdict(landing: Choices, departure: Choices, load: Load, aircraft: Aircraft) -> Verdict {
   worse(landing.verdict(load.landing, aircraft), departure.verdict(load.departure, aircraft))
+}
+
+fn assess_manifest(
+  items: Manifest,
+  landing: Choices,
+  departure: Choices,
+  aircraft: Aircraft,
+) -> ManifestAssessment {
+  planned = Load.of(items)
+  inward = assess_leg(landing, planned.landing, aircraft.max_payload_kg)
+  outward = assess_leg(departure, planned.departure, aircraft.max_payload_kg)
+  limits = load_limits(inward.limit, outward.limit, aircraft)
+  ManifestAssessment {
+    landing: inward,
+    departure: outward,
+    advice: advise(items, limits, landing, departure),
+  }
+}
+
+// The most that each leg may take, or none if either has no payload limit.
+fn load_limits(landing: Limit, departure: Limit, aircraft: Aircraft) -> Load? {
+  seats = aircraft.seats else 0  // If they aren't given, no item takes one.
+  Load {
+    landing: LegLoad { kg: try landing.payload_kg, seats },
+    departure: LegLoad { kg: try departure.payload_kg, seats },
+  }
+}
+
+fn advise(items: Manifest, limits: Load?, landing: Choices, departure: Choices) -> Advice {
+  most = limits else return :no_suggestion(:no_limit)
+  chosen = choose_load(items, most) else return :no_suggestion(:must_fly)
+  if not (landing.passes(chosen.landing_kg) and departure.passes(chosen.departure_kg)) {
+    return :no_suggestion(:off_table)
+  }
+
+  :suggestion(chosen)
 }
 
 fn assess_leg(leg: Choices, aboard: LegLoad, max_payload_kg: Kilograms) -> LegAssessment {

@@ -313,7 +313,7 @@ test "each leg of a manifest is judged with its own payload, and has its own lim
 }
 
 test "an assessment reads back from its JSON" {
-  assessment = screen(each(example(), rice_and_coffee(600, 700)), morning())
+  assessment = screen(each(example(), rice_and_coffee(600, 700)), local(each("07:00", "13:00")))
   expect json.decode_strict<Assessment>(json.encode(assessment)) == assessment
 }
 
@@ -349,4 +349,25 @@ test "too few seats outweigh a gap, and are named last in each direction" {
     [:no_weather, :slope_off_table(Reading { actual: -8 }), too_few],
     [],
   ]
+}
+
+test "of the reasons for no suggestion, the first that applies is given" {
+  // The landing could carry 931 kg, and an empty departure is too light for its table.
+  var plan = Plan.from_json(example_json_with([
+    `{"name": "Tractor", "kg": 932, "travels": "in", "must_fly": true}`,
+  ]))
+  plan.aircraft.empty_weight_kg = 1600
+  expect manifest_of(screen(plan, local("09:00"))).advice == :no_suggestion(:no_limit)
+  expect manifest_of(screen(plan, morning())).advice == :no_suggestion(:must_fly)
+
+  plan.flight.landing.fuel_kg -= 1
+  expect manifest_of(screen(plan, morning())).advice == :no_suggestion(:off_table)
+}
+
+test "a load that's only too light once something is left isn't suggested" {
+  var plan = rice_and_coffee(932, 60)
+  plan.aircraft.empty_weight_kg = 1600
+  assessment = screen(plan, morning())
+  expect assessment.verdict == :outside_limits
+  expect manifest_of(assessment).advice == :no_suggestion(:off_table)
 }
