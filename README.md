@@ -40,8 +40,10 @@ Add it to a Stet program with `stet add THIS_FOLDER highland/airstrip`.
       screen(Plan.from_json(plan_json), now).verdict == :within_limits
     }
 
-The answer's `limit` has the greatest payload and what sets it, and `briefing` puts it all in words.
-Go by the verdict, since a payload under the limit can still be too light for the tables.
+For a flight with one payload, the answer's `load` is `:payload`, whose `limit` has the greatest
+payload and what sets it. Otherwise it's `:manifest`, with a limit for each leg, and `advice` on what
+to carry. `briefing` puts it all in words. Go by the verdict, since a payload under the limit can
+still be too light for the tables, or need too many seats.
 [airstrip.stet](airstrip.stet) lists all that a caller can use. The library reads no file or clock.
 
 ## A plan
@@ -55,7 +57,7 @@ correction's `at` may have one decimal place, and factors two. Times need an off
 | `operator` | Margins for `landing` and for `departure`: a distance factor, a factor for each surface, and weather limits. |
 | `strip` | Its length, elevation, slope and uphill heading. `landing_direction` and `departure_direction` are `uphill`, `downhill` or `either`. Each of the `reports` says `dry`, `wet`, `soft` or `closed`, and may give a shorter `usable_length_m`. |
 | `pilot_approvals` | The strips and aircraft that the pilot is approved for, and when. |
-| `flight` | The crew's weight and the payload, and each leg's time, fuel on board and weather. It's one visit, so a departure before the landing is refused, though both may be at the same moment. The wind and the strip's heading have to use the same north. |
+| `flight` | The crew's weight, either one `payload_kg` for both legs or a [`manifest`](#a-manifest), and each leg's time, fuel on board and weather. It's one visit, so a departure before the landing is refused, though both may be at the same moment. The wind and the strip's heading have to use the same north. |
 
 A leg's `weather`, the `reports`, `pilot_approvals`, a phase's tables or a surface's factor may be
 left out. If it's needed, the flight can't pass. A leg's distance is
@@ -76,6 +78,80 @@ up it or departing down it. Such a penalty belongs in the operator's `distance_f
 
 A `wet` or `soft` factor that's below the same phase's `dry` one is refused too. It may be equal,
 and wet and soft aren't compared with each other.
+
+## A manifest
+
+A real visit unloads and reloads. To check that, give the flight a `manifest` in place of
+`payload_kg`, with the most important item first. [examples/manifest.json](examples/manifest.json)
+is the same plan with `"seats": 5` for the aircraft, and
+
+    "manifest": [
+      { "name": "Nurse", "kg": 70, "travels": "in", "seats": 1, "party": "clinic" },
+      { "name": "Rice", "kg": 300, "travels": "in" },
+      { "name": "Teacher", "kg": 80, "travels": "through", "seats": 1 },
+      { "name": "Roofing", "kg": 200, "travels": "in" },
+      { "name": "Coffee", "kg": 400, "travels": "out" },
+      { "name": "Vaccines", "kg": 30, "travels": "in", "party": "clinic" },
+      { "name": "Peanuts", "kg": 150, "travels": "out" },
+      { "name": "Mail", "kg": 20, "travels": "through" },
+      { "name": "Patient", "kg": 65, "travels": "out", "seats": 3, "must_fly": true }
+    ]
+
+so
+
+    tmp/main --now 2027-01-07T07:00:00+10:00 examples/manifest.json
+
+prints
+
+    OUTSIDE LIMITS with 700 kg in and 715 kg out
+    Landing payload limit: 631 kg. At 632 kg:
+      - landing uphill: needs 561 m with margins, and only 560 m is available
+    Departure payload limit: 688 kg. At 689 kg:
+      - departure downhill: needs 561 m with margins, and only 560 m is available
+
+    landing uphill: outside limits
+      weighs 2950 kg, needs 571 m of 560 m, this leg alone could carry 631 kg
+      - needs 571 m with margins, and only 560 m is available
+
+    departure downhill: outside limits
+      weighs 2955 kg, needs 570 m of 560 m, this leg alone could carry 688 kg
+      - needs 570 m with margins, and only 560 m is available
+
+    Suggested load: 500 kg in and 565 kg out. Leave behind:
+      - Roofing: landing 69 kg over
+      - Peanuts: departure 27 kg over
+
+    This is a planning check. The decision is the pilot's.
+
+| An item's | What it holds |
+|-|-|
+| `name` | No two items may have the same one. |
+| `kg` | A whole number from 1. Neither leg's items may come to over 100,000 kg. |
+| `travels` | `in` is aboard for the landing, `out` for the departure, and `through` for both. |
+| `seats` | Optional, 0 to 1,000. If any item takes one, the aircraft has to give its passenger `seats`, also 0 to 1,000. |
+| `party` | An optional label. Items that share one fly or stay together. |
+| `must_fly` | Optional. If it's true, it binds the item's whole party. |
+
+Each leg is judged with the items that are aboard for it, and is also outside limits if they take
+more seats than the aircraft has. **The verdict and the exit code are for the whole manifest,** and
+not for the suggested load. Each leg has its own payload limit, which is about weight alone.
+
+A load fits if neither leg exceeds its payload limit or the seats. The suggested load takes every
+party that must fly, and then each other party that still fits, in the order of their first items.
+For each item that's left, it says by how much adding its party would exceed each limit. There's no
+suggestion in these cases, and the first that applies is given:
+
+| Reason | When |
+|-|-|
+| `no_limit` | A leg has no payload limit. |
+| `must_fly` | What must fly doesn't fit. |
+| `off_table` | The chosen load fits but doesn't pass, as when it's too light for a table. |
+
+In place of `payload_kg` and `limit`, the JSON has
+- `landing` and `departure`, each with its `payload_kg`, the `seats` that are taken and its `limit`,
+- `suggestion`, or null. It has `landing_kg`, `departure_kg`, `carry` and `leave`, and each entry of
+  `leave` is like `{"name": "Roofing", "over": [{"phase": "landing", "unit": "kg", "by": 69}]}`, and
+- `no_suggestion`, which is the reason, or null.
 
 ## What's proved
 

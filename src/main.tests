@@ -1,6 +1,6 @@
 // These tests run the real main on a simulated machine.
 import server/scenarios { CommandResult, run_command, start_command }
-import ./samples { example, example_json, limit_of, morning }
+import ./samples { example, example_json, example_json_with, limit_of, manifest_json, morning }
 
 const at_seven = "--now 2027-01-07T07:00:00+10:00"
 
@@ -82,4 +82,163 @@ test "a damaged plan is refused or screened, and never panics" (position: u16, d
   if digit is some(n) { input[index] = '0' + n % 10 } else { _ = input.remove(index) }
   plan = Plan.from_json(input) catch _ { return }
   expect not limit_of(screen(plan, morning())).set_by.is_empty()
+}
+
+fn run_on(plan_json: Str) -> CommandResult { run_command(at_seven, input: plan_json) }
+
+// The answer as JSON, with no spaces.
+fn json_for(plan_json: Str) -> Text {
+  run_command("{at_seven} --json", input: plan_json).stdout.words().list().join("")
+}
+
+fn with_seats(seats: Int) -> Text { manifest_json().replace(`"seats": 5`, "\"seats\": {seats}") }
+
+test "a manifest that's too heavy is told what to leave behind" with scenarios {
+  with_tool(() => {
+    stdout = """
+      OUTSIDE LIMITS with 700 kg in and 715 kg out
+      Landing payload limit: 631 kg. At 632 kg:
+        - landing uphill: needs 561 m with margins, and only 560 m is available
+      Departure payload limit: 688 kg. At 689 kg:
+        - departure downhill: needs 561 m with margins, and only 560 m is available
+
+      landing uphill: outside limits
+        weighs 2950 kg, needs 571 m of 560 m, this leg alone could carry 631 kg
+        - needs 571 m with margins, and only 560 m is available
+
+      departure downhill: outside limits
+        weighs 2955 kg, needs 570 m of 560 m, this leg alone could carry 688 kg
+        - needs 570 m with margins, and only 560 m is available
+
+      Suggested load: 500 kg in and 565 kg out. Leave behind:
+        - Roofing: landing 69 kg over
+        - Peanuts: departure 27 kg over
+
+      This is a planning check. The decision is the pilot's.
+
+      """
+    expect run_on(manifest_json()) == CommandResult { exit_code: 1, stdout }
+  })
+}
+
+test "a manifest's assessment as JSON" with scenarios {
+  with_tool(() => {
+    a_meter_short = `"finding":{"condition":"distance","actual":561,"limit":560}`
+    expect json_for(manifest_json())
+      == [
+        `{"verdict":"outside_limits",`,
+        `"landing":{"payload_kg":700,"seats":2,"limit":{"payload_kg":631,"stopped_at_kg":632,`,
+        `"set_by":[{"phase":"landing","direction":"uphill",` + a_meter_short + `}]}},`,
+        `"departure":{"payload_kg":715,"seats":4,"limit":{"payload_kg":688,"stopped_at_kg":689,`,
+        `"set_by":[{"phase":"departure","direction":"downhill",` + a_meter_short + `}]}},`,
+        `"suggestion":{"landing_kg":500,"departure_kg":565,`,
+        `"carry":["Nurse","Rice","Teacher","Coffee","Vaccines","Mail","Patient"],`,
+        `"leave":[{"name":"Roofing","over":[{"phase":"landing","unit":"kg","by":69}]},`,
+        `{"name":"Peanuts","over":[{"phase":"departure","unit":"kg","by":27}]}]},`,
+        `"no_suggestion":null,`,
+        `"runs":[{"phase":"landing","direction":"uphill","verdict":"outside_limits",`,
+        `"weight_kg":2950,"required_m":571,"available_m":560,"payload_limit_kg":631,`,
+        `"findings":[{"condition":"distance","actual":571,"limit":560}]},`,
+        `{"phase":"departure","direction":"downhill","verdict":"outside_limits",`,
+        `"weight_kg":2955,"required_m":570,"available_m":560,"payload_limit_kg":688,`,
+        `"findings":[{"condition":"distance","actual":570,"limit":560}]}]}`,
+      ].join("")
+  })
+}
+
+test "a manifest that's within limits leaves nothing behind, even if it's empty" with scenarios {
+  with_tool(() => {
+    lines = manifest_json().lines()
+    kept = lines.filter(line => not line.contains("Roofing") and not line.contains("Peanuts"))
+    lighter = run_on(kept.join("\n"))
+    expect lighter.exit_code == 0
+    expect lighter.stdout.contains("needs 539 m of") and lighter.stdout.contains("needs 514 m of")
+    expect lighter.stdout.contains(
+      "\n\nSuggested load: 500 kg in and 565 kg out. Nothing is left behind.\n\nThis is"
+    )
+
+    empty = run_on(example_json_with([]))
+    expect empty.exit_code == 0
+    expect empty.stdout.starts_with("WITHIN LIMITS with 0 kg in and 0 kg out\n")
+  })
+}
+
+test "too few seats change what's left behind, and not the payload limits" with scenarios {
+  with_tool(() => {
+    printed = run_on(with_seats(3)).stdout
+    expect printed.contains("Landing payload limit: 631 kg.")
+    expect printed.contains("Departure payload limit: 688 kg.")
+    expect printed.contains("""
+        - needs 570 m with margins, and only 560 m is available
+        - needs 4 seats, and the aircraft has 3
+
+      Suggested load: 620 kg in and 635 kg out. Leave behind:
+        - Teacher: landing 69 kg over, departure 27 kg over, departure 1 seat over
+
+      This is
+      """)
+    expect json_for(with_seats(3)).contains(`{"condition":"seats","actual":4,"limit":3}]`)
+    expect json_for(with_seats(3)).contains(`{"phase":"departure","unit":"seats","by":1}]`)
+  })
+}
+
+test "there's no suggestion if what must fly doesn't fit" with scenarios {
+  with_tool(() => {
+    result = run_on(with_seats(2))
+    expect result.exit_code == 1
+    expect result.stdout.contains("\n\nNo suggested load: what must fly doesn't fit.\n\nThis is")
+    expect json_for(with_seats(2)).contains(`"suggestion":null,"no_suggestion":"must_fly"`)
+  })
+}
+
+test "there's no suggestion if one leg has no limit, and the other keeps its own" with scenarios {
+  with_tool(() => {
+    expiring = manifest_json().replace("T12:", "T09:")
+    result = run_on(expiring)
+    expect result.exit_code == 1
+    expect result.stdout.starts_with("""
+      OUTSIDE LIMITS with 700 kg in and 715 kg out
+      Landing payload limit: 631 kg. At 632 kg:
+        - landing uphill: needs 561 m with margins, and only 560 m is available
+      No payload passes the departure. At 0 kg:
+        - departure downhill: the newest strip report has expired, or will have by the planned time
+
+      landing uphill: outside limits
+      """)
+    expect result.stdout.contains("\nNo suggested load: no payload passes on one or both legs.\n")
+    expect json_for(expiring).contains(`"suggestion":null,"no_suggestion":"no_limit"`)
+  })
+}
+
+test "there's no suggestion if the load that fits is too light for a table" with scenarios {
+  with_tool(() => {
+    rice = `{"name": "Rice", "kg": 500, "travels": "in"}`
+    coffee = `{"name": "Coffee", "kg": 60, "travels": "out"}`
+    one_way = example_json_with([rice]).replace(": 1900,", ": 1600,")
+    result = run_on(one_way)
+    expect result.exit_code == 3
+    expect result.stdout.contains("Landing payload limit: 931 kg.")
+    expect result.stdout.contains("Departure payload limit: 988 kg.")
+    expect result.stdout.contains("""
+        - weight of 1940 kg is beyond the table
+
+      No suggested load: the tables have no figure for the load that fits.
+      """)
+    expect json_for(one_way).contains(`"suggestion":null,"no_suggestion":"off_table"`)
+    expect run_on(example_json_with([rice, coffee]).replace(": 1900,", ": 1600,")).exit_code == 0
+  })
+}
+
+test "a bad manifest, or swapped surface factors, get a message and no verdict" with scenarios {
+  with_tool(() => {
+    (source, good, bad, why) = each(
+      (manifest_json(), `"crew_kg": 90,`, `"crew_kg": 90, "payload_kg": 600,`, "and not both"),
+      (manifest_json(), `"Mail"`, `"Rice"`, "can't repeat an item's name"),
+      (manifest_json(), `"kg": 20,`, `"kg": 0,`, "flight.manifest[7].kg"),
+      (manifest_json(), `"seats": 5,`, "", "aircraft.seats is needed"),
+      (example_json(), `"dry": 1, "wet": 1.3`, `"dry": 1.3, "wet": 1`, "wet can't be below dry"),
+    )
+    result = run_on(source.replace(good, bad))
+    expect result.exit_code == 2 and result.stdout == "" and result.stderr.contains(why)
+  })
 }

@@ -5,10 +5,14 @@ import ./screening { Assessment, Limit, ManifestAssessment }
 import ./weather { Weather }
 
 const example_bytes: [u8] = embed "../examples/plan.json"
+const manifest_bytes: [u8] = embed "../examples/manifest.json"
 
 pub fn example_json() -> Text { example_bytes.utf8_lossy() }
 
 pub fn example() -> Plan { Plan.from_json(example_bytes) }
+
+// The same flight with 5 seats, and nine items in place of its payload.
+pub fn manifest_json() -> Text { manifest_bytes.utf8_lossy() }
 
 // A time of day, such as "08:30", in Papua New Guinea on the day of the example.
 pub fn local(clock: Str) -> Moment {

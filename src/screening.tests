@@ -1,3 +1,4 @@
+import ./briefing { briefing }
 import ./findings { Compared, Reading }
 import ./plan { Leg }
 import ./samples {
@@ -310,6 +311,13 @@ test "each leg of a manifest is judged with its own payload, and has its own lim
     == Limit { payload_kg: 631, stopped_at_kg: 632, set_by: [on_landing(a_meter_short)] }
   expect departure.limit
     == Limit { payload_kg: 330, stopped_at_kg: 331, set_by: [on_departure(a_meter_short)] }
+  expect briefing(assessment).contains(
+    if coffee_kg == 330 {
+      "600 kg in and 330 kg out. Nothing is left behind.\n"
+    } else {
+      "600 kg in and 0 kg out. Leave behind:\n  - Coffee: departure 1 kg over\n"
+    }
+  )
 }
 
 test "an assessment reads back from its JSON" {
