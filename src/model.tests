@@ -2,10 +2,12 @@
 // the input types with the library, and none of its functions.
 import json
 import ./findings { Verdict }
-import ./plan { Flight, Leg, Margins, Performance, Plan }
-import ./samples { example, example_json, limit_of, local, morning }
-import ./screening { screen }
+import ./manifest { Item, Travels }
+import ./plan { Flight, Leg, Margins, Performance, Phase, Plan }
+import ./samples { example, example_json, limit_of, local, manifest_of, morning }
+import ./screening { Advice, screen }
 import ./strip { Permitted, Report, Surface }
+import ./suggestion { Excess, LeftBehind, Suggestion, Unit }
 import ./tables { DistanceTable, Point, Tenths }
 
 data Exact { top: i128, bottom: i128 }
@@ -128,17 +130,25 @@ fn sides(plan: Plan) -> List<Side> {
   ]
 }
 
-fn model_verdict(plan: Plan, payload: Int) -> Verdict {
-  var is_certain = true
-  for side in sides(plan) {
-    var ways = List<List<Bool?>>()
-    if side.permitted != :downhill { ways.push(checks(plan, side, true, payload)) }
-    if side.permitted != :uphill { ways.push(checks(plan, side, false, payload)) }
-    if ways.all(way => way.has(false)) { return :outside_limits }
-    if not ways.any(way => way.all(it => it == true)) { is_certain = false }
+fn leg_verdict(plan: Plan, side: Side, payload: Int) -> Verdict {
+  var ways = List<List<Bool?>>()
+  if side.permitted != :downhill { ways.push(checks(plan, side, true, payload)) }
+  if side.permitted != :uphill { ways.push(checks(plan, side, false, payload)) }
+  if ways.all(way => way.has(false)) { return :outside_limits }
+  if ways.any(way => way.all(it => it == true)) {
+    :within_limits
+  } else {
+    :insufficient_information
   }
+}
 
-  if is_certain { :within_limits } else { :insufficient_information }
+fn verdict_of_legs(verdicts: [Verdict]) -> Verdict {
+  if verdicts.has(:outside_limits) { return :outside_limits }
+  if verdicts.all(it => it == :within_limits) { :within_limits } else { :insufficient_information }
+}
+
+fn model_verdict(plan: Plan, payload: Int) -> Verdict {
+  verdict_of_legs(sides(plan).map(side => leg_verdict(plan, side, payload)))
 }
 
 // Each permitted run's own verdict, and what it could carry.
@@ -331,6 +341,131 @@ test "screening agrees with the model when a gap meets a broken limit" {
   )
   apply(edit plan, :leave_out(each(Gap.all)))
   expect_agreement(plan)
+}
+
+fn total(items: [Item], phase: Phase, unit: Unit) -> Int {
+  absent = if phase == :landing { Travels.outbound } else { Travels.inbound }
+  aboard = items.filter(item => item.travels != absent)
+  if unit == :kg { aboard.sum(item => item.kg) } else { aboard.sum(item => item.seats) }
+}
+
+fn manifest_verdict(plan: Plan, items: [Item]) -> Verdict {
+  verdict_of_legs(Phase.all.map(phase => {
+    if plan.aircraft.seats is some(seats) and total(items, phase, :seats) > seats {
+      return Verdict.outside_limits
+    }
+
+    leg_verdict(plan, sides(plan)[Int(phase)], total(items, phase, :kg))
+  }))
+}
+
+fn leg_limit(plan: Plan, side: Side) -> Int? {
+  for payload in reverse 0..=plan.aircraft.max_payload_kg {
+    if leg_verdict(plan, side, payload) == :within_limits { return payload }
+  }
+
+  none
+}
+
+fn party_of(item: Item, items: [Item]) -> List<Item> {
+  items.filter(other => other == item or (item.party is not none and other.party == item.party))
+}
+
+fn over(load: [Item], limits_kg: [Int], seats: Int?) -> List<Excess> {
+  var found = List<Excess>()
+  for phase in [Phase.landing, :departure] {
+    for (unit, limit) in [(Unit.kg, some(limits_kg[Int(phase)])), (Unit.seats, seats)] {
+      by = total(load, phase, unit) - (limit else continue)
+      if by > 0 { found.push(Excess { phase, unit, by }) }
+    }
+  }
+
+  found
+}
+
+fn model_advice(plan: Plan, items: [Item], limits: [Int?]) -> Advice {
+  if limits.has(none) { return :no_suggestion(:no_limit) }
+  (limits_kg, seats) = (limits.filter_map(limit => limit), plan.aircraft.seats)
+  var load = items.filter(item => party_of(item, items).any(it => it.must_fly))
+  if over(load, limits_kg, seats).size > 0 { return :no_suggestion(:must_fly) }
+
+  for item in items {
+    party = party_of(item, items)
+    if party[0] != item or load.has(item) { continue }
+    if over(load + party, limits_kg, seats).is_empty() { load += party }
+  }
+
+  if manifest_verdict(plan, load) != :within_limits { return :no_suggestion(:off_table) }
+  :suggestion(Suggestion {
+    landing_kg: total(load, :landing, :kg),
+    departure_kg: total(load, :departure, :kg),
+    carry: items.filter(item => load.has(item)).map(item => item.name),
+    leave: items.filter(item => not load.has(item)).map(item => LeftBehind {
+      name: item.name,
+      over: over(load + party_of(item, items), limits_kg, seats),
+    }),
+  })
+}
+
+fn with_manifest(plan: Plan, items: [Item]) -> Plan {
+  Plan { ..plan, flight: Flight { ..plan.flight, payload_kg: none, manifest: copy items } }
+}
+
+fn expect_manifest_agreement(plan: Plan, items: [Item]) {
+  assessment = screen(with_manifest(plan, items), morning())
+  manifest = manifest_of(assessment)
+  limits = sides(plan).map(side => leg_limit(plan, side))
+  expect assessment.verdict == manifest_verdict(plan, items)
+  expect manifest.advice == model_advice(plan, items, limits)
+  for (phase, leg) in [(Phase.landing, manifest.landing), (Phase.departure, manifest.departure)] {
+    expect leg.payload_kg == total(items, phase, :kg) and leg.seats == total(items, phase, :seats)
+    expect leg.limit.payload_kg == limits[Int(phase)] and has_no_repeats(leg.limit.set_by)
+  }
+
+  // The suggested load passes as a manifest of its own, and doesn't with any party that was left.
+  :suggestion(suggestion) = manifest.advice else return
+  carried = items.filter(item => suggestion.carry.has(item.name))
+  expect screen(with_manifest(plan, carried), morning()).verdict == :within_limits
+  for item in items.filter(item => not carried.has(item)) {
+    more = with_manifest(plan, carried + party_of(item, items))
+    expect screen(more, morning()).verdict != :within_limits
+  }
+}
+
+// Each label is also an item's name. Few items must fly, or most loads would have no suggestion.
+data ItemChoice { kg: u8, travels: Travels, seats: u8, party: u8?, urgency: u8 }
+type ItemChoices = List<ItemChoice> where it.size <= 12
+
+fn items_from(choices: [ItemChoice]) -> List<Item> {
+  List.filled_by(choices.size, i => Item {
+    name: "{i}",
+    kg: 1 + Int(choices[i].kg) * 37 % 400,
+    travels: choices[i].travels,
+    seats: choices[i].seats % 3,
+    party: choices[i].party.map(n => "{n % 3}"),
+    must_fly: choices[i].urgency % 8 == 7,
+  })
+}
+
+test "a manifest's answer agrees with the model" (
+  choices: ItemChoices,
+  seats: u8,
+  change: Change?,
+) {
+  var plan = example()
+  plan.aircraft.seats = Int(seats % 8)
+  if change is some(it) { apply(edit plan, it) }
+  expect_manifest_agreement(plan, items_from(choices))
+}
+
+test "a manifest's answer agrees with the model when light loads are off the table" (
+  choices: ItemChoices,
+) {
+  var plan = example()
+  plan.aircraft.seats = 4
+  plan.aircraft.empty_weight_kg = 1400
+  plan.aircraft.max_payload_kg = 500
+  expect_manifest_agreement(plan, items_from(choices))
 }
 
 // Some cell is shorter than another that comes before it on one axis.

@@ -1,6 +1,7 @@
 #!/usr/bin/env python3
 # Screens a very large plan with the built program: tables of half a million cells, 20,000 reports
-# and approvals, both directions, and 100,000 payloads to try before the limit is found.
+# and approvals, both directions, and 100,000 payloads to try before the limit is found. Then
+# it screens the same plan with the longest manifest.
 import json
 import os
 import pathlib
@@ -31,12 +32,37 @@ strip.update(landing_direction="either", departure_direction="either")
 strip["reports"] += [dict(strip["reports"][0], observed_at="2026-01-01T00:00:00Z")] * 20_000
 plan["pilot_approvals"][:0] = [dict(plan["pilot_approvals"][0], strip="Elsewhere")] * 20_000
 
-result = subprocess.run(
-    [os.environ["PROGRAM"], "--json", "--now", "2027-01-07T07:00:00+10:00"],
-    input=json.dumps(plan), capture_output=True, text=True, timeout=50,
-)
-assert result.returncode == 0, (result.returncode, result.stderr)
+
+def screen(plan, exit_code, *options):
+    result = subprocess.run(
+        [os.environ["PROGRAM"], *options, "--now", "2027-01-07T07:00:00+10:00"],
+        input=json.dumps(plan), capture_output=True, text=True, timeout=50,
+    )
+    assert result.returncode == exit_code, (result.returncode, result.stderr)
+    return result.stdout
+
 
 # The landing allows 560 / 1.3 / 1.43 = 301.24 m, which is 2,874.8 kg, of which 2,250 isn't payload.
-limit = json.loads(result.stdout)["limit"]
+limit = json.loads(screen(plan, 0, "--json"))["limit"]
 assert limit["payload_kg"] == 624, limit
+
+# The longest manifest: 100,000 items each way, of a kilogram each. Every other one coming in is in
+# one huge party, and each one going out takes a seat.
+inbound = [{"name": f"in {i}", "kg": 1, "travels": "in"} for i in range(100_000)]
+for item in inbound[::2]:
+    item["party"] = "huge"
+outbound = [{"name": f"out {i}", "kg": 1, "travels": "out", "seats": 1} for i in range(100_000)]
+del plan["flight"]["payload_kg"]
+plan["flight"]["manifest"] = inbound + outbound
+plan["aircraft"]["seats"] = 1_000
+
+answer = json.loads(screen(plan, 1, "--json"))
+assert answer["landing"]["limit"]["payload_kg"] == 624, answer["landing"]
+suggestion = answer["suggestion"]
+assert (suggestion["landing_kg"], suggestion["departure_kg"]) == (624, 1_000)
+assert suggestion["carry"] == [item["name"] for item in inbound[1:1_248:2] + outbound[:1_000]]
+assert len(suggestion["leave"]) == 200_000 - 1_624
+
+briefing = screen(plan, 1)
+assert "\n  - in 0: landing 50000 kg over\n" in briefing
+assert "\n  - out 99999: departure 1 seat over\n" in briefing

@@ -3,7 +3,6 @@
 # can print.
 set -eu
 project=$(cd "$(dirname "$0")/.." && pwd)
-plan=$project/examples/plan.json
 
 stet new dispatch tool empty
 cd dispatch
@@ -22,9 +21,17 @@ fn main() {
 }
 END
 
-stet run < "$plan" > actual
-{
-  echo within_limits
-  "$PROGRAM" --now 2027-01-07T07:00:00+10:00 "$plan"
-  "$PROGRAM" --now 2027-01-07T07:00:00+10:00 --json "$plan"
-} | diff - actual
+# Takes an example's name, its verdict and the command's exit code.
+expect_same() {
+  plan=$project/examples/$1.json
+  stet run < "$plan" > actual
+  {
+    echo "$2"
+    "$PROGRAM" --now 2027-01-07T07:00:00+10:00 "$plan" || [ $? = "$3" ]
+    "$PROGRAM" --now 2027-01-07T07:00:00+10:00 --json "$plan" || [ $? = "$3" ]
+  } > expected
+  diff expected actual
+}
+
+expect_same plan within_limits 0
+expect_same manifest outside_limits 1
