@@ -181,11 +181,11 @@ pub fn screen(plan: Plan, now: Moment) -> Assessment {
     :payload(PayloadAssessment { payload_kg: planned.landing.kg, limit })
   }
 
-  runs = landing.runs + departure.runs
   Assessment {
     verdict: flight_verdict(landing, departure, planned, plan.aircraft),
     load,
-    runs: runs.map(run => assess(run, planned.on(run.phase), plan.aircraft)),
+    runs: landing.runs.map(run => assess(run, planned.landing, plan.aircraft))
+      + departure.runs.map(run => assess(run, planned.departure, plan.aircraft)),
   }
 }
 
