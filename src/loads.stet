@@ -1,5 +1,5 @@
 // What some items put aboard each leg, stated for the proofs. None of this is run.
-import ./manifest { Item }
+import ./manifest { Item, Load }
 import ./plan { Flight, Phase }
 
 pub spec fn is_aboard(item: Item, phase: Phase) -> Bool {
@@ -14,6 +14,14 @@ pub spec fn kg_aboard(items: [Item], phase: Phase) -> Int {
 
 pub spec fn seats_taken(items: [Item], phase: Phase) -> Int {
   items.sum(item => if is_aboard(item, phase) { Int(item.seats) } else { 0 })
+}
+
+// Each leg's figures are the totals of these items.
+pub spec fn is_load_of(load: Load, items: [Item]) -> Bool {
+  load.landing.kg == kg_aboard(items, :landing)
+    and load.landing.seats == seats_taken(items, :landing)
+    and load.departure.kg == kg_aboard(items, :departure)
+    and load.departure.seats == seats_taken(items, :departure)
 }
 
 pub spec fn planned_kg(flight: Flight, phase: Phase) -> Int {

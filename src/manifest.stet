@@ -61,10 +61,7 @@ pub data Load { landing: LegLoad = LegLoad {}, departure: LegLoad = LegLoad {} }
 
 pub fn Load.of(items: [Item]) -> Load {
   proved require items.size <= max_items
-  claim every phase: Phase {
-    result.on(phase).kg == loads.kg_aboard(items, phase)
-      and result.on(phase).seats == loads.seats_taken(items, phase)
-  }
+  claim loads.is_load_of(result, items)
 
   var load = Load {}
   for item in items { load = load.plus(item.load()) }

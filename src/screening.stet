@@ -182,15 +182,14 @@ pub fn screen(plan: Plan, now: Moment) -> Assessment {
   }
 
   Assessment {
-    verdict: flight_verdict(landing, departure, planned, plan.aircraft),
+    verdict: worse(
+      landing.verdict(planned.landing, plan.aircraft),
+      departure.verdict(planned.departure, plan.aircraft),
+    ),
     load,
     runs: landing.runs.map(run => assess(run, planned.landing, plan.aircraft))
       + departure.runs.map(run => assess(run, planned.departure, plan.aircraft)),
   }
-}
-
-fn flight_verdict(landing: Choices, departure: Choices, load: Load, aircraft: Aircraft) -> Verdict {
-  worse(landing.verdict(load.landing, aircraft), departure.verdict(load.departure, aircraft))
 }
 
 fn assess_manifest(
@@ -199,6 +198,15 @@ fn assess_manifest(
   departure: Choices,
   aircraft: Aircraft,
 ) -> ManifestAssessment {
+  spec plan = landing.plan
+  spec now = landing.now
+
+  proved require landing.phase == :landing and departure.phase == :departure
+  proved require departure.plan == plan and departure.now == now
+  proved require plan.flight.manifest == items and plan.aircraft == aircraft
+  claim result.landing.describes(plan, now, :landing)
+  claim result.departure.describes(plan, now, :departure)
+
   planned = Load.of(items)
   inward = assess_leg(landing, planned.landing, aircraft.max_payload_kg)
   outward = assess_leg(departure, planned.departure, aircraft.max_payload_kg)
@@ -367,7 +375,7 @@ fn find_limit(legs: [Choices], max_payload_kg: Kilograms) -> Limit {
   proved require are_one_flight(legs, max_payload_kg)
   claim result.describes(legs[0].plan, legs[0].now, phases_of(legs))
 
-  limit_kg = greatest_payload(max_payload_kg, kg => legs.all(leg => leg.passes(kg)))
+  limit_kg = greatest_payload(max_payload_kg, kg => all_pass(legs, kg))
   stopped_at_kg = if limit_kg is some(limit) {
     limit + 1
   } else {
@@ -377,8 +385,49 @@ fn find_limit(legs: [Choices], max_payload_kg: Kilograms) -> Limit {
   Limit {
     payload_kg: limit_kg,
     stopped_at_kg,
-    set_by: legs.flat_map(leg => leg.restrictions(stopped_at_kg, limit_kg)),
+    set_by: all_restrictions(legs, stopped_at_kg, limit_kg),
   }
+}
+
+fn all_pass(legs: [Choices], payload_kg: Payload) -> Bool {
+  claim result == every leg in legs { leg.allows(payload_kg) }
+
+  legs.all(leg => leg.passes(payload_kg))
+}
+
+fn all_restrictions(
+  legs: [Choices],
+  payload_kg: Payload,
+  limit_kg: Kilograms?,
+) -> List<Restriction> {
+  claim if any leg in legs {
+    not leg.allows(payload_kg) and (if limit_kg is some(limit) { leg.allows(limit) })
+  } {
+    result.size > 0
+  }
+
+  claim every restriction: Restriction {
+    result.has(restriction)
+      == any leg in legs { leg.is_stopped_by(restriction, payload_kg, limit_kg) }
+  }
+
+  var found = List<Restriction>()
+  for done, leg in legs {
+    invariant if any earlier in legs[..done] {
+      not earlier.allows(payload_kg) and (if limit_kg is some(limit) { earlier.allows(limit) })
+    } {
+      found.size > 0
+    }
+
+    invariant every restriction: Restriction {
+      found.has(restriction)
+        == any earlier in legs[..done] { earlier.is_stopped_by(restriction, payload_kg, limit_kg) }
+    }
+
+    found += leg.restrictions(payload_kg, limit_kg)
+  }
+
+  found
 }
 
 // If no payload is on every leg's table, this settles for one leg's, and then for 0.

@@ -1,4 +1,5 @@
 // Which of a manifest's items to carry, and which to leave behind.
+import ./loads { is_load_of }
 import ./manifest { Item, Load, Manifest, Party }
 import ./plan { Phase }
 import ./strip { Name }
@@ -49,14 +50,28 @@ pub fn choose_load(items: Manifest, limits: Load) -> Suggestion? {
   }
 }
 
+spec fn members(items: [Item], party: Party) -> [Item] {
+  items.filter(item => item.belongs_to() == party)
+}
+
 fn loads_by_party(items: Manifest) -> Map<Party, Load> {
-  var loads = Map<Party, Load>()
-  for item in items {
-    party = item.belongs_to()
-    loads[party] = (loads.get(party) else Load {}).plus(item.load())
+  claim every item in items { result.has(item.belongs_to()) }
+  claim every party: Party {
+    is_load_of(result.get(party) else Load {}, members(items, party))
   }
 
-  loads
+  var totals = Map<Party, Load>()
+  for done, item in items {
+    invariant every earlier in items[..done] { totals.has(earlier.belongs_to()) }
+    invariant every party: Party {
+      is_load_of(totals.get(party) else Load {}, members(items[..done], party))
+    }
+
+    party = item.belongs_to()
+    totals[party] = (totals.get(party) else Load {}).plus(item.load())
+  }
+
+  totals
 }
 
 fn fits(load: Load, limits: Load) -> Bool { excesses(load, limits).is_empty() }
