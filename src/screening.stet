@@ -4,7 +4,7 @@ part assessment_json
 import json { Json }
 import ./findings { Compared, Finding, Verdict, better, verdict_on, worse }
 import ./loads
-import ./manifest { LegLoad, Load, Manifest }
+import ./manifest { Item, LegLoad, Load, Manifest }
 import ./plan { Aircraft, Phase, Plan }
 import ./reasons
 import ./rules { Attempt }
@@ -143,6 +143,49 @@ internal spec fn LegAssessment.describes(self, plan: Plan, now: Moment, phase: P
     and @limit.describes(plan, now, [phase])
 }
 
+internal spec fn ManifestAssessment.describes(self, plan: Plan, now: Moment) -> Bool {
+  plan.flight.manifest is some(items)
+    and @landing.describes(plan, now, :landing)
+    and @departure.describes(plan, now, :departure)
+    and @advice.describes(plan, now, items, @limits(plan))
+}
+
+// What a load has to fit in, if both legs have a payload limit.
+internal spec fn ManifestAssessment.limits(self, plan: Plan) -> Load? {
+  Load {
+    landing: LegLoad { kg: try @landing.limit.payload_kg, seats: plan.aircraft.seats else 0 },
+    departure: LegLoad { kg: try @departure.limit.payload_kg, seats: plan.aircraft.seats else 0 },
+  }
+}
+
+// The load that the rules choose is suggested if it passes. Otherwise the first reason is given.
+internal spec fn Advice.describes(
+  self,
+  plan: Plan,
+  now: Moment,
+  items: [Item],
+  limits: Load?,
+) -> Bool {
+  opaque
+
+  most = limits else return self == :no_suggestion(:no_limit)
+  if not loads.fits(loads.all_that_must_fly(items), most) {
+    return self == :no_suggestion(:must_fly)
+  }
+
+  match self {
+    :suggestion(chosen) => chosen.describes(items, most) and is_flyable(chosen, plan, now)
+    :no_suggestion(reason) => reason == :off_table and any chosen: Suggestion {
+      chosen.describes(items, most) and not is_flyable(chosen, plan, now)
+    }
+  }
+}
+
+spec fn is_flyable(suggestion: Suggestion, plan: Plan, now: Moment) -> Bool {
+  rules.leg_passes(plan, now, :landing, suggestion.landing_kg)
+    and rules.leg_passes(plan, now, :departure, suggestion.departure_kg)
+}
+
 // `now` is when the check is made.
 pub fn screen(plan: Plan, now: Moment) -> Assessment {
   // Every plan gets an answer.
@@ -158,9 +201,7 @@ pub fn screen(plan: Plan, now: Moment) -> Assessment {
   claim match result.load {
     :payload(payload) => plan.flight.payload_kg == payload.payload_kg
       and payload.limit.describes(plan, now, [:landing, :departure])
-    :manifest(manifest) => plan.flight.manifest is not none
-      and manifest.landing.describes(plan, now, :landing)
-      and manifest.departure.describes(plan, now, :departure)
+    :manifest(manifest) => manifest.describes(plan, now)
   }
 
   // Each leg is shown in each of its permitted directions, with its own figures.
@@ -192,6 +233,13 @@ pub fn screen(plan: Plan, now: Moment) -> Assessment {
   }
 }
 
+spec fn are_one_visit(landing: Choices, departure: Choices) -> Bool {
+  landing.phase == :landing
+    and departure.phase == :departure
+    and departure.plan == landing.plan
+    and departure.now == landing.now
+}
+
 fn assess_manifest(
   items: Manifest,
   landing: Choices,
@@ -201,11 +249,9 @@ fn assess_manifest(
   spec plan = landing.plan
   spec now = landing.now
 
-  proved require landing.phase == :landing and departure.phase == :departure
-  proved require departure.plan == plan and departure.now == now
+  proved require are_one_visit(landing, departure)
   proved require plan.flight.manifest == items and plan.aircraft == aircraft
-  claim result.landing.describes(plan, now, :landing)
-  claim result.departure.describes(plan, now, :departure)
+  claim result.describes(plan, now)
 
   planned = Load.of(items)
   inward = assess_leg(landing, planned.landing, aircraft.max_payload_kg)
@@ -228,6 +274,9 @@ fn load_limits(landing: Limit, departure: Limit, aircraft: Aircraft) -> Load? {
 }
 
 fn advise(items: Manifest, limits: Load?, landing: Choices, departure: Choices) -> Advice {
+  proved require are_one_visit(landing, departure)
+  claim result.describes(landing.plan, landing.now, items, limits)
+
   most = limits else return :no_suggestion(:no_limit)
   chosen = choose_load(items, most) else return :no_suggestion(:must_fly)
   if not (landing.passes(chosen.landing_kg) and departure.passes(chosen.departure_kg)) {

@@ -1,4 +1,6 @@
 // Which of a manifest's items to carry, and which to leave behind.
+part suggestion_proofs
+
 import ./loads { is_load_of }
 import ./manifest { Item, Load, Manifest, Party }
 import ./plan { Phase }
@@ -20,45 +22,133 @@ pub data Excess { phase: Phase, unit: Unit, by: Int }
 
 pub type Unit = kg | seats
 
-// Takes what must fly, and then each other party that still fits, in the manifest's order. Returns
-// none if what must fly doesn't fit.
+// The items that it carries.
+internal spec fn Suggestion.load(self, items: [Item]) -> [Item] {
+  items.filter(item => @carry.has(item.name))
+}
+
+// The items that it doesn't.
+internal spec fn Suggestion.left(self, items: [Item]) -> [Item] {
+  items.filter(item => not @carry.has(item.name))
+}
+
+// It's the load that the rules choose, and all that's shown of it is true.
+internal spec fn Suggestion.describes(self, items: [Item], limits: Load) -> Bool {
+  opaque
+
+  load = @load(items)
+  left = @left(items)
+  loads.is_chosen(load, items, limits)
+    and @landing_kg == loads.kg_aboard(load, :landing)
+    and @departure_kg == loads.kg_aboard(load, :departure)
+    and @carry == load.map(item => item.name)
+    and @leave.size == left.size
+    and every index, entry in @leave { entry.describes(left[index], load, items, limits) }
+}
+
+internal spec fn LeftBehind.describes(
+  self,
+  item: Item,
+  load: [Item],
+  items: [Item],
+  limits: Load,
+) -> Bool {
+  opaque
+
+  @name == item.name and every excess: Excess {
+    @over.has(excess) == excess.is_of(loads.with_party(load, item, items), limits)
+  }
+}
+
+internal spec fn Excess.is_of(self, load: [Item], limits: Load) -> Bool {
+  most = if @phase == :landing { limits.landing } else { limits.departure }
+  @by > 0
+    and @by
+      == if @unit == :kg {
+        loads.kg_aboard(load, @phase) - most.kg
+      } else {
+        loads.seats_taken(load, @phase) - most.seats
+      }
+}
+
+// Returns none if what must fly doesn't fit.
 pub fn choose_load(items: Manifest, limits: Load) -> Suggestion? {
+  claim never panics
+  claim (result is none) == not loads.fits(loads.all_that_must_fly(items), limits)
+  claim if result is some(suggestion) { suggestion.describes(items, limits) }
+
+  party_loads = loads_by_party(items)
+  flying = try choose_parties(items, party_loads, limits)
+  carried = items.filter(item => flying.has(item.belongs_to()))
+  left = items.filter(item => not flying.has(item.belongs_to()))
+  load = Load.of(carried)
+  carry = carried.map(item => item.name)
+  prove identical(carried, members_of(flying, items))
+  proof names_tell_the_load(flying, items, carry)
+  proof part_is_in_range(flying, items)
+
+  var leave = List<LeftBehind>()
+  for done, item in left {
+    invariant leave.size == done
+    invariant every index, entry in leave { entry.describes(left[index], carried, items, limits) }
+
+    prove items.has(item) and not flying.has(item.belongs_to())
+    proof party_adds_on(flying, item, items)
+    prove is_load_of(party_loads[item.belongs_to()], members(items, item.belongs_to()))
+    with_party = load.plus(party_loads[item.belongs_to()])
+    prove is_load_of(with_party, loads.with_party(carried, item, items))
+    leave.push(LeftBehind { name: item.name, over: excesses(with_party, limits) })
+  }
+
+  suggestion = Suggestion {
+    landing_kg: load.landing.kg,
+    departure_kg: load.departure.kg,
+    carry,
+    leave,
+  }
+
+  prove identical(suggestion.load(items), carried)
+  prove identical(suggestion.left(items), left)
+  suggestion
+}
+
+// Takes the parties that must fly, and then each other one that still fits.
+fn choose_parties(items: Manifest, party_loads: Map<Party, Load>, limits: Load) -> Set<Party>? {
+  proved require are_party_loads(party_loads, items)
+  claim never panics
+  claim (result is none) == not loads.fits(loads.all_that_must_fly(items), limits)
+  claim if result is some(flying) { loads.is_chosen(members_of(flying, items), items, limits) }
+
   var flying = Set.of(items.filter(item => item.must_fly).map(item => item.belongs_to()))
+  prove every item in items { flying.has(item.belongs_to()) == loads.must_fly(item, items) }
+  proof starts_with_what_must_fly(flying, items)
   var load = Load.of(items.filter(item => flying.has(item.belongs_to())))
+  prove is_load_of(load, members_of(flying, items))
   if not fits(load, limits) { return none }
 
   // The load only grows, so a party that's left at its first item is left at its others too.
-  party_loads = loads_by_party(items)
-  for item in items {
+  for done, item in items {
+    invariant is_load_of(load, members_of(flying, items))
+    invariant loads.fits(members_of(flying, items), limits)
+    invariant is_decided_before(done, flying, items, limits)
+
     party = item.belongs_to()
     with_party = load.plus(party_loads[party])
+    spec before = flying
     if not flying.has(party) and fits(with_party, limits) {
       flying.add(party)
       load = with_party
+      proof party_is_taken(done, before, flying, items, limits)
+    } else {
+      proof party_is_passed_over(done, flying, items, limits)
     }
   }
 
-  left = items.filter(item => not flying.has(item.belongs_to()))
-  Suggestion {
-    landing_kg: load.landing.kg,
-    departure_kg: load.departure.kg,
-    carry: items.filter(item => flying.has(item.belongs_to())).map(item => item.name),
-    leave: left.map(item => LeftBehind {
-      name: item.name,
-      over: excesses(load.plus(party_loads[item.belongs_to()]), limits),
-    }),
-  }
-}
-
-spec fn members(items: [Item], party: Party) -> [Item] {
-  items.filter(item => item.belongs_to() == party)
+  flying
 }
 
 fn loads_by_party(items: Manifest) -> Map<Party, Load> {
-  claim every item in items { result.has(item.belongs_to()) }
-  claim every party: Party {
-    is_load_of(result.get(party) else Load {}, members(items, party))
-  }
+  claim are_party_loads(result, items)
 
   var totals = Map<Party, Load>()
   for done, item in items {
@@ -74,7 +164,15 @@ fn loads_by_party(items: Manifest) -> Map<Party, Load> {
   totals
 }
 
-fn fits(load: Load, limits: Load) -> Bool { excesses(load, limits).is_empty() }
+fn fits(load: Load, limits: Load) -> Bool {
+  claim result
+    == (load.landing.kg <= limits.landing.kg
+      and load.landing.seats <= limits.landing.seats
+      and load.departure.kg <= limits.departure.kg
+      and load.departure.seats <= limits.departure.seats)
+
+  excesses(load, limits).is_empty()
+}
 
 fn excesses(load: Load, limits: Load) -> List<Excess> {
   excesses_on(:landing, load, limits) + excesses_on(:departure, load, limits)
