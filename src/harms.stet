@@ -2,8 +2,8 @@
 import ./figures
 import ./loads { planned_kg, seats_taken }
 import ./plan { Leg, Performance, Phase, Plan }
-import ./rules
-import ./screening { Assessment, screen }
+import ./rules { Attempt }
+import ./screening { Assessment, RunAssessment, screen }
 import ./strip { Direction }
 import ./weather { Weather, cosines }
 
@@ -18,10 +18,19 @@ pub spec fn shown_for(assessment: Assessment, phase: Phase) -> (Int, Int?) {
   }
 }
 
-// A dispatcher may load a leg by either of these.
+// The payload that the suggested load puts on a leg, if there is one.
+pub spec fn suggested_for(assessment: Assessment, phase: Phase) -> Int? {
+  :manifest(manifest) = assessment.load else return none
+  :suggestion(suggestion) = manifest.advice else return none
+  if phase == :landing { suggestion.landing_kg } else { suggestion.departure_kg }
+}
+
+// A dispatcher may load a leg by any of these.
 spec fn offers_load(assessment: Assessment, phase: Phase, payload_kg: Int) -> Bool {
   (shown_kg, limit_kg) = shown_for(assessment, phase)
-  (assessment.verdict == :within_limits and shown_kg == payload_kg) or limit_kg == payload_kg
+  (assessment.verdict == :within_limits and shown_kg == payload_kg)
+    or limit_kg == payload_kg
+    or suggested_for(assessment, phase) == payload_kg
 }
 
 // A load is offered for both ends of the visit.
@@ -42,6 +51,54 @@ pub proof fn offered_leg_passes(plan: Plan, now: Moment, phase: Phase, payload_k
   claim if screen(plan, now) returns assessment and offers_on(assessment, phase, payload_kg) {
     rules.leg_passes(plan, now, phase, payload_kg)
   }
+
+  limit_is_greatest(plan, now, phase)
+  suggested_leg_passes(plan, now, phase)
+}
+
+pub proof fn limit_is_greatest(plan: Plan, now: Moment, phase: Phase) {
+  claim if screen(plan, now) returns assessment {
+    shown_for(assessment, phase).0 == planned_kg(plan.flight, phase)
+  }
+
+  claim if screen(plan, now) returns assessment and shown_for(assessment, phase).1 is some(limit) {
+    rules.leg_passes(plan, now, phase, limit)
+  }
+
+  claim if screen(plan, now) returns assessment and rules.flight_passes(plan, now) {
+    planned_kg(plan.flight, phase) <= (shown_for(assessment, phase).1 else -1)
+  }
+}
+
+proof fn suggested_leg_passes(plan: Plan, now: Moment, phase: Phase) {
+  claim if screen(plan, now) returns assessment and suggested_for(assessment, phase) is some(kg) {
+    rules.leg_passes(plan, now, phase, kg)
+  }
+}
+
+// A leg that passes is shown in a direction that could carry that payload.
+proof fn passing_leg_is_shown(plan: Plan, now: Moment, phase: Phase, payload_kg: Int) {
+  claim if screen(plan, now) returns assessment and rules.leg_passes(plan, now, phase, payload_kg) {
+    any run in assessment.runs {
+      run.phase == phase
+        and Attempt { plan, now, phase, direction: run.direction }.passes(payload_kg)
+    }
+  }
+
+  direction_is_shown(plan, now, phase, :uphill)
+  direction_is_shown(plan, now, phase, :downhill)
+}
+
+proof fn direction_is_shown(plan: Plan, now: Moment, phase: Phase, direction: Direction) {
+  claim if screen(plan, now) returns assessment
+      and rules.permitted_directions(plan, phase).has(direction) {
+    any run in assessment.runs { run.phase == phase and run.direction == direction }
+  }
+
+  if screen(plan, now) returns assessment
+      and rules.permitted_directions(plan, phase).has(direction) {
+    prove assessment.runs.map(run => (run.phase, run.direction)).has((phase, direction))
+  }
 }
 
 // Nobody is sent to a strip whose latest word is that it's closed, or whose latest word is stale,
@@ -57,6 +114,9 @@ pub proof fn never_on_a_stale_or_closed_strip(plan: Plan, now: Moment, in_kg: In
       }
     }
   }
+
+  offered_leg_passes(plan, now, :landing, in_kg)
+  offered_leg_passes(plan, now, :departure, out_kg)
 }
 
 // Times that are out of order could hide that a report or an approval ends during the visit.
@@ -82,6 +142,21 @@ pub proof fn never_quotes_an_expired_report(plan: Plan, now: Moment) {
       run.required_m is none and run.available_m is none and not run.findings.has(:strip_closed)
     }
   }
+
+  prove every run: RunAssessment, attempt: Attempt {
+    if attempt.plan == plan and attempt.now == now and run.describes(attempt) {
+      run.required_m is none and run.available_m is none and not run.findings.has(:strip_closed)
+    }
+  } by {
+    run_quotes_no_expired_report(run, attempt)
+  }
+}
+
+proof fn run_quotes_no_expired_report(run: RunAssessment, attempt: Attempt) {
+  claim if run.describes(attempt)
+      and every report in attempt.plan.strip.reports { report.expires_at <= attempt.now } {
+    run.required_m is none and run.available_m is none and not run.findings.has(:strip_closed)
+  }
 }
 
 spec fn is_charted(plan: Plan, leg: Leg, performance: Performance?, payload_kg: Int) -> Bool {
@@ -101,6 +176,8 @@ pub proof fn never_overweight_or_uncharted(plan: Plan, now: Moment, in_kg: Int, 
       and is_charted(plan, plan.flight.departure, plan.aircraft.departure, out_kg)
   }
 
+  offered_leg_passes(plan, now, :landing, in_kg)
+  offered_leg_passes(plan, now, :departure, out_kg)
   passing_leg_is_charted(plan, now, :landing, in_kg)
   passing_leg_is_charted(plan, now, :departure, out_kg)  // Both legs have to pass.
 }
@@ -116,6 +193,8 @@ pub proof fn never_passes_above_the_limit(plan: Plan, now: Moment, phase: Phase)
   claim if screen(plan, now) returns assessment and assessment.verdict == :within_limits {
     shown_for(assessment, phase).1 is some(limit) and planned_kg(plan.flight, phase) <= limit
   }
+
+  limit_is_greatest(plan, now, phase)
 }
 
 // Nobody is passed to fly without a seat, even if the aircraft's seats aren't given.
@@ -183,6 +262,8 @@ pub proof fn never_in_a_forbidden_direction(plan: Plan, now: Moment, phase: Phas
   claim if screen(plan, now) returns assessment and assessment.verdict == :within_limits {
     any run in assessment.runs { run.phase == phase and run.verdict == :within_limits }
   }
+
+  passing_leg_is_shown(plan, now, phase, planned_kg(plan.flight, phase))
 }
 
 // A one-way strip is never judged as if it could be flown the other way: a wind that's straight
@@ -245,5 +326,24 @@ pub proof fn never_in_an_uncharted_gust(plan: Plan, now: Moment, phase: Phase, p
         and run.payload_limit_kg is some(limit)
         and payload_kg <= limit
     }
+  }
+
+  prove every run: RunAssessment, attempt: Attempt {
+    if run.describes(attempt)
+        and (run.verdict == :within_limits or run.payload_limit_kg is not none) {
+      is_gust_charted(attempt.plan, attempt.phase, attempt.direction)
+    }
+  } by {
+    passing_gust_is_charted(attempt, attempt.planned_kg())
+    passing_gust_is_charted(attempt, run.payload_limit_kg else 0)
+  }
+
+  offered_leg_passes(plan, now, phase, payload_kg)
+  passing_leg_is_shown(plan, now, phase, payload_kg)
+}
+
+proof fn passing_gust_is_charted(attempt: Attempt, payload_kg: Int) {
+  claim if attempt.passes(payload_kg) {
+    is_gust_charted(attempt.plan, attempt.phase, attempt.direction)
   }
 }

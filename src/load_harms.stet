@@ -1,6 +1,6 @@
 // A dispatcher takes "limit" to mean that any less will do too.
 import ./figures
-import ./harms { shown_for }
+import ./harms { limit_is_greatest, shown_for }
 import ./interpolation { Neighbors, Ratio, across_sheet, along_row, cell, neighbors, rises }
 import ./loads { planned_kg }
 import ./plan { Phase, Plan }
@@ -34,6 +34,8 @@ pub proof fn never_outside_limits_under_the_limit(plan: Plan, now: Moment) {
     }
   }
 
+  limit_is_greatest(plan, now, :landing)
+  limit_is_greatest(plan, now, :departure)
   prove every phase: Phase, direction: Direction, limit: Int {
     attempt = Attempt { plan, now, phase, direction }
     if attempt.passes(limit) and attempt.planned_kg() <= limit {

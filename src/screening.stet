@@ -112,6 +112,8 @@ internal spec fn Restriction.applies(
 
 // This is the limit for one payload that has to serve all of these legs, whatever any other does.
 internal spec fn Limit.describes(self, plan: Plan, now: Moment, phases: [Phase]) -> Bool {
+  opaque
+
   // The limit passes, and nothing above it does. If there's no limit, nothing passes.
   is_greatest = (if @payload_kg is some(limit) { rules.legs_pass(plan, now, phases, limit) })
     and every kg: Int {
@@ -144,6 +146,8 @@ internal spec fn LegAssessment.describes(self, plan: Plan, now: Moment, phase: P
 }
 
 internal spec fn ManifestAssessment.describes(self, plan: Plan, now: Moment) -> Bool {
+  opaque
+
   plan.flight.manifest is some(items)
     and @landing.describes(plan, now, :landing)
     and @departure.describes(plan, now, :departure)
