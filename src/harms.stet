@@ -115,6 +115,7 @@ pub proof fn never_on_a_stale_or_closed_strip(plan: Plan, now: Moment, in_kg: In
     }
   }
 
+  // Each leg passes, and so has a report of its own in force.
   offered_leg_passes(plan, now, :landing, in_kg)
   offered_leg_passes(plan, now, :departure, out_kg)
 }
@@ -334,6 +335,7 @@ pub proof fn never_in_an_uncharted_gust(plan: Plan, now: Moment, phase: Phase, p
       is_gust_charted(attempt.plan, attempt.phase, attempt.direction)
     }
   } by {
+    // The run passes with what's planned, or else with what it could carry.
     passing_gust_is_charted(attempt, attempt.planned_kg())
     passing_gust_is_charted(attempt, run.payload_limit_kg else 0)
   }

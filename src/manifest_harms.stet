@@ -97,7 +97,6 @@ pub proof fn never_leaves_a_party_that_could_fly(
       and manifest.limits(plan) is some(limits)
       and plan.flight.manifest is some(items)
       and fuller.flight.manifest is some(more) {
-    prove suggestion.describes(items, limits)
     left_party_does_not_fit(suggestion, items, limits, left)
     what_passes_fits(plan, fuller, now)
   }
@@ -150,10 +149,6 @@ proof fn runs_fare_alike(attempt: Attempt, other: Plan, payload_kg: Int) {
   require is_reloaded(attempt.plan, other)
 
   claim again.passes(payload_kg) == attempt.passes(payload_kg)
-
-  prove again.terms() == attempt.terms()
-  prove again.factor() == attempt.factor()
-  prove again.needed_m(payload_kg) == attempt.needed_m(payload_kg)
 }
 
 proof fn suggestion_passes(plan: Plan, now: Moment) {

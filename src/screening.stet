@@ -394,6 +394,11 @@ fn Choices.restrictions(self, payload_kg: Payload, limit_kg: Kilograms?) -> List
           and any earlier in @runs[..done] { earlier.direction == restriction.direction })
     }
 
+    // Each run that could take the limit names something. Saying so keeps the proof quick.
+    invariant found.size > 0 or every earlier in @runs[..done] {
+      limit_kg is some(limit) and not earlier.attempt.passes(limit)
+    }
+
     if limit_kg is some(limit) and not run.passes(limit) { continue }
     found += restrictions_on(run, payload_kg)
   }
@@ -465,20 +470,7 @@ fn all_restrictions(
   }
 
   var found = List<Restriction>()
-  for done, leg in legs {
-    invariant if any earlier in legs[..done] {
-      not earlier.allows(payload_kg) and (if limit_kg is some(limit) { earlier.allows(limit) })
-    } {
-      found.size > 0
-    }
-
-    invariant every restriction: Restriction {
-      found.has(restriction)
-        == any earlier in legs[..done] { earlier.is_stopped_by(restriction, payload_kg, limit_kg) }
-    }
-
-    found += leg.restrictions(payload_kg, limit_kg)
-  }
+  for leg in legs { found += leg.restrictions(payload_kg, limit_kg) }
 
   found
 }

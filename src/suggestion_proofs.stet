@@ -35,8 +35,6 @@ proof fn starts_with_what_must_fly(flying: Set<Party>, items: [Item]) {
   require every item in items { flying.has(item.belongs_to()) == loads.must_fly(item, items) }
 
   claim identical(members_of(flying, items), loads.all_that_must_fly(items))
-
-  filter_same(items, item => flying.has(item.belongs_to()), item => loads.must_fly(item, items))
 }
 
 proof fn party_is_taken(
@@ -127,9 +125,6 @@ proof fn names_tell_the_load(flying: Set<Party>, items: Manifest, carry: [Name])
   )
 
   prove every item in items { carry.has(item.name) == flying.has(item.belongs_to()) }
-
-  filter_same(items, item => carry.has(item.name), item => flying.has(item.belongs_to()))
-  filter_same(items, item => not carry.has(item.name), item => not flying.has(item.belongs_to()))
 }
 
 proof fn part_is_in_range(flying: Set<Party>, items: Manifest) {
