@@ -30,7 +30,8 @@ None.
 - A `payload_kg` serves both legs, and has to pass both. Each leg's own limit is reported too. The
   aircraft's `seats` play no part in such a plan.
 - With a manifest, each leg has its own payload limit, found as if there were no other leg. Limits
-  and "could carry" figures are about weight, and ignore seats. `seats` is named last in a direction.
+  and "could carry" figures are about weight, and ignore seats. `seats` is named last in a
+  direction.
 - Names and party labels can't be blank, and are compared exactly as they're spelled. A label that's
   also some item's name doesn't put that item in the party.
 - The briefing shows a control character in an item's name as U+FFFD, so that a name can't add a

@@ -2,7 +2,8 @@
 
 Screens a planned visit to a short, sloping airstrip against the strip's conditions and the
 operator's performance tables. It answers **within limits**, **outside limits** or **insufficient
-information**, with the greatest payload and the condition that restricts it.
+information**, with the greatest payload and the condition that restricts it. Given a manifest, it
+also suggests what to carry and what to leave behind.
 
 It's a check before the pilot decides. It knows nothing of terrain, climb gradients, balance or fuel
 reserves. The figures in examples/plan.json are made up, and mustn't be used for a flight.
@@ -41,9 +42,9 @@ Add it to a Stet program with `stet add THIS_FOLDER highland/airstrip`.
     }
 
 For a flight with one payload, the answer's `load` is `:payload`, whose `limit` has the greatest
-payload and what sets it. Otherwise it's `:manifest`, with a limit for each leg, and `advice` on what
-to carry. `briefing` puts it all in words. Go by the verdict, since a payload under the limit can
-still be too light for the tables, or need too many seats.
+payload and what sets it. Otherwise it's `:manifest`, with a limit for each leg, and `advice` on
+what to carry. `briefing` puts it all in words. Go by the verdict, since a payload under the limit
+can still be too light for the tables, or need too many seats.
 [airstrip.stet](airstrip.stet) lists all that a caller can use. The library reads no file or clock.
 
 ## A plan
@@ -156,17 +157,20 @@ In place of `payload_kg` and `limit`, the JSON has
 ## What's proved
 
 Every plan that's accepted gets an answer: `screen` always ends, and never overflows or panics. No
-such plan departs before it lands. The rest is about that answer.
+such plan departs before it lands, or has a wet or soft factor below its dry one. The rest is about
+that answer.
 
 **The verdict**
 - It's within limits exactly when the landing and the departure each pass in a permitted direction,
   with that phase's own tables and margins. To pass, a leg needs an approved pilot, a current
   report, valid weather inside the operator's limits, no gust beyond the wind table, weights inside
-  the aircraft's, and a distance that fits before any rounding.
+  the aircraft's, enough seats, and a distance that fits before any rounding.
+- With a manifest, a leg's payload and seats are the totals of just the items that are aboard for
+  it.
 - It's outside limits exactly when one leg is known to break a limit in every permitted direction.
   Any other flight has insufficient information.
 
-**The payload limit**
+**The payload limit.** With a manifest, all of this holds of each leg by itself. Seats play no part.
 - It passes, and no greater whole payload does. If there's no limit, no payload passes.
 - The conditions named for it are exactly those that fail one kilogram over it, on a leg that can't
   take that kilogram, in a permitted direction that could take the limit. All that tie are named.
@@ -174,7 +178,18 @@ such plan departs before it lands. The rest is about that answer.
   That payload is the lightest, up to the aircraft's maximum, that both distance tables cover.
   Failing that, it's the lightest that one covers, or else 0. A table is ignored while its leg lacks
   a report, weather or a factor.
-- A payload under the limit is never outside limits, though the tables may have no figure for it.
+- A payload under the limit is never outside limits if there are enough seats, though the tables may
+  have no figure for it.
+
+**The suggested load**
+- Entered as the whole manifest and checked at the same moment, it's within limits. That's checked
+  on every call, which gives `off_table` if the load that was chosen doesn't pass.
+- It holds all that must fly, and never splits a party.
+- No party that's left behind could be added to it and still be within limits. Nor is a party ever
+  left to make room for a later one, unless that one must fly.
+- Its weights, the names that it carries and leaves, and each amount over a limit are exact.
+- There's none only for one of the three reasons, and the first that applies is given. A manifest
+  that's within limits always gets a suggestion, with nothing left behind.
 
 **Each leg**
 - It's shown in each of its permitted directions, and in no other. Its verdict, its weight and its
@@ -182,7 +197,7 @@ such plan departs before it lands. The rest is about that answer.
 - Its distance is the exact one, rounded up to a meter. The length beside it is the strip's, or the
   current report's if that's shorter. Once every report has expired, neither is shown.
 - What it "could carry" passes in that direction, and no greater payload does. That says nothing of
-  the other leg.
+  the other leg, or of seats.
 
 **The figures**
 - A distance or a factor is the exact linear interpolation of its table, and lies between the cells
@@ -194,7 +209,8 @@ such plan departs before it lands. The rest is about that answer.
 - Hotter air, a higher pressure altitude, or a worse slope (more downhill to land, more uphill to
   depart) never shows a shorter distance, all else being equal.
 
-**What never happens.** No pass, limit or "could carry" figure is given for a leg with
+**What never happens.** No pass, limit, "could carry" figure or suggested load is given for a leg
+with
 - a newest strip report that says closed, or has expired at the time of the check or of that leg,
 - a pilot who isn't approved for that strip and aircraft at that time,
 - a weight over the aircraft's maximum, or beyond its table,
@@ -203,24 +219,27 @@ such plan departs before it lands. The rest is about that answer.
   neighboring cells and slope factors and of all the wind factors.
 
 Nor does one rest on a direction in which the gust's headwind, rounded down to a tenth of a knot, is
-above the leg's wind table.
+above the leg's wind table. No leg passes with more seats taken than the aircraft has.
 
 The main claims are on `screen`, in src/screening.stet. Most of their terms are defined in
-src/rules.stet, reasons.stet, figures.stet and interpolation.stet. The files named `*harms.stet` say
-what must never happen, straight from the plan's own figures.
+src/rules.stet, reasons.stet, loads.stet, figures.stet and interpolation.stet. The files named
+`*harms.stet` say what must never happen, straight from the plan's own figures.
 
 ## What's only tested
 
 - The cosines, and so that a wind is rounded to the worse tenth of a knot. Every angle and speed is
   tried.
-- The order of the conditions, and that none is named twice.
-- That tables which run the right way are accepted, equal figures and blank cells included.
+- The order of the conditions and of an item's amounts over, and that none is named twice.
+- That tables which run the right way are accepted, equal figures and blank cells included. The same
+  goes for good manifests and surface factors.
 - Reading a plan, the printed answer, its JSON and the exit codes.
 
 The tests use figures worked by hand, and compare the verdicts and limits of the flight and of each
-leg with a separate plain model.
+leg, and the suggested load, with a separate plain model.
 
 ## What's checked at run time
 
 Ranges and the shape of tables are checked as a plan is read or built, and so is that no table runs
-backward, and that the departure isn't before the landing. The proofs rely on those checks.
+backward, that no surface is better than a dry one, and that the departure isn't before the landing.
+So are a manifest's rules: no repeated name, no leg over 100,000 kg, and no seat taken unless the
+aircraft's are given. The proofs rely on those checks.
