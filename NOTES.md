@@ -1,7 +1,9 @@
 # Notes
 
 ## Open questions about the spec
-None.
+- Once a flight has landed, may an `out` item be left if its party has an `in` or `through` item?
+  The ticket has `out` items "taken or left", but leaving this one would split its party, against
+  rule 14. So for now it must fly, and if it doesn't fit there's no suggestion, as `must_fly`.
 
 ## Rules that must always hold
 1. A flight is within limits only if both its landing and its departure pass, each in a direction
@@ -25,6 +27,11 @@ None.
     limits.
 14. A suggested load holds all that must fly, and never splits a party.
 15. No party that's left behind could be added to the suggested load and still be within limits.
+16. Marking a flight as landed never changes the departure's own verdict, conditions or "could
+    carry" figure.
+17. A flight that's marked as landed before its landing's time never passes.
+18. Once it has landed, a suggested load never leaves behind anything that was aboard for the
+    landing.
 
 ## Other rules that a user would notice
 - A `payload_kg` serves both legs, and has to pass both. Each leg's own limit is reported too. The
@@ -46,8 +53,11 @@ None.
 - Times are compared to the microsecond, and any finer digits are ignored.
 - If the newest report is dated in the future, or two newest reports disagree, the information is
   insufficient. An expired report that says closed also gives insufficient information.
-- A leg whose planned time has already passed can't pass. Its weather and the pilot's approval are
-  still judged at the planned time, but a report has to be good at the time of the check too.
+- A leg whose time has already passed can't pass, unless it's the landing of a flight that's marked
+  as landed. Either way, its weather and the pilot's approval are still judged at the leg's time,
+  but a report has to be good at the time of the check too.
+- A landing that has happened is judged by the newest report, even one that was made after it.
+- `landed_in_future` is named first in a direction, as `time_has_passed` is.
 - Beyond a table is insufficient information even on the helpful side, as with a stronger headwind
   or a lighter load. So a payload under the limit can fail to pass, by being too light for a table.
 - A load beyond a table is insufficient information, even if a lighter one is already too long.
