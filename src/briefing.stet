@@ -114,6 +114,7 @@ pub fn describe_finding(finding: Finding) -> Text {
     :distance(m) => "needs {m.actual} m with margins, and only {m.limit} m is available"
     :seats(seats) => "needs {describe_seats(seats.actual)}, and the aircraft has {seats.limit}"
     :time_has_passed => "the planned time has already passed"
+    :landed_in_future => "the flight is marked as landed, but the landing's time hasn't come"
     :no_pilot_approvals => "the pilot's approvals weren't supplied"
     :no_report => "there is no strip report"
     :reports_conflict => "the newest strip reports have the same time, and disagree"

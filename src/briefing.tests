@@ -129,6 +129,7 @@ test describe_finding {
   :strip_closed           => "the strip is reported closed"
   :pilot_not_approved     => "the pilot isn't approved for this strip and aircraft at that time"
   :time_has_passed        => "the planned time has already passed"
+  :landed_in_future       => "the flight is marked as landed, but the landing's time hasn't come"
   :no_pilot_approvals     => "the pilot's approvals weren't supplied"
   :no_report              => "there is no strip report"
   :reports_conflict       => "the newest strip reports have the same time, and disagree"

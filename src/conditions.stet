@@ -21,16 +21,19 @@ pub fn standing_findings(
   }
 
   terms = plan.terms(phase)
-  time_findings(terms.leg.at, now)
+  time_findings(terms, now)
     + pilot_findings(plan, terms.leg.at)
     + report_findings(plan.strip, terms, now)
     + weather_findings(plan.strip, terms, direction)
     + table_findings(plan.strip, terms, direction)
 }
 
-// Otherwise a stale plan could pass on weather that has expired since its planned time.
-fn time_findings(time: Moment, now: Moment) -> List<Finding> {
-  if time < now { [:time_has_passed] } else { [] }
+// A leg that's been flown can't be in the future. Nor can any other be in the past, or a stale plan
+// could pass on weather that has expired since its planned time.
+fn time_findings(terms: Terms, now: Moment) -> List<Finding> {
+  if terms.is_flown and terms.leg.at > now { return [:landed_in_future] }
+  if not terms.is_flown and terms.leg.at < now { return [:time_has_passed] }
+  []
 }
 
 fn pilot_findings(plan: Plan, time: Moment) -> List<Finding> {

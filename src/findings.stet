@@ -22,6 +22,7 @@ pub type Finding =
   | seats(Compared<Int>)
   // Something isn't known.
   | time_has_passed
+  | landed_in_future
   | no_pilot_approvals
   | no_report
   | reports_conflict
@@ -46,7 +47,8 @@ pub fn Finding.breaks_a_limit(self) -> Bool {
     :strip_closed | :pilot_not_approved => true
     :tailwind(_) | :crosswind(_) | :visibility(_) | :cloud_base(_) => true
     :max_payload(_) | :max_weight(_) | :distance(_) | :seats(_) => true
-    :time_has_passed | :no_pilot_approvals | :no_weather | :weather_not_valid => false
+    :time_has_passed | :landed_in_future => false
+    :no_pilot_approvals | :no_weather | :weather_not_valid => false
     :no_report | :reports_conflict | :report_dated_in_future | :report_expired => false
     :no_tables | :no_surface_factor | :blank_table_cell => false
     :slope_off_table(_) | :wind_off_table(_) | :gust_off_table(_) => false

@@ -1,6 +1,8 @@
 // These tests run the real main on a simulated machine.
 import server/scenarios { CommandResult, run_command, start_command }
-import ./samples { example, example_json, example_json_with, limit_of, manifest_json, morning }
+import ./samples {
+  example, example_json, example_json_with, limit_of, manifest_json, morning, with_landed,
+}
 
 const at_seven = "--now 2027-01-07T07:00:00+10:00"
 
@@ -240,5 +242,37 @@ test "a bad manifest, or swapped surface factors, get a message and no verdict" 
     )
     result = run_on(source.replace(good, bad))
     expect result.exit_code == 2 and result.stdout == "" and result.stderr.contains(why)
+  })
+}
+
+fn run_at(clock: Str, plan_json: Str, options: Str = "") -> CommandResult {
+  run_command("--now 2027-01-07T{clock}:00+10:00 {options}", input: plan_json)
+}
+
+test "from its landing to its departure, a landed flight gets its earlier answer" with scenarios {
+  with_tool(() => {
+    options = each("", "--json")
+    result = run_at(each("08:30", "08:50", "09:15"), with_landed(example_json()), options)
+    expect result.exit_code == 0 and result == run_at("07:00", example_json(), options)
+  })
+}
+
+test "a flight that's marked as landed too soon has insufficient information" with scenarios {
+  with_tool(() => {
+    result = run_at("08:29", with_landed(example_json()), "--json")
+    expect result.exit_code == 3 and result.stdout.contains(`"condition": "landed_in_future"`)
+  })
+}
+
+test "a flight hasn't landed unless `landed` is true" with scenarios {
+  with_tool(() => {
+    stale = run_at("08:50", example_json())
+    expect stale.exit_code == 3
+    expect stale.stdout.contains("landing uphill: the planned time has already passed")
+    expect run_at("08:50", with_landed(example_json(), "false")) == stale
+
+    refused = run_at("08:50", with_landed(example_json(), `"yes"`))
+    expect refused.exit_code == 2 and refused.stdout == ""
+    expect refused.stderr.contains("flight.landed")
   })
 }

@@ -91,6 +91,7 @@ pub data Flight {
   crew_kg: Kilograms,
   payload_kg: Kilograms? = none,  // for both legs
   manifest: Manifest? = none,
+  landed: Bool = false,  // If so, the landing's `at` is when it landed.
   landing: Leg,
   departure: Leg,
 }
@@ -115,7 +116,13 @@ pub data Leg { at: Moment, fuel_kg: Kilograms, weather: Weather? = none }
 pub type Phase is Json = landing | departure
 
 // The parts of a plan that differ between the landing and the departure.
-pub data Terms { leg: Leg, performance: Performance?, margins: Margins, permitted: Permitted }
+pub data Terms {
+  leg: Leg,
+  performance: Performance?,
+  margins: Margins,
+  permitted: Permitted,
+  is_flown: Bool,  // The plan says that this leg has already happened.
+}
 
 internal fn Plan.terms(self, phase: Phase) -> Terms {
   // The landing never borrows the departure's margins, tables or direction, nor the reverse.
@@ -126,18 +133,22 @@ internal fn Plan.terms(self, phase: Phase) -> Terms {
       (@flight.departure, @aircraft.departure, @operator.departure, @strip.departure_direction)
     }
 
+  claim result.is_flown == (phase == :landing and @flight.landed)
+
   match phase {
     :landing => Terms {
       leg: @flight.landing,
       performance: @aircraft.landing,
       margins: @operator.landing,
       permitted: @strip.landing_direction,
+      is_flown: @flight.landed,
     }
     :departure => Terms {
       leg: @flight.departure,
       performance: @aircraft.departure,
       margins: @operator.departure,
       permitted: @strip.departure_direction,
+      is_flown: false,
     }
   }
 }

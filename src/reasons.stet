@@ -22,7 +22,8 @@ pub spec fn holds_at_any_load(finding: Finding, attempt: Attempt) -> Bool {
 
   Attempt { plan, now, direction, .. } = attempt
   terms = attempt.terms()
-  (finding == :time_has_passed and terms.leg.at < now)
+  (finding == :time_has_passed and not terms.is_flown and terms.leg.at < now)
+    or (finding == :landed_in_future and terms.is_flown and now < terms.leg.at)
     or holds_of_pilot(finding, plan, terms.leg.at)
     or holds_of_reports(finding, plan.strip, terms, now)
     or holds_of_weather(finding, plan.strip, terms, direction)

@@ -49,7 +49,7 @@ pub spec fn is_in_corrections(strip: Strip, terms: Terms, direction: Direction) 
 }
 
 pub spec fn conditions_allow(plan: Plan, now: Moment, terms: Terms, direction: Direction) -> Bool {
-  now <= terms.leg.at
+  (if terms.is_flown { terms.leg.at <= now } else { now <= terms.leg.at })
     and is_approved(plan, terms.leg.at)
     and has_usable_report(plan.strip, terms, now)
     and has_flyable_weather(plan.strip, terms, direction)

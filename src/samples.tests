@@ -44,3 +44,8 @@ pub fn example_json_with(items: [Str]) -> Text {
     .replace(`"max_payload_kg": 1200,`, `"max_payload_kg": 1200, "seats": 5,`)
     .replace(`"payload_kg": 600`, `"manifest": [` + items.join(", ") + "]")
 }
+
+// The same plan, with this JSON as its flight's `landed`.
+pub fn with_landed(plan_json: Str, value: Str = "true") -> Text {
+  plan_json.replace(`"crew_kg"`, `"landed": ` + value + `, "crew_kg"`)
+}

@@ -3,7 +3,9 @@ import ./findings { Compared, Reading }
 import ./plan { Leg }
 import ./samples {
   change_weather, example, example_json, example_json_with, limit_of, local, manifest_of, morning,
+  with_landed,
 }
+import ./strip { Report }
 import ./weather { Degrees, Knots, Weather }
 
 fn screen_after(change: fn(edit Plan)) -> Assessment {
@@ -378,4 +380,63 @@ test "a load that's only too light once something is left isn't suggested" {
   assessment = screen(plan, morning())
   expect assessment.verdict == :outside_limits
   expect manifest_of(assessment).advice == :no_suggestion(:off_table)
+}
+
+fn landed_example() -> Plan { Plan.from_json(with_landed(example_json())) }
+
+test "a flight can't have landed before its landing's time" {
+  assessment = screen(landed_example(), local("08:30") - each(1m, 1us))
+  expect assessment.verdict == :insufficient_information
+  expect limit_of(assessment)
+    == Limit { payload_kg: none, stopped_at_kg: 0, set_by: [on_landing(:landed_in_future)] }
+  expect assessment.runs.map(run => run.findings) == [[:landed_in_future], []]
+  expect assessment.runs[1].verdict == :within_limits
+  expect assessment.runs.map(run => run.payload_limit_kg) == [none, 688]
+}
+
+test "a landing in the future is named first in each direction, and a broken limit outweighs it" {
+  var plan = landed_example()
+  plan.strip.landing_direction = :either
+  plan.pilot_approvals = some([])
+  assessment = screen(plan, morning())
+  expect assessment.verdict == :outside_limits
+  expect assessment.runs.map(run => run.findings) == [
+    [:landed_in_future, :pilot_not_approved],
+    [:landed_in_future, :pilot_not_approved, :slope_off_table(Reading { actual: -8 })],
+    [:pilot_not_approved],
+  ]
+}
+
+test "a flight that has landed can still miss its departure's time" {
+  assessment = screen(landed_example(), local("09:16"))
+  expect assessment.verdict == :insufficient_information
+  expect assessment.runs.map(run => run.findings) == [[], [:time_has_passed]]
+  expect assessment.runs[0].verdict == :within_limits
+  expect assessment.runs.map(run => run.payload_limit_kg) == [631, none]
+}
+
+test "a hotter day lowers the limit of a flight that has landed" {
+  var plan = landed_example()
+  change_weather(edit plan.flight.departure, weather => {
+    weather = Weather {
+      ..weather,
+      temperature_c: 29,
+      wind_from_deg: 140,
+      wind_kt: 4,
+      gust_kt: none,
+    }
+  })
+
+  assessment = screen(plan, local("08:50"))
+  expect assessment.verdict == :outside_limits and limit_of(assessment).payload_kg == 330
+  expect assessment.runs[1].required_m == 689
+}
+
+test "a report that's made after the landing counts for both legs" {
+  var plan = landed_example()
+  closure = Report { observed_at: local("08:40"), expires_at: local("12:00"), surface: :closed }
+  plan.strip.reports.push(closure)
+  assessment = screen(plan, local("08:50"))
+  expect assessment.verdict == :outside_limits
+  expect assessment.runs.map(run => run.findings) == [[:strip_closed], [:strip_closed]]
 }
