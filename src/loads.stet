@@ -46,12 +46,17 @@ pub spec fn are_one_party(a: Item, b: Item) -> Bool {
   a.party == b.party and (a.party is not none or a.name == b.name)
 }
 
-pub spec fn must_fly(item: Item, manifest: [Item]) -> Bool {
-  any other in manifest { other.must_fly and are_one_party(other, item) }
+// It's marked to fly, or has already flown.
+pub spec fn is_committed(item: Item, landed: Bool) -> Bool {
+  item.must_fly or (landed and is_aboard(item, :landing))
 }
 
-pub spec fn all_that_must_fly(manifest: [Item]) -> [Item] {
-  manifest.filter(item => must_fly(item, manifest))
+pub spec fn must_fly(item: Item, manifest: [Item], landed: Bool) -> Bool {
+  any other in manifest { is_committed(other, landed) and are_one_party(other, item) }
+}
+
+pub spec fn all_that_must_fly(manifest: [Item], landed: Bool) -> [Item] {
+  manifest.filter(item => must_fly(item, manifest, landed))
 }
 
 // The items of `load` and those of this item's party, in the manifest's order.
@@ -60,33 +65,41 @@ pub spec fn with_party(load: [Item], item: Item, manifest: [Item]) -> [Item] {
 }
 
 // Its party must fly, or is listed before this place in the manifest.
-pub spec fn outranks(item: Item, index: Int, manifest: [Item]) -> Bool {
-  must_fly(item, manifest) or any i, other in manifest { i < index and are_one_party(other, item) }
+pub spec fn outranks(item: Item, index: Int, manifest: [Item], landed: Bool) -> Bool {
+  must_fly(item, manifest, landed)
+    or any i, other in manifest { i < index and are_one_party(other, item) }
 }
 
 // The load fits, holds all that must fly, and splits no party. An item is only left if its party
 // wouldn't fit even beside just the part of the load that outranks it.
-pub spec fn is_chosen(load: [Item], manifest: [Item], limits: Load) -> Bool {
+pub spec fn is_chosen(load: [Item], manifest: [Item], limits: Load, landed: Bool) -> Bool {
   opaque
 
   fits(load, limits)
     and every item in manifest {
-      if item.must_fly { load.has(item) }
+      if is_committed(item, landed) { load.has(item) }
     }
     and every a in manifest, b in manifest {
       if are_one_party(a, b) { load.has(a) == load.has(b) }
     }
     and every index, item in manifest {
-      load.has(item) or is_crowded_out(index, load, manifest, limits)
+      load.has(item) or is_crowded_out(index, load, manifest, limits, landed)
     }
 }
 
-pub spec fn is_crowded_out(index: Int, load: [Item], manifest: [Item], limits: Load) -> Bool {
+pub spec fn is_crowded_out(
+  index: Int,
+  load: [Item],
+  manifest: [Item],
+  limits: Load,
+  landed: Bool,
+) -> Bool {
   opaque
 
   item = manifest.get(index) else return false
   ahead = manifest.filter(
-    other => are_one_party(other, item) or (load.has(other) and outranks(other, index, manifest))
+    other => are_one_party(other, item)
+      or (load.has(other) and outranks(other, index, manifest, landed))
   )
   not fits(ahead, limits)
 }

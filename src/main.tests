@@ -276,3 +276,30 @@ test "a flight hasn't landed unless `landed` is true" with scenarios {
     expect refused.stderr.contains("flight.landed")
   })
 }
+
+test "once landed, only what's going out is left behind" with scenarios {
+  with_tool(() => {
+    kept = manifest_json().lines().filter(line => not line.contains("Roofing"))
+    result = run_at("08:50", with_landed(kept.join("\n")))
+    expect result.exit_code == 1
+    expect result.stdout.starts_with("OUTSIDE LIMITS with 500 kg in and 715 kg out\n")
+    expect result.stdout.contains("Landing payload limit: 631 kg.")
+    expect result.stdout.contains("Departure payload limit: 688 kg.")
+    expect result.stdout.contains("""
+      Suggested load: 500 kg in and 565 kg out. Leave behind:
+        - Peanuts: departure 27 kg over
+
+      This is
+      """)
+  })
+}
+
+test "there's no suggestion if what came in was over the landing's limit" with scenarios {
+  with_tool(() => {
+    landed = with_landed(manifest_json())
+    result = run_at("08:50", landed)
+    expect result.exit_code == 1
+    expect result.stdout.contains("\n\nNo suggested load: what must fly doesn't fit.\n\nThis is")
+    expect run_at("08:50", landed, "--json").stdout.contains(`"no_suggestion": "must_fly"`)
+  })
+}

@@ -31,6 +31,11 @@ internal fn Item.belongs_to(self) -> Party {
   if @party is some(label) { :labeled(label) } else { :alone(@name) }
 }
 
+// Once the aircraft has landed, whatever came in has already flown.
+internal fn Item.can_be_left(self, landed: Bool) -> Bool {
+  not @must_fly and (not landed or @travels == :outbound)
+}
+
 // The most important item comes first.
 pub type Manifest = List<Item>
   where has_payloads_in_range(it), "a leg's payload can't be over 100000 kg",

@@ -20,6 +20,7 @@ spec fn is_reloaded(plan: Plan, other: Plan) -> Bool {
     and other.strip == plan.strip
     and other.pilot_approvals == plan.pilot_approvals
     and other.flight.crew_kg == plan.flight.crew_kg
+    and other.flight.landed == plan.flight.landed
     and other.flight.landing == plan.flight.landing
     and other.flight.departure == plan.flight.departure
 }
@@ -66,7 +67,8 @@ pub proof fn never_leaves_what_must_fly_or_splits_a_party(plan: Plan, now: Momen
       and manifest.advice is :suggestion(suggestion)
       and plan.flight.manifest is some(items) {
     load = suggestion.load(items)
-    prove manifest.limits(plan) is some(limits) and loads.is_chosen(load, items, limits)
+    prove manifest.limits(plan) is some(limits)
+      and loads.is_chosen(load, items, limits, plan.flight.landed)
     prove every item in items { load.has(item) == suggestion.carry.has(item.name) }
   }
 }
@@ -97,7 +99,7 @@ pub proof fn never_leaves_a_party_that_could_fly(
       and manifest.limits(plan) is some(limits)
       and plan.flight.manifest is some(items)
       and fuller.flight.manifest is some(more) {
-    left_party_does_not_fit(suggestion, items, limits, left)
+    left_party_does_not_fit(suggestion, items, limits, plan.flight.landed, left)
     what_passes_fits(plan, fuller, now)
   }
 }
@@ -114,18 +116,19 @@ pub proof fn never_trims_a_manifest_that_passes(plan: Plan, now: Moment) {
       and assessment.verdict == :within_limits
       and assessment.load is :manifest(manifest)
       and plan.flight.manifest is some(items) {
+    landed = plan.flight.landed
     what_passes_fits(plan, plan, now)
     if manifest.limits(plan) is some(limits) {
-      loads.fewer_weigh_less(items, item => loads.must_fly(item, items), _ => true)
-      prove loads.fits(loads.all_that_must_fly(items), limits)
+      loads.fewer_weigh_less(items, item => loads.must_fly(item, items, landed), _ => true)
+      prove loads.fits(loads.all_that_must_fly(items, landed), limits)
       prove every chosen: Suggestion {
-        if chosen.describes(items, limits) {
+        if chosen.describes(items, limits, landed) {
           chosen.leave.is_empty()
             and chosen.landing_kg == kg_aboard(items, :landing)
             and chosen.departure_kg == kg_aboard(items, :departure)
         }
       } by {
-        all_is_carried(chosen, items, limits)
+        all_is_carried(chosen, items, limits, landed)
       }
     }
   }
@@ -180,8 +183,14 @@ proof fn what_passes_fits(plan: Plan, other: Plan, now: Moment) {
   legs_fare_alike(plan, other, now, :departure, loads.planned_kg(other.flight, :departure))
 }
 
-proof fn left_party_does_not_fit(suggestion: Suggestion, items: [Item], limits: Load, left: Item) {
-  require suggestion.describes(items, limits)
+proof fn left_party_does_not_fit(
+  suggestion: Suggestion,
+  items: [Item],
+  limits: Load,
+  landed: Bool,
+  left: Item,
+) {
+  require suggestion.describes(items, limits, landed)
 
   claim if items.has(left) and not suggestion.carry.has(left.name) {
     not loads.fits(
@@ -192,24 +201,25 @@ proof fn left_party_does_not_fit(suggestion: Suggestion, items: [Item], limits: 
 
   load = suggestion.load(items)
   if items.find(left) is some(index) and not suggestion.carry.has(left.name) {
-    prove loads.is_crowded_out(index, load, items, limits)
+    prove loads.is_crowded_out(index, load, items, limits, landed)
     loads.fewer_weigh_less(
       items,
-      item => are_one_party(item, left) or (load.has(item) and loads.outranks(item, index, items)),
+      item => are_one_party(item, left)
+        or (load.has(item) and loads.outranks(item, index, items, landed)),
       item => suggestion.carry.has(item.name) or are_one_party(item, left),
     )
   }
 }
 
-proof fn all_is_carried(suggestion: Suggestion, items: [Item], limits: Load) {
-  require suggestion.describes(items, limits), loads.fits(items, limits)
+proof fn all_is_carried(suggestion: Suggestion, items: [Item], limits: Load, landed: Bool) {
+  require suggestion.describes(items, limits, landed), loads.fits(items, limits)
 
   claim suggestion.leave.is_empty()
   claim suggestion.landing_kg == kg_aboard(items, :landing)
   claim suggestion.departure_kg == kg_aboard(items, :departure)
 
   prove every left in items { suggestion.carry.has(left.name) } by {
-    left_party_does_not_fit(suggestion, items, limits, left)
+    left_party_does_not_fit(suggestion, items, limits, landed, left)
     loads.fewer_weigh_less(
       items,
       item => suggestion.carry.has(item.name) or are_one_party(item, left),

@@ -173,14 +173,15 @@ internal spec fn Advice.describes(
   opaque
 
   most = limits else return self == :no_suggestion(:no_limit)
-  if not loads.fits(loads.all_that_must_fly(items), most) {
+  landed = plan.flight.landed
+  if not loads.fits(loads.all_that_must_fly(items, landed), most) {
     return self == :no_suggestion(:must_fly)
   }
 
   match self {
-    :suggestion(chosen) => chosen.describes(items, most) and is_flyable(chosen, plan, now)
+    :suggestion(chosen) => chosen.describes(items, most, landed) and is_flyable(chosen, plan, now)
     :no_suggestion(reason) => reason == :off_table and any chosen: Suggestion {
-      chosen.describes(items, most) and not is_flyable(chosen, plan, now)
+      chosen.describes(items, most, landed) and not is_flyable(chosen, plan, now)
     }
   }
 }
@@ -220,7 +221,7 @@ pub fn screen(plan: Plan, now: Moment) -> Assessment {
   (landing, departure) = (legs[0], legs[1])
   planned = plan.flight.load()
   load: LoadAssessment = if plan.flight.manifest is some(items) {
-    :manifest(assess_manifest(items, landing, departure, plan.aircraft))
+    :manifest(assess_manifest(items, landing, departure, plan.aircraft, plan.flight.landed))
   } else {
     limit = find_limit(legs, plan.aircraft.max_payload_kg)
     :payload(PayloadAssessment { payload_kg: planned.landing.kg, limit })
@@ -249,12 +250,14 @@ fn assess_manifest(
   landing: Choices,
   departure: Choices,
   aircraft: Aircraft,
+  landed: Bool,
 ) -> ManifestAssessment {
   spec plan = landing.plan
   spec now = landing.now
 
   proved require are_one_visit(landing, departure)
   proved require plan.flight.manifest == items and plan.aircraft == aircraft
+  proved require plan.flight.landed == landed
   claim result.describes(plan, now)
 
   planned = Load.of(items)
@@ -264,7 +267,7 @@ fn assess_manifest(
   ManifestAssessment {
     landing: inward,
     departure: outward,
-    advice: advise(items, limits, landing, departure),
+    advice: advise(items, limits, landing, departure, landed),
   }
 }
 
@@ -277,12 +280,18 @@ fn load_limits(landing: Limit, departure: Limit, aircraft: Aircraft) -> Load? {
   }
 }
 
-fn advise(items: Manifest, limits: Load?, landing: Choices, departure: Choices) -> Advice {
-  proved require are_one_visit(landing, departure)
+fn advise(
+  items: Manifest,
+  limits: Load?,
+  landing: Choices,
+  departure: Choices,
+  landed: Bool,
+) -> Advice {
+  proved require are_one_visit(landing, departure), landing.plan.flight.landed == landed
   claim result.describes(landing.plan, landing.now, items, limits)
 
   most = limits else return :no_suggestion(:no_limit)
-  chosen = choose_load(items, most) else return :no_suggestion(:must_fly)
+  chosen = choose_load(items, most, landed) else return :no_suggestion(:must_fly)
   if not (landing.passes(chosen.landing_kg) and departure.passes(chosen.departure_kg)) {
     return :no_suggestion(:off_table)
   }

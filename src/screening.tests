@@ -440,3 +440,27 @@ test "a report that's made after the landing counts for both legs" {
   expect assessment.verdict == :outside_limits
   expect assessment.runs.map(run => run.findings) == [[:strip_closed], [:strip_closed]]
 }
+
+fn suggestion_of(assessment: Assessment) -> Suggestion {
+  :suggestion(chosen) = manifest_of(assessment).advice else panic("there's no suggestion")
+  chosen
+}
+
+test "once landed, a through item outranks a more important one that's going out" {
+  var plan = Plan.from_json(example_json_with([
+    `{"name": "Coffee", "kg": 650, "travels": "out"}`,
+    `{"name": "Teacher", "kg": 80, "travels": "through", "seats": 1}`,
+    `{"name": "Rice", "kg": 500, "travels": "in"}`,
+    `{"name": "Peanuts", "kg": 150, "travels": "out"}`,
+  ]))
+  before = suggestion_of(screen(plan, morning()))
+  expect before.landing_kg == 500 and before.departure_kg == 650
+  expect before.leave.map(item => item.name) == ["Teacher", "Peanuts"]
+
+  plan.flight.landed = true
+  assessment = screen(plan, local("08:50"))
+  expect suggestion_of(assessment).carry == ["Teacher", "Rice", "Peanuts"]
+  expect briefing(assessment).starts_with("OUTSIDE LIMITS with 580 kg in and 880 kg out\n")
+  expect briefing(assessment)
+    .contains("580 kg in and 230 kg out. Leave behind:\n  - Coffee: departure 192 kg over\n\n")
+}

@@ -33,12 +33,12 @@ internal spec fn Suggestion.left(self, items: [Item]) -> [Item] {
 }
 
 // It's the load that the rules choose, and all that's shown of it is true.
-internal spec fn Suggestion.describes(self, items: [Item], limits: Load) -> Bool {
+internal spec fn Suggestion.describes(self, items: [Item], limits: Load, landed: Bool) -> Bool {
   opaque
 
   load = @load(items)
   left = @left(items)
-  loads.is_chosen(load, items, limits)
+  loads.is_chosen(load, items, limits, landed)
     and @landing_kg == loads.kg_aboard(load, :landing)
     and @departure_kg == loads.kg_aboard(load, :departure)
     and @carry == load.map(item => item.name)
@@ -71,14 +71,15 @@ internal spec fn Excess.is_of(self, load: [Item], limits: Load) -> Bool {
       }
 }
 
-// Returns none if what must fly doesn't fit.
-pub fn choose_load(items: Manifest, limits: Load) -> Suggestion? {
+// Returns none if what must fly doesn't fit. Once the aircraft has landed, that includes each party
+// with an item that came in.
+pub fn choose_load(items: Manifest, limits: Load, landed: Bool) -> Suggestion? {
   claim never panics
-  claim (result is none) == not loads.fits(loads.all_that_must_fly(items), limits)
-  claim if result is some(suggestion) { suggestion.describes(items, limits) }
+  claim (result is none) == not loads.fits(loads.all_that_must_fly(items, landed), limits)
+  claim if result is some(suggestion) { suggestion.describes(items, limits, landed) }
 
   party_loads = loads_by_party(items)
-  flying = try choose_parties(items, party_loads, limits)
+  flying = try choose_parties(items, party_loads, limits, landed)
   carried = items.filter(item => flying.has(item.belongs_to()))
   left = items.filter(item => not flying.has(item.belongs_to()))
   load = Load.of(carried)
@@ -113,15 +114,26 @@ pub fn choose_load(items: Manifest, limits: Load) -> Suggestion? {
 }
 
 // Takes the parties that must fly, and then each other one that still fits.
-fn choose_parties(items: Manifest, party_loads: Map<Party, Load>, limits: Load) -> Set<Party>? {
+fn choose_parties(
+  items: Manifest,
+  party_loads: Map<Party, Load>,
+  limits: Load,
+  landed: Bool,
+) -> Set<Party>? {
   proved require are_party_loads(party_loads, items)
   claim never panics
-  claim (result is none) == not loads.fits(loads.all_that_must_fly(items), limits)
-  claim if result is some(flying) { loads.is_chosen(members_of(flying, items), items, limits) }
+  claim (result is none) == not loads.fits(loads.all_that_must_fly(items, landed), limits)
+  claim if result is some(flying) {
+    loads.is_chosen(members_of(flying, items), items, limits, landed)
+  }
 
-  var flying = Set.of(items.filter(item => item.must_fly).map(item => item.belongs_to()))
-  prove every item in items { flying.has(item.belongs_to()) == loads.must_fly(item, items) }
-  proof starts_with_what_must_fly(flying, items)
+  committed = items.filter(item => not item.can_be_left(landed))
+  var flying = Set.of(committed.map(item => item.belongs_to()))
+  prove every item in items {
+    flying.has(item.belongs_to()) == loads.must_fly(item, items, landed)
+  }
+
+  proof starts_with_what_must_fly(flying, items, landed)
   var load = Load.of(items.filter(item => flying.has(item.belongs_to())))
   prove is_load_of(load, members_of(flying, items))
   if not fits(load, limits) { return none }
@@ -130,7 +142,7 @@ fn choose_parties(items: Manifest, party_loads: Map<Party, Load>, limits: Load) 
   for done, item in items {
     invariant is_load_of(load, members_of(flying, items))
     invariant loads.fits(members_of(flying, items), limits)
-    invariant is_decided_before(done, flying, items, limits)
+    invariant is_decided_before(done, flying, items, limits, landed)
 
     party = item.belongs_to()
     with_party = load.plus(party_loads[party])
@@ -138,9 +150,9 @@ fn choose_parties(items: Manifest, party_loads: Map<Party, Load>, limits: Load) 
     if not flying.has(party) and fits(with_party, limits) {
       flying.add(party)
       load = with_party
-      proof party_is_taken(done, before, flying, items, limits)
+      proof party_is_taken(done, before, flying, items, limits, landed)
     } else {
-      proof party_is_passed_over(done, flying, items, limits)
+      proof party_is_passed_over(done, flying, items, limits, landed)
     }
   }
 

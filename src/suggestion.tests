@@ -21,7 +21,7 @@ fn clinic_run(nurse_must_fly: Bool) -> Manifest {
 }
 
 test "a party stays together, and a later item may fill the load exactly" {
-  expect choose_load(clinic_run(false), limits_with(5)) == Suggestion {
+  expect choose_load(clinic_run(false), limits_with(5), landed: false) == Suggestion {
     landing_kg: 631,
     departure_kg: 0,
     carry: ["Rice", "Mail"],
@@ -30,7 +30,7 @@ test "a party stays together, and a later item may fill the load exactly" {
 }
 
 test "an item that must fly brings its party, ahead of more important ones" {
-  expect choose_load(clinic_run(true), limits_with(5)) == Suggestion {
+  expect choose_load(clinic_run(true), limits_with(5), landed: false) == Suggestion {
     landing_kg: 131,
     departure_kg: 0,
     carry: ["Vaccines", "Mail", "Nurse"],
@@ -39,12 +39,12 @@ test "an item that must fly brings its party, ahead of more important ones" {
 }
 
 test "there's no load if what must fly doesn't fit, counting the rest of its party" {
-  expect choose_load(clinic_run(true), limits_with(0)) is none
+  expect choose_load(clinic_run(true), limits_with(0), landed: false) is none
 
   roofer = Item { ..cargo_in("Roofer", 80), party: "roof", must_fly: true }
   (kg, is_too_heavy) = each((551, false), (552, true))
   items: Manifest = [roofer, Item { ..cargo_in("Roofing", kg), party: "roof" }]
-  expect (choose_load(items, limits_with(5)) is none) == is_too_heavy
+  expect (choose_load(items, limits_with(5), landed: false) is none) == is_too_heavy
 }
 
 test "a party is as important as its first item" {
@@ -53,12 +53,12 @@ test "a party is as important as its first item" {
     cargo_in("Rice", 500),
     Item { ..cargo_in("Fridge", 100), party: "clinic" },
   ]
-  expect choose_load(items, limits_with(5))?.leave == [left_on_landing("Rice", 39)]
+  expect choose_load(items, limits_with(5), landed: false)?.leave == [left_on_landing("Rice", 39)]
 }
 
 test "a label that's also an item's name doesn't put that item in the party" {
   items: Manifest = [cargo_in("Rice", 600), Item { ..cargo_in("Pot", 40), party: "Rice" }]
-  expect choose_load(items, limits_with(5))?.leave == [left_on_landing("Pot", 9)]
+  expect choose_load(items, limits_with(5), landed: false)?.leave == [left_on_landing("Pot", 9)]
 }
 
 test "each limit that's exceeded is named, landing before departure and weight before seats" {
@@ -70,5 +70,34 @@ test "each limit that's exceeded is named, landing before departure and weight b
     Excess { phase: :departure, unit: :kg, by: 12 },
     Excess { phase: :departure, unit: :seats, by: 1 },
   ]
-  expect choose_load([team, nurse], limits_with(5))?.leave == [LeftBehind { name: "Team", over }]
+  expect choose_load([team, nurse], limits_with(5), landed: false)?.leave
+    == [LeftBehind { name: "Team", over }]
+}
+
+fn cargo_out(name: Name, kg: Kilograms) -> Item { Item { name, kg, travels: :outbound } }
+
+test "once landed, an item that's going out flies if any of its party came in" {
+  items: Manifest = [
+    cargo_out("Coffee", 650),
+    Item { ..cargo_in("Vaccines", 30), party: "clinic" },
+    Item { ..cargo_out("Samples", 40), party: "clinic" },
+  ]
+  expect choose_load(items, limits_with(5), landed: false)?.carry == ["Coffee"]
+  expect choose_load(items, limits_with(5), landed: true)?.carry == ["Vaccines", "Samples"]
+}
+
+test "once landed, a party that came in isn't split to make a load fit" {
+  nurse = Item { name: "Nurse", kg: 70, travels: each(:inbound, :through), party: "clinic" }
+  items: Manifest = [nurse, Item { ..cargo_out("Generator", 689), party: "clinic" }]
+  expect choose_load(items, limits_with(5), landed: true) is none
+}
+
+test "once landed, a through passenger isn't put off even for one who must fly" {
+  items: Manifest = [
+    Item { name: "Teacher", kg: 80, travels: :through, seats: 1 },
+    Item { ..cargo_out("Patient", 65), seats: 3, must_fly: true },
+  ]
+  expect choose_load(items, limits_with(3), landed: false)?.carry == ["Patient"]
+  expect choose_load(items, limits_with(3), landed: true) is none
+  expect choose_load(items, limits_with(4), landed: true)?.carry == ["Teacher", "Patient"]
 }

@@ -17,24 +17,32 @@ spec fn are_party_loads(totals: Map<Party, Load>, items: [Item]) -> Bool {
 
 // All that must fly is taken. Of the rest, the parties of the first `done` items are each taken or
 // crowded out, and no other is taken yet.
-spec fn is_decided_before(done: Int, flying: Set<Party>, items: [Item], limits: Load) -> Bool {
+spec fn is_decided_before(
+  done: Int,
+  flying: Set<Party>,
+  items: [Item],
+  limits: Load,
+  landed: Bool,
+) -> Bool {
   every item in items {
-    if item.must_fly { flying.has(item.belongs_to()) }
+    if loads.is_committed(item, landed) { flying.has(item.belongs_to()) }
   }
     and every item in items {
-      if flying.has(item.belongs_to()) { loads.outranks(item, done, items) }
+      if flying.has(item.belongs_to()) { loads.outranks(item, done, items, landed) }
     }
     and every index, item in items {
       index >= done
         or flying.has(item.belongs_to())
-        or loads.is_crowded_out(index, members_of(flying, items), items, limits)
+        or loads.is_crowded_out(index, members_of(flying, items), items, limits, landed)
     }
 }
 
-proof fn starts_with_what_must_fly(flying: Set<Party>, items: [Item]) {
-  require every item in items { flying.has(item.belongs_to()) == loads.must_fly(item, items) }
+proof fn starts_with_what_must_fly(flying: Set<Party>, items: [Item], landed: Bool) {
+  require every item in items {
+    flying.has(item.belongs_to()) == loads.must_fly(item, items, landed)
+  }
 
-  claim identical(members_of(flying, items), loads.all_that_must_fly(items))
+  claim identical(members_of(flying, items), loads.all_that_must_fly(items, landed))
 }
 
 proof fn party_is_taken(
@@ -43,14 +51,15 @@ proof fn party_is_taken(
   after: Set<Party>,
   items: [Item],
   limits: Load,
+  landed: Bool,
 ) {
-  require 0 <= done < items.size, is_decided_before(done, before, items, limits)
+  require 0 <= done < items.size, is_decided_before(done, before, items, limits, landed)
   require not before.has(items[done].belongs_to())
   require every party: Party {
     after.has(party) == (before.has(party) or party == items[done].belongs_to())
   }
 
-  claim is_decided_before(done + 1, after, items, limits)
+  claim is_decided_before(done + 1, after, items, limits, landed)
   claim loads.add_up(
     members_of(before, items),
     members(items, items[done].belongs_to()),
@@ -65,22 +74,35 @@ proof fn party_is_taken(
     item => after.has(item.belongs_to()),
   )
   prove every index in 0..done {
-    if loads.is_crowded_out(index, members_of(before, items), items, limits) {
-      loads.is_crowded_out(index, members_of(after, items), items, limits)
+    if loads.is_crowded_out(index, members_of(before, items), items, limits, landed) {
+      loads.is_crowded_out(index, members_of(after, items), items, limits, landed)
     }
   } by {
-    stays_crowded_out(index, members_of(before, items), members_of(after, items), items, limits)
+    stays_crowded_out(
+      index,
+      members_of(before, items),
+      members_of(after, items),
+      items,
+      limits,
+      landed,
+    )
   }
 }
 
-proof fn party_is_passed_over(done: Int, flying: Set<Party>, items: [Item], limits: Load) {
+proof fn party_is_passed_over(
+  done: Int,
+  flying: Set<Party>,
+  items: [Item],
+  limits: Load,
+  landed: Bool,
+) {
   spec load = members_of(flying, items)
 
-  require 0 <= done < items.size, is_decided_before(done, flying, items, limits)
+  require 0 <= done < items.size, is_decided_before(done, flying, items, limits, landed)
   require flying.has(items[done].belongs_to())
     or not loads.fits(load + members(items, items[done].belongs_to()), limits)
 
-  claim is_decided_before(done + 1, flying, items, limits)
+  claim is_decided_before(done + 1, flying, items, limits, landed)
 
   left = items[done]
   party = left.belongs_to()
@@ -90,26 +112,33 @@ proof fn party_is_passed_over(done: Int, flying: Set<Party>, items: [Item], limi
       item => flying.has(item.belongs_to()),
       item => item.belongs_to() == party,
       item => loads.are_one_party(item, left)
-        or (load.has(item) and loads.outranks(item, done, items)),
+        or (load.has(item) and loads.outranks(item, done, items, landed)),
     )
-    prove loads.is_crowded_out(done, load, items, limits)
+    prove loads.is_crowded_out(done, load, items, limits, landed)
   }
 }
 
-proof fn stays_crowded_out(index: Int, load: [Item], more: [Item], items: [Item], limits: Load) {
+proof fn stays_crowded_out(
+  index: Int,
+  load: [Item],
+  more: [Item],
+  items: [Item],
+  limits: Load,
+  landed: Bool,
+) {
   require every item in load { more.has(item) }
 
-  claim if loads.is_crowded_out(index, load, items, limits) {
-    loads.is_crowded_out(index, more, items, limits)
+  claim if loads.is_crowded_out(index, load, items, limits, landed) {
+    loads.is_crowded_out(index, more, items, limits, landed)
   }
 
   if items.get(index) is some(left) {
     loads.fewer_weigh_less(
       items,
       item => loads.are_one_party(item, left)
-        or (load.has(item) and loads.outranks(item, index, items)),
+        or (load.has(item) and loads.outranks(item, index, items, landed)),
       item => loads.are_one_party(item, left)
-        or (more.has(item) and loads.outranks(item, index, items)),
+        or (more.has(item) and loads.outranks(item, index, items, landed)),
     )
   }
 }
