@@ -56,21 +56,27 @@ fn tenths_down(knots: F64) -> Int {
   (knots * 10 + 1e-9).floor().to_int() else panic("it's small")
 }
 
-data Side { leg: Leg, performance: Performance?, margins: Margins, permitted: Permitted }
+data Side {
+  leg: Leg,
+  performance: Performance?,
+  margins: Margins,
+  permitted: Permitted,
+  has_happened: Bool,
+}
 
 // Each check is true if it passes, false if a limit is broken, and none if that isn't known.
-fn checks(plan: Plan, side: Side, is_uphill: Bool, payload: Int) -> List<Bool?> {
+fn checks(plan: Plan, now: Moment, side: Side, is_uphill: Bool, payload: Int) -> List<Bool?> {
   Side { leg, margins, .. } = side
   strip = plan.strip
   weight = plan.aircraft.empty_weight_kg + plan.flight.crew_kg + leg.fuel_kg + payload
   report = strip.reports.first_where(it => {
-    it.observed_at <= morning() < it.expires_at
+    it.observed_at <= now < it.expires_at
       and leg.at < it.expires_at
       and strip.reports.all(other => other == it or other.observed_at < it.observed_at)
   })
 
   var all: List<Bool?> = [
-    if leg.at >= morning() { true } else { none },
+    if leg.at == now or (leg.at < now) == side.has_happened { true } else { none },
     payload <= plan.aircraft.max_payload_kg,
     side.performance.map(it => weight <= it.max_weight_kg),
     report.map(it => it.surface != :closed),
@@ -120,20 +126,22 @@ fn sides(plan: Plan) -> List<Side> {
       performance: aircraft.landing,
       margins: operator.landing,
       permitted: strip.landing_direction,
+      has_happened: flight.landed,
     },
     Side {
       leg: flight.departure,
       performance: aircraft.departure,
       margins: operator.departure,
       permitted: strip.departure_direction,
+      has_happened: false,
     },
   ]
 }
 
-fn leg_verdict(plan: Plan, side: Side, payload: Int) -> Verdict {
+fn leg_verdict(plan: Plan, now: Moment, side: Side, payload: Int) -> Verdict {
   var ways = List<List<Bool?>>()
-  if side.permitted != :downhill { ways.push(checks(plan, side, true, payload)) }
-  if side.permitted != :uphill { ways.push(checks(plan, side, false, payload)) }
+  if side.permitted != :downhill { ways.push(checks(plan, now, side, true, payload)) }
+  if side.permitted != :uphill { ways.push(checks(plan, now, side, false, payload)) }
   if ways.all(way => way.has(false)) { return :outside_limits }
   if ways.any(way => way.all(it => it == true)) {
     :within_limits
@@ -147,12 +155,12 @@ fn verdict_of_legs(verdicts: [Verdict]) -> Verdict {
   if verdicts.all(it => it == :within_limits) { :within_limits } else { :insufficient_information }
 }
 
-fn model_verdict(plan: Plan, payload: Int) -> Verdict {
-  verdict_of_legs(sides(plan).map(side => leg_verdict(plan, side, payload)))
+fn model_verdict(plan: Plan, now: Moment, payload: Int) -> Verdict {
+  verdict_of_legs(sides(plan).map(side => leg_verdict(plan, now, side, payload)))
 }
 
 // Each permitted run's own verdict, and what it could carry.
-fn model_runs(plan: Plan, planned: Int) -> List<(Verdict, Int?)> {
+fn model_runs(plan: Plan, now: Moment, planned: Int) -> List<(Verdict, Int?)> {
   var runs = List<(Verdict, Int?)>()
   for side in sides(plan) {
     for is_uphill in [true, false] {
@@ -162,13 +170,13 @@ fn model_runs(plan: Plan, planned: Int) -> List<(Verdict, Int?)> {
 
       var greatest: Int? = none
       for payload in reverse 0..=plan.aircraft.max_payload_kg {
-        if checks(plan, side, is_uphill, payload).all(it => it == true) {
+        if checks(plan, now, side, is_uphill, payload).all(it => it == true) {
           greatest = payload
           break
         }
       }
 
-      way = checks(plan, side, is_uphill, planned)
+      way = checks(plan, now, side, is_uphill, planned)
       var verdict = Verdict.insufficient_information
       if way.all(it => it == true) { verdict = :within_limits }
       if way.has(false) { verdict = :outside_limits }
@@ -269,12 +277,12 @@ fn has_no_repeats<T: Equal>(items: [T]) -> Bool {
   items.all(item => items.count(other => other == item) == 1)
 }
 
-fn expect_agreement(take plan: Plan) {
-  assessment = screen(plan, morning())
+fn expect_agreement(take plan: Plan, now: Moment) {
+  assessment = screen(plan, now)
   (limit, runs) = (limit_of(assessment), assessment.runs)
   expect has_no_repeats(limit.set_by) and runs.all(run => has_no_repeats(run.findings))
 
-  expected_runs = model_runs(plan, plan.flight.payload_kg else panic("there's no manifest"))
+  expected_runs = model_runs(plan, now, plan.flight.payload_kg else panic("there's no manifest"))
   expect runs.size == expected_runs.size
   for index, (verdict, could_carry) in expected_runs {
     expect runs[index].verdict == verdict and runs[index].payload_limit_kg == could_carry
@@ -282,14 +290,14 @@ fn expect_agreement(take plan: Plan) {
 
   var greatest: Int? = none
   for payload in 0..=plan.aircraft.max_payload_kg {
-    if model_verdict(plan, payload) == :within_limits { greatest = payload }
+    if model_verdict(plan, now, payload) == :within_limits { greatest = payload }
   }
 
   expect limit.payload_kg == greatest and not limit.set_by.is_empty()
   for payload in [0, 600, greatest else 0, limit.stopped_at_kg] {
     plan.flight.payload_kg = payload
-    verdict = screen(plan, morning()).verdict
-    expect verdict == model_verdict(plan, payload)
+    verdict = screen(plan, now).verdict
+    expect verdict == model_verdict(plan, now, payload)
 
     // Taking load off never breaks a limit, though it can leave the tables.
     if greatest is some(most) and payload <= most { expect verdict != :outside_limits }
@@ -302,7 +310,7 @@ test "screening agrees with the model" (first: Change, second: Change?, third: C
   apply(edit plan, first)
   if second is some(change) { apply(edit plan, change) }
   if third is some(change) { apply(edit plan, change) }
-  expect_agreement(plan)
+  expect_agreement(plan, morning())
 }
 
 test "screening agrees with the model on a two-way strip, with the wind all around" {
@@ -313,7 +321,7 @@ test "screening agrees with the model on a two-way strip, with the wind all arou
   from = u8(each(0..12) * 3 + 1)
   apply(edit plan, :leg(true, :wind(from, 7, 2)))
   apply(edit plan, :leg(false, :wind(36 - from, 9, none)))
-  expect_agreement(plan)
+  expect_agreement(plan, morning())
 }
 
 test "screening agrees with the model on a two-way strip, in gusts around the table's end" {
@@ -324,7 +332,7 @@ test "screening agrees with the model on a two-way strip, in gusts around the ta
   apply(edit plan, :directions(:either, :either))
   (from, gust) = each((u8(14), u8(4)), (14, 5), (16, 5), (16, 6), (32, 5))
   apply(edit plan, :leg(each(true, false), :wind(from, 16, gust)))
-  expect_agreement(plan)
+  expect_agreement(plan, morning())
 }
 
 test "screening agrees with the model when a gap meets a broken limit" {
@@ -340,7 +348,23 @@ test "screening agrees with the model when a gap meets a broken limit" {
     ),
   )
   apply(edit plan, :leave_out(each(Gap.all)))
-  expect_agreement(plan)
+  expect_agreement(plan, morning())
+}
+
+test "screening agrees with the model around a landing, which never changes the departure" (
+  quarters: u8,
+  first: Change?,
+  second: Change?,
+) {
+  var plan = example()
+  if first is some(change) { apply(edit plan, change) }
+  if second is some(change) { apply(edit plan, change) }
+  now = local("08:15") + 15m * (quarters % 6)
+  departure = screen(plan, now).runs.filter(run => run.phase == :departure)
+
+  plan.flight.landed = true
+  expect screen(plan, now).runs.filter(run => run.phase == :departure) == departure
+  expect_agreement(plan, now)
 }
 
 fn total(items: [Item], phase: Phase, unit: Unit) -> Int {
@@ -349,19 +373,19 @@ fn total(items: [Item], phase: Phase, unit: Unit) -> Int {
   if unit == :kg { aboard.sum(item => item.kg) } else { aboard.sum(item => item.seats) }
 }
 
-fn manifest_verdict(plan: Plan, items: [Item]) -> Verdict {
+fn manifest_verdict(plan: Plan, now: Moment, items: [Item]) -> Verdict {
   verdict_of_legs(Phase.all.map(phase => {
     if plan.aircraft.seats is some(seats) and total(items, phase, :seats) > seats {
       return Verdict.outside_limits
     }
 
-    leg_verdict(plan, sides(plan)[Int(phase)], total(items, phase, :kg))
+    leg_verdict(plan, now, sides(plan)[Int(phase)], total(items, phase, :kg))
   }))
 }
 
-fn leg_limit(plan: Plan, side: Side) -> Int? {
+fn leg_limit(plan: Plan, now: Moment, side: Side) -> Int? {
   for payload in reverse 0..=plan.aircraft.max_payload_kg {
-    if leg_verdict(plan, side, payload) == :within_limits { return payload }
+    if leg_verdict(plan, now, side, payload) == :within_limits { return payload }
   }
 
   none
@@ -383,10 +407,11 @@ fn over(load: [Item], limits_kg: [Int], seats: Int?) -> List<Excess> {
   found
 }
 
-fn model_advice(plan: Plan, items: [Item], limits: [Int?]) -> Advice {
+fn model_advice(plan: Plan, now: Moment, items: [Item], limits: [Int?]) -> Advice {
   if limits.has(none) { return :no_suggestion(:no_limit) }
   (limits_kg, seats) = (limits.filter_map(limit => limit), plan.aircraft.seats)
-  var load = items.filter(item => party_of(item, items).any(it => it.must_fly))
+  flown = items.filter(item => plan.flight.landed and item.travels is :inbound | :through)
+  var load = items.filter(item => party_of(item, items).any(it => it.must_fly or flown.has(it)))
   if over(load, limits_kg, seats).size > 0 { return :no_suggestion(:must_fly) }
 
   for item in items {
@@ -395,7 +420,7 @@ fn model_advice(plan: Plan, items: [Item], limits: [Int?]) -> Advice {
     if over(load + party, limits_kg, seats).is_empty() { load += party }
   }
 
-  if manifest_verdict(plan, load) != :within_limits { return :no_suggestion(:off_table) }
+  if manifest_verdict(plan, now, load) != :within_limits { return :no_suggestion(:off_table) }
   :suggestion(Suggestion {
     landing_kg: total(load, :landing, :kg),
     departure_kg: total(load, :departure, :kg),
@@ -411,12 +436,12 @@ fn with_manifest(plan: Plan, items: [Item]) -> Plan {
   Plan { ..plan, flight: Flight { ..plan.flight, payload_kg: none, manifest: copy items } }
 }
 
-fn expect_manifest_agreement(plan: Plan, items: [Item]) {
-  assessment = screen(with_manifest(plan, items), morning())
+fn expect_manifest_agreement(plan: Plan, now: Moment, items: [Item]) {
+  assessment = screen(with_manifest(plan, items), now)
   manifest = manifest_of(assessment)
-  limits = sides(plan).map(side => leg_limit(plan, side))
-  expect assessment.verdict == manifest_verdict(plan, items)
-  expect manifest.advice == model_advice(plan, items, limits)
+  limits = sides(plan).map(side => leg_limit(plan, now, side))
+  expect assessment.verdict == manifest_verdict(plan, now, items)
+  expect manifest.advice == model_advice(plan, now, items, limits)
   for (phase, leg) in [(Phase.landing, manifest.landing), (Phase.departure, manifest.departure)] {
     expect leg.payload_kg == total(items, phase, :kg) and leg.seats == total(items, phase, :seats)
     expect leg.limit.payload_kg == limits[Int(phase)] and has_no_repeats(leg.limit.set_by)
@@ -425,10 +450,10 @@ fn expect_manifest_agreement(plan: Plan, items: [Item]) {
   // The suggested load passes as a manifest of its own, and doesn't with any party that was left.
   :suggestion(suggestion) = manifest.advice else return
   carried = items.filter(item => suggestion.carry.has(item.name))
-  expect screen(with_manifest(plan, carried), morning()).verdict == :within_limits
+  expect screen(with_manifest(plan, carried), now).verdict == :within_limits
   for item in items.filter(item => not carried.has(item)) {
     more = with_manifest(plan, carried + party_of(item, items))
-    expect screen(more, morning()).verdict != :within_limits
+    expect screen(more, now).verdict != :within_limits
   }
 }
 
@@ -455,7 +480,7 @@ test "a manifest's answer agrees with the model" (
   var plan = example()
   plan.aircraft.seats = Int(seats % 8)
   if change is some(it) { apply(edit plan, it) }
-  expect_manifest_agreement(plan, items_from(choices))
+  expect_manifest_agreement(plan, morning(), items_from(choices))
 }
 
 test "a manifest's answer agrees with the model when light loads are off the table" (
@@ -465,7 +490,19 @@ test "a manifest's answer agrees with the model when light loads are off the tab
   plan.aircraft.seats = 4
   plan.aircraft.empty_weight_kg = 1400
   plan.aircraft.max_payload_kg = 500
-  expect_manifest_agreement(plan, items_from(choices))
+  expect_manifest_agreement(plan, morning(), items_from(choices))
+}
+
+test "a manifest's answer agrees with the model once it has landed" (
+  choices: ItemChoices,
+  seats: u8,
+  change: Change?,
+) {
+  var plan = example()
+  plan.flight.landed = true
+  plan.aircraft.seats = Int(seats % 12)
+  if change is some(it) { apply(edit plan, it) }
+  expect_manifest_agreement(plan, local("08:50"), items_from(choices))
 }
 
 // Some cell is shorter than another that comes before it on one axis.

@@ -1,7 +1,7 @@
 #!/usr/bin/env python3
 # Screens a very large plan with the built program: tables of half a million cells, 20,000 reports
 # and approvals, both directions, and 100,000 payloads to try before the limit is found. Then
-# it screens the same plan with the longest manifest.
+# it screens the same plan with the longest manifest, before and after it lands.
 import json
 import os
 import pathlib
@@ -33,9 +33,9 @@ strip["reports"] += [dict(strip["reports"][0], observed_at="2026-01-01T00:00:00Z
 plan["pilot_approvals"][:0] = [dict(plan["pilot_approvals"][0], strip="Elsewhere")] * 20_000
 
 
-def screen(plan, exit_code, *options):
+def screen(plan, exit_code, *options, clock="07:00"):
     result = subprocess.run(
-        [os.environ["PROGRAM"], *options, "--now", "2027-01-07T07:00:00+10:00"],
+        [os.environ["PROGRAM"], *options, "--now", f"2027-01-07T{clock}:00+10:00"],
         input=json.dumps(plan), capture_output=True, text=True, timeout=50,
     )
     assert result.returncode == exit_code, (result.returncode, result.stderr)
@@ -66,3 +66,11 @@ assert len(suggestion["leave"]) == 200_000 - 1_624
 briefing = screen(plan, 1)
 assert "\n  - in 0: landing 50000 kg over\n" in briefing
 assert "\n  - out 99999: departure 1 seat over\n" in briefing
+
+# Once it has landed, all that came in stays in the load, which is too much for the landing.
+plan["flight"]["landed"] = True
+assert json.loads(screen(plan, 1, "--json", clock="08:50"))["no_suggestion"] == "must_fly"
+
+plan["flight"]["manifest"] = outbound + inbound[:624]
+suggestion = json.loads(screen(plan, 1, "--json", clock="08:50"))["suggestion"]
+assert suggestion["carry"] == [item["name"] for item in outbound[:1_000] + inbound[:624]]

@@ -14,24 +14,29 @@ import time
 import highland/airstrip { Assessment, Plan, briefing, screen }
 
 fn main() {
-  now = time.parse("2027-01-07T07:00:00+10:00") else panic("that's a time")
+  [moment] = Env.args() else panic("the time is given")
+  now = time.parse("{moment}") else panic("that's a time")
   assessment: Assessment = screen(Plan.from_json(io.read_stdin()), now)
   Console.print("{assessment.verdict}")
   Console.print(briefing(assessment) + json.pretty(json.encode(assessment)))
 }
 END
 
-# Takes an example's name, its verdict and the command's exit code.
+# Takes a plan, the time of day of the check, the verdict and the command's exit code.
 expect_same() {
-  plan=$project/examples/$1.json
-  stet run < "$plan" > actual
+  plan=$1
+  now=2027-01-07T$2:00+10:00
+  stet run -- "$now" < "$plan" > actual
   {
-    echo "$2"
-    "$PROGRAM" --now 2027-01-07T07:00:00+10:00 "$plan" || [ $? = "$3" ]
-    "$PROGRAM" --now 2027-01-07T07:00:00+10:00 --json "$plan" || [ $? = "$3" ]
+    echo "$3"
+    "$PROGRAM" --now "$now" "$plan" || [ $? = "$4" ]
+    "$PROGRAM" --now "$now" --json "$plan" || [ $? = "$4" ]
   } > expected
   diff expected actual
 }
 
-expect_same plan within_limits 0
-expect_same manifest outside_limits 1
+expect_same "$project/examples/plan.json" 07:00 within_limits 0
+expect_same "$project/examples/manifest.json" 07:00 outside_limits 1
+
+sed 's/"crew_kg"/"landed": true, &/' "$project/examples/plan.json" > landed.json
+expect_same landed.json 08:50 within_limits 0
