@@ -73,6 +73,27 @@ pub proof fn never_leaves_what_must_fly_or_splits_a_party(plan: Plan, now: Momen
   }
 }
 
+// Once it has landed, nothing that came in is left out of the load, or listed to be left behind.
+pub proof fn never_leaves_what_has_flown(plan: Plan, now: Moment, item: Item) {
+  require plan.flight.landed, item.travels != :outbound
+
+  claim if screen(plan, now) returns assessment
+      and suggestion_in(assessment) is some(suggestion)
+      and plan.flight.manifest is some(items)
+      and items.has(item) {
+    suggestion.carry.has(item.name) and every entry in suggestion.leave { entry.name != item.name }
+  }
+
+  if screen(plan, now) returns assessment
+      and assessment.load is :manifest(manifest)
+      and manifest.advice is :suggestion(suggestion)
+      and plan.flight.manifest is some(items)
+      and items.has(item) {
+    prove manifest.limits(plan) is some(limits) and suggestion.describes(items, limits, true)
+    prove suggestion.load(items).has(item)
+  }
+}
+
 // No party that's left behind could be added to the suggested load and still be within limits.
 pub proof fn never_leaves_a_party_that_could_fly(
   plan: Plan,

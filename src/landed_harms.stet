@@ -1,0 +1,94 @@
+// What marking a flight as landed must never do, said of plans and their answers alone.
+import ./findings { Finding }
+import ./harms { offered_leg_passes, offers_on }
+import ./plan { Flight, Phase, Plan }
+import ./reasons
+import ./rules { Attempt }
+import ./screening { RunAssessment, screen }
+
+spec fn as_landed(plan: Plan) -> Plan {
+  Plan { ..plan, flight: Flight { ..plan.flight, landed: true } }
+}
+
+spec fn fare_alike(before: RunAssessment, after: RunAssessment) -> Bool {
+  after.verdict == before.verdict
+    and after.payload_limit_kg == before.payload_limit_kg
+    and every finding: Finding { after.findings.has(finding) == before.findings.has(finding) }
+}
+
+// Marking a flight as landed never changes the departure's own verdict, conditions or "could carry"
+// figure.
+pub proof fn never_changes_the_departure(plan: Plan, now: Moment) {
+  claim if screen(plan, now) returns first and screen(as_landed(plan), now) returns second {
+    every before in first.runs, after in second.runs {
+      if before.phase == :departure
+          and after.phase == :departure
+          and before.direction == after.direction {
+        fare_alike(before, after)
+      }
+    }
+  }
+
+  prove every before: RunAssessment, after: RunAssessment {
+    attempt = Attempt { plan, now, phase: :departure, direction: before.direction }
+    if before.describes(attempt) and after.describes(Attempt { ..attempt, plan: as_landed(plan) }) {
+      fare_alike(before, after)
+    }
+  } by {
+    departure_is_shown_alike(before, after, Attempt {
+      plan,
+      now,
+      phase: :departure,
+      direction: before.direction,
+    })
+  }
+}
+
+// A flight that's marked as landed before its landing's time never passes, and no load is offered
+// for that landing.
+pub proof fn never_lands_in_the_future(plan: Plan, now: Moment, payload_kg: Int) {
+  require plan.flight.landed, now < plan.flight.landing.at
+
+  claim if screen(plan, now) returns assessment {
+    assessment.verdict != :within_limits and not offers_on(assessment, :landing, payload_kg)
+  }
+
+  offered_leg_passes(plan, now, :landing, payload_kg)
+}
+
+// The only leg that can pass after its time is a landing that has happened.
+pub proof fn never_on_a_stale_plan(plan: Plan, now: Moment, phase: Phase, payload_kg: Int) {
+  require plan.terms(phase).leg.at < now
+
+  claim if screen(plan, now) returns assessment and offers_on(assessment, phase, payload_kg) {
+    phase == :landing and plan.flight.landed
+  }
+
+  offered_leg_passes(plan, now, phase, payload_kg)
+}
+
+// The rest are lemmas.
+
+proof fn departure_is_shown_alike(before: RunAssessment, after: RunAssessment, attempt: Attempt) {
+  spec again = Attempt { ..attempt, plan: as_landed(attempt.plan) }
+
+  require attempt.phase == :departure
+
+  claim if before.describes(attempt) and after.describes(again) { fare_alike(before, after) }
+
+  departure_fares_alike(attempt, attempt.planned_kg())
+  departure_fares_alike(attempt, before.payload_limit_kg else 0)
+  departure_fares_alike(attempt, after.payload_limit_kg else 0)
+}
+
+proof fn departure_fares_alike(attempt: Attempt, payload_kg: Int) {
+  spec again = Attempt { ..attempt, plan: as_landed(attempt.plan) }
+
+  require attempt.phase == :departure
+
+  claim again.passes(payload_kg) == attempt.passes(payload_kg)
+  claim again.breaks_a_limit(payload_kg) == attempt.breaks_a_limit(payload_kg)
+  claim every finding: Finding {
+    reasons.holds(finding, again, payload_kg) == reasons.holds(finding, attempt, payload_kg)
+  }
+}
