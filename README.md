@@ -58,7 +58,7 @@ correction's `at` may have one decimal place, and factors two. Times need an off
 | `operator` | Margins for `landing` and for `departure`: a distance factor, a factor for each surface, and weather limits. |
 | `strip` | Its length, elevation, slope and uphill heading. `landing_direction` and `departure_direction` are `uphill`, `downhill` or `either`. Each of the `reports` says `dry`, `wet`, `soft` or `closed`, and may give a shorter `usable_length_m`. |
 | `pilot_approvals` | The strips and aircraft that the pilot is approved for, and when. |
-| `flight` | The crew's weight, either one `payload_kg` for both legs or a [`manifest`](#a-manifest), and each leg's time, fuel on board and weather. It's one visit, so a departure before the landing is refused, though both may be at the same moment. The wind and the strip's heading have to use the same north. |
+| `flight` | The crew's weight, either one `payload_kg` for both legs or a [`manifest`](#a-manifest), and each leg's time, fuel on board and weather. It's one visit, so a departure before the landing is refused, though both may be at the same moment. `landed` is optional, and is for [checking again from the ground](#checking-again-from-the-ground). The wind and the strip's heading have to use the same north. |
 
 A leg's `weather`, the `reports`, `pilot_approvals`, a phase's tables or a surface's factor may be
 left out. If it's needed, the flight can't pass. A leg's distance is
@@ -145,7 +145,7 @@ suggestion in these cases, and the first that applies is given:
 | Reason | When |
 |-|-|
 | `no_limit` | A leg has no payload limit. |
-| `must_fly` | What must fly doesn't fit. |
+| `must_fly` | What must fly doesn't fit. Once the flight has landed, that includes all that came in. |
 | `off_table` | The chosen load fits but doesn't pass, as when it's too light for a table. |
 
 In place of `payload_kg` and `limit`, the JSON has
@@ -153,6 +153,32 @@ In place of `payload_kg` and `limit`, the JSON has
 - `suggestion`, or null. It has `landing_kg`, `departure_kg`, `carry` and `leave`, and each entry of
   `leave` is like `{"name": "Roofing", "over": [{"phase": "landing", "unit": "kg", "by": 69}]}`, and
 - `no_suggestion`, which is the reason, or null.
+
+## Checking again from the ground
+
+A leg whose time has passed names `time_has_passed`, and can't pass. So to check a visit again once
+the aircraft is down,
+1. give the flight `"landed": true`, and make the landing's `at` the time that it landed,
+2. keep the landing's fuel and weather as they were then, since that weather only has to be valid at
+   the landing's time,
+3. bring the departure's time, fuel and weather up to date, and add any new strip report, and
+4. enter the outbound load as it was weighed, keeping all that came in on the manifest. A
+   `payload_kg` still serves both legs.
+
+With just `"landed": true` added, examples/plan.json gets the same answer from 08:30 to 09:15 as it
+did at 07:00. After that, the departure's own time has passed. Before it, the landing names
+`landed_in_future`, which counts as missing information. Both legs are otherwise judged as usual,
+with the newest report at the time of the check, even if that was made after the landing.
+
+Only `out` items can now be left behind. The suggested load starts with every `in` and `through`
+item and all that must fly, each with its whole party, and then takes the rest in the usual order.
+So at 08:50, examples/manifest.json with `"landed": true` and without Roofing gets
+
+    Suggested load: 500 kg in and 565 kg out. Leave behind:
+      - Peanuts: departure 27 kg over
+
+With Roofing, the 700 kg that came in is over the landing's limit, so there's no suggestion, and the
+reason is `must_fly`. The departure's own limit is still shown.
 
 ## What's proved
 
@@ -164,7 +190,8 @@ that answer.
 - It's within limits exactly when the landing and the departure each pass in a permitted direction,
   with that phase's own tables and margins. To pass, a leg needs an approved pilot, a current
   report, valid weather inside the operator's limits, no gust beyond the wind table, weights inside
-  the aircraft's, enough seats, and a distance that fits before any rounding.
+  the aircraft's, enough seats, and a distance that fits before any rounding. Its time can't have
+  passed, except that the landing of a flight that's marked as landed needs its time to have come.
 - With a manifest, a leg's payload and seats are the totals of just the items that are aboard for
   it.
 - It's outside limits exactly when one leg is known to break a limit in every permitted direction.
@@ -191,6 +218,14 @@ that answer.
 - There's none only for one of the three reasons, and the first that applies is given. A manifest
   that's within limits always gets a suggestion, with nothing left behind.
 
+**A flight that's marked as landed**
+- In each direction, the departure's own verdict, conditions and "could carry" figure are the same
+  as without the mark.
+- Before the landing's time it never passes, and no limit, "could carry" figure or suggested load is
+  given for the landing.
+- A suggested load carries every `in` and `through` item, and never lists one to leave behind. Those
+  items and their parties count as what must fly, in all that's said above.
+
 **Each leg**
 - It's shown in each of its permitted directions, and in no other. Its verdict, its weight and its
   conditions, with the figures that they quote, follow the same rules.
@@ -212,6 +247,7 @@ that answer.
 **What never happens.** No pass, limit, "could carry" figure or suggested load is given for a leg
 with
 - a newest strip report that says closed, or has expired at the time of the check or of that leg,
+- a time that has passed, unless it's the landing of a flight that's marked as landed,
 - a pilot who isn't approved for that strip and aircraft at that time,
 - a weight over the aircraft's maximum, or beyond its table,
 - a wind over the tailwind limit that's straight behind it on a one-way strip, or
