@@ -182,31 +182,33 @@ reason is `must_fly`. The departure's own limit is still shown.
 
 ## What's proved
 
-Every plan that's accepted gets an answer: `screen` always ends, and never overflows or panics. No
-such plan departs before it lands, or has a wet or soft factor below its dry one. The rest is about
-that answer.
+Every plan that's accepted gets an answer: `screen` always ends, and never overflows or panics. The
+rest is about that answer. A leg is the landing or the departure.
 
 **The verdict**
-- It's within limits exactly when the landing and the departure each pass in a permitted direction,
-  with that phase's own tables and margins. To pass, a leg needs an approved pilot, a current
-  report, valid weather inside the operator's limits, no gust beyond the wind table, weights inside
-  the aircraft's, enough seats, and a distance that fits before any rounding. Its time can't have
-  passed, except that the landing of a flight that's marked as landed needs its time to have come.
+- It's within limits exactly when both legs pass, each in a permitted direction and with its own
+  tables and margins.
+- To pass, a leg needs an approved pilot, a current report that doesn't say closed, valid weather
+  inside the operator's limits, no gust beyond the wind table, weights inside the aircraft's, enough
+  seats, and a distance that fits before any rounding. Its time mustn't have passed. For the landing
+  of a flight that's marked as landed, its time must instead have come.
 - With a manifest, a leg's payload and seats are the totals of just the items that are aboard for
   it.
-- It's outside limits exactly when one leg is known to break a limit in every permitted direction.
-  Any other flight has insufficient information.
+- It's outside limits exactly when either leg is known to break a limit in every permitted
+  direction. Any other flight has insufficient information.
 
 **The payload limit.** With a manifest, all of this holds of each leg by itself. Seats play no part.
 - It passes, and no greater whole payload does. If there's no limit, no payload passes.
-- The conditions named for it are exactly those that fail one kilogram over it, on a leg that can't
-  take that kilogram, in a permitted direction that could take the limit. All that tie are named.
-- With no limit, they're those that stop a leg at the payload shown. There's always at least one.
-  That payload is the lightest, up to the aircraft's maximum, that both distance tables cover.
-  Failing that, it's the lightest that one covers, or else 0. A table is ignored while its leg lacks
-  a report, weather or a factor.
 - A payload under the limit is never outside limits if there are enough seats, though the tables may
   have no figure for it.
+- If a leg may go either way, the limit is for the better direction. The other may carry far less.
+- The conditions named for the limit are exactly those that stop a leg at one kilogram more. All
+  that tie are named. A direction that can't take the limit itself is left out.
+- With no limit, at least one condition is named. They're exactly those that stop a leg at the
+  payload given in "No payload passes. At … kg".
+- That payload is the lightest, up to the aircraft's maximum, that both distance tables cover.
+  Failing that, it's the lightest that one covers, or else 0. A table is ignored while its leg lacks
+  a report, weather or a factor.
 
 **The suggested load**
 - Entered as the whole manifest and checked at the same moment, it's within limits. That's checked
@@ -215,8 +217,9 @@ that answer.
 - No party that's left behind could be added to it and still be within limits. Nor is a party ever
   left to make room for a later one, unless that one must fly.
 - Its weights, the names that it carries and leaves, and each amount over a limit are exact.
-- There's none only for one of the three reasons, and the first that applies is given. A manifest
-  that's within limits always gets a suggestion, with nothing left behind.
+- If there's no suggestion, one of the [three reasons](#a-manifest) applies, and the first that does
+  is given. With `off_table`, some other choice of items might still pass.
+- A manifest that's within limits always gets a suggestion, with nothing left behind.
 
 **A flight that's marked as landed**
 - In each direction, the departure's own verdict, conditions and "could carry" figure are the same
@@ -229,17 +232,17 @@ that answer.
 **Each leg**
 - It's shown in each of its permitted directions, and in no other. Its verdict, its weight and its
   conditions, with the figures that they quote, follow the same rules.
-- Its distance is the exact one, rounded up to a meter. The length beside it is the strip's, or the
-  current report's if that's shorter. Once every report has expired, neither is shown.
+- The distance that it needs is exact, with all its factors, and then rounded up to a meter. The
+  length beside it is the strip's, or the current report's if that's shorter. Once every report has
+  expired, neither is shown.
 - What it "could carry" passes in that direction, and no greater payload does. That says nothing of
   the other leg, or of seats.
 
 **The figures**
-- A distance or a factor is the exact linear interpolation of its table, and lies between the cells
-  around it. None is read from beyond an edge, or from beside a blank cell.
+- A figure that's read from a table is its exact linear interpolation, and lies between the cells
+  around it. None is read from beyond an edge, or if one of those cells is blank.
 - Going downhill reverses the slope and the heading, and each surface gets its own factor.
-- The wind is split by its angle to that heading, using the gust wherever that's worse. This takes a
-  list of cosines on trust, and that list is only tested.
+- The wind is split by its angle to that heading, using the gust wherever that's worse.
 - Less headwind, or more tailwind, never gets a smaller wind factor.
 - Hotter air, a higher pressure altitude, or a worse slope (more downhill to land, more uphill to
   depart) never shows a shorter distance, all else being equal.
@@ -248,14 +251,20 @@ that answer.
 with
 - a newest strip report that says closed, or has expired at the time of the check or of that leg,
 - a time that has passed, unless it's the landing of a flight that's marked as landed,
-- a pilot who isn't approved for that strip and aircraft at that time,
-- a weight over the aircraft's maximum, or beyond its table,
-- a wind over the tailwind limit that's straight behind it on a one-way strip, or
-- a strip that's too short, with the operator's margins, even by the most favorable of the
-  neighboring cells and slope factors and of all the wind factors.
+- a pilot who isn't approved for that strip and aircraft at that time, or
+- a wind from straight behind that's over the tailwind limit, if the leg may only go one way.
 
-Nor does one rest on a direction in which the gust's headwind, rounded down to a tenth of a knot, is
-above the leg's wind table. No leg passes with more seats taken than the aircraft has.
+Nor does any of them rest on a direction in which the gust's headwind, rounded down to a tenth of a
+knot, is above the leg's wind table.
+
+An overloaded leg can still get a limit, a "could carry" figure and a suggested load. But none of
+those, and no load that passes, is ever
+- over the aircraft's maximum weight or payload,
+- too heavy or too light for the leg's table, or
+- too much for the strip's length with the operator's margins, even taking the shortest of the
+  neighboring distances, the smaller neighboring slope factor and the smallest wind factor.
+
+No leg passes with more seats taken than the aircraft has.
 
 The main claims are on `screen`, in src/screening.stet. Most of their terms are defined in
 src/rules.stet, reasons.stet, loads.stet, figures.stet and interpolation.stet. The files named
@@ -263,8 +272,9 @@ src/rules.stet, reasons.stet, loads.stet, figures.stet and interpolation.stet. T
 
 ## What's only tested
 
-- The cosines, and so that a wind is rounded to the worse tenth of a knot. Every angle and speed is
-  tried.
+- That a headwind, tailwind or crosswind is the true one, rounded to the worse tenth of a knot. They
+  come from a list of cosines, which every proved rule about wind or gusts takes on trust. Every
+  angle and speed is tried.
 - The order of the conditions and of an item's amounts over, and that none is named twice.
 - That tables which run the right way are accepted, equal figures and blank cells included. The same
   goes for good manifests and surface factors.
