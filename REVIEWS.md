@@ -68,3 +68,61 @@ otherwise, each is a change to examples/plan.json (or manifest.json, if it has i
 11. *A load that's heavier than a table isn't outside limits.* With both maximum weights at
     3,600 kg, 1,100 kg is insufficient information, though 632 kg is already too much for the strip.
     This was settled earlier, and the limit of 631 kg is shown.
+
+## 2027-01-08, at 9ed4d88
+
+**No bug found.** This review looked where the one above didn't.
+
+### What was tried
+- How values are spelled: days that don't exist, leap seconds, odd offsets, the years 0 and 9999,
+  exponents, numbers that would wrap at 32 or 64 bits, a member repeated by an escape, a byte-order
+  mark, UTF-16, Latin-1 and a million open brackets. Each was read rightly, or refused.
+- The command line: two plans, a repeated or empty option, a folder, and closed input or output. A
+  plan that goes stale while it's still being piped in doesn't pass.
+- 3,000 random manifests. Every figure in the briefing matched the JSON, including those for the
+  limits, the conditions and the amounts over. Turning the strip and the wind together, with the
+  wind on the other side, changed nothing. Each of the 1,176 suggested loads, taken from the printed
+  briefing and entered again, passed. README.md's two full briefings are just what's printed.
+- Large parts together: two-way legs with the widest tables, every factor of both corrections at 10
+  and 200,000 approvals. Also one party of 200,000 items with long names. Each took under a second.
+- A caller of the library that builds a manifest and a report in code, and one that reads a plan as
+  part of a larger document.
+
+### For the owner to decide
+These are new, and are numbered on from the list above, with the same example and time of check.
+
+**A flight may pass with no warning**
+
+12. *Nothing tells a dispatcher that `cloud_base_ft` is above the strip.* Only a comment in the code
+    says so. The example's strip is at 5,200 ft. Give the landing a forecast's 5,600 ft above sea
+    level, and it's within limits, though the cloud is 400 ft up and the minimum is 1,000 ft. At
+    this strip, any cloud above the ground passes if it's entered that way. Should README.md, or
+    the field's name, say which is meant?
+13. *The two legs' weather can contradict each other.* Make the departure's weather valid from
+    08:00, with a steady 10 kt from 320. That covers the landing at 08:30, and is twice its tailwind
+    limit, yet the flight passes on the landing's own 2 kt. In 10 kt the landing needs 602 m of
+    560 m. Should a leg also be judged by the other's weather, where that covers its time?
+14. *A usable length that's longer than the strip is ignored.* With a `usable_length_m` of 1300,
+    given in feet by mistake, the flight passes on all 560 m. On the true 396 m no payload passes.
+    Should such a report be refused?
+15. *A caller of the library can lose the check on misspelled fields.* Add `"useable_length_m": 400`
+    to the report. The command and `Plan.from_json` refuse that. But a caller that reads it with
+    `json.decode`, alone or inside a record of its own, gets within limits. Spelled rightly, no
+    payload passes. It isn't counted as a bug, since that decoder says that it skips unknown names.
+    Should README.md say that a plan inside another document needs `json.decode_strict`?
+16. *A square table can be entered with its rows and columns swapped.* With an elevation of 7,000 ft
+    and both legs at 12 C, it's outside limits, with a limit of 497 kg. With each weight's cells
+    listed by temperature and then altitude, it's within limits, with 644 kg. The table still rises
+    both ways, so no check on its figures can tell. Should each row name its altitude?
+17. *Any fuel or crew weight is believed.* With 26 typed for the landing's 260 kg of fuel, a payload
+    of 680 kg passes, though the true limit is 631 kg and the aircraft departs with 250 kg of fuel.
+    With no fuel and no crew, 950 kg passes. Should 0 be refused, and refueling have to be stated?
+
+**A flight or a load is held up**
+
+18. *Once landed, the landing's weather can still block the outbound load,* as its report does in 6.
+    Leave out Roofing, give the landing a cloud base of 900 ft or no weather, and check at 08:50
+    with `landed`. The reason is `no_limit`, though the departure only needs Peanuts left behind.
+19. *Two reports that agree about the strip are said to disagree.* Add a copy of the report that
+    expires at 13:00, or that gives the full 560 m as its `usable_length_m`. It's insufficient
+    information, as `reports_conflict`, though both say wet and both cover the whole visit.
