@@ -2,6 +2,7 @@
 import server/scenarios { CommandResult, run_command, start_command }
 import ./samples {
   example, example_json, example_json_with, limit_of, manifest_json, morning, with_landed,
+  with_report,
 }
 
 const at_seven = "--now 2027-01-07T07:00:00+10:00"
@@ -301,5 +302,32 @@ test "there's no suggestion if what came in was over the landing's limit" with s
     expect result.exit_code == 1
     expect result.stdout.contains("\n\nNo suggested load: what must fly doesn't fit.\n\nThis is")
     expect run_at("08:50", landed, "--json").stdout.contains(`"no_suggestion": "must_fly"`)
+  })
+}
+
+fn refused_with(message: Str) -> CommandResult {
+  CommandResult { exit_code: 2, stderr: "airstrip: {message}\n" }
+}
+
+const lasts_too_long = `"strip.reports[0]": expires_at can't be more than 14 days after observed_at`
+
+test "a closure that's dated a year too early is refused, and not passed over" with scenarios {
+  with_tool(() => {
+    closed = with_report(example_json(), "06:45", "12:00", "closed")
+    expect run_on(closed).exit_code == 1
+    mistyped = closed.replace(`"observed_at":"2027`, `"observed_at":"2026`)
+    expect run_on(mistyped) == refused_with(lasts_too_long)
+  })
+}
+
+test "a report may last 14 days and no longer, whatever its offset" with scenarios {
+  with_tool(() => {
+    usual = "2027-01-07T12:00:00+10:00"
+    (last, beyond) = each(
+      ("2027-01-21T06:00:00+10:00", "2027-01-21T06:00:01+10:00"),
+      ("2027-01-20T20:00:00Z", "2027-01-20T20:00:00.000001Z"),
+    )
+    expect run_on(example_json().replace(usual, last)) == run_on(example_json())
+    expect run_on(example_json().replace(usual, beyond)) == refused_with(lasts_too_long)
   })
 }

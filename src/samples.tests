@@ -1,4 +1,5 @@
 // The example plan, for other tests to vary.
+import json
 import time
 import ./plan { Leg, Plan }
 import ./screening { Assessment, Limit, ManifestAssessment }
@@ -48,4 +49,21 @@ pub fn example_json_with(items: [Str]) -> Text {
 // The same plan, with this JSON as its flight's `landed`.
 pub fn with_landed(plan_json: Str, value: Str = "true") -> Text {
   plan_json.replace(`"crew_kg"`, `"landed": ` + value + `, "crew_kg"`)
+}
+
+// The same plan, with another strip report at the start of its list. The times are as for `local`.
+pub fn with_report(
+  plan_json: Str,
+  observed: Str,
+  expires: Str,
+  surface: Str,
+  usable_m: Int? = none,
+) -> Text {
+  report = json.object()
+    .put("observed_at", local(observed))
+    .put("expires_at", local(expires))
+    .put("surface", surface)
+    .put("usable_length_m", usable_m)
+    .finish()
+  plan_json.replace(`"reports": [`, `"reports": [` + report + ",")
 }
