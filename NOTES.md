@@ -32,6 +32,7 @@
 17. A flight that's marked as landed before its landing's time never passes.
 18. Once it has landed, a suggested load never leaves behind anything that was aboard for the
     landing.
+19. No plan gets an answer if a report expires more than 14 days after it was observed.
 
 ## Other rules that a user would notice
 - A `payload_kg` serves both legs, and has to pass both. Each leg's own limit is reported too. The
@@ -48,7 +49,6 @@
 - Tables have a flight manual's form: distance by weight, pressure altitude and temperature, with
   factors for slope and wind.
 - The operator's rule for pressure altitude is 30 ft for each hPa, on both sides of 1013.
-- A report's own `expires_at` is trusted, however distant.
 - Anything with an `expires_at` is good up to that moment, but not at it.
 - Times are compared to the microsecond, and any finer digits are ignored.
 - If the newest report is dated in the future, or two newest reports disagree, the information is

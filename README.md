@@ -80,6 +80,11 @@ up it or departing down it. Such a penalty belongs in the operator's `distance_f
 A `wet` or `soft` factor that's below the same phase's `dry` one is refused too. It may be equal,
 and wet and soft aren't compared with each other.
 
+## Strip reports
+
+A plan is refused if any report, even an old one, expires more than 14 days (336 hours) after it was
+observed. That catches a mistyped year, but a smaller slip in a date can't be noticed.
+
 ## A manifest
 
 A real visit unloads and reloads. To check that, give the flight a `manifest` in place of

@@ -62,7 +62,10 @@ pub data Report {
   expires_at: Moment,
   surface: Surface,
   usable_length_m: Meters? = none,
-} where observed_at < expires_at, "expires_at has to be after observed_at"
+}
+  where observed_at < expires_at, "expires_at has to be after observed_at",
+    // A closure with a mistyped year would otherwise count as an old report, and be passed over.
+    expires_at - observed_at <= 14 * 24h, "expires_at can't be more than 14 days after observed_at"
 
 // Why no report can be relied on.
 pub type ReportProblem = missing | conflicting | dated_in_future | expired

@@ -29,7 +29,7 @@ performance = {
 plan["aircraft"].update(max_payload_kg=100_000, landing=performance, departure=performance)
 strip = plan["strip"]
 strip.update(landing_direction="either", departure_direction="either")
-strip["reports"] += [dict(strip["reports"][0], observed_at="2026-01-01T00:00:00Z")] * 20_000
+strip["reports"] += [dict(strip["reports"][0], observed_at="2027-01-01T00:00:00Z")] * 20_000
 plan["pilot_approvals"][:0] = [dict(plan["pilot_approvals"][0], strip="Elsewhere")] * 20_000
 
 
