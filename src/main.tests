@@ -2,7 +2,7 @@
 import server/scenarios { CommandResult, run_command, start_command }
 import ./samples {
   example, example_json, example_json_with, limit_of, manifest_json, morning, with_landed,
-  with_report,
+  with_report, with_usable_length,
 }
 
 const at_seven = "--now 2027-01-07T07:00:00+10:00"
@@ -329,5 +329,18 @@ test "a report may last 14 days and no longer, whatever its offset" with scenari
     )
     expect run_on(example_json().replace(usual, last)) == run_on(example_json())
     expect run_on(example_json().replace(usual, beyond)) == refused_with(lasts_too_long)
+  })
+}
+
+test "a usable length that's greater than the strip's is refused, in any report" with scenarios {
+  with_tool(() => {
+    too_long = each(
+      with_usable_length(example_json(), 1300),
+      with_usable_length(example_json(), 561),
+      with_report(example_json(), "04:00", "05:00", "dry", 561),
+    )
+    expect run_on(too_long)
+      == refused_with(`"strip": reports can't give a usable_length_m that's greater than length_m`)
+    expect run_on(with_usable_length(example_json(), 560)) == run_on(example_json())
   })
 }

@@ -67,3 +67,8 @@ pub fn with_report(
     .finish()
   plan_json.replace(`"reports": [`, `"reports": [` + report + ",")
 }
+
+// The same plan, with this length in the example's own report.
+pub fn with_usable_length(plan_json: Str, usable_m: Int) -> Text {
+  plan_json.replace(`"surface": "wet"`, `"surface": "wet", "usable_length_m": ` + "{usable_m}")
+}
