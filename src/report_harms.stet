@@ -1,12 +1,27 @@
 // What must never be made of a strip's reports, said of plans and their answers alone.
 import ./plan { Plan }
 import ./screening { screen }
+import ./strip { Report }
 
 // A report that's meant for today never loses to another by being dated weeks or a year too early.
 pub proof fn never_ranks_a_report_by_a_distant_date(plan: Plan, now: Moment) {
   claim if screen(plan, now) returns _ {
     every report in plan.strip.reports {
       if now < report.expires_at { now - report.observed_at < 336h }
+    }
+  }
+}
+
+// The latest word on the length is never dropped for some other figure, whatever it says.
+pub proof fn never_ignores_the_latest_length(plan: Plan, now: Moment, newest: Report) {
+  require plan.strip.reports.has(newest)
+  require every other in plan.strip.reports { other.observed_at <= newest.observed_at }
+
+  claim if screen(plan, now) returns assessment and newest.usable_length_m is some(usable) {
+    every run in assessment.runs {
+      if newest.observed_at <= plan.terms(run.phase).leg.at and run.available_m is some(meters) {
+        meters == usable
+      }
     }
   }
 }
