@@ -32,7 +32,8 @@
 17. A flight that's marked as landed before its landing's time never passes.
 18. Once it has landed, a suggested load never leaves behind anything that was aboard for the
     landing.
-19. No plan gets an answer if a report expires more than 14 days after it was observed.
+19. No plan gets an answer if a report expires more than 14 days after it was observed, or gives a
+    usable length that's greater than the strip's.
 
 ## Other rules that a user would notice
 - A `payload_kg` serves both legs, and has to pass both. Each leg's own limit is reported too. The

@@ -82,8 +82,12 @@ and wet and soft aren't compared with each other.
 
 ## Strip reports
 
-A plan is refused if any report, even an old one, expires more than 14 days (336 hours) after it was
-observed. That catches a mistyped year, but a smaller slip in a date can't be noticed.
+A plan is refused if any report, even one that has expired,
+- expires more than 14 days (336 hours) after it was observed, as when a year is mistyped, or
+- gives a `usable_length_m` that's greater than the strip's `length_m`, as when it's in feet. It may
+  be equal.
+
+A smaller slip in a date or a length can't be noticed.
 
 ## A manifest
 

@@ -6,7 +6,7 @@ import ./manifest { Item, Travels }
 import ./plan { Flight, Leg, Margins, Performance, Phase, Plan }
 import ./samples { example, example_json, limit_of, local, manifest_of, morning }
 import ./screening { Advice, screen }
-import ./strip { Permitted, Report, Surface }
+import ./strip { Permitted, Report, Strip, Surface }
 import ./suggestion { Excess, LeftBehind, Suggestion, Unit }
 import ./tables { DistanceTable, Point, Tenths }
 
@@ -206,7 +206,16 @@ type LegChange = fuel(u8) | time(u8) | air(u8, u8) | wind(u8, u8, u8?) | view(u8
 
 fn apply(edit plan: Plan, change: Change) {
   match change {
-    :length(n) => plan.strip.length_m = 400 + 2 * Int(n)
+    // A plan is refused if a report is longer than the strip, so the reports shrink with it.
+    :length(n) => {
+      length = 400 + 2 * Int(n)
+      reports = plan.strip.reports.map(report => Report {
+        ..report,
+        usable_length_m: report.usable_length_m.map(usable => min(usable, length)),
+      })
+
+      plan.strip = Strip { ..plan.strip, length_m: length, reports }
+    }
     :slope(n) => plan.strip.slope_percent = Tenths.units(n / 2)
     :elevation(n) => plan.strip.elevation_ft = 3900 + 17 * Int(n)
     :directions(landing, departure) => {
@@ -221,7 +230,7 @@ fn apply(edit plan: Plan, change: Change) {
         observed_at,
         expires_at: observed_at + 6h - 15m * (lasts % 20),
         surface,
-        usable_length_m: usable.map(n => 700 - Int(n)),
+        usable_length_m: usable.map(n => min(700 - Int(n), plan.strip.length_m)),
       })
     }
     :approval_ends(n) => if edit plan.pilot_approvals is some(approvals) {

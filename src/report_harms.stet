@@ -1,6 +1,7 @@
 // What must never be made of a strip's reports, said of plans and their answers alone.
 import ./plan { Plan }
-import ./screening { screen }
+import ./rules { Attempt }
+import ./screening { RunAssessment, screen }
 import ./strip { Report }
 
 // A report that's meant for today never loses to another by being dated weeks or a year too early.
@@ -22,6 +23,15 @@ pub proof fn never_ignores_the_latest_length(plan: Plan, now: Moment, newest: Re
       if newest.observed_at <= plan.terms(run.phase).leg.at and run.available_m is some(meters) {
         meters == usable
       }
+    }
+  }
+
+  prove every run: RunAssessment, attempt: Attempt {
+    if attempt.plan == plan
+        and run.describes(attempt)
+        and newest.observed_at <= attempt.terms().leg.at
+        and run.available_m is some(meters) {
+      meters == (newest.usable_length_m else meters)
     }
   }
 }

@@ -88,7 +88,7 @@ pub spec fn Attempt.weight_kg(self, payload_kg: Int) -> Int {
 
 pub spec fn Attempt.available_m(self) -> Int? {
   report = try @report()
-  min(@plan.strip.length_m, report.usable_length_m else @plan.strip.length_m)
+  report.usable_length_m else @plan.strip.length_m
 }
 
 // This leg's own corrections and margins, multiplied together.

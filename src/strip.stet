@@ -30,6 +30,9 @@ pub data Strip is Json {
   departure_direction: Permitted,
   reports: List<Report> = [],  // in any order
 }
+  // A greater length is a slip, such as feet for meters, and may stand for a much shorter one.
+  where every report in reports { (report.usable_length_m else length_m) <= length_m },
+    "reports can't give a usable_length_m that's greater than length_m"
 
 internal fn Strip.heading(self, direction: Direction) -> Degrees {
   claim result == figures.heading(self, direction)
@@ -50,9 +53,8 @@ internal fn Strip.slope(self, direction: Direction) -> Tenths {
   }
 }
 
-// A report can shorten the strip, but can't lengthen it.
 internal fn Strip.available_length(self, report: Report) -> Meters {
-  min(@length_m, report.usable_length_m else @length_m)
+  report.usable_length_m else @length_m
 }
 
 pub type Surface = dry | wet | soft | closed

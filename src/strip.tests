@@ -27,7 +27,9 @@ test "a report can shorten the strip, but can't lengthen it" {
   strip = strip_with([])
   expect strip.available_length(report(0, 1)) == 500
   expect strip.available_length(Report { ..report(0, 1), usable_length_m: 420 }) == 420
-  expect strip.available_length(Report { ..report(0, 1), usable_length_m: 600 }) == 500
+
+  shortened = json.encode(strip_with([Report { ..report(0, 1), usable_length_m: 420 }]))
+  expect json.decode<Strip>(shortened.replace("420", "600")) fails json.Error { .. }
 }
 
 test "a report is good up to, but not at, its expiry" {
