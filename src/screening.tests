@@ -3,7 +3,7 @@ import ./findings { Compared, Reading }
 import ./plan { Leg }
 import ./samples {
   change_weather, example, example_json, example_json_with, limit_of, local, manifest_of, morning,
-  with_landed,
+  with_landed, with_report, with_usable_length,
 }
 import ./strip { Report }
 import ./weather { Degrees, Knots, Weather }
@@ -463,4 +463,47 @@ test "once landed, a through item outranks a more important one that's going out
   expect briefing(assessment).starts_with("OUTSIDE LIMITS with 580 kg in and 880 kg out\n")
   expect briefing(assessment)
     .contains("580 kg in and 230 kg out. Leave behind:\n  - Coffee: departure 192 kg over\n\n")
+}
+
+fn screen_at(clock: Str, plan_json: Str) -> Assessment {
+  screen(Plan.from_json(plan_json), local(clock))
+}
+
+// The example, with a shortening from before its own report.
+fn shortened_to(usable_m: Int, expires: Str = "18:00") -> Text {
+  with_report(example_json(), "05:00", expires, "dry", usable_m)
+}
+
+test "a shortened length outlasts a newer report that gives only the surface" {
+  assessment = screen_at(
+    "07:00",
+    each(
+      shortened_to(540),
+      with_report(shortened_to(540), "05:00", "18:00", "dry", 550),
+      with_report(shortened_to(550), "05:00", "18:00", "dry", 540),
+      with_report(shortened_to(540), "05:30", "06:30", "dry", 560),
+    ),
+  )
+  expect assessment.verdict == :outside_limits and limit_of(assessment).payload_kg == 507
+  expect assessment.runs.map(run => run.required_m) == [555, 527]
+  expect assessment.runs.map(run => run.available_m) == [540, 540]
+  expect assessment.runs.map(run => run.payload_limit_kg) == [507, 635]
+}
+
+test "an older report's length can leave no payload that passes" {
+  assessment = screen_at("07:00", shortened_to(400))
+  expect assessment.verdict == :outside_limits and limit_of(assessment).payload_kg is none
+  expect assessment.runs.map(run => run.payload_limit_kg) == [none, 219]
+}
+
+test "a shortening ends when it expires, or when a newer report gives a length" {
+  lifted = each(with_usable_length(shortened_to(540), 560), shortened_to(540, "08:30"))
+  expect screen_at("07:00", lifted) == screen(example(), morning())
+}
+
+test "a shortening that expires on the ground holds for just the landing" {
+  assessment = screen_at("07:00", shortened_to(540, "09:15"))
+  expect limit_of(assessment).payload_kg == 507
+  expect assessment.runs.map(run => run.available_m) == [540, 560]
+  expect assessment.runs.map(run => run.payload_limit_kg) == [507, 688]
 }
