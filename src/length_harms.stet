@@ -4,6 +4,7 @@ import ./figures
 import ./harms { offered_leg_passes, offers_on }
 import ./interpolation { Ratio }
 import ./plan { Phase, Plan, Terms }
+import ./report_harms { still_holds }
 import ./rules { Attempt }
 import ./screening { screen }
 import ./strip { Direction, Report }
@@ -39,8 +40,8 @@ spec fn BestCase.fits(self, terms: Terms, length_m: Int) -> Bool {
     <= length_m * 100_000_000
 }
 
-// If even the best case, with the operator's margin, is longer than the strip or than what its
-// newest report leaves usable, that load isn't offered.
+// If even the best case, with the operator's margin, is longer than the strip, or than what's left
+// usable by its newest report or by any that still holds, that load isn't offered.
 pub proof fn never_on_a_strip_too_short(
   plan: Plan,
   now: Moment,
@@ -58,6 +59,12 @@ pub proof fn never_on_a_strip_too_short(
   claim if screen(plan, now) returns assessment and offers_on(assessment, phase, payload_kg) {
     best.fits(terms, plan.strip.length_m)
       and (if newest.usable_length_m is some(usable) { best.fits(terms, usable) })
+      and every report in plan.strip.reports {
+        if report.usable_length_m is some(usable)
+            and still_holds(report, plan.strip.reports, now, terms.leg.at) {
+          best.fits(terms, usable)
+        }
+      }
   }
 
   offered_leg_passes(plan, now, phase, payload_kg)

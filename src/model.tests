@@ -113,7 +113,15 @@ fn checks(plan: Plan, now: Moment, side: Side, is_uphill: Bool, payload: Int) ->
   margin = Exact { top: surface.units * margins.distance_factor.units, bottom: 10_000 }
   needed = base.times(slope).times(wind).times(margin)
   all.push(needed.top <= needed.bottom * strip.length_m)
-  if latest.usable_length_m is some(usable) { all.push(needed.top <= needed.bottom * usable) }
+  measured = strip.reports.filter(it => {
+    it.usable_length_m is not none and now < it.expires_at and leg.at < it.expires_at
+  })
+
+  for it in measured {
+    if measured.any(other => other.observed_at > it.observed_at) { continue }
+    all.push(it.usable_length_m.map(usable => needed.top <= needed.bottom * usable))
+  }
+
   all
 }
 
@@ -373,6 +381,27 @@ test "screening agrees with the model around a landing, which never changes the 
 
   plan.flight.landed = true
   expect screen(plan, now).runs.filter(run => run.phase == :departure) == departure
+  expect_agreement(plan, now)
+}
+
+// There are few times and lengths, so that reports often tie with each other, a leg or the check.
+data ReportChoice { observed: u8, lasts: u8, surface: u8, usable: u8? }
+type ReportChoices = List<ReportChoice> where it.size <= 5
+
+fn report_from(choice: ReportChoice, latest: Moment) -> Report {
+  observed_at = latest - 15m * (choice.observed % 6)
+  Report {
+    observed_at,
+    expires_at: max(observed_at + 15m, local("10:15") - 15m * (choice.lasts % 10)),
+    surface: [Surface.wet, :dry, :wet, :dry, :soft, :closed][choice.surface % 6],
+    usable_length_m: choice.usable.map(n => 530 + 10 * Int(n % 4)),
+  }
+}
+
+test "screening agrees with the model on reports that overlap" (choices: ReportChoices) {
+  var plan = example()
+  now = local("08:15")
+  plan.strip.reports += choices.map(choice => report_from(choice, now))
   expect_agreement(plan, now)
 }
 

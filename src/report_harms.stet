@@ -35,3 +35,32 @@ pub proof fn never_ignores_the_latest_length(plan: Plan, now: Moment, newest: Re
     }
   }
 }
+
+// It was made by `time` and hasn't expired, and no newer report that hasn't expired gives a length.
+pub spec fn still_holds(report: Report, reports: [Report], now: Moment, time: Moment) -> Bool {
+  report.observed_at <= time < report.expires_at
+    and now < report.expires_at
+    and every newer in reports {
+      if newer.observed_at > report.observed_at and newer.usable_length_m is not none {
+        newer.expires_at <= now or newer.expires_at <= time
+      }
+    }
+}
+
+// No leg is shown more strip, or passes on more, than a report that still holds allows.
+pub proof fn never_lifts_a_shortened_length(plan: Plan, now: Moment, report: Report) {
+  require plan.strip.reports.has(report)
+
+  claim if screen(plan, now) returns assessment and report.usable_length_m is some(usable) {
+    every run in assessment.runs {
+      if still_holds(report, plan.strip.reports, now, plan.terms(run.phase).leg.at) {
+        keeps_within(run, usable)
+      }
+    }
+  }
+}
+
+spec fn keeps_within(run: RunAssessment, length_m: Int) -> Bool {
+  (if run.available_m is some(meters) { meters <= length_m })
+    and (if run.verdict == :within_limits { run.required_m is some(meters) and meters <= length_m })
+}
