@@ -9,7 +9,8 @@
 1. A flight is within limits only if both its landing and its departure pass, each in a direction
    that the strip permits for it, and each with its own margins.
 2. No figure is ever taken from beyond the edge of a table.
-3. An expired strip report never supports a pass, and nor does one that a newer report replaced.
+3. An expired strip report never supports a pass, and nor does a surface that a newer report
+   replaced.
 4. The payload limit is the greatest whole number of kilograms that passes. One more doesn't pass,
    and the answer says why.
 5. A flight never passes on missing information, or with a pilot who isn't approved for it.
@@ -34,6 +35,8 @@
     landing.
 19. No plan gets an answer if a report expires more than 14 days after it was observed, or gives a
     usable length that's greater than the strip's.
+20. No leg passes on more strip than an unexpired report made by that leg's time allows, unless a
+    newer unexpired report gives a length.
 
 ## Other rules that a user would notice
 - A `payload_kg` serves both legs, and has to pass both. Each leg's own limit is reported too. The

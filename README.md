@@ -56,7 +56,7 @@ correction's `at` may have one decimal place, and factors two. Times need an off
 |-|-|
 | `aircraft` | Its weights, and tables for `landing` and `departure`. `distances_m` goes by weight, then pressure altitude, then temperature, with `null` for a cell that the manual leaves blank. `slope_factors` are at a slope in percent, negative downhill. `wind_factors` are at a headwind in knots, negative for a tailwind. |
 | `operator` | Margins for `landing` and for `departure`: a distance factor, a factor for each surface, and weather limits. |
-| `strip` | Its length, elevation, slope and uphill heading. `landing_direction` and `departure_direction` are `uphill`, `downhill` or `either`. Each of the `reports` says `dry`, `wet`, `soft` or `closed`, and may give a shorter `usable_length_m`. |
+| `strip` | Its length, elevation, slope and uphill heading. `landing_direction` and `departure_direction` are `uphill`, `downhill` or `either`. Each of the [`reports`](#strip-reports) says `dry`, `wet`, `soft` or `closed`, and may give a shorter `usable_length_m`. |
 | `pilot_approvals` | The strips and aircraft that the pilot is approved for, and when. |
 | `flight` | The crew's weight, either one `payload_kg` for both legs or a [`manifest`](#a-manifest), and each leg's time, fuel on board and weather. It's one visit, so a departure before the landing is refused, though both may be at the same moment. `landed` is optional, and is for [checking again from the ground](#checking-again-from-the-ground). The wind and the strip's heading have to use the same north. |
 
@@ -82,12 +82,21 @@ and wet and soft aren't compared with each other.
 
 ## Strip reports
 
+The newest report gives the surface, and has to be good both at the time of the check and at the
+leg's time. An older one never stands in for it.
+
+A leg's length comes from the newest report that gives a `usable_length_m` and hasn't expired at
+either of those times. If several tie, it's the shortest, and if there's none, it's the strip's
+`length_m`. So a newer report that says just `wet` doesn't lift a shortening. To lift one early,
+give the full length in a newer report.
+
 A plan is refused if any report, even one that has expired,
 - expires more than 14 days (336 hours) after it was observed, as when a year is mistyped, or
 - gives a `usable_length_m` that's greater than the strip's `length_m`, as when it's in feet. It may
   be equal.
 
-A smaller slip in a date or a length can't be noticed.
+A smaller slip in a date or a length can't be noticed. A shortening that lasts over 14 days has to
+be reported again, or go in the strip's own `length_m`.
 
 ## A manifest
 

@@ -58,9 +58,33 @@ pub proof fn never_lifts_a_shortened_length(plan: Plan, now: Moment, report: Rep
       }
     }
   }
+
+  prove every run: RunAssessment, attempt: Attempt {
+    if attempt.plan == plan
+        and run.describes(attempt)
+        and report.usable_length_m is some(usable)
+        and still_holds(report, plan.strip.reports, attempt.now, attempt.terms().leg.at) {
+      keeps_within(run, usable)
+    }
+  } by {
+    run_keeps_within(run, attempt, report)
+  }
 }
 
 spec fn keeps_within(run: RunAssessment, length_m: Int) -> Bool {
   (if run.available_m is some(meters) { meters <= length_m })
     and (if run.verdict == :within_limits { run.required_m is some(meters) and meters <= length_m })
+}
+
+// The rest are lemmas.
+
+proof fn run_keeps_within(run: RunAssessment, attempt: Attempt, report: Report) {
+  spec reports = attempt.plan.strip.reports
+
+  claim if run.describes(attempt)
+      and reports.has(report)
+      and report.usable_length_m is some(usable)
+      and still_holds(report, reports, attempt.now, attempt.terms().leg.at) {
+    keeps_within(run, usable)
+  }
 }

@@ -1,5 +1,5 @@
 // What it takes for a flight to get each verdict, stated for the proofs. None of this is run, and
-// it takes no figure from the code that it judges.
+// the only figure that it takes from the code that it judges is `current_length`.
 import ./figures
 import ./interpolation { Ratio }
 import ./loads
@@ -68,6 +68,13 @@ pub spec fn current_report(strip: Strip, now: Moment, time: Moment) -> Report? {
   strip.reports.first_where(report => is_in_force(report, strip.reports, now, time))
 }
 
+// The claim on `available_length` says just what this is. Most proofs needn't look inside it.
+pub spec fn current_length(strip: Strip, now: Moment, time: Moment) -> Int {
+  opaque
+
+  strip.available_length(now, time)
+}
+
 pub spec fn valid_weather(leg: Leg) -> Weather? {
   weather = try leg.weather
   if weather.valid_from <= leg.at < weather.expires_at { weather } else { none }
@@ -87,8 +94,8 @@ pub spec fn Attempt.weight_kg(self, payload_kg: Int) -> Int {
 }
 
 pub spec fn Attempt.available_m(self) -> Int? {
-  report = try @report()
-  report.usable_length_m else @plan.strip.length_m
+  if @report() is none { return none }
+  current_length(@plan.strip, @now, @terms().leg.at)
 }
 
 // This leg's own corrections and margins, multiplied together.

@@ -157,7 +157,7 @@ fn find_basis(plan: Plan, now: Moment, phase: Phase, direction: Direction) -> Ba
     altitude_ft: weather.pressure_altitude(strip.elevation_ft),
     celsius: weather.temperature_c,
     factor: combined_factor(slope, wind, surface, margin),
-    available_m: strip.available_length(report),
+    available_m: strip.available_length(now, terms.leg.at),
   }
 }
 

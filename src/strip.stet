@@ -53,10 +53,6 @@ internal fn Strip.slope(self, direction: Direction) -> Tenths {
   }
 }
 
-internal fn Strip.available_length(self, report: Report) -> Meters {
-  report.usable_length_m else @length_m
-}
-
 pub type Surface = dry | wet | soft | closed
 
 pub data Report {
@@ -102,4 +98,37 @@ internal fn Strip.report_in_force(self, now: Moment, time: Moment) -> Report {
   if newest.observed_at > now { fail ReportProblem.dated_in_future }
   if newest.expires_at <= max(now, time) { fail ReportProblem.expired }
   newest
+}
+
+// Whether a report gives a length, and is good both `now` and at `time`.
+spec fn gives_a_length(report: Report, now: Moment, time: Moment) -> Bool {
+  report.usable_length_m is not none and now < report.expires_at and time < report.expires_at
+}
+
+// The length for a leg at `time`. A shortening outlasts newer reports that give only the surface.
+internal fn Strip.available_length(self, now: Moment, time: Moment) -> Meters {
+  // It's from the newest report that gives one, and is the shortest if several tie.
+  claim if any report in @reports { gives_a_length(report, now, time) } {
+    any source in @reports {
+      gives_a_length(source, now, time)
+        and source.usable_length_m == result
+        and every other in @reports {
+          if gives_a_length(other, now, time) and other.usable_length_m is some(meters) {
+            other.observed_at < source.observed_at
+              or (other.observed_at == source.observed_at and result <= meters)
+          }
+        }
+    }
+  } else {
+    result == @length_m
+  }
+
+  lengths = @reports.filter_map(report => {
+    if report.expires_at <= max(now, time) { return none }
+    some((report.observed_at, try report.usable_length_m))
+  })
+
+  (_, usable_m) =
+    lengths.max_by(((observed_at, meters)) => (observed_at, -meters)) else return @length_m
+  usable_m
 }

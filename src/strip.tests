@@ -24,12 +24,21 @@ test "going downhill reverses the heading and the slope" {
 }
 
 test "a report can shorten the strip, but can't lengthen it" {
-  strip = strip_with([])
-  expect strip.available_length(report(0, 1)) == 500
-  expect strip.available_length(Report { ..report(0, 1), usable_length_m: 420 }) == 420
+  expect strip_with([report(0, 9)]).available_length(hour(1), hour(2)) == 500
 
-  shortened = json.encode(strip_with([Report { ..report(0, 1), usable_length_m: 420 }]))
-  expect json.decode<Strip>(shortened.replace("420", "600")) fails json.Error { .. }
+  shortened = strip_with([Report { ..report(0, 9), usable_length_m: 420 }])
+  expect shortened.available_length(hour(1), hour(2)) == 420
+  expect json.decode<Strip>(json.encode(shortened).replace("420", "600")) fails json.Error { .. }
+}
+
+test "an older length holds again once a newer one has expired, at the check or at the leg" {
+  strip = strip_with([
+    Report { ..report(0, 9), usable_length_m: 420 },
+    Report { ..report(1, 3), usable_length_m: 480 },
+  ])
+  expect strip.available_length(hour(2), hour(3) - 1us) == 480
+  expect strip.available_length(hour(2), hour(3)) == 420
+  expect strip.available_length(hour(3), hour(2)) == 420
 }
 
 test "a report is good up to, but not at, its expiry" {
