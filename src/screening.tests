@@ -5,7 +5,7 @@ import ./samples {
   change_weather, example, example_json, example_json_with, limit_of, local, manifest_of, morning,
   with_landed, with_report, with_usable_length,
 }
-import ./strip { Report }
+import ./strip { Report, Surface }
 import ./weather { Degrees, Knots, Weather }
 
 fn screen_after(change: fn(edit Plan)) -> Assessment {
@@ -432,13 +432,14 @@ test "a hotter day lowers the limit of a flight that has landed" {
   expect assessment.runs[1].required_m == 689
 }
 
-test "a report that's made after the landing counts for both legs" {
+test "a closure that's reported after the landing stops just the departure" {
   var plan = landed_example()
   closure = Report { observed_at: local("08:40"), expires_at: local("12:00"), surface: :closed }
   plan.strip.reports.push(closure)
   assessment = screen(plan, local("08:50"))
-  expect assessment.verdict == :outside_limits
-  expect assessment.runs.map(run => run.findings) == [[:strip_closed], [:strip_closed]]
+  expect assessment.verdict == :outside_limits and limit_of(assessment).payload_kg is none
+  expect assessment.runs.map(run => run.findings) == [[], [:strip_closed]]
+  expect assessment.runs[0].verdict == :within_limits and assessment.runs[0].payload_limit_kg == 631
 }
 
 fn suggestion_of(assessment: Assessment) -> Suggestion {
@@ -506,4 +507,54 @@ test "a shortening that expires on the ground holds for just the landing" {
   expect limit_of(assessment).payload_kg == 507
   expect assessment.runs.map(run => run.available_m) == [540, 560]
   expect assessment.runs.map(run => run.payload_limit_kg) == [507, 688]
+}
+
+test "a shortening that's reported after the landing holds for just the departure" {
+  assessment =
+    screen_at("08:50", with_report(with_landed(example_json()), "08:40", "12:00", "wet", 540))
+  expect assessment.verdict == :within_limits and limit_of(assessment).payload_kg == 631
+  expect assessment.runs.map(run => run.available_m) == [560, 540]
+  expect assessment.runs.map(run => run.payload_limit_kg) == [631, 635]
+}
+
+fn reported(surface: Surface, observed: Str, expires: Str = "12:00") -> Report {
+  Report { observed_at: local(observed), expires_at: local(expires), surface }
+}
+
+// At 08:50, after landing with a load that needs a dry strip.
+fn screen_heavy_landing(take reports: List<Report>) -> Assessment {
+  var plan = Plan.from_json(with_landed(example_json_with([
+    `{"name": "Rice", "kg": 800, "travels": "in"}`,
+    `{"name": "Coffee", "kg": 600, "travels": "out"}`,
+    `{"name": "Peanuts", "kg": 150, "travels": "out"}`,
+  ])))
+  plan.strip.reports = reports
+  screen(plan, local("08:50"))
+}
+
+test "rain after the landing doesn't take away the suggested load" {
+  assessment = screen_heavy_landing([reported(:dry, "06:00"), reported(:wet, "08:40")])
+  expect assessment.verdict == :outside_limits
+  expect assessment.runs.map(run => run.verdict) == [:within_limits, :outside_limits]
+  expect assessment.runs.map(run => run.required_m) == [452, 583]
+
+  ManifestAssessment { landing, departure, .. } = manifest_of(assessment)
+  expect landing.limit.payload_kg == 950 and departure.limit.payload_kg == 688
+  expect briefing(assessment)
+    .contains("800 kg in and 600 kg out. Leave behind:\n  - Peanuts: departure 62 kg over\n\n")
+}
+
+test "a finished landing is judged wet if its own report says so, or if it has no good one" {
+  assessment = screen_heavy_landing(
+    each(
+      [reported(:dry, "06:00"), reported(:wet, "08:30")],
+      [reported(:wet, "06:00"), reported(:dry, "08:40")],
+      [reported(:dry, "06:00", "08:50"), reported(:wet, "08:40")],
+      [reported(:wet, "08:40")],
+      [reported(:dry, "05:00"), reported(:dry, "06:00", "08:50"), reported(:wet, "08:40")],
+      [reported(:dry, "06:00"), reported(:soft, "06:00"), reported(:wet, "08:40")],
+    )
+  )
+  expect assessment.runs[0].verdict == :outside_limits and assessment.runs[0].required_m == 588
+  expect manifest_of(assessment).advice == :no_suggestion(:must_fly)
 }
