@@ -4,7 +4,7 @@ import ./loads { planned_kg, seats_taken }
 import ./plan { Leg, Performance, Phase, Plan }
 import ./rules { Attempt }
 import ./screening { Assessment, RunAssessment, screen }
-import ./strip { Direction }
+import ./strip { Direction, Report }
 import ./weather { Weather, cosines }
 
 // The payload that the answer shows for a leg, and the limit that it gives for it.
@@ -206,6 +206,16 @@ pub proof fn never_short_of_seats(plan: Plan, now: Moment, phase: Phase) {
       seats_taken(items, phase) <= (plan.aircraft.seats else 0)
     }
   }
+}
+
+// The landing is over, this was the one newest report at its time, and it hasn't expired.
+pub spec fn is_good_for_the_landing(report: Report, plan: Plan, now: Moment) -> Bool {
+  landed_at = plan.flight.landing.at
+  plan.flight.landed
+    and report.observed_at <= landed_at <= now < report.expires_at
+    and every other in plan.strip.reports {
+      other == report or other.observed_at < report.observed_at or other.observed_at > landed_at
+    }
 }
 
 // What one leg could carry is never overweight or uncharted either, and never rests on a report

@@ -64,15 +64,24 @@ data Side {
   has_happened: Bool,
 }
 
+fn reports_for(side: Side, all: [Report], now: Moment) -> List<Report> {
+  if not (side.has_happened and side.leg.at <= now) { return all }
+  own = all.filter(it => it.observed_at <= side.leg.at).max_by(it => it.observed_at) else return all
+  is_disputed = all.any(it => it.observed_at == own.observed_at and it != own)
+  if own.expires_at <= now or is_disputed { return all }
+  all.filter(it => it.observed_at <= own.observed_at)
+}
+
 // Each check is true if it passes, false if a limit is broken, and none if that isn't known.
 fn checks(plan: Plan, now: Moment, side: Side, is_uphill: Bool, payload: Int) -> List<Bool?> {
   Side { leg, margins, .. } = side
   strip = plan.strip
   weight = plan.aircraft.empty_weight_kg + plan.flight.crew_kg + leg.fuel_kg + payload
-  report = strip.reports.first_where(it => {
+  reports = reports_for(side, strip.reports, now)
+  report = reports.first_where(it => {
     it.observed_at <= now < it.expires_at
       and leg.at < it.expires_at
-      and strip.reports.all(other => other == it or other.observed_at < it.observed_at)
+      and reports.all(other => other == it or other.observed_at < it.observed_at)
   })
 
   var all: List<Bool?> = [
@@ -113,7 +122,7 @@ fn checks(plan: Plan, now: Moment, side: Side, is_uphill: Bool, payload: Int) ->
   margin = Exact { top: surface.units * margins.distance_factor.units, bottom: 10_000 }
   needed = base.times(slope).times(wind).times(margin)
   all.push(needed.top <= needed.bottom * strip.length_m)
-  measured = strip.reports.filter(it => {
+  measured = reports.filter(it => {
     it.usable_length_m is not none and now < it.expires_at and leg.at < it.expires_at
   })
 
@@ -403,6 +412,16 @@ test "screening agrees with the model on reports that overlap" (choices: ReportC
   now = local("08:15")
   plan.strip.reports += choices.map(choice => report_from(choice, now))
   expect_agreement(plan, now)
+}
+
+test "screening agrees with the model on reports from either side of a landing" (
+  choices: ReportChoices,
+  quarters: u8,
+) {
+  var plan = example()
+  plan.strip.reports += choices.map(choice => report_from(choice, local("09:00")))
+  plan.flight.landed = each(true, false)
+  expect_agreement(plan, local("09:15") - 15m * (quarters % 5))
 }
 
 fn total(items: [Item], phase: Phase, unit: Unit) -> Int {
