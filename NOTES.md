@@ -10,7 +10,8 @@
    that the strip permits for it, and each with its own margins.
 2. No figure is ever taken from beyond the edge of a table.
 3. An expired strip report never supports a pass, and nor does a surface that a newer report
-   replaced.
+   replaced, except for a finished landing under rule 21. No flight passes while the newest report
+   says closed.
 4. The payload limit is the greatest whole number of kilograms that passes. One more doesn't pass,
    and the answer says why.
 5. A flight never passes on missing information, or with a pilot who isn't approved for it.
@@ -37,6 +38,8 @@
     usable length that's greater than the strip's.
 20. No leg passes on more strip than an unexpired report made by that leg's time allows, unless a
     newer unexpired report gives a length.
+21. While a finished landing's own report is good, nothing reported later changes that landing's
+    verdict, conditions or "could carry" figure.
 
 ## Other rules that a user would notice
 - A `payload_kg` serves both legs, and has to pass both. Each leg's own limit is reported too. The
@@ -57,10 +60,10 @@
 - Times are compared to the microsecond, and any finer digits are ignored.
 - If the newest report is dated in the future, or two newest reports disagree, the information is
   insufficient. An expired report that says closed also gives insufficient information.
+- Two reports of the same moment disagree if they differ at all, even just in `expires_at`.
 - A leg whose time has already passed can't pass, unless it's the landing of a flight that's marked
   as landed. Either way, its weather and the pilot's approval are still judged at the leg's time,
   but a report has to be good at the time of the check too.
-- A landing that has happened is judged by the newest report, even one that was made after it.
 - `landed_in_future` is named first in a direction, as `time_has_passed` is.
 - Beyond a table is insufficient information even on the helpful side, as with a stronger headwind
   or a lighter load. So a payload under the limit can fail to pass, by being too light for a table.

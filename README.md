@@ -88,7 +88,8 @@ leg's time. An older one never stands in for it.
 A leg's length comes from the newest report that gives a `usable_length_m` and hasn't expired at
 either of those times. If several tie, it's the shortest, and if there's none, it's the strip's
 `length_m`. So a newer report that says just `wet` doesn't lift a shortening. To lift one early,
-give the full length in a newer report.
+give the full length in a newer report. A [landing that's over](#checking-again-from-the-ground)
+can leave out the reports made since.
 
 A plan is refused if any report, even one that has expired,
 - expires more than 14 days (336 hours) after it was observed, as when a year is mistyped, or
@@ -185,8 +186,13 @@ the aircraft is down,
 
 With just `"landed": true` added, examples/plan.json gets the same answer from 08:30 to 09:15 as it
 did at 07:00. After that, the departure's own time has passed. Before it, the landing names
-`landed_in_future`, which counts as missing information. Both legs are otherwise judged as usual,
-with the newest report at the time of the check, even if that was made after the landing.
+`landed_in_future`, which counts as missing information.
+
+Once the landing's time has come, its own report is the newest one observed at or before that time.
+If there is one, it hasn't expired at the time of the check, and no report of the same moment
+disagrees, the landing is judged as if no later report had been made. That goes for its length too,
+and whether the strip has since got worse or better. Otherwise the landing is judged with all the
+reports, as the departure always is.
 
 Only `out` items can now be left behind. The suggested load starts with every `in` and `through`
 item and all that must fly, each with its whole party, and then takes the rest in the usual order.

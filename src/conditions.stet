@@ -23,7 +23,7 @@ pub fn standing_findings(
   terms = plan.terms(phase)
   time_findings(terms, now)
     + pilot_findings(plan, terms.leg.at)
-    + report_findings(plan.strip, terms, now)
+    + report_findings(plan.strip_for(terms, now), terms, now)
     + weather_findings(plan.strip, terms, direction)
     + table_findings(plan.strip, terms, direction)
 }

@@ -4,7 +4,7 @@ import ./loads { planned_kg, seats_taken }
 import ./plan { Leg, Performance, Phase, Plan }
 import ./rules { Attempt }
 import ./screening { Assessment, RunAssessment, screen }
-import ./strip { Direction, Report }
+import ./strip { Direction, Report, is_in_force }
 import ./weather { Weather, cosines }
 
 // The payload that the answer shows for a leg, and the limit that it gives for it.
@@ -218,6 +218,35 @@ pub spec fn is_good_for_the_landing(report: Report, plan: Plan, now: Moment) -> 
     }
 }
 
+// This is the newest report, unless the leg is a finished landing with a good one of its own.
+pub spec fn is_last_word(report: Report, plan: Plan, now: Moment, phase: Phase) -> Bool {
+  reports = plan.strip.reports
+  if phase == :landing and any own in reports { is_good_for_the_landing(own, plan, now) } {
+    return is_good_for_the_landing(report, plan, now)
+  }
+
+  every other in reports { other.observed_at <= report.observed_at }
+}
+
+pub proof fn last_word_is_used(plan: Plan, now: Moment, phase: Phase) {
+  spec terms = plan.terms(phase)
+  spec known = rules.known_strip(plan, terms, now)
+
+  claim if rules.current_report(known, now, terms.leg.at) is some(used) {
+    plan.strip.reports.has(used) and every report in plan.strip.reports {
+      if is_last_word(report, plan, now, phase) { report == used }
+    }
+  }
+
+  earlier = plan.strip.reports.filter(report => report.observed_at <= terms.leg.at)
+  if terms.is_flown and terms.leg.at <= now {
+    prove every report in plan.strip.reports {
+      is_good_for_the_landing(report, plan, now)
+        == (earlier.has(report) and is_in_force(report, earlier, now, terms.leg.at))
+    }
+  }
+}
+
 // What one leg could carry is never overweight or uncharted either, and never rests on a report
 // that's stale or says closed.
 pub proof fn never_a_bad_load_for_one_leg(plan: Plan, now: Moment, phase: Phase, payload_kg: Int) {
@@ -228,7 +257,7 @@ pub proof fn never_a_bad_load_for_one_leg(plan: Plan, now: Moment, phase: Phase,
       and is_charted(plan, terms.leg, terms.performance, payload_kg)
       and plan.strip.reports.size > 0
       and every report in plan.strip.reports {
-        if every other in plan.strip.reports { other.observed_at <= report.observed_at } {
+        if is_last_word(report, plan, now, phase) {
           report.surface != :closed and now < report.expires_at and terms.leg.at < report.expires_at
         }
       }
@@ -237,6 +266,7 @@ pub proof fn never_a_bad_load_for_one_leg(plan: Plan, now: Moment, phase: Phase,
   // A leg that's offered passes, and one that passes is charted.
   offered_leg_passes(plan, now, phase, payload_kg)
   passing_leg_is_charted(plan, now, phase, payload_kg)
+  last_word_is_used(plan, now, phase)
 }
 
 // No pilot flies a leg without an approval for this strip and this aircraft at that time.

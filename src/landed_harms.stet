@@ -36,7 +36,7 @@ pub proof fn never_changes_the_departure(plan: Plan, now: Moment) {
       fare_alike(before, after)
     }
   } by {
-    departure_is_shown_alike(before, after, Attempt {
+    run_is_shown_alike(before, after, as_landed(plan), Attempt {
       plan,
       now,
       phase: :departure,
@@ -92,26 +92,69 @@ pub proof fn never_rejudges_a_finished_landing(plan: Plan, other: Plan, now: Mom
       }
     }
   }
+
+  prove every before: RunAssessment, after: RunAssessment {
+    attempt = Attempt { plan, now, phase: :landing, direction: before.direction }
+    if before.describes(attempt) and after.describes(Attempt { ..attempt, plan: other }) {
+      fare_alike(before, after)
+    }
+  } by {
+    later_reports_are_left_out(plan, other, now, own)
+    run_is_shown_alike(before, after, other, Attempt {
+      plan,
+      now,
+      phase: :landing,
+      direction: before.direction,
+    })
+  }
 }
 
 // The rest are lemmas.
 
-proof fn departure_is_shown_alike(before: RunAssessment, after: RunAssessment, attempt: Attempt) {
-  spec again = Attempt { ..attempt, plan: as_landed(attempt.plan) }
+proof fn later_reports_are_left_out(plan: Plan, other: Plan, now: Moment, own: Report) {
+  spec terms = plan.terms(:landing)
 
-  require attempt.phase == :departure
+  require agree_up_to_the_landing(plan, other)
+  require plan.strip.reports.has(own), is_good_for_the_landing(own, plan, now)
+
+  claim rules.known_strip(other, terms, now) == rules.known_strip(plan, terms, now)
+}
+
+// The two plans differ only in their reports or in `landed`, and not in a way that this leg sees.
+spec fn looks_the_same(attempt: Attempt, other: Plan) -> Bool {
+  plan = attempt.plan
+  again = Attempt { ..attempt, plan: other }
+  other == Plan {
+    ..plan,
+    strip: other.strip,
+    flight: Flight { ..plan.flight, landed: other.flight.landed },
+  }
+    and Strip { ..other.strip, reports: [] } == Strip { ..plan.strip, reports: [] }
+    and again.terms() == attempt.terms()
+    and again.strip() == attempt.strip()
+}
+
+proof fn run_is_shown_alike(
+  before: RunAssessment,
+  after: RunAssessment,
+  other: Plan,
+  attempt: Attempt,
+) {
+  spec again = Attempt { ..attempt, plan: other }
+
+  require looks_the_same(attempt, other)
 
   claim if before.describes(attempt) and after.describes(again) { fare_alike(before, after) }
 
-  departure_fares_alike(attempt, attempt.planned_kg())
-  departure_fares_alike(attempt, before.payload_limit_kg else 0)
-  departure_fares_alike(attempt, after.payload_limit_kg else 0)
+  run_fares_alike(attempt, other, attempt.planned_kg())
+  run_fares_alike(attempt, other, before.payload_limit_kg else 0)
+  run_fares_alike(attempt, other, after.payload_limit_kg else 0)
 }
 
-proof fn departure_fares_alike(attempt: Attempt, payload_kg: Int) {
-  spec again = Attempt { ..attempt, plan: as_landed(attempt.plan) }
+proof fn run_fares_alike(attempt: Attempt, other: Plan, payload_kg: Int) {
+  spec again = Attempt { ..attempt, plan: other }
 
-  require attempt.phase == :departure
+  require looks_the_same(attempt, other)
 
   claim again.passes(payload_kg) == attempt.passes(payload_kg)
   claim again.breaks_a_limit(payload_kg) == attempt.breaks_a_limit(payload_kg)

@@ -1,10 +1,10 @@
 // No aircraft is sent to a strip that's too short for it. This is said of the manual's own figures,
 // without any interpolation.
 import ./figures
-import ./harms { offered_leg_passes, offers_on }
+import ./harms { is_last_word, last_word_is_used, offered_leg_passes, offers_on }
 import ./interpolation { Ratio }
 import ./plan { Phase, Plan, Terms }
-import ./report_harms { still_holds }
+import ./report_harms { available_length_keeps_within, still_holds }
 import ./rules { Attempt }
 import ./screening { screen }
 import ./strip { Direction, Report }
@@ -41,7 +41,7 @@ spec fn BestCase.fits(self, terms: Terms, length_m: Int) -> Bool {
 }
 
 // If even the best case, with the operator's margin, is longer than the strip, or than what's left
-// usable by its newest report or by any that still holds, that load isn't offered.
+// usable by the leg's newest report or by any that still holds, that load isn't offered.
 pub proof fn never_on_a_strip_too_short(
   plan: Plan,
   now: Moment,
@@ -52,8 +52,7 @@ pub proof fn never_on_a_strip_too_short(
 ) {
   spec terms = plan.terms(phase)
 
-  require plan.strip.reports.has(newest)
-  require every other in plan.strip.reports { other.observed_at <= newest.observed_at }
+  require plan.strip.reports.has(newest), is_last_word(newest, plan, now, phase)
   require best.is_for(plan, terms, newest, payload_kg)
 
   claim if screen(plan, now) returns assessment and offers_on(assessment, phase, payload_kg) {
@@ -68,6 +67,8 @@ pub proof fn never_on_a_strip_too_short(
   }
 
   offered_leg_passes(plan, now, phase, payload_kg)
+  last_word_is_used(plan, now, phase)
+  available_length_keeps_within(Attempt { plan, now, phase, direction: :uphill })
   passing_run_fits(Attempt { plan, now, phase, direction: :uphill }, payload_kg, newest, best)
   passing_run_fits(Attempt { plan, now, phase, direction: :downhill }, payload_kg, newest, best)
 }

@@ -25,7 +25,7 @@ pub spec fn holds_at_any_load(finding: Finding, attempt: Attempt) -> Bool {
   (finding == :time_has_passed and not terms.is_flown and terms.leg.at < now)
     or (finding == :landed_in_future and terms.is_flown and now < terms.leg.at)
     or holds_of_pilot(finding, plan, terms.leg.at)
-    or holds_of_reports(finding, plan.strip, terms, now)
+    or holds_of_reports(finding, attempt.strip(), terms, now)
     or holds_of_weather(finding, plan.strip, terms, direction)
     or holds_of_corrections(finding, plan.strip, terms, direction)
 }

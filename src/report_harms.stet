@@ -87,4 +87,18 @@ proof fn run_keeps_within(run: RunAssessment, attempt: Attempt, report: Report) 
       and still_holds(report, reports, attempt.now, attempt.terms().leg.at) {
     keeps_within(run, usable)
   }
+
+  available_length_keeps_within(attempt)
+}
+
+pub proof fn available_length_keeps_within(attempt: Attempt) {
+  spec reports = attempt.plan.strip.reports
+
+  claim every report in reports {
+    if attempt.available_m() is some(available)
+        and report.usable_length_m is some(usable)
+        and still_holds(report, reports, attempt.now, attempt.terms().leg.at) {
+      available <= usable
+    }
+  }
 }

@@ -1,5 +1,5 @@
 // What it takes for a flight to get each verdict, stated for the proofs. None of this is run, and
-// the only figure that it takes from the code that it judges is `current_length`.
+// only `known_strip` and `current_length` take a figure from the code that it judges.
 import ./figures
 import ./interpolation { Ratio }
 import ./loads
@@ -14,6 +14,13 @@ pub spec fn is_approved(plan: Plan, time: Moment) -> Bool {
       and approval.aircraft == plan.aircraft.model
       and approval.valid_from <= time < approval.expires_at
   }
+}
+
+// The claim on `strip_for` says just which reports this has. Most proofs needn't look inside it.
+pub spec fn known_strip(plan: Plan, terms: Terms, now: Moment) -> Strip {
+  opaque
+
+  plan.strip_for(terms, now)
 }
 
 pub spec fn has_usable_report(strip: Strip, terms: Terms, now: Moment) -> Bool {
@@ -51,7 +58,7 @@ pub spec fn is_in_corrections(strip: Strip, terms: Terms, direction: Direction) 
 pub spec fn conditions_allow(plan: Plan, now: Moment, terms: Terms, direction: Direction) -> Bool {
   (if terms.is_flown { terms.leg.at <= now } else { now <= terms.leg.at })
     and is_approved(plan, terms.leg.at)
-    and has_usable_report(plan.strip, terms, now)
+    and has_usable_report(known_strip(plan, terms, now), terms, now)
     and has_flyable_weather(plan.strip, terms, direction)
     and is_in_corrections(plan.strip, terms, direction)
 }
@@ -85,7 +92,9 @@ pub spec data Attempt { plan: Plan, now: Moment, phase: Phase, direction: Direct
 
 pub spec fn Attempt.terms(self) -> Terms { @plan.terms(@phase) }
 
-pub spec fn Attempt.report(self) -> Report? { current_report(@plan.strip, @now, @terms().leg.at) }
+pub spec fn Attempt.strip(self) -> Strip { known_strip(@plan, @terms(), @now) }
+
+pub spec fn Attempt.report(self) -> Report? { current_report(@strip(), @now, @terms().leg.at) }
 
 pub spec fn Attempt.planned_kg(self) -> Int { loads.planned_kg(@plan.flight, @phase) }
 
@@ -95,7 +104,7 @@ pub spec fn Attempt.weight_kg(self, payload_kg: Int) -> Int {
 
 pub spec fn Attempt.available_m(self) -> Int? {
   if @report() is none { return none }
-  current_length(@plan.strip, @now, @terms().leg.at)
+  current_length(@strip(), @now, @terms().leg.at)
 }
 
 // This leg's own corrections and margins, multiplied together.

@@ -146,18 +146,20 @@ fn find_basis(plan: Plan, now: Moment, phase: Phase, direction: Direction) -> Ba
   performance = try terms.performance
   weather = try terms.leg.weather
   if not weather.covers(terms.leg.at) { return none }
-  report = strip.report_in_force(now, terms.leg.at) catch _ { return none }
+  known = plan.strip_for(terms, now)
+  report = known.report_in_force(now, terms.leg.at) catch _ { return none }
 
   slope = try factor_at(performance.slope_factors, strip.slope(direction))
   wind = try factor_at(performance.wind_factors, weather.wind(strip.heading(direction)).headwind_kt)
   surface = try terms.margins.surface_factors.on(report.surface)
   margin = terms.margins.distance_factor
+  prove attempt.strip() == known and attempt.report() == report  // This keeps the proof quick.
   Basis {
     distances: performance.distances,
     altitude_ft: weather.pressure_altitude(strip.elevation_ft),
     celsius: weather.temperature_c,
     factor: combined_factor(slope, wind, surface, margin),
-    available_m: strip.available_length(now, terms.leg.at),
+    available_m: known.available_length(now, terms.leg.at),
   }
 }
 

@@ -65,6 +65,10 @@ pub data Report {
     // A closure with a mistyped year would otherwise count as an old report, and be passed over.
     expires_at - observed_at <= 14 * 24h, "expires_at can't be more than 14 days after observed_at"
 
+internal fn Strip.as_reported_by(self, time: Moment) -> Strip {
+  Strip { ..self, reports: @reports.filter(report => report.observed_at <= time) }
+}
+
 // Why no report can be relied on.
 pub type ReportProblem = missing | conflicting | dated_in_future | expired
 
