@@ -1,8 +1,8 @@
 // These tests run the real main on a simulated machine.
 import server/scenarios { CommandResult, run_command, start_command }
 import ./samples {
-  example, example_json, example_json_with, limit_of, manifest_json, morning, with_landed,
-  with_report, with_usable_length,
+  example, example_json, example_json_with, limit_of, manifest_json, morning, mother_and_child,
+  with_landed, with_report, with_usable_length,
 }
 
 const at_seven = "--now 2027-01-07T07:00:00+10:00"
@@ -342,5 +342,24 @@ test "a usable length that's greater than the strip's is refused, in any report"
     expect run_on(too_long)
       == refused_with(`"strip": reports can't give a usable_length_m that's greater than length_m`)
     expect run_on(with_usable_length(example_json(), 560)) == run_on(example_json())
+  })
+}
+
+test "party labels that differ only in spaces or case are refused, with both" with scenarios {
+  with_tool(() => {
+    slip = each("Kila ", "kila", "Ki la")
+    why = "party labels \"Kila\" and \"{slip}\" differ only in spaces or case"
+    expect run_on(mother_and_child("Kila", slip)) == refused_with(`"flight.manifest": ` + why)
+  })
+}
+
+test "the same label keeps a party together, and a different one doesn't" with scenarios {
+  with_tool(() => {
+    (label, left) = each(
+      ("Kila", "  - Mother: departure 7 kg over\n  - Child: departure 7 kg over\n"),
+      ("Kila 2", "  - Child: departure 7 kg over\n"),
+    )
+    result = run_on(mother_and_child("Kila", label))
+    expect result.exit_code == 1 and result.stdout.contains("Leave behind:\n{left}\n")
   })
 }

@@ -72,3 +72,12 @@ pub fn with_report(
 pub fn with_usable_length(plan_json: Str, usable_m: Int) -> Text {
   plan_json.replace(`"surface": "wet"`, `"surface": "wet", "usable_length_m": ` + "{usable_m}")
 }
+
+// A manifest with room for the mother or the child, but not for both.
+pub fn mother_and_child(mothers_party: Str, childs_party: Str) -> Text {
+  example_json_with([
+    `{"name": "Coffee", "kg": 610, "travels": "out"}`,
+    `{"name": "Mother", "kg": 70, "travels": "out", "party": ` + json.quote(mothers_party) + "}",
+    `{"name": "Child", "kg": 15, "travels": "out", "party": ` + json.quote(childs_party) + "}",
+  ])
+}
