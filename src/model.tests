@@ -4,7 +4,7 @@ import json
 import ./findings { Verdict }
 import ./manifest { Item, Travels }
 import ./plan { Flight, Leg, Margins, Performance, Phase, Plan }
-import ./samples { example, example_json, limit_of, local, manifest_of, morning }
+import ./samples { example, example_json, limit_of, local, manifest_of, morning, mother_and_child }
 import ./screening { Advice, screen }
 import ./strip { Permitted, Report, Strip, Surface }
 import ./suggestion { Excess, LeftBehind, Suggestion, Unit }
@@ -560,6 +560,49 @@ test "a manifest's answer agrees with the model once it has landed" (
   plan.aircraft.seats = Int(seats % 12)
   if change is some(it) { apply(edit plan, it) }
   expect_manifest_agreement(plan, local("08:50"), items_from(choices))
+}
+
+// Each row has the ways to type one letter. Only spaces and the case of A to Z may vary.
+const spellings: List<List<Text>> = [
+  ["a", "A", " a", "A  "],
+  ["z", "Z", "z "],
+  ["é", " é"],
+  ["É"],
+  ["a\t", "A \t"],
+  ["a\u{a0}"],
+]
+
+data Letter { row: u8, spelling: u8 }
+type Label = List<Letter> where 1 <= it.size <= 3
+
+fn meant(label: Label) -> List<Int> { label.map(letter => Int(letter.row) % spellings.size) }
+
+fn typed(label: Label) -> Text {
+  var text = ""
+  for i, row in meant(label) {
+    text += spellings[row][label[i].spelling % spellings[row].size]
+  }
+
+  text
+}
+
+test "however a label is typed, its party stays together or the plan is refused" (
+  mothers: Label,
+  other: Label?,
+  slips: [u8; 3],
+) {
+  childs = other else List.filled_by(mothers.size, i => Letter { ..mothers[i], spelling: slips[i] })
+  is_one_party = meant(mothers) == meant(childs)
+  source = mother_and_child(typed(mothers), typed(childs))
+  if is_one_party and typed(mothers) != typed(childs) {
+    expect Plan.from_json(source) fails json.Error { path: "flight.manifest", .. }
+    expect json.try_decode<Plan>(source) is none
+    return
+  }
+
+  :suggestion(load) =
+    manifest_of(screen(Plan.from_json(source), morning())).advice else panic("the coffee fits")
+  expect load.carry.has("Mother") != is_one_party and not load.carry.has("Child")
 }
 
 // Some cell is shorter than another that comes before it on one axis.
