@@ -40,6 +40,7 @@
     newer unexpired report gives a length.
 21. While a finished landing's own report is good, nothing reported later changes that landing's
     verdict, conditions or "could carry" figure.
+22. No plan gets an answer if two party labels differ only in spaces or in the case of A to Z.
 
 ## Other rules that a user would notice
 - A `payload_kg` serves both legs, and has to pass both. Each leg's own limit is reported too. The
@@ -47,8 +48,10 @@
 - With a manifest, each leg has its own payload limit, found as if there were no other leg. Limits
   and "could carry" figures are about weight, and ignore seats. `seats` is named last in a
   direction.
-- Names and party labels can't be blank, and are compared exactly as they're spelled. A label that's
-  also some item's name doesn't put that item in the party.
+- Names and party labels can't be blank. Names are compared exactly as they're spelled. A label
+  that's also some item's name doesn't put that item in the party.
+- If several pairs of labels are too alike, the message gives the first pair that's found. It
+  escapes their quotes and control characters, and cuts a label short after 1,000 bytes.
 - The briefing shows a control character in an item's name as U+FFFD, so that a name can't add a
   line to it. The JSON has the name as it was given.
 - One permitted direction is enough for a leg, since the pilot chooses.

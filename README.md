@@ -152,6 +152,10 @@ prints
 | `party` | An optional label. Items that share one fly or stay together. |
 | `must_fly` | Optional. If it's true, it binds the item's whole party. |
 
+A manifest is refused if two party labels differ, but are the same once spaces (U+0020) are removed
+and A to Z are made lower case, as `"Kila"` and `"kila "` are. The message gives both labels. Any
+other misspelling can't be noticed, and makes a separate party. Items' names are compared exactly.
+
 Each leg is judged with the items that are aboard for it, and is also outside limits if they take
 more seats than the aircraft has. **The verdict and the exit code are for the whole manifest,** and
 not for the suggested load. Each leg has its own payload limit, which is about weight alone.

@@ -39,7 +39,8 @@ internal fn Item.can_be_left(self, landed: Bool) -> Bool {
 // The most important item comes first.
 pub type Manifest = List<Item>
   where has_payloads_in_range(it), "a leg's payload can't be over 100000 kg",
-    has_unique_names(it), "can't repeat an item's name"
+    has_unique_names(it), "can't repeat an item's name",
+    lookalike_labels(it) is none, "party labels can't differ only in spaces or case"
 
 // Each item puts at least a kilogram on one of the two legs, so any more would overload one.
 const max_items = 200_000
@@ -52,6 +53,19 @@ fn has_payloads_in_range(items: [Item]) -> Bool {
 
 fn has_unique_names(items: [Item]) -> Bool {
   Set.of(items.map(item => item.name)).size == items.size
+}
+
+// The first two labels that differ only in spaces or in the case of A to Z. They're surely meant as
+// one party, which a suggested load could split.
+internal fn lookalike_labels(items: [Item]) -> (Name, Name)? {
+  var spellings = Map<Text, Name>()
+  for item in items {
+    label = item.party else continue
+    first = spellings.get_or_insert(label.replace(" ", "").lower_ascii(), label)
+    if first != label { return (first, label) }
+  }
+
+  none
 }
 
 // What's aboard for one leg.

@@ -203,3 +203,22 @@ test "an aircraft has 0 to 1,000 seats, and they play no part with one payload" 
   expect screen(plan, morning()) == screen(example(), morning())
   expect refusal(usual, seats + each("-1,", "1001,")).contains("aircraft.seats")
 }
+
+test "the labels that are refused may be far apart, and can't add a line to the message" {
+  source = example_json_with([
+    `{"name": "Nurse", "kg": 70, "travels": "in", "party": "clinic"}`,
+    `{"name": "Mother", "kg": 70, "travels": "through", "party": "Kila\nPáu"}`,
+    `{"name": "Rice", "kg": 300, "travels": "in"}`,
+    `{"name": "Vaccines", "kg": 30, "travels": "in", "party": "clinic"}`,
+    `{"name": "Child", "kg": 15, "travels": "out", "party": " kila\npáu"}`,
+  ])
+  expect refusal_of(source).contains(`party labels "Kila\x0aPáu" and " kila\x0apáu" differ`)
+}
+
+test "items' names may differ only in spaces or case, from each other or from a label" {
+  source = example_json_with([
+    `{"name": "Kila", "kg": 70, "travels": "out", "party": "KILA"}`,
+    `{"name": "kila ", "kg": 15, "travels": "out"}`,
+  ])
+  expect refusal_of(source) == "accepted"
+}
