@@ -1,7 +1,9 @@
 #!/usr/bin/env python3
 # Screens a very large plan with the built program: tables of half a million cells, 20,000 reports
 # and approvals, both directions, and 100,000 payloads to try before the limit is found. Then
-# it screens the same plan with the longest manifest, before and after it lands.
+# it screens the same plan with the longest manifest, before and after it lands, and with a
+# party label on every item.
+import datetime
 import json
 import os
 import pathlib
@@ -39,7 +41,7 @@ def screen(plan, exit_code, *options, clock="07:00"):
         input=json.dumps(plan), capture_output=True, text=True, timeout=50,
     )
     assert result.returncode == exit_code, (result.returncode, result.stderr)
-    return result.stdout
+    return result.stderr if exit_code == 2 else result.stdout
 
 
 # The landing allows 560 / 1.3 / 1.43 = 301.24 m, which is 2,874.8 kg, of which 2,250 isn't payload.
@@ -74,3 +76,22 @@ assert json.loads(screen(plan, 1, "--json", clock="08:50"))["no_suggestion"] == 
 plan["flight"]["manifest"] = outbound + inbound[:624]
 suggestion = json.loads(screen(plan, 1, "--json", clock="08:50"))["suggestion"]
 assert suggestion["carry"] == [item["name"] for item in outbound[:1_000] + inbound[:624]]
+
+# A length is reported each microsecond, from well before the landing's moment until well after it.
+landed_at = datetime.datetime.fromisoformat(plan["flight"]["landing"]["at"])
+strip["reports"] += [
+    dict(
+        strip["reports"][0],
+        observed_at=(landed_at + datetime.timedelta(microseconds=i)).isoformat(),
+        usable_length_m=550 - i % 100,
+    )
+    for i in range(-20_000, 20_000)
+]
+runs = json.loads(screen(plan, 1, "--json", clock="08:50"))["runs"]
+assert [run["available_m"] for run in runs] == [550, 550, 451, 451]
+
+# Of 200,000 labels, only the first and the last are too alike.
+plan["flight"]["manifest"] = [dict(item, party=item["name"]) for item in inbound + outbound]
+screen(plan, 1, clock="08:50")
+plan["flight"]["manifest"][-1]["party"] = "IN0"
+assert '"in 0" and "IN0"' in screen(plan, 2, clock="08:50")
