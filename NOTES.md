@@ -1,9 +1,7 @@
 # Notes
 
 ## Open questions about the spec
-- Once a flight has landed, may an `out` item be left if its party has an `in` or `through` item?
-  The ticket has `out` items "taken or left", but leaving this one would split its party, against
-  rule 14. So for now it must fly, and if it doesn't fit there's no suggestion, as `must_fly`.
+None.
 
 ## Rules that must always hold
 1. A flight is within limits only if both its landing and its departure pass, each in a direction
@@ -33,7 +31,7 @@
     carry" figure.
 17. A flight that's marked as landed before its landing's time never passes.
 18. Once it has landed, a suggested load never leaves behind anything that was aboard for the
-    landing.
+    landing. An `out` item then must fly if its party has an `in` or `through` item.
 19. No plan gets an answer if a report expires more than 14 days after it was observed, or gives a
     usable length that's greater than the strip's.
 20. No leg passes on more strip than an unexpired report made by that leg's time allows, unless a

@@ -200,7 +200,8 @@ reports, as the departure always is.
 
 Only `out` items can now be left behind. The suggested load starts with every `in` and `through`
 item and all that must fly, each with its whole party, and then takes the rest in the usual order.
-So at 08:50, examples/manifest.json with `"landed": true` and without Roofing gets
+So an `out` item must fly if its party has an `in` or `through` item. At 08:50,
+examples/manifest.json with `"landed": true` and without Roofing gets
 
     Suggested load: 500 kg in and 565 kg out. Leave behind:
       - Peanuts: departure 27 kg over

@@ -1,5 +1,8 @@
 # Reviews
 
+The owner has decided points 1 to 19 below. Points 1, 2, 4, 6 and 14 were fixed, and the rest stand
+as built.
+
 ## 2027-01-07, at 6b606aa
 
 **No bug found.**
