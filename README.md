@@ -255,6 +255,8 @@ rest is about that answer. A leg is the landing or the departure.
   as without the mark.
 - Before the landing's time it never passes, and no limit, "could carry" figure or suggested load is
   given for the landing.
+- While a finished landing's own report is good, nothing reported later changes that landing's
+  verdict, conditions or "could carry" figure.
 - A suggested load carries every `in` and `through` item, and never lists one to leave behind. Those
   items and their parties count as what must fly, in all that's said above.
 
@@ -262,8 +264,10 @@ rest is about that answer. A leg is the landing or the departure.
 - It's shown in each of its permitted directions, and in no other. Its verdict, its weight and its
   conditions, with the figures that they quote, follow the same rules.
 - The distance that it needs is exact, with all its factors, and then rounded up to a meter. The
-  length beside it is the strip's, or the current report's if that's shorter. Once every report has
-  expired, neither is shown.
+  length beside it is the one that the [rules for reports](#strip-reports) give. Once every report
+  has expired, neither is shown.
+- It never passes on more strip than an unexpired report made by its time allows, unless a newer
+  unexpired report gives a length.
 - What it "could carry" passes in that direction, and no greater payload does. That says nothing of
   the other leg, or of seats.
 
@@ -278,20 +282,22 @@ rest is about that answer. A leg is the landing or the departure.
 
 **What never happens.** No pass, limit, "could carry" figure or suggested load is given for a leg
 with
-- a newest strip report that says closed, or has expired at the time of the check or of that leg,
+- a newest strip report that says closed, or has expired at the time of the check or of that leg
+  (for a finished landing with a good report of its own, that one counts as the newest),
 - a time that has passed, unless it's the landing of a flight that's marked as landed,
 - a pilot who isn't approved for that strip and aircraft at that time, or
 - a wind from straight behind that's over the tailwind limit, if the leg may only go one way.
 
 Nor does any of them rest on a direction in which the gust's headwind, rounded down to a tenth of a
-knot, is above the leg's wind table.
+knot, is above the leg's wind table. No flight passes while the newest report of all says closed or
+has expired, even once it has landed.
 
 An overloaded leg can still get a limit, a "could carry" figure and a suggested load. But none of
 those, and no load that passes, is ever
 - over the aircraft's maximum weight or payload,
 - too heavy or too light for the leg's table, or
-- too much for the strip's length with the operator's margins, even taking the shortest of the
-  neighboring distances, the smaller neighboring slope factor and the smallest wind factor.
+- too much for the strip's usable length with the operator's margins, even taking the shortest of
+  the neighboring distances, the smaller neighboring slope factor and the smallest wind factor.
 
 No leg passes with more seats taken than the aircraft has.
 
@@ -306,7 +312,9 @@ src/rules.stet, reasons.stet, loads.stet, figures.stet and interpolation.stet. T
   angle and speed is tried.
 - The order of the conditions and of an item's amounts over, and that none is named twice.
 - That tables which run the right way are accepted, equal figures and blank cells included. The same
-  goes for good manifests and surface factors.
+  goes for good manifests, reports and surface factors.
+- That party labels which differ only in spaces or case are refused. In the proofs, a party is the
+  items with exactly the same label.
 - Reading a plan, the printed answer, its JSON and the exit codes.
 
 The tests use figures worked by hand, and compare the verdicts and limits of the flight and of each
@@ -316,5 +324,6 @@ leg, and the suggested load, with a separate plain model.
 
 Ranges and the shape of tables are checked as a plan is read or built, and so is that no table runs
 backward, that no surface is better than a dry one, and that the departure isn't before the landing.
-So are a manifest's rules: no repeated name, no leg over 100,000 kg, and no seat taken unless the
-aircraft's are given. The proofs rely on those checks.
+So are a report's rules: no more than 14 days, and no greater length than the strip's. So are a
+manifest's: no repeated name, no labels that are too alike, no leg over 100,000 kg, and no seat
+taken unless the aircraft's are given. The proofs rely on those checks.
