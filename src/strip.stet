@@ -79,7 +79,7 @@ pub spec fn is_in_force(report: Report, reports: [Report], now: Moment, time: Mo
     and every other in reports { other == report or other.observed_at < report.observed_at }
 }
 
-// Returns the report that a leg at `time` can rely on, or fails with a ReportProblem.
+// Returns the report that gives the surface for a leg at `time`, or fails with a ReportProblem.
 //
 // Only the newest report counts. If that one can't be used, an older one doesn't stand in for it,
 // since the newer one may have been made because the strip got worse.
