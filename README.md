@@ -47,6 +47,10 @@ what to carry. `briefing` puts it all in words. Go by the verdict, since a paylo
 can still be too light for the tables, or need too many seats.
 [airstrip.stet](airstrip.stet) lists all that a caller can use. The library reads no file or clock.
 
+`Plan.from_json` refuses a field that it doesn't know. To read a plan that's inside another
+document, use `json.decode_strict`. Plain `json.decode` skips a misspelled field, so a flight could
+pass without its gust or its shortened length.
+
 ## A plan
 
 Start from [examples/plan.json](examples/plan.json). Numbers are whole, except that slopes and a
@@ -58,7 +62,7 @@ correction's `at` may have one decimal place, and factors two. Times need an off
 | `operator` | Margins for `landing` and for `departure`: a distance factor, a factor for each surface, and weather limits. |
 | `strip` | Its length, elevation, slope and uphill heading. `landing_direction` and `departure_direction` are `uphill`, `downhill` or `either`. Each of the [`reports`](#strip-reports) says `dry`, `wet`, `soft` or `closed`, and may give a shorter `usable_length_m`. |
 | `pilot_approvals` | The strips and aircraft that the pilot is approved for, and when. |
-| `flight` | The crew's weight, either one `payload_kg` for both legs or a [`manifest`](#a-manifest), and each leg's time, fuel on board and weather. It's one visit, so a departure before the landing is refused, though both may be at the same moment. `landed` is optional, and is for [checking again from the ground](#checking-again-from-the-ground). The wind and the strip's heading have to use the same north. |
+| `flight` | The crew's weight, either one `payload_kg` for both legs or a [`manifest`](#a-manifest), and each leg's time, fuel on board and [weather](#weather). It's one visit, so a departure before the landing is refused, though both may be at the same moment. `landed` is optional, and is for [checking again from the ground](#checking-again-from-the-ground). |
 
 A leg's `weather`, the `reports`, `pilot_approvals`, a phase's tables or a surface's factor may be
 left out. If it's needed, the flight can't pass. A leg's distance is
@@ -79,6 +83,21 @@ up it or departing down it. Such a penalty belongs in the operator's `distance_f
 
 A `wet` or `soft` factor that's below the same phase's `dry` one is refused too. It may be equal,
 and wet and soft aren't compared with each other.
+
+Check the other figures yourself. A slip in a factor, the fuel or the crew's weight can't be
+noticed, nor can a square table with its rows and columns swapped.
+
+## Weather
+
+Each leg is judged by its own `weather` alone, even if the other leg's covers the same time. That
+weather has to be valid at the leg's time.
+
+`cloud_base_ft` is the height above the strip, and not above sea level. A height above sea level can
+pass cloud that's too low.
+
+The wind and the strip's heading have to use the same north. There's no way to say that a wind is
+variable, so enter a variable wind from its worst direction. A gust counts toward a tailwind or a
+crosswind, and earns no headwind. Each of those is rounded to the worse tenth of a knot.
 
 ## Strip reports
 
@@ -208,6 +227,9 @@ examples/manifest.json with `"landed": true` and without Roofing gets
 
 With Roofing, the 700 kg that came in is over the landing's limit, so there's no suggestion, and the
 reason is `must_fly`. The departure's own limit is still shown.
+
+Once the flight has landed, a `through` item can't be unloaded, even if that would let the departure
+pass. And a landing that fails on its weather leaves no suggested load, since that leg has no limit.
 
 ## What's proved
 
