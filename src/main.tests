@@ -363,3 +363,32 @@ test "the same label keeps a party together, and a different one doesn't" with s
     expect result.exit_code == 1 and result.stdout.contains("Leave behind:\n{left}\n")
   })
 }
+
+fn in_party(name: Str, party: Str) -> Text {
+  "\{\"name\": \"{name}\", \"kg\": 10, \"travels\": \"out\", \"party\": \"{party}\"}"
+}
+
+test "the first labels that are too alike are given, unless a name is repeated" with scenarios {
+  with_tool(() => {
+    (last_name, why) = each(
+      ("D", `party labels "Wari" and "wari" differ only in spaces or case`),
+      ("A", "can't repeat an item's name"),
+    )
+    plan = example_json_with([
+      in_party("A", "Kila"),
+      in_party("B", "Wari"),
+      in_party("C", "wari"),
+      in_party(last_name, "kila"),
+    ])
+    expect run_on(plan) == refused_with(`"flight.manifest": ` + why)
+  })
+}
+
+test "a label that's refused is cut short after 1,000 bytes" with scenarios {
+  with_tool(() => {
+    plan = example_json_with([in_party("A", "x".repeat(1500)), in_party("B", "X".repeat(1500))])
+    (lower, upper) = ("x".repeat(1000), "X".repeat(1000))
+    why = "party labels \"{lower}...\" and \"{upper}...\" differ only in spaces or case"
+    expect run_on(plan) == refused_with(`"flight.manifest": ` + why)
+  })
+}

@@ -558,3 +558,61 @@ test "a finished landing is judged wet if its own report says so, or if it has n
   expect assessment.runs[0].verdict == :outside_limits and assessment.runs[0].required_m == 588
   expect manifest_of(assessment).advice == :no_suggestion(:must_fly)
 }
+
+test "a newer length lifts a shortening only until it expires" {
+  assessment = screen_at("07:00", with_report(shortened_to(540), "05:30", "09:00", "dry", 560))
+  expect assessment.verdict == :within_limits and limit_of(assessment).payload_kg == 631
+  expect assessment.runs.map(run => run.required_m) == [555, 527]
+  expect assessment.runs.map(run => run.available_m) == [560, 540]
+  expect assessment.runs[1].payload_limit_kg == 635
+}
+
+test "a length that's restored after the landing holds for just the departure" {
+  shortened = with_usable_length(with_landed(example_json()), 540)
+  assessment = screen_at("08:50", with_report(shortened, "08:40", "12:00", "wet", 560))
+  expect assessment.verdict == :outside_limits and limit_of(assessment).payload_kg == 507
+  expect assessment.runs.map(run => run.required_m) == [555, 527]
+  expect assessment.runs.map(run => run.available_m) == [540, 560]
+  expect assessment.runs[1].payload_limit_kg == 688
+}
+
+test "a finished landing keeps its own report's closure until that expires" {
+  var plan = landed_example()
+  plan.strip.reports = [reported(:closed, "06:00", "09:00"), reported(:wet, "08:40")]
+  closed = screen(plan, local("08:50"))
+  expect closed.verdict == :outside_limits and limit_of(closed).payload_kg is none
+  expect closed.runs.map(run => run.findings) == [[:strip_closed], []]
+  expect closed.runs[1].payload_limit_kg == 688
+
+  reopened = screen(plan, local("09:00"))
+  expect reopened.verdict == :within_limits and limit_of(reopened).payload_kg == 631
+}
+
+test "a soft strip takes each leg's own soft factor" {
+  assessment = screen_after(plan => {
+    plan.strip.reports[0].surface = :soft
+    plan.operator.landing.surface_factors.soft = 1.2
+    plan.operator.departure.surface_factors.soft = 1.3
+  })
+
+  expect assessment.verdict == :outside_limits
+  expect limit_of(assessment)
+    == Limit { payload_kg: 459, stopped_at_kg: 460, set_by: [on_departure(a_meter_short)] }
+  expect assessment.runs.map(run => run.required_m) == [513, 623]
+  expect assessment.runs[0].payload_limit_kg == 922
+}
+
+test "a leg goes by its own weather, even if the other leg's covers its time" {
+  assessment = screen_after(plan => change_weather(edit plan.flight.departure, weather => {
+    weather = Weather {
+      ..weather,
+      valid_from: local("08:00"),
+      wind_from_deg: 320,
+      wind_kt: 10,
+      gust_kt: none,
+    }
+  }))
+
+  expect assessment.verdict == :within_limits and limit_of(assessment).payload_kg == 631
+  expect assessment.runs[1].required_m == 484 and assessment.runs[1].payload_limit_kg == 821
+}
