@@ -1,6 +1,7 @@
 // What marking a flight as landed must never do, said of plans and their answers alone.
 import ./findings { Finding }
-import ./harms { is_good_for_the_landing, offered_leg_passes, offers_on }
+import ./harms { is_good_for_the_landing }
+import ./lemmas/offers { offered_leg_passes, offers_on }
 import ./plan { Flight, Phase, Plan }
 import ./reasons
 import ./rules { Attempt }

@@ -1,13 +1,14 @@
 // No aircraft is sent to a strip that's too short for it. This is said of the manual's own figures,
 // without any interpolation.
 import ./figures
-import ./harms { is_last_word, last_word_is_used, offered_leg_passes, offers_on }
+import ./harms { is_last_word, last_word_is_used }
 import ./interpolation { Ratio }
+import ./lemmas/offers { offered_leg_passes, offers_on }
 import ./plan { Phase, Plan, Terms }
 import ./report_harms { available_length_keeps_within, still_holds }
 import ./rules { Attempt }
 import ./screening { screen }
-import ./strip { Direction, Report }
+import ./strip { Report }
 import ./table_harms {
   cells_around_are_between, distance_is_between, factor_is_between, factors_around_are_between,
 }

@@ -1,7 +1,7 @@
 // A dispatcher takes "limit" to mean that any less will do too.
 import ./figures
-import ./harms { limit_is_greatest, shown_for }
-import ./interpolation { Neighbors, Ratio, across_sheet, along_row, cell, neighbors, rises }
+import ./interpolation { Neighbors, Ratio, across_sheet, along_row, cell, neighbors }
+import ./lemmas/offers { limit_is_greatest, shown_for }
 import ./loads { planned_kg }
 import ./plan { Phase, Plan }
 import ./rules { Attempt, has_seats }

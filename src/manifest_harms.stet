@@ -1,10 +1,9 @@
 // What a dispatcher relies on in a suggested load, said of plans and their answers alone.
 import ./loads { are_one_party, kg_aboard }
 import ./manifest { Item, Load }
-import ./plan { Flight, Phase, Plan }
+import ./plan { Phase, Plan }
 import ./rules { Attempt }
 import ./screening { Assessment, screen }
-import ./strip { Direction }
 import ./suggestion { Suggestion }
 
 spec fn suggestion_in(assessment: Assessment) -> Suggestion? {
