@@ -1,12 +1,11 @@
 // Worse conditions never make a strip look easier. This compares the answers to two plans.
 import ./figures
 import ./interpolation { Neighbors, Ratio, across_sheet, along_row, cell, neighbors }
+import ./lemmas/table_bounds { distance_is_between, factor_is_between }
 import ./plan { Terms }
 import ./rules { Attempt }
 import ./screening { screen }
-import ./table_harms {
-  distance_is_between, factor_falls, factor_is_between, factor_rises, later_line_is_higher,
-}
+import ./table_harms { factor_falls, factor_rises, later_line_is_higher }
 import ./tables { DistanceTable }
 
 // The same aircraft flies the same leg, with the same margins, load, surface and headwind.

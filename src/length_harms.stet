@@ -4,14 +4,14 @@ import ./figures
 import ./harms { is_last_word, last_word_is_used }
 import ./interpolation { Ratio }
 import ./lemmas/offers { offered_leg_passes, offers_on }
+import ./lemmas/table_bounds {
+  cells_around_are_between, distance_is_between, factor_is_between, factors_around_are_between,
+}
 import ./plan { Phase, Plan, Terms }
 import ./report_harms { available_length_keeps_within, still_holds }
 import ./rules { Attempt }
 import ./screening { screen }
 import ./strip { Report }
-import ./table_harms {
-  cells_around_are_between, distance_is_between, factor_is_between, factors_around_are_between,
-}
 
 // A distance in meters, and factors in hundredths.
 pub data BestCase { meters: Size, slope: Size, wind: Size, surface: Size }

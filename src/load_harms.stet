@@ -2,12 +2,13 @@
 import ./figures
 import ./interpolation { Neighbors, Ratio, across_sheet, along_row, cell, neighbors }
 import ./lemmas/offers { limit_is_greatest, shown_for }
+import ./lemmas/table_bounds { factor_is_between }
 import ./loads { planned_kg }
 import ./plan { Phase, Plan }
 import ./rules { Attempt, has_seats }
 import ./screening { screen }
 import ./strip { Direction }
-import ./table_harms { factor_is_between, later_line_is_higher, neighbors_are_in_order }
+import ./table_harms { later_line_is_higher, neighbors_are_in_order }
 import ./tables { DistanceTable }
 
 // A payload under the limit is never outside limits if there are enough seats, though it may be too

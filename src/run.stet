@@ -3,11 +3,11 @@ import ./conditions { standing_findings }
 import ./figures
 import ./findings { Compared, Finding, Reading, has_broken_limit }
 import ./interpolation { Ratio }
+import ./lemmas/table_bounds { distance_is_between }
 import ./plan { Margin, Phase, Plan }
 import ./reasons
 import ./rules { Attempt }
 import ./strip { Direction }
-import ./table_harms { distance_is_between }
 import ./tables { DistanceTable, Fraction, Kilograms, Meters, factor_at }
 
 // A payload to try, which may be a kilogram over the largest that a plan can give.

@@ -1,16 +1,11 @@
 // What must never be read from a table, said of its cells alone, without any formula.
-import ./interpolation { Neighbors, across_sheet, along_row, cell, neighbors, rises }
-import ./plan { Performance }
-import ./tables { Correction, DistanceTable, Point, Tenths, factor_at, never_falls, never_rises }
-
-// No other point lies on the way from the one at `index` to the value.
-spec fn is_beside(points: [Int], index: Int, value: Int) -> Bool {
-  opaque
-
-  0 <= index < points.size and every other in points {
-    not (points[index] < other <= value or value <= other < points[index])
-  }
+import ./interpolation { Neighbors, cell, neighbors, rises }
+import ./lemmas/table_bounds {
+  cells_around_are_between, distance_is_between, factor_is_between, factors_around_are_between,
+  is_beside, only_neighbors_are_beside,
 }
+import ./plan { Performance }
+import ./tables { Correction, DistanceTable, Tenths, factor_at, never_falls, never_rises }
 
 // A manual leaves a cell blank where the aircraft can't be flown, so it's never skipped over.
 pub proof fn never_beside_a_blank(grid: DistanceTable, kg: Int, feet: Int, celsius: Int) {
@@ -27,38 +22,6 @@ pub proof fn never_beside_a_blank(grid: DistanceTable, kg: Int, feet: Int, celsi
   only_neighbors_are_beside(grid.weights_kg, kg)
   only_neighbors_are_beside(grid.pressure_altitudes_ft, feet)
   only_neighbors_are_beside(grid.temperatures_c, celsius)
-}
-
-pub spec fn cells_around_are_between(
-  grid: DistanceTable,
-  kg: Int,
-  feet: Int,
-  celsius: Int,
-  least: Int,
-  most: Int,
-) -> Bool {
-  every sheet: Int, row: Int, column: Int {
-    if is_beside(grid.weights_kg, sheet, kg)
-        and is_beside(grid.pressure_altitudes_ft, row, feet)
-        and is_beside(grid.temperatures_c, column, celsius)
-        and cell(grid, sheet, row, column) is some(meters) {
-      least <= meters <= most
-    }
-  }
-}
-
-// The bounds are in hundredths.
-pub spec fn factors_around_are_between(
-  correction: [Point],
-  tenths: Int,
-  least: Int,
-  most: Int,
-) -> Bool {
-  every index, point in correction {
-    if is_beside(correction.map(each => each.at.units), index, tenths) {
-      least <= point.factor.units <= most
-    }
-  }
 }
 
 // A distance is never below all the cells around it, or above them all. So at one of the table's
@@ -106,43 +69,6 @@ pub proof fn never_helped_by_a_worse_wind(performance: Performance, worse: Tenth
 
 // The rest are lemmas.
 
-pub proof fn distance_is_between(
-  grid: DistanceTable,
-  kg: Int,
-  feet: Int,
-  celsius: Int,
-  least: Int,
-  most: Int,
-) {
-  require cells_around_are_between(grid, kg, feet, celsius, least, most)
-
-  claim if interpolation.distance(grid, kg, feet, celsius) is some(exact) {
-    exact.bottom > 0 and least * exact.bottom <= exact.top <= most * exact.bottom
-  }
-
-  only_neighbors_are_beside(grid.weights_kg, kg)
-  only_neighbors_are_beside(grid.pressure_altitudes_ft, feet)
-  only_neighbors_are_beside(grid.temperatures_c, celsius)
-  if neighbors(grid.weights_kg, kg) is some(sheets)
-      and neighbors(grid.pressure_altitudes_ft, feet) is some(rows)
-      and neighbors(grid.temperatures_c, celsius) is some(columns)
-      and across_sheet(grid, sheets.below, rows, columns) is some(lighter)
-      and across_sheet(grid, sheets.above, rows, columns) is some(heavier) {
-    sheet_is_between(grid, sheets.below, rows, columns, least, most)
-    sheet_is_between(grid, sheets.above, rows, columns, least, most)
-    area = rows.width * columns.width
-    line_is_between(sheets, lighter, heavier, least * area, most * area)
-  }
-}
-
-pub proof fn factor_is_between(correction: Correction, tenths: Int, least: Int, most: Int) {
-  require factors_around_are_between(correction, tenths, least, most)
-
-  claim if interpolation.factor(correction, tenths) is some(exact) {
-    exact.bottom > 0 and least * exact.bottom <= 100 * exact.top <= most * exact.bottom
-  }
-}
-
 pub proof fn factor_falls(correction: Correction, smaller: Int, larger: Int) {
   require never_rises(correction), smaller <= larger
 
@@ -181,20 +107,6 @@ pub proof fn factor_rises(correction: Correction, smaller: Int, larger: Int) {
   }
 }
 
-proof fn only_neighbors_are_beside(points: [Int], value: Int) {
-  require rises(points)
-
-  claim if neighbors(points, value) is some(near) {
-    is_beside(points, near.below, value) and is_beside(points, near.above, value)
-  }
-
-  claim if neighbors(points, value) is some(near) {
-    every index: Int {
-      if is_beside(points, index, value) { index == near.below or index == near.above }
-    }
-  }
-}
-
 pub proof fn neighbors_are_in_order(points: [Int], smaller: Int, larger: Int) {
   require rises(points), smaller <= larger
 
@@ -215,65 +127,4 @@ pub proof fn later_line_is_higher(
   require a <= b <= c <= d, 0 <= first.offset < first.width, 0 <= later.offset < later.width
 
   claim first.line(a, b) * later.width <= later.line(c, d) * first.width
-}
-
-proof fn line_is_between(near: Neighbors, from: Int, to: Int, least: Int, most: Int) {
-  require 0 <= near.offset < near.width, least <= from <= most, least <= to <= most
-
-  claim least * near.width <= near.line(from, to) <= most * near.width
-}
-
-spec fn row_is_within(
-  grid: DistanceTable,
-  sheet: Int,
-  row: Int,
-  columns: Neighbors,
-  least: Int,
-  most: Int,
-) -> Bool {
-  (if cell(grid, sheet, row, columns.below) is some(meters) {
-    least <= meters <= most
-  } else {
-    true
-  })
-    and (if cell(grid, sheet, row, columns.above) is some(meters) {
-      least <= meters <= most
-    } else {
-      true
-    })
-}
-
-proof fn row_is_between(
-  grid: DistanceTable,
-  sheet: Int,
-  row: Int,
-  columns: Neighbors,
-  least: Int,
-  most: Int,
-) {
-  require 0 <= columns.offset < columns.width, row_is_within(grid, sheet, row, columns, least, most)
-
-  claim if along_row(grid, sheet, row, columns) is some(top) {
-    least * columns.width <= top <= most * columns.width
-  }
-}
-
-proof fn sheet_is_between(
-  grid: DistanceTable,
-  sheet: Int,
-  rows: Neighbors,
-  columns: Neighbors,
-  least: Int,
-  most: Int,
-) {
-  require 0 <= rows.offset < rows.width, 0 <= columns.offset < columns.width
-  require row_is_within(grid, sheet, rows.below, columns, least, most)
-  require row_is_within(grid, sheet, rows.above, columns, least, most)
-
-  claim if across_sheet(grid, sheet, rows, columns) is some(top) {
-    least * (rows.width * columns.width) <= top <= most * (rows.width * columns.width)
-  }
-
-  row_is_between(grid, sheet, rows.below, columns, least, most)
-  row_is_between(grid, sheet, rows.above, columns, least, most)
 }
