@@ -1,12 +1,11 @@
 // Worse conditions never make a strip look easier. This compares the answers to two plans.
 import ./figures
-import ./interpolation { Neighbors, Ratio, across_sheet, along_row, cell, neighbors }
+import ./interpolation { Ratio }
 import ./lemmas/table_bounds { distance_is_between, factor_is_between }
+import ./lemmas/table_order { factor_falls, factor_rises, higher_is_longer, hotter_is_longer }
 import ./plan { Terms }
 import ./rules { Attempt }
 import ./screening { screen }
-import ./table_harms { factor_falls, factor_rises, later_line_is_higher }
-import ./tables { DistanceTable }
 
 // The same aircraft flies the same leg, with the same margins, load, surface and headwind.
 spec fn is_otherwise_equal(easy: Attempt, hard: Attempt) -> Bool {
@@ -138,183 +137,6 @@ proof fn factor_grows(easy: Attempt, hard: Attempt) {
       product_keeps_order(less, more, rest, rest)
     }
   }
-}
-
-proof fn hotter_is_longer(grid: DistanceTable, kg: Int, feet: Int, cool_c: Int, hot_c: Int) {
-  require cool_c <= hot_c
-
-  claim if interpolation.distance(grid, kg, feet, cool_c) is some(less)
-      and interpolation.distance(grid, kg, feet, hot_c) is some(more) {
-    less.top * more.bottom <= more.top * less.bottom
-  }
-
-  if neighbors(grid.weights_kg, kg) is some(sheets)
-      and neighbors(grid.pressure_altitudes_ft, feet) is some(rows)
-      and neighbors(grid.temperatures_c, cool_c) is some(cool)
-      and neighbors(grid.temperatures_c, hot_c) is some(hot)
-      and across_sheet(grid, sheets.below, rows, cool) is some(a)
-      and across_sheet(grid, sheets.above, rows, cool) is some(b)
-      and across_sheet(grid, sheets.below, rows, hot) is some(c)
-      and across_sheet(grid, sheets.above, rows, hot) is some(d) {
-    // It holds on both sheets, and so between them.
-    hotter_on_sheet(grid, sheets.below, rows, cool, hot)
-    hotter_on_sheet(grid, sheets.above, rows, cool, hot)
-    line_keeps_order(sheets, a, b, cool.width, c, d, hot.width)
-    mul_monotonic(
-      sheets.line(a, b) * hot.width,
-      sheets.line(c, d) * cool.width,
-      sheets.width * rows.width,
-    )
-  }
-}
-
-proof fn hotter_on_sheet(
-  grid: DistanceTable,
-  sheet: Int,
-  rows: Neighbors,
-  cool: Neighbors,
-  hot: Neighbors,
-) {
-  require 0 <= rows.offset < rows.width, is_no_later(cool, hot)
-
-  claim if across_sheet(grid, sheet, rows, cool) is some(less)
-      and across_sheet(grid, sheet, rows, hot) is some(more) {
-    less * hot.width <= more * cool.width
-  }
-
-  if along_row(grid, sheet, rows.below, cool) is some(a)
-      and along_row(grid, sheet, rows.above, cool) is some(b)
-      and along_row(grid, sheet, rows.below, hot) is some(c)
-      and along_row(grid, sheet, rows.above, hot) is some(d) {
-    // It holds on both rows, and so between them.
-    hotter_on_row(grid, sheet, rows.below, cool, hot)
-    hotter_on_row(grid, sheet, rows.above, cool, hot)
-    line_keeps_order(rows, a, b, cool.width, c, d, hot.width)
-  }
-}
-
-proof fn hotter_on_row(grid: DistanceTable, sheet: Int, row: Int, cool: Neighbors, hot: Neighbors) {
-  require is_no_later(cool, hot)
-
-  claim if along_row(grid, sheet, row, cool) is some(less)
-      and along_row(grid, sheet, row, hot) is some(more) {
-    less * hot.width <= more * cool.width
-  }
-
-  if cell(grid, sheet, row, cool.below) is some(a)
-      and cell(grid, sheet, row, cool.above) is some(b)
-      and cell(grid, sheet, row, hot.below) is some(c)
-      and cell(grid, sheet, row, hot.above) is some(d) {
-    // The four cells are in order, whatever blanks lie between the two pairs.
-    hotter_cell(grid, sheet, row, cool.below, cool.above)
-    hotter_cell(grid, sheet, row, hot.below, hot.above)
-    if cool.above <= hot.below {
-      hotter_cell(grid, sheet, row, cool.above, hot.below)
-      later_line_is_higher(cool, a, b, hot, c, d)
-    }
-  }
-}
-
-proof fn hotter_cell(grid: DistanceTable, sheet: Int, row: Int, cooler: Int, hotter: Int) {
-  require cooler <= hotter
-
-  claim if cell(grid, sheet, row, cooler) is some(less)
-      and cell(grid, sheet, row, hotter) is some(more) {
-    less <= more
-  }
-}
-
-proof fn higher_is_longer(grid: DistanceTable, kg: Int, low_ft: Int, high_ft: Int, celsius: Int) {
-  require low_ft <= high_ft
-
-  claim if interpolation.distance(grid, kg, low_ft, celsius) is some(less)
-      and interpolation.distance(grid, kg, high_ft, celsius) is some(more) {
-    less.top * more.bottom <= more.top * less.bottom
-  }
-
-  if neighbors(grid.weights_kg, kg) is some(sheets)
-      and neighbors(grid.pressure_altitudes_ft, low_ft) is some(low)
-      and neighbors(grid.pressure_altitudes_ft, high_ft) is some(high)
-      and neighbors(grid.temperatures_c, celsius) is some(columns)
-      and across_sheet(grid, sheets.below, low, columns) is some(a)
-      and across_sheet(grid, sheets.above, low, columns) is some(b)
-      and across_sheet(grid, sheets.below, high, columns) is some(c)
-      and across_sheet(grid, sheets.above, high, columns) is some(d) {
-    // It holds on both sheets, and so between them.
-    higher_on_sheet(grid, sheets.below, low, high, columns)
-    higher_on_sheet(grid, sheets.above, low, high, columns)
-    line_keeps_order(sheets, a, b, low.width, c, d, high.width)
-    mul_monotonic(
-      sheets.line(a, b) * high.width,
-      sheets.line(c, d) * low.width,
-      sheets.width * columns.width,
-    )
-  }
-}
-
-proof fn higher_on_sheet(
-  grid: DistanceTable,
-  sheet: Int,
-  low: Neighbors,
-  high: Neighbors,
-  columns: Neighbors,
-) {
-  require is_no_later(low, high), 0 <= columns.offset < columns.width
-
-  claim if across_sheet(grid, sheet, low, columns) is some(less)
-      and across_sheet(grid, sheet, high, columns) is some(more) {
-    less * high.width <= more * low.width
-  }
-
-  if along_row(grid, sheet, low.below, columns) is some(a)
-      and along_row(grid, sheet, low.above, columns) is some(b)
-      and along_row(grid, sheet, high.below, columns) is some(c)
-      and along_row(grid, sheet, high.above, columns) is some(d) {
-    higher_row(grid, sheet, low.below, low.above, columns)
-    higher_row(grid, sheet, high.below, high.above, columns)
-    if low.above <= high.below {
-      higher_row(grid, sheet, low.above, high.below, columns)
-      later_line_is_higher(low, a, b, high, c, d)
-    }
-  }
-}
-
-proof fn higher_row(grid: DistanceTable, sheet: Int, lower: Int, higher: Int, columns: Neighbors) {
-  require lower <= higher, 0 <= columns.offset < columns.width
-
-  claim if along_row(grid, sheet, lower, columns) is some(less)
-      and along_row(grid, sheet, higher, columns) is some(more) {
-    less <= more
-  }
-
-  higher_cell(grid, sheet, lower, higher, columns.below)
-  higher_cell(grid, sheet, lower, higher, columns.above)
-}
-
-proof fn higher_cell(grid: DistanceTable, sheet: Int, lower: Int, higher: Int, column: Int) {
-  require lower <= higher
-
-  claim if cell(grid, sheet, lower, column) is some(less)
-      and cell(grid, sheet, higher, column) is some(more) {
-    less <= more
-  }
-}
-
-// Two places on one axis, of which the first isn't past the second.
-spec fn is_no_later(first: Neighbors, later: Neighbors) -> Bool {
-  first.below <= first.above
-    and later.below <= later.above
-    and 0 <= first.offset < first.width
-    and 0 <= later.offset < later.width
-    and (first.above <= later.below
-      or (first == Neighbors { ..later, offset: first.offset } and first.offset <= later.offset))
-}
-
-// If a / m <= c / n and b / m <= d / n, the same goes for any place between them.
-proof fn line_keeps_order(near: Neighbors, a: Int, b: Int, m: Int, c: Int, d: Int, n: Int) {
-  require 0 <= near.offset < near.width, a * n <= c * m, b * n <= d * m
-
-  claim near.line(a, b) * n <= near.line(c, d) * m
 }
 
 proof fn product_keeps_order(a: Ratio, more_a: Ratio, b: Ratio, more_b: Ratio) {

@@ -1,15 +1,14 @@
 // A dispatcher takes "limit" to mean that any less will do too.
 import ./figures
-import ./interpolation { Neighbors, Ratio, across_sheet, along_row, cell, neighbors }
+import ./interpolation { Ratio }
 import ./lemmas/offers { limit_is_greatest, shown_for }
 import ./lemmas/table_bounds { factor_is_between }
+import ./lemmas/table_order { heavier_is_longer }
 import ./loads { planned_kg }
 import ./plan { Phase, Plan }
 import ./rules { Attempt, has_seats }
 import ./screening { screen }
 import ./strip { Direction }
-import ./table_harms { later_line_is_higher, neighbors_are_in_order }
-import ./tables { DistanceTable }
 
 // A payload under the limit is never outside limits if there are enough seats, though it may be too
 // light for the tables. A flight with one payload takes no seats.
@@ -75,7 +74,7 @@ proof fn less_breaks_no_limit(attempt: Attempt, less_kg: Int, more_kg: Int) {
           is some(lighter)
         and interpolation.distance(tables.distances, heavier_kg, feet, weather.temperature_c)
           is some(heavier) {
-      distance_grows(tables.distances, lighter_kg, heavier_kg, feet, weather.temperature_c)
+      heavier_is_longer(tables.distances, lighter_kg, heavier_kg, feet, weather.temperature_c)
 
       // The factor is the same at both weights.
       prove attempt.needed_m(less_kg) == lighter.times(factor)
@@ -92,75 +91,4 @@ proof fn less_fits(less: Ratio, more: Ratio, factor: Ratio, length_m: Int) {
   claim less.times(factor).is_at_most(length_m)
 
   mul_monotonic(more.top * factor.top, length_m * more.bottom * factor.bottom, less.bottom)
-}
-
-proof fn distance_grows(grid: DistanceTable, less_kg: Int, more_kg: Int, feet: Int, celsius: Int) {
-  require less_kg <= more_kg
-
-  claim if interpolation.distance(grid, less_kg, feet, celsius) is some(less)
-      and interpolation.distance(grid, more_kg, feet, celsius) is some(more) {
-    less.bottom > 0 and more.bottom > 0 and less.top * more.bottom <= more.top * less.bottom
-  }
-
-  if neighbors(grid.weights_kg, less_kg) is some(less)
-      and neighbors(grid.weights_kg, more_kg) is some(more)
-      and neighbors(grid.pressure_altitudes_ft, feet) is some(rows)
-      and neighbors(grid.temperatures_c, celsius) is some(columns)
-      and across_sheet(grid, less.below, rows, columns) is some(a)
-      and across_sheet(grid, less.above, rows, columns) is some(b)
-      and across_sheet(grid, more.below, rows, columns) is some(c)
-      and across_sheet(grid, more.above, rows, columns) is some(d) {
-    neighbors_are_in_order(grid.weights_kg, less_kg, more_kg)
-    sheet_grows(grid, less.below, less.above, rows, columns)
-    sheet_grows(grid, more.below, more.above, rows, columns)
-    if less.above <= more.below {
-      sheet_grows(grid, less.above, more.below, rows, columns)
-      later_line_is_higher(less, a, b, more, c, d)
-    }
-
-    mul_monotonic(
-      less.line(a, b) * more.width,
-      more.line(c, d) * less.width,
-      rows.width * columns.width,
-    )
-  }
-}
-
-proof fn sheet_grows(
-  grid: DistanceTable,
-  lighter: Int,
-  heavier: Int,
-  rows: Neighbors,
-  columns: Neighbors,
-) {
-  require lighter <= heavier, 0 <= rows.offset < rows.width, 0 <= columns.offset < columns.width
-
-  claim if across_sheet(grid, lighter, rows, columns) is some(less)
-      and across_sheet(grid, heavier, rows, columns) is some(more) {
-    less <= more
-  }
-
-  row_grows(grid, lighter, heavier, rows.below, columns)
-  row_grows(grid, lighter, heavier, rows.above, columns)
-}
-
-proof fn row_grows(grid: DistanceTable, lighter: Int, heavier: Int, row: Int, columns: Neighbors) {
-  require lighter <= heavier, 0 <= columns.offset < columns.width
-
-  claim if along_row(grid, lighter, row, columns) is some(less)
-      and along_row(grid, heavier, row, columns) is some(more) {
-    less <= more
-  }
-
-  cell_grows(grid, lighter, heavier, row, columns.below)
-  cell_grows(grid, lighter, heavier, row, columns.above)
-}
-
-proof fn cell_grows(grid: DistanceTable, lighter: Int, heavier: Int, row: Int, column: Int) {
-  require lighter <= heavier
-
-  claim if cell(grid, lighter, row, column) is some(less)
-      and cell(grid, heavier, row, column) is some(more) {
-    less <= more
-  }
 }

@@ -1,11 +1,12 @@
 // What must never be read from a table, said of its cells alone, without any formula.
-import ./interpolation { Neighbors, cell, neighbors, rises }
+import ./interpolation { cell }
 import ./lemmas/table_bounds {
   cells_around_are_between, distance_is_between, factor_is_between, factors_around_are_between,
   is_beside, only_neighbors_are_beside,
 }
+import ./lemmas/table_order { factor_falls }
 import ./plan { Performance }
-import ./tables { Correction, DistanceTable, Tenths, factor_at, never_falls, never_rises }
+import ./tables { Correction, DistanceTable, Tenths, factor_at }
 
 // A manual leaves a cell blank where the aircraft can't be flown, so it's never skipped over.
 pub proof fn never_beside_a_blank(grid: DistanceTable, kg: Int, feet: Int, celsius: Int) {
@@ -65,66 +66,4 @@ pub proof fn never_helped_by_a_worse_wind(performance: Performance, worse: Tenth
   }
 
   factor_falls(performance.wind_factors, worse.units, better.units)
-}
-
-// The rest are lemmas.
-
-pub proof fn factor_falls(correction: Correction, smaller: Int, larger: Int) {
-  require never_rises(correction), smaller <= larger
-
-  claim if interpolation.factor(correction, smaller) is some(first)
-      and interpolation.factor(correction, larger) is some(later) {
-    later.top * first.bottom <= first.top * later.bottom
-  }
-
-  points = correction.map(point => point.at.units)
-  if neighbors(points, smaller) is some(first) and neighbors(points, larger) is some(later) {
-    neighbors_are_in_order(points, smaller, larger)
-    (a, b) = (correction[first.below].factor.units, correction[first.above].factor.units)
-    (c, d) = (correction[later.below].factor.units, correction[later.above].factor.units)
-
-    // Turned upside down, the factors rise.
-    if first.above <= later.below { later_line_is_higher(first, -a, -b, later, -c, -d) }
-    prove later.line(c, d) * first.width <= first.line(a, b) * later.width
-  }
-}
-
-pub proof fn factor_rises(correction: Correction, smaller: Int, larger: Int) {
-  require never_falls(correction), smaller <= larger
-
-  claim if interpolation.factor(correction, smaller) is some(first)
-      and interpolation.factor(correction, larger) is some(later) {
-    first.top * later.bottom <= later.top * first.bottom
-  }
-
-  points = correction.map(point => point.at.units)
-  if neighbors(points, smaller) is some(first) and neighbors(points, larger) is some(later) {
-    neighbors_are_in_order(points, smaller, larger)
-    (a, b) = (correction[first.below].factor.units, correction[first.above].factor.units)
-    (c, d) = (correction[later.below].factor.units, correction[later.above].factor.units)
-    if first.above <= later.below { later_line_is_higher(first, a, b, later, c, d) }
-    prove first.line(a, b) * later.width <= later.line(c, d) * first.width
-  }
-}
-
-pub proof fn neighbors_are_in_order(points: [Int], smaller: Int, larger: Int) {
-  require rises(points), smaller <= larger
-
-  claim if neighbors(points, smaller) is some(less) and neighbors(points, larger) is some(more) {
-    less.above <= more.below
-      or (less == Neighbors { ..more, offset: less.offset } and less.offset <= more.offset)
-  }
-}
-
-pub proof fn later_line_is_higher(
-  first: Neighbors,
-  a: Int,
-  b: Int,
-  later: Neighbors,
-  c: Int,
-  d: Int,
-) {
-  require a <= b <= c <= d, 0 <= first.offset < first.width, 0 <= later.offset < later.width
-
-  claim first.line(a, b) * later.width <= later.line(c, d) * first.width
 }
