@@ -1,21 +1,14 @@
 // What marking a flight as landed must never do, said of plans and their answers alone.
-import ./findings { Finding }
 import ./harms { is_good_for_the_landing }
 import ./lemmas/offers { offered_leg_passes, offers_on }
+import ./lemmas/same_leg { are_shown_alike, run_is_shown_alike }
 import ./plan { Flight, Phase, Plan }
-import ./reasons
 import ./rules { Attempt }
 import ./screening { RunAssessment, screen }
 import ./strip { Report, Strip }
 
 spec fn as_landed(plan: Plan) -> Plan {
   Plan { ..plan, flight: Flight { ..plan.flight, landed: true } }
-}
-
-spec fn fare_alike(before: RunAssessment, after: RunAssessment) -> Bool {
-  after.verdict == before.verdict
-    and after.payload_limit_kg == before.payload_limit_kg
-    and every finding: Finding { after.findings.has(finding) == before.findings.has(finding) }
 }
 
 // Marking a flight as landed never changes the departure's own verdict, conditions or "could carry"
@@ -26,7 +19,7 @@ pub proof fn never_changes_the_departure(plan: Plan, now: Moment) {
       if before.phase == :departure
           and after.phase == :departure
           and before.direction == after.direction {
-        fare_alike(before, after)
+        are_shown_alike(before, after)
       }
     }
   }
@@ -34,7 +27,7 @@ pub proof fn never_changes_the_departure(plan: Plan, now: Moment) {
   prove every before: RunAssessment, after: RunAssessment {
     attempt = Attempt { plan, now, phase: :departure, direction: before.direction }
     if before.describes(attempt) and after.describes(Attempt { ..attempt, plan: as_landed(plan) }) {
-      fare_alike(before, after)
+      are_shown_alike(before, after)
     }
   } by {
     run_is_shown_alike(before, after, as_landed(plan), Attempt {
@@ -89,7 +82,7 @@ pub proof fn never_rejudges_a_finished_landing(plan: Plan, other: Plan, now: Mom
       if before.phase == :landing
           and after.phase == :landing
           and before.direction == after.direction {
-        fare_alike(before, after)
+        are_shown_alike(before, after)
       }
     }
   }
@@ -97,7 +90,7 @@ pub proof fn never_rejudges_a_finished_landing(plan: Plan, other: Plan, now: Mom
   prove every before: RunAssessment, after: RunAssessment {
     attempt = Attempt { plan, now, phase: :landing, direction: before.direction }
     if before.describes(attempt) and after.describes(Attempt { ..attempt, plan: other }) {
-      fare_alike(before, after)
+      are_shown_alike(before, after)
     }
   } by {
     later_reports_are_left_out(plan, other, now, own)
@@ -119,47 +112,4 @@ proof fn later_reports_are_left_out(plan: Plan, other: Plan, now: Moment, own: R
   require plan.strip.reports.has(own), is_good_for_the_landing(own, plan, now)
 
   claim rules.known_strip(other, terms, now) == rules.known_strip(plan, terms, now)
-}
-
-// The two plans differ only in their reports or in `landed`, and not in a way that this leg sees.
-spec fn looks_the_same(attempt: Attempt, other: Plan) -> Bool {
-  plan = attempt.plan
-  again = Attempt { ..attempt, plan: other }
-  other == Plan {
-    ..plan,
-    strip: other.strip,
-    flight: Flight { ..plan.flight, landed: other.flight.landed },
-  }
-    and Strip { ..other.strip, reports: [] } == Strip { ..plan.strip, reports: [] }
-    and again.terms() == attempt.terms()
-    and again.strip() == attempt.strip()
-}
-
-proof fn run_is_shown_alike(
-  before: RunAssessment,
-  after: RunAssessment,
-  other: Plan,
-  attempt: Attempt,
-) {
-  spec again = Attempt { ..attempt, plan: other }
-
-  require looks_the_same(attempt, other)
-
-  claim if before.describes(attempt) and after.describes(again) { fare_alike(before, after) }
-
-  run_fares_alike(attempt, other, attempt.planned_kg())
-  run_fares_alike(attempt, other, before.payload_limit_kg else 0)
-  run_fares_alike(attempt, other, after.payload_limit_kg else 0)
-}
-
-proof fn run_fares_alike(attempt: Attempt, other: Plan, payload_kg: Int) {
-  spec again = Attempt { ..attempt, plan: other }
-
-  require looks_the_same(attempt, other)
-
-  claim again.passes(payload_kg) == attempt.passes(payload_kg)
-  claim again.breaks_a_limit(payload_kg) == attempt.breaks_a_limit(payload_kg)
-  claim every finding: Finding {
-    reasons.holds(finding, again, payload_kg) == reasons.holds(finding, attempt, payload_kg)
-  }
 }

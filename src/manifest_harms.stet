@@ -1,4 +1,5 @@
 // What a dispatcher relies on in a suggested load, said of plans and their answers alone.
+import ./lemmas/same_leg { run_fares_alike }
 import ./loads { are_one_party, kg_aboard }
 import ./manifest { Item, Load }
 import ./plan { Phase, Plan }
@@ -162,16 +163,8 @@ proof fn legs_fare_alike(plan: Plan, other: Plan, now: Moment, phase: Phase, pay
   claim rules.leg_passes(other, now, phase, payload_kg)
     == rules.leg_passes(plan, now, phase, payload_kg)
 
-  runs_fare_alike(Attempt { plan, now, phase, direction: :uphill }, other, payload_kg)
-  runs_fare_alike(Attempt { plan, now, phase, direction: :downhill }, other, payload_kg)
-}
-
-proof fn runs_fare_alike(attempt: Attempt, other: Plan, payload_kg: Int) {
-  spec again = Attempt { ..attempt, plan: other }
-
-  require is_reloaded(attempt.plan, other)
-
-  claim again.passes(payload_kg) == attempt.passes(payload_kg)
+  run_fares_alike(Attempt { plan, now, phase, direction: :uphill }, other, payload_kg)
+  run_fares_alike(Attempt { plan, now, phase, direction: :downhill }, other, payload_kg)
 }
 
 proof fn suggestion_passes(plan: Plan, now: Moment) {
