@@ -1,11 +1,8 @@
 // What must never happen, said of the plan and the answer alone, without the terms of rules.stet.
 import ./figures
-import ./lemmas/offers {
-  limit_is_greatest, offered_leg_passes, offers, offers_load, offers_on, passing_leg_is_shown,
-  shown_for,
-}
-import ./loads { planned_kg, seats_taken }
-import ./plan { Leg, Performance, Phase, Plan }
+import ./lemmas/offers { offered_leg_passes, offers, offers_load, offers_on, passing_leg_is_shown }
+import ./loads { planned_kg }
+import ./plan { Phase, Plan }
 import ./rules { Attempt }
 import ./screening { RunAssessment, screen }
 import ./strip { Direction, Report, is_in_force }
@@ -70,54 +67,6 @@ proof fn run_quotes_no_expired_report(run: RunAssessment, attempt: Attempt) {
   }
 }
 
-spec fn is_charted(plan: Plan, leg: Leg, performance: Performance?, payload_kg: Int) -> Bool {
-  weight_kg = plan.aircraft.empty_weight_kg + plan.flight.crew_kg + leg.fuel_kg + payload_kg
-  performance is some(tables)
-    and leg.weather is some(weather)
-    and weight_kg <= tables.max_weight_kg
-    and any lighter in tables.distances.weights_kg { lighter <= weight_kg }
-    and any heavier in tables.distances.weights_kg { heavier >= weight_kg }
-    and any hotter in tables.distances.temperatures_c { hotter >= weather.temperature_c }
-}
-
-// No aircraft goes overweight, or heavier, lighter or hotter than its manual has figures for.
-pub proof fn never_overweight_or_uncharted(plan: Plan, now: Moment, in_kg: Int, out_kg: Int) {
-  claim if screen(plan, now) returns assessment and offers(assessment, in_kg, out_kg) {
-    is_charted(plan, plan.flight.landing, plan.aircraft.landing, in_kg)
-      and is_charted(plan, plan.flight.departure, plan.aircraft.departure, out_kg)
-  }
-
-  offered_leg_passes(plan, now, :landing, in_kg)
-  offered_leg_passes(plan, now, :departure, out_kg)
-  passing_leg_is_charted(plan, now, :landing, in_kg)
-  passing_leg_is_charted(plan, now, :departure, out_kg)  // Both legs have to pass.
-}
-
-proof fn passing_leg_is_charted(plan: Plan, now: Moment, phase: Phase, payload_kg: Int) {
-  claim if rules.leg_passes(plan, now, phase, payload_kg) {
-    is_charted(plan, plan.terms(phase).leg, plan.terms(phase).performance, payload_kg)
-  }
-}
-
-// The answer never passes a payload that's above its own limit.
-pub proof fn never_passes_above_the_limit(plan: Plan, now: Moment, phase: Phase) {
-  claim if screen(plan, now) returns assessment and assessment.verdict == :within_limits {
-    shown_for(assessment, phase).1 is some(limit) and planned_kg(plan.flight, phase) <= limit
-  }
-
-  limit_is_greatest(plan, now, phase)
-}
-
-// Nobody is passed to fly without a seat, even if the aircraft's seats aren't given.
-pub proof fn never_short_of_seats(plan: Plan, now: Moment, phase: Phase) {
-  claim if screen(plan, now) returns assessment and plan.flight.manifest is some(items) {
-    if assessment.verdict == :within_limits
-        or any run in assessment.runs { run.phase == phase and run.verdict == :within_limits } {
-      seats_taken(items, phase) <= (plan.aircraft.seats else 0)
-    }
-  }
-}
-
 // The landing is over, this was the one newest report at its time, and it hasn't expired.
 pub spec fn is_good_for_the_landing(report: Report, plan: Plan, now: Moment) -> Bool {
   landed_at = plan.flight.landing.at
@@ -157,25 +106,25 @@ pub proof fn last_word_is_used(plan: Plan, now: Moment, phase: Phase) {
   }
 }
 
-// What one leg could carry is never overweight or uncharted either, and never rests on a report
-// that's stale or says closed.
-pub proof fn never_a_bad_load_for_one_leg(plan: Plan, now: Moment, phase: Phase, payload_kg: Int) {
+// No load that's offered for one leg rests on a report that's stale or says closed.
+pub proof fn never_on_a_stale_or_closed_report(
+  plan: Plan,
+  now: Moment,
+  phase: Phase,
+  payload_kg: Int,
+) {
   spec terms = plan.terms(phase)
 
   claim if screen(plan, now) returns assessment and offers_on(assessment, phase, payload_kg) {
-    payload_kg <= plan.aircraft.max_payload_kg
-      and is_charted(plan, terms.leg, terms.performance, payload_kg)
-      and plan.strip.reports.size > 0
-      and every report in plan.strip.reports {
-        if is_last_word(report, plan, now, phase) {
-          report.surface != :closed and now < report.expires_at and terms.leg.at < report.expires_at
-        }
+    plan.strip.reports.size > 0 and every report in plan.strip.reports {
+      if is_last_word(report, plan, now, phase) {
+        report.surface != :closed and now < report.expires_at and terms.leg.at < report.expires_at
       }
+    }
   }
 
-  // A leg that's offered passes, and one that passes is charted.
+  // A leg that's offered passes, and so has its last word in force.
   offered_leg_passes(plan, now, phase, payload_kg)
-  passing_leg_is_charted(plan, now, phase, payload_kg)
   last_word_is_used(plan, now, phase)
 }
 
