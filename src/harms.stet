@@ -1,11 +1,12 @@
 // What must never happen, said of the plan and the answer alone, without the terms of rules.stet.
 import ./figures
+import ./lemmas/last_word { is_last_word, last_word_is_used }
 import ./lemmas/offers { offered_leg_passes, offers, offers_load, offers_on, passing_leg_is_shown }
 import ./loads { planned_kg }
 import ./plan { Phase, Plan }
 import ./rules { Attempt }
 import ./screening { RunAssessment, screen }
-import ./strip { Direction, Report, is_in_force }
+import ./strip { Direction }
 import ./weather { Weather, cosines }
 
 // Nobody is sent to a strip whose latest word is that it's closed, or whose latest word is stale,
@@ -64,45 +65,6 @@ proof fn run_quotes_no_expired_report(run: RunAssessment, attempt: Attempt) {
   claim if run.describes(attempt)
       and every report in attempt.plan.strip.reports { report.expires_at <= attempt.now } {
     run.required_m is none and run.available_m is none and not run.findings.has(:strip_closed)
-  }
-}
-
-// The landing is over, this was the one newest report at its time, and it hasn't expired.
-pub spec fn is_good_for_the_landing(report: Report, plan: Plan, now: Moment) -> Bool {
-  landed_at = plan.flight.landing.at
-  plan.flight.landed
-    and report.observed_at <= landed_at <= now < report.expires_at
-    and every other in plan.strip.reports {
-      other == report or other.observed_at < report.observed_at or other.observed_at > landed_at
-    }
-}
-
-// This is the newest report, unless the leg is a finished landing with a good one of its own.
-pub spec fn is_last_word(report: Report, plan: Plan, now: Moment, phase: Phase) -> Bool {
-  reports = plan.strip.reports
-  if phase == :landing and any own in reports { is_good_for_the_landing(own, plan, now) } {
-    return is_good_for_the_landing(report, plan, now)
-  }
-
-  every other in reports { other.observed_at <= report.observed_at }
-}
-
-pub proof fn last_word_is_used(plan: Plan, now: Moment, phase: Phase) {
-  spec terms = plan.terms(phase)
-  spec known = rules.known_strip(plan, terms, now)
-
-  claim if rules.current_report(known, now, terms.leg.at) is some(used) {
-    plan.strip.reports.has(used) and every report in plan.strip.reports {
-      if is_last_word(report, plan, now, phase) { report == used }
-    }
-  }
-
-  earlier = plan.strip.reports.filter(report => report.observed_at <= terms.leg.at)
-  if terms.is_flown and terms.leg.at <= now {
-    prove every report in plan.strip.reports {
-      is_good_for_the_landing(report, plan, now)
-        == (earlier.has(report) and is_in_force(report, earlier, now, terms.leg.at))
-    }
   }
 }
 

@@ -1,5 +1,5 @@
 // What marking a flight as landed must never do, said of plans and their answers alone.
-import ./harms { is_good_for_the_landing }
+import ./lemmas/last_word { is_good_for_the_landing }
 import ./lemmas/offers { offered_leg_passes, offers_on }
 import ./lemmas/same_leg { are_shown_alike, run_is_shown_alike }
 import ./plan { Flight, Phase, Plan }

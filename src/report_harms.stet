@@ -1,5 +1,8 @@
 // What must never be made of a strip's reports, said of plans and their answers alone.
-import ./plan { Plan }
+import ./lemmas/best_case { BestCase, offered_load_fits }
+import ./lemmas/last_word { available_length_keeps_within, is_last_word, still_holds }
+import ./lemmas/offers { offers_on }
+import ./plan { Phase, Plan }
 import ./rules { Attempt }
 import ./screening { RunAssessment, screen }
 import ./strip { Report }
@@ -34,17 +37,6 @@ pub proof fn never_ignores_the_latest_length(plan: Plan, now: Moment, newest: Re
       meters == (newest.usable_length_m else meters)
     }
   }
-}
-
-// It was made by `time` and hasn't expired, and no newer report that hasn't expired gives a length.
-pub spec fn still_holds(report: Report, reports: [Report], now: Moment, time: Moment) -> Bool {
-  report.observed_at <= time < report.expires_at
-    and now < report.expires_at
-    and every newer in reports {
-      if newer.observed_at > report.observed_at and newer.usable_length_m is not none {
-        newer.expires_at <= now or newer.expires_at <= time
-      }
-    }
 }
 
 // No leg is shown more strip, or passes on more, than a report that still holds allows.
@@ -91,14 +83,31 @@ proof fn run_keeps_within(run: RunAssessment, attempt: Attempt, report: Report) 
   available_length_keeps_within(attempt)
 }
 
-pub proof fn available_length_keeps_within(attempt: Attempt) {
-  spec reports = attempt.plan.strip.reports
+// If even the best case, with the operator's margin, is longer than what's left usable by the leg's
+// newest report or by any that still holds, that load isn't offered.
+pub proof fn never_overruns_a_shortened_strip(
+  plan: Plan,
+  now: Moment,
+  phase: Phase,
+  payload_kg: Int,
+  newest: Report,
+  best: BestCase,
+) {
+  spec terms = plan.terms(phase)
 
-  claim every report in reports {
-    if attempt.available_m() is some(available)
-        and report.usable_length_m is some(usable)
-        and still_holds(report, reports, attempt.now, attempt.terms().leg.at) {
-      available <= usable
-    }
+  require plan.strip.reports.has(newest), is_last_word(newest, plan, now, phase)
+  require best.is_for(plan, terms, newest, payload_kg)
+
+  claim if screen(plan, now) returns assessment and offers_on(assessment, phase, payload_kg) {
+    (if newest.usable_length_m is some(usable) { best.fits(terms, usable) })
+      and every report in plan.strip.reports {
+        if report.usable_length_m is some(usable)
+            and still_holds(report, plan.strip.reports, now, terms.leg.at) {
+          best.fits(terms, usable)
+        }
+      }
   }
+
+  offered_load_fits(plan, now, phase, payload_kg, newest, best)
+  available_length_keeps_within(Attempt { plan, now, phase, direction: :uphill })
 }

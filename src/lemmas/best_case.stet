@@ -1,24 +1,29 @@
-// No aircraft is sent to a strip that's too short for it. This is said of the manual's own figures,
-// without any interpolation.
-import ./figures
-import ./harms { is_last_word, last_word_is_used }
-import ./interpolation { Ratio }
-import ./lemmas/offers { offered_leg_passes, offers_on }
-import ./lemmas/table_bounds {
+// A bound on a leg's distance, from the manual's own figures without any interpolation. A load is
+// only offered if that bound fits.
+import ../figures
+import ../interpolation { Ratio }
+import ../plan { Phase, Plan, Terms }
+import ../rules { Attempt }
+import ../screening { screen }
+import ../strip { Report }
+import ./last_word { is_last_word, last_word_is_used }
+import ./offers { offered_leg_passes, offers_on }
+import ./table_bounds {
   cells_around_are_between, distance_is_between, factor_is_between, factors_around_are_between,
 }
-import ./plan { Phase, Plan, Terms }
-import ./report_harms { available_length_keeps_within, still_holds }
-import ./rules { Attempt }
-import ./screening { screen }
-import ./strip { Report }
 
 // A distance in meters, and factors in hundredths.
 pub data BestCase { meters: Size, slope: Size, wind: Size, surface: Size }
 
 // Nothing in the tables is kinder to this leg: no cell around its weight and air, no factor around
 // a slope that it may use, no wind at all, and not the factor for the report's surface.
-spec fn BestCase.is_for(self, plan: Plan, terms: Terms, report: Report, payload_kg: Int) -> Bool {
+pub spec fn BestCase.is_for(
+  self,
+  plan: Plan,
+  terms: Terms,
+  report: Report,
+  payload_kg: Int,
+) -> Bool {
   tables = terms.performance else return false
   weather = terms.leg.weather else return false
   kg = plan.aircraft.empty_weight_kg + plan.flight.crew_kg + terms.leg.fuel_kg + payload_kg
@@ -36,14 +41,12 @@ spec fn BestCase.is_for(self, plan: Plan, terms: Terms, report: Report, payload_
     and (if report.surface == :soft and surfaces.soft is some(soft) { @surface <= soft.units })
 }
 
-spec fn BestCase.fits(self, terms: Terms, length_m: Int) -> Bool {
+pub spec fn BestCase.fits(self, terms: Terms, length_m: Int) -> Bool {
   @meters * (@slope * @wind * @surface * terms.margins.distance_factor.units)
     <= length_m * 100_000_000
 }
 
-// If even the best case, with the operator's margin, is longer than the strip, or than what's left
-// usable by the leg's newest report or by any that still holds, that load isn't offered.
-pub proof fn never_on_a_strip_too_short(
+pub proof fn offered_load_fits(
   plan: Plan,
   now: Moment,
   phase: Phase,
@@ -52,26 +55,22 @@ pub proof fn never_on_a_strip_too_short(
   best: BestCase,
 ) {
   spec terms = plan.terms(phase)
+  spec uphill = Attempt { plan, now, phase, direction: :uphill }
 
   require plan.strip.reports.has(newest), is_last_word(newest, plan, now, phase)
   require best.is_for(plan, terms, newest, payload_kg)
 
+  // The length is the same in both directions.
   claim if screen(plan, now) returns assessment and offers_on(assessment, phase, payload_kg) {
-    best.fits(terms, plan.strip.length_m)
-      and (if newest.usable_length_m is some(usable) { best.fits(terms, usable) })
-      and every report in plan.strip.reports {
-        if report.usable_length_m is some(usable)
-            and still_holds(report, plan.strip.reports, now, terms.leg.at) {
-          best.fits(terms, usable)
-        }
-      }
+    uphill.report() == newest
+      and uphill.available_m() is some(available)
+      and best.fits(terms, available)
   }
 
   offered_leg_passes(plan, now, phase, payload_kg)
   last_word_is_used(plan, now, phase)
-  available_length_keeps_within(Attempt { plan, now, phase, direction: :uphill })
-  passing_run_fits(Attempt { plan, now, phase, direction: :uphill }, payload_kg, newest, best)
-  passing_run_fits(Attempt { plan, now, phase, direction: :downhill }, payload_kg, newest, best)
+  passing_run_fits(uphill, payload_kg, newest, best)
+  passing_run_fits(Attempt { ..uphill, direction: :downhill }, payload_kg, newest, best)
 }
 
 proof fn passing_run_fits(attempt: Attempt, payload_kg: Int, report: Report, best: BestCase) {
