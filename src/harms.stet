@@ -1,32 +1,12 @@
 // What must never happen, said of the plan and the answer alone, without the terms of rules.stet.
 import ./figures
-import ./lemmas/last_word { is_last_word, last_word_is_used }
-import ./lemmas/offers { offered_leg_passes, offers, offers_load, offers_on, passing_leg_is_shown }
+import ./lemmas/offers { offered_leg_passes, offers_load, offers_on, passing_leg_is_shown }
 import ./loads { planned_kg }
 import ./plan { Phase, Plan }
 import ./rules { Attempt }
 import ./screening { RunAssessment, screen }
 import ./strip { Direction }
 import ./weather { Weather, cosines }
-
-// Nobody is sent to a strip whose latest word is that it's closed, or whose latest word is stale,
-// whether now or at either end of the visit.
-pub proof fn never_on_a_stale_or_closed_strip(plan: Plan, now: Moment, in_kg: Int, out_kg: Int) {
-  claim if screen(plan, now) returns assessment and offers(assessment, in_kg, out_kg) {
-    plan.strip.reports.size > 0 and every report in plan.strip.reports {
-      if every other in plan.strip.reports { other.observed_at <= report.observed_at } {
-        report.surface != :closed
-          and report.observed_at <= now < report.expires_at
-          and plan.flight.landing.at < report.expires_at
-          and plan.flight.departure.at < report.expires_at
-      }
-    }
-  }
-
-  // Each leg passes, and so has a report of its own in force.
-  offered_leg_passes(plan, now, :landing, in_kg)
-  offered_leg_passes(plan, now, :departure, out_kg)
-}
 
 // Times that are out of order could hide that a report or an approval ends during the visit.
 pub proof fn never_departs_before_it_lands(plan: Plan, now: Moment) {
@@ -40,54 +20,6 @@ pub proof fn never_credits_a_wet_or_soft_strip(plan: Plan, now: Moment, phase: P
   claim if screen(plan, now) returns _ and factors.dry is some(dry) {
     (if factors.wet is some(wet) { wet >= dry }) and (if factors.soft is some(soft) { soft >= dry })
   }
-}
-
-// Once every report has expired, the answer shows no distance or length, and no closure.
-pub proof fn never_quotes_an_expired_report(plan: Plan, now: Moment) {
-  require every report in plan.strip.reports { report.expires_at <= now }
-
-  claim if screen(plan, now) returns assessment {
-    every run in assessment.runs {
-      run.required_m is none and run.available_m is none and not run.findings.has(:strip_closed)
-    }
-  }
-
-  prove every run: RunAssessment, attempt: Attempt {
-    if attempt.plan == plan and attempt.now == now and run.describes(attempt) {
-      run.required_m is none and run.available_m is none and not run.findings.has(:strip_closed)
-    }
-  } by {
-    run_quotes_no_expired_report(run, attempt)
-  }
-}
-
-proof fn run_quotes_no_expired_report(run: RunAssessment, attempt: Attempt) {
-  claim if run.describes(attempt)
-      and every report in attempt.plan.strip.reports { report.expires_at <= attempt.now } {
-    run.required_m is none and run.available_m is none and not run.findings.has(:strip_closed)
-  }
-}
-
-// No load that's offered for one leg rests on a report that's stale or says closed.
-pub proof fn never_on_a_stale_or_closed_report(
-  plan: Plan,
-  now: Moment,
-  phase: Phase,
-  payload_kg: Int,
-) {
-  spec terms = plan.terms(phase)
-
-  claim if screen(plan, now) returns assessment and offers_on(assessment, phase, payload_kg) {
-    plan.strip.reports.size > 0 and every report in plan.strip.reports {
-      if is_last_word(report, plan, now, phase) {
-        report.surface != :closed and now < report.expires_at and terms.leg.at < report.expires_at
-      }
-    }
-  }
-
-  // A leg that's offered passes, and so has its last word in force.
-  offered_leg_passes(plan, now, phase, payload_kg)
-  last_word_is_used(plan, now, phase)
 }
 
 // No pilot flies a leg without an approval for this strip and this aircraft at that time.

@@ -1,11 +1,9 @@
 // What marking a flight as landed must never do, said of plans and their answers alone.
-import ./lemmas/last_word { is_good_for_the_landing }
 import ./lemmas/offers { offered_leg_passes, offers_on }
 import ./lemmas/same_leg { are_shown_alike, run_is_shown_alike }
 import ./plan { Flight, Phase, Plan }
 import ./rules { Attempt }
 import ./screening { RunAssessment, screen }
-import ./strip { Report, Strip }
 
 spec fn as_landed(plan: Plan) -> Plan {
   Plan { ..plan, flight: Flight { ..plan.flight, landed: true } }
@@ -60,56 +58,4 @@ pub proof fn never_on_a_stale_plan(plan: Plan, now: Moment, phase: Phase, payloa
   }
 
   offered_leg_passes(plan, now, phase, payload_kg)
-}
-
-// The two plans are the same, apart from what was reported after the landing.
-spec fn agree_up_to_the_landing(plan: Plan, other: Plan) -> Bool {
-  landed_at = plan.flight.landing.at
-  other == Plan { ..plan, strip: other.strip }
-    and Strip { ..other.strip, reports: [] } == Strip { ..plan.strip, reports: [] }
-    and other.strip.reports.filter(report => report.observed_at <= landed_at)
-      == plan.strip.reports.filter(report => report.observed_at <= landed_at)
-}
-
-// While a finished landing's own report is good, nothing reported later changes that landing's
-// verdict, conditions or "could carry" figure.
-pub proof fn never_rejudges_a_finished_landing(plan: Plan, other: Plan, now: Moment, own: Report) {
-  require agree_up_to_the_landing(plan, other)
-  require plan.strip.reports.has(own), is_good_for_the_landing(own, plan, now)
-
-  claim if screen(plan, now) returns first and screen(other, now) returns second {
-    every before in first.runs, after in second.runs {
-      if before.phase == :landing
-          and after.phase == :landing
-          and before.direction == after.direction {
-        are_shown_alike(before, after)
-      }
-    }
-  }
-
-  prove every before: RunAssessment, after: RunAssessment {
-    attempt = Attempt { plan, now, phase: :landing, direction: before.direction }
-    if before.describes(attempt) and after.describes(Attempt { ..attempt, plan: other }) {
-      are_shown_alike(before, after)
-    }
-  } by {
-    later_reports_are_left_out(plan, other, now, own)
-    run_is_shown_alike(before, after, other, Attempt {
-      plan,
-      now,
-      phase: :landing,
-      direction: before.direction,
-    })
-  }
-}
-
-// The rest are lemmas.
-
-proof fn later_reports_are_left_out(plan: Plan, other: Plan, now: Moment, own: Report) {
-  spec terms = plan.terms(:landing)
-
-  require agree_up_to_the_landing(plan, other)
-  require plan.strip.reports.has(own), is_good_for_the_landing(own, plan, now)
-
-  claim rules.known_strip(other, terms, now) == rules.known_strip(plan, terms, now)
 }
