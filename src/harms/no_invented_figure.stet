@@ -1,12 +1,10 @@
-// What must never be read from a table, said of its cells alone, without any formula.
-import ./interpolation { cell }
-import ./lemmas/table_bounds {
+// No figure is read from a table that its cells don't support. This is said without any formula.
+import ../interpolation { cell }
+import ../lemmas/table_bounds {
   cells_around_are_between, distance_is_between, factor_is_between, factors_around_are_between,
   is_beside, only_neighbors_are_beside,
 }
-import ./lemmas/table_order { factor_falls }
-import ./plan { Performance }
-import ./tables { Correction, DistanceTable, Tenths, factor_at }
+import ../tables { Correction, DistanceTable, Tenths, factor_at }
 
 // A manual leaves a cell blank where the aircraft can't be flown, so it's never skipped over.
 pub proof fn never_beside_a_blank(grid: DistanceTable, kg: Int, feet: Int, celsius: Int) {
@@ -53,17 +51,4 @@ pub proof fn never_beyond_its_factors(correction: Correction, at: Tenths, least:
   }
 
   factor_is_between(correction, at.units, least, most)
-}
-
-// A gust and rounding each take the least headwind. That's only safe if less headwind, or more
-// tailwind, never earns a smaller factor.
-pub proof fn never_helped_by_a_worse_wind(performance: Performance, worse: Tenths, better: Tenths) {
-  require worse <= better
-
-  claim if factor_at(performance.wind_factors, worse) returns some(longer)
-      and factor_at(performance.wind_factors, better) returns some(shorter) {
-    shorter.numerator * longer.denominator <= longer.numerator * shorter.denominator
-  }
-
-  factor_falls(performance.wind_factors, worse.units, better.units)
 }

@@ -1,64 +1,11 @@
-// What must never happen, said of the plan and the answer alone, without the terms of rules.stet.
-import ./figures
-import ./lemmas/offers { offered_leg_passes, offers_load, offers_on, passing_leg_is_shown }
-import ./loads { planned_kg }
-import ./plan { Phase, Plan }
-import ./rules { Attempt }
-import ./screening { RunAssessment, screen }
-import ./strip { Direction }
-import ./weather { Weather, cosines }
-
-// Times that are out of order could hide that a report or an approval ends during the visit.
-pub proof fn never_departs_before_it_lands(plan: Plan, now: Moment) {
-  claim if screen(plan, now) returns _ { plan.flight.landing.at <= plan.flight.departure.at }
-}
-
-// A strip that's wet or soft is never taken to be better than a dry one.
-pub proof fn never_credits_a_wet_or_soft_strip(plan: Plan, now: Moment, phase: Phase) {
-  spec factors = plan.terms(phase).margins.surface_factors
-
-  claim if screen(plan, now) returns _ and factors.dry is some(dry) {
-    (if factors.wet is some(wet) { wet >= dry }) and (if factors.soft is some(soft) { soft >= dry })
-  }
-}
-
-// No pilot flies a leg without an approval for this strip and this aircraft at that time.
-pub proof fn never_with_an_unapproved_pilot(
-  plan: Plan,
-  now: Moment,
-  phase: Phase,
-  payload_kg: Int,
-) {
-  claim if screen(plan, now) returns assessment and offers_on(assessment, phase, payload_kg) {
-    plan.pilot_approvals is some(approvals) and any approval in approvals {
-      approval.strip == plan.strip.name
-        and approval.aircraft == plan.aircraft.model
-        and approval.valid_from <= plan.terms(phase).leg.at < approval.expires_at
-    }
-  }
-
-  offered_leg_passes(plan, now, phase, payload_kg)
-}
-
-// The pilot is never shown a forbidden direction, and a pass always shows a way in and a way out.
-pub proof fn never_in_a_forbidden_direction(plan: Plan, now: Moment, phase: Phase) {
-  spec permitted = plan.terms(phase).permitted
-
-  claim if screen(plan, now) returns assessment {
-    every run in assessment.runs {
-      if run.phase == phase {
-        not (permitted == :uphill and run.direction == :downhill)
-          and not (permitted == :downhill and run.direction == :uphill)
-      }
-    }
-  }
-
-  claim if screen(plan, now) returns assessment and assessment.verdict == :within_limits {
-    any run in assessment.runs { run.phase == phase and run.verdict == :within_limits }
-  }
-
-  passing_leg_is_shown(plan, now, phase, planned_kg(plan.flight, phase))
-}
+// Nothing is offered in a wind that's beyond the operator's limit or the aircraft's manual.
+import ../figures
+import ../lemmas/offers { offered_leg_passes, offers_load, offers_on, passing_leg_is_shown }
+import ../plan { Phase, Plan }
+import ../rules { Attempt }
+import ../screening { RunAssessment, screen }
+import ../strip { Direction }
+import ../weather { Weather, cosines }
 
 // A one-way strip is never judged as if it could be flown the other way: a wind that's straight
 // behind the aircraft, and gusts over the operator's limit, grounds it.
@@ -84,12 +31,6 @@ pub proof fn never_downwind_on_a_one_way_strip(
   if terms.leg.weather is some(weather) {
     wind_from_behind(weather, figures.heading(plan.strip, :uphill))
     wind_from_behind(weather, figures.heading(plan.strip, :downhill))
-  }
-}
-
-proof fn wind_from_behind(weather: Weather, heading: Int) {
-  claim if (weather.wind_from_deg - heading).floor_mod(360) == 180 {
-    figures.headwind(weather, heading) == -10 * (weather.gust_kt else weather.wind_kt)
   }
 }
 
@@ -135,6 +76,14 @@ pub proof fn never_in_an_uncharted_gust(plan: Plan, now: Moment, phase: Phase, p
 
   offered_leg_passes(plan, now, phase, payload_kg)
   passing_leg_is_shown(plan, now, phase, payload_kg)
+}
+
+// The rest are lemmas.
+
+proof fn wind_from_behind(weather: Weather, heading: Int) {
+  claim if (weather.wind_from_deg - heading).floor_mod(360) == 180 {
+    figures.headwind(weather, heading) == -10 * (weather.gust_kt else weather.wind_kt)
+  }
 }
 
 proof fn passing_gust_is_charted(attempt: Attempt, payload_kg: Int) {

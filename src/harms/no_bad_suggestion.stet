@@ -1,11 +1,11 @@
-// What a dispatcher relies on in a suggested load, said of plans and their answers alone.
-import ./lemmas/same_leg { run_fares_alike }
-import ./loads { are_one_party, kg_aboard }
-import ./manifest { Item, Load }
-import ./plan { Phase, Plan }
-import ./rules { Attempt }
-import ./screening { Assessment, screen }
-import ./suggestion { Suggestion }
+// A suggested load can be flown, and leaves behind only what it may and has to.
+import ../lemmas/same_leg { run_fares_alike }
+import ../loads { are_one_party, kg_aboard }
+import ../manifest { Item, Load }
+import ../plan { Phase, Plan }
+import ../rules { Attempt }
+import ../screening { Assessment, screen }
+import ../suggestion { Suggestion }
 
 spec fn suggestion_in(assessment: Assessment) -> Suggestion? {
   :manifest(manifest) = assessment.load else return none

@@ -1,14 +1,14 @@
 // A dispatcher takes "limit" to mean that any less will do too.
-import ./figures
-import ./interpolation { Ratio }
-import ./lemmas/offers { limit_is_greatest, shown_for }
-import ./lemmas/table_bounds { factor_is_between }
-import ./lemmas/table_order { heavier_is_longer }
-import ./loads { planned_kg }
-import ./plan { Phase, Plan }
-import ./rules { Attempt, has_seats }
-import ./screening { screen }
-import ./strip { Direction }
+import ../figures
+import ../interpolation { Ratio }
+import ../lemmas/offers { limit_is_greatest, shown_for }
+import ../lemmas/table_bounds { factor_is_between }
+import ../lemmas/table_order { heavier_is_longer }
+import ../loads { planned_kg }
+import ../plan { Phase, Plan }
+import ../rules { Attempt, has_seats }
+import ../screening { screen }
+import ../strip { Direction }
 
 // A payload under the limit is never outside limits if there are enough seats, though it may be too
 // light for the tables. A flight with one payload takes no seats.
@@ -49,6 +49,8 @@ pub proof fn never_outside_limits_under_the_limit(plan: Plan, now: Moment) {
     )
   }
 }
+
+// The rest are lemmas.
 
 proof fn less_breaks_no_limit(attempt: Attempt, less_kg: Int, more_kg: Int) {
   require less_kg <= more_kg, attempt.passes(more_kg)

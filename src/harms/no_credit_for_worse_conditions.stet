@@ -1,11 +1,34 @@
-// Worse conditions never make a strip look easier. This compares the answers to two plans.
-import ./figures
-import ./interpolation { Ratio }
-import ./lemmas/table_bounds { distance_is_between, factor_is_between }
-import ./lemmas/table_order { factor_falls, factor_rises, higher_is_longer, hotter_is_longer }
-import ./plan { Terms }
-import ./rules { Attempt }
-import ./screening { screen }
+// A worse surface, wind, air or slope never makes a strip look easier.
+import ../figures
+import ../interpolation { Ratio }
+import ../lemmas/table_bounds { distance_is_between, factor_is_between }
+import ../lemmas/table_order { factor_falls, factor_rises, higher_is_longer, hotter_is_longer }
+import ../plan { Performance, Phase, Plan, Terms }
+import ../rules { Attempt }
+import ../screening { screen }
+import ../tables { Tenths, factor_at }
+
+// A strip that's wet or soft is never taken to be better than a dry one.
+pub proof fn never_credits_a_wet_or_soft_strip(plan: Plan, now: Moment, phase: Phase) {
+  spec factors = plan.terms(phase).margins.surface_factors
+
+  claim if screen(plan, now) returns _ and factors.dry is some(dry) {
+    (if factors.wet is some(wet) { wet >= dry }) and (if factors.soft is some(soft) { soft >= dry })
+  }
+}
+
+// A gust and rounding each take the least headwind. That's only safe if less headwind, or more
+// tailwind, never earns a smaller factor.
+pub proof fn never_helped_by_a_worse_wind(performance: Performance, worse: Tenths, better: Tenths) {
+  require worse <= better
+
+  claim if factor_at(performance.wind_factors, worse) returns some(longer)
+      and factor_at(performance.wind_factors, better) returns some(shorter) {
+    shorter.numerator * longer.denominator <= longer.numerator * shorter.denominator
+  }
+
+  factor_falls(performance.wind_factors, worse.units, better.units)
+}
 
 // The same aircraft flies the same leg, with the same margins, load, surface and headwind.
 spec fn is_otherwise_equal(easy: Attempt, hard: Attempt) -> Bool {
