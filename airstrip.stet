@@ -2,6 +2,7 @@
 
 pub module
 
+import ./src/assessment as answers
 import ./src/briefing as wording
 import ./src/findings
 import ./src/manifest
@@ -48,21 +49,21 @@ pub type Leg = plans.Leg
 pub type Weather = weather.Weather
 
 // The answer.
-pub type Assessment = screening.Assessment
+pub type Assessment = answers.Assessment
 pub type Verdict = findings.Verdict
-pub type LoadAssessment = screening.LoadAssessment
-pub type PayloadAssessment = screening.PayloadAssessment
-pub type ManifestAssessment = screening.ManifestAssessment
-pub type LegAssessment = screening.LegAssessment
-pub type Advice = screening.Advice
+pub type LoadAssessment = answers.LoadAssessment
+pub type PayloadAssessment = answers.PayloadAssessment
+pub type ManifestAssessment = answers.ManifestAssessment
+pub type LegAssessment = answers.LegAssessment
+pub type Advice = answers.Advice
 pub type Suggestion = suggestion.Suggestion
 pub type LeftBehind = suggestion.LeftBehind
 pub type Excess = suggestion.Excess
 pub type Unit = suggestion.Unit
-pub type NoSuggestion = screening.NoSuggestion
-pub type Limit = screening.Limit
-pub type Restriction = screening.Restriction
-pub type RunAssessment = screening.RunAssessment
+pub type NoSuggestion = answers.NoSuggestion
+pub type Limit = answers.Limit
+pub type Restriction = answers.Restriction
+pub type RunAssessment = answers.RunAssessment
 pub type Phase = plans.Phase
 pub type Direction = strip.Direction
 pub type Finding = findings.Finding

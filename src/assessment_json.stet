@@ -1,5 +1,5 @@
 // An assessment's JSON, in which the members for its load stand beside the verdict.
-part of screening
+part of assessment
 
 // A member that's none is left out, and one that's some(none) is written as null.
 pub data WrittenAssessment {

@@ -1,9 +1,10 @@
 // An assessment in words, for a dispatcher to read to the pilot.
 import printf
-import ./findings { Finding, Verdict }
-import ./screening {
+import ./assessment {
   Advice, Assessment, Limit, LoadAssessment, ManifestAssessment, NoSuggestion, RunAssessment,
 }
+import ./findings { Finding, Verdict }
+import ./run { Payload }
 import ./suggestion { Excess, Suggestion }
 
 pub fn briefing(assessment: Assessment) -> Text {

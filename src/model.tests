@@ -1,11 +1,12 @@
 // A slow, plain model of the spec, compared with `screen` on variations of the example. It shares
 // the input types with the library, and none of its functions.
 import json
+import ./assessment { Advice }
 import ./findings { Verdict }
 import ./manifest { Item, Travels }
 import ./plan { Flight, Leg, Margins, Performance, Phase, Plan }
 import ./samples { example, example_json, limit_of, local, manifest_of, morning, mother_and_child }
-import ./screening { Advice, screen }
+import ./screening { screen }
 import ./strip { Permitted, Report, Strip, Surface }
 import ./suggestion { Excess, LeftBehind, Suggestion, Unit }
 import ./tables { DistanceTable, Point, Tenths }

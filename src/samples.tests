@@ -1,8 +1,8 @@
 // The example plan, for other tests to vary.
 import json
 import time
+import ./assessment { Assessment, Limit, ManifestAssessment }
 import ./plan { Leg, Plan }
-import ./screening { Assessment, Limit, ManifestAssessment }
 import ./weather { Weather }
 
 const example_bytes: [u8] = embed "../examples/plan.json"

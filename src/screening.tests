@@ -1,11 +1,13 @@
+import json
 import ./briefing { briefing }
-import ./findings { Compared, Reading }
+import ./findings { Reading }
 import ./plan { Leg }
 import ./samples {
   change_weather, example, example_json, example_json_with, limit_of, local, manifest_of, morning,
   with_landed, with_report, with_usable_length,
 }
 import ./strip { Report, Surface }
+import ./suggestion { Suggestion }
 import ./weather { Degrees, Knots, Weather }
 
 fn screen_after(change: fn(edit Plan)) -> Assessment {

@@ -1,10 +1,11 @@
 // A suggested load can be flown, and leaves behind only what it may and has to.
+import ../assessment { Assessment }
 import ../lemmas/same_leg { run_fares_alike }
 import ../loads { are_one_party, kg_aboard }
 import ../manifest { Item, Load }
 import ../plan { Phase, Plan }
 import ../rules { Attempt }
-import ../screening { Assessment, screen }
+import ../screening { screen }
 import ../suggestion { Suggestion }
 
 spec fn suggestion_in(assessment: Assessment) -> Suggestion? {

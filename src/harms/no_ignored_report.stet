@@ -1,5 +1,6 @@
 // What a strip's reports say of its surface and its length is heeded, for as long as they're good
 // and no longer.
+import ../assessment { RunAssessment }
 import ../lemmas/best_case { BestCase, offered_load_fits }
 import ../lemmas/last_word {
   available_length_keeps_within, is_good_for_the_landing, is_last_word, last_word_is_used,
@@ -9,7 +10,7 @@ import ../lemmas/offers { offered_leg_passes, offers, offers_on }
 import ../lemmas/same_leg { are_shown_alike, run_is_shown_alike }
 import ../plan { Phase, Plan }
 import ../rules { Attempt }
-import ../screening { RunAssessment, screen }
+import ../screening { screen }
 import ../strip { Report, Strip }
 
 // Nobody is sent to a strip whose latest word is that it's closed, or whose latest word is stale,

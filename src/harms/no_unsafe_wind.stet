@@ -1,9 +1,10 @@
 // Nothing is offered in a wind that's beyond the operator's limit or the aircraft's manual.
+import ../assessment { RunAssessment }
 import ../figures
 import ../lemmas/offers { offered_leg_passes, offers_load, offers_on, passing_leg_is_shown }
 import ../plan { Phase, Plan }
 import ../rules { Attempt }
-import ../screening { RunAssessment, screen }
+import ../screening { screen }
 import ../strip { Direction }
 import ../weather { Weather, cosines }
 

@@ -1,9 +1,10 @@
 // No leg passes at the wrong time, and marking a flight as landed excuses only its landing.
+import ../assessment { RunAssessment }
 import ../lemmas/offers { offered_leg_passes, offers_on }
 import ../lemmas/same_leg { are_shown_alike, run_is_shown_alike }
 import ../plan { Flight, Phase, Plan }
 import ../rules { Attempt }
-import ../screening { RunAssessment, screen }
+import ../screening { screen }
 
 // Times that are out of order could hide that a report or an approval ends during the visit.
 pub proof fn never_departs_before_it_lands(plan: Plan, now: Moment) {

@@ -1,8 +1,9 @@
 // The loads that an answer offers a dispatcher, and that each of them passes.
+import ../assessment { Assessment }
 import ../loads { planned_kg }
 import ../plan { Phase, Plan }
 import ../rules { Attempt }
-import ../screening { Assessment, screen }
+import ../screening { screen }
 import ../strip { Direction }
 
 // The payload that the answer shows for a leg, and the limit that it gives for it.

@@ -1,9 +1,9 @@
 // A leg fares the same in two plans that differ only in what it doesn't depend on.
+import ../assessment { RunAssessment }
 import ../findings { Finding }
 import ../plan { Plan }
 import ../reasons
 import ../rules { Attempt }
-import ../screening { RunAssessment }
 import ../strip { Strip }
 
 // The plans may differ in their loads, in the other leg, and in reports that don't judge this leg.
