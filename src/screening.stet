@@ -48,15 +48,43 @@ pub fn screen(plan: Plan, now: Moment) -> Assessment {
     :payload(PayloadAssessment { payload_kg: planned.landing.kg, limit })
   }
 
+  landing_runs = assess_runs(landing, planned.landing, plan.aircraft)
+  departure_runs = assess_runs(departure, planned.departure, plan.aircraft)
   Assessment {
-    verdict: worse(
-      landing.verdict(planned.landing, plan.aircraft),
-      departure.verdict(planned.departure, plan.aircraft),
-    ),
+    verdict: worse(best_verdict(landing_runs), best_verdict(departure_runs)),
     load,
-    runs: landing.runs.map(run => assess(run, planned.landing, plan.aircraft))
-      + departure.runs.map(run => assess(run, planned.departure, plan.aircraft)),
+    runs: landing_runs + departure_runs,
   }
+}
+
+// A leg's verdict is that of its best run, since the pilot chooses the direction.
+fn best_verdict(runs: [RunAssessment]) -> Verdict {
+  claim (result == :within_limits) == any run in runs { run.verdict == :within_limits }
+  claim (result == :outside_limits) == every run in runs { run.verdict == :outside_limits }
+
+  var best = Verdict.outside_limits
+  for run in runs { best = better(best, run.verdict) }
+  best
+}
+
+fn assess_runs(leg: Choices, aboard: LegLoad, aircraft: Aircraft) -> List<RunAssessment> {
+  spec plan = leg.plan
+  spec now = leg.now
+  spec phase = leg.phase
+  spec has_seats = rules.has_seats(plan, phase)
+
+  proved require aircraft == plan.aircraft, aboard.is_planned(plan.flight, phase)
+  claim (any run in result { run.verdict == :within_limits })
+    == (leg.allows(aboard.kg) and has_seats)
+  claim (every run in result { run.verdict == :outside_limits })
+    == (rules.leg_breaks_a_limit(plan, now, phase, aboard.kg) or not has_seats)
+  claim result.map(run => (run.phase, run.direction))
+    == rules.permitted_directions(plan, phase).map(direction => (phase, direction))
+  claim every run in result {
+    run.describes(Attempt { plan, now, phase, direction: run.direction })
+  }
+
+  leg.runs.map(run => assess_run(run, aboard, aircraft))
 }
 
 spec fn are_one_visit(landing: Choices, departure: Choices) -> Bool {
@@ -171,19 +199,6 @@ fn Choices.is_off_table(self, payload_kg: Payload) -> Bool {
   claim result == rules.leg_is_off_table(@plan, @now, @phase, payload_kg)
 
   @runs.any(run => run.is_off_table(payload_kg))
-}
-
-fn Choices.verdict(self, aboard: LegLoad, aircraft: Aircraft) -> Verdict {
-  spec has_seats = seat_findings(aboard, aircraft).is_empty()
-
-  proved require aboard.kg <= 100_000
-  claim (result == :within_limits) == (@allows(aboard.kg) and has_seats)
-  claim (result == :outside_limits)
-    == (rules.leg_breaks_a_limit(@plan, @now, @phase, aboard.kg) or not has_seats)
-
-  var best = Verdict.outside_limits
-  for run in @runs { best = better(best, verdict_on(run.findings(aboard.kg))) }
-  worse(best, verdict_on(seat_findings(aboard, aircraft)))
 }
 
 // These aren't among a Run's findings, since a payload limit ignores seats.
@@ -352,7 +367,7 @@ fn run_limit(run: Run, max_payload_kg: Kilograms) -> Kilograms? {
   greatest_payload(max_payload_kg, kg => run.passes(kg))
 }
 
-fn assess(run: Run, aboard: LegLoad, aircraft: Aircraft) -> RunAssessment {
+fn assess_run(run: Run, aboard: LegLoad, aircraft: Aircraft) -> RunAssessment {
   proved require aircraft == run.attempt.plan.aircraft
   proved require aboard.is_planned(run.attempt.plan.flight, run.phase)
   claim result.phase == run.phase and result.direction == run.direction
