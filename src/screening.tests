@@ -1,4 +1,5 @@
 import json
+import ./assessment { Restriction }
 import ./briefing { briefing }
 import ./findings { Reading }
 import ./plan { Leg }
@@ -274,14 +275,14 @@ test "a broken limit outweighs a gust that's beyond the table" {
 
 test "one leg's limit is found as if there were no other leg" {
   var plan = example()
-  departure = [Choices.new(plan, morning(), :departure)]
+  departure = [LegRuns.new(plan, morning(), :departure)]
   expect find_limit(departure, 1200)
     == Limit { payload_kg: 688, stopped_at_kg: 689, set_by: [on_departure(a_meter_short)] }
 
   // The landing's table starts at a payload of 50 kg, and the departure's at 60.
   plan.aircraft.empty_weight_kg = 1600
   plan.strip.length_m = 400
-  limit = find_limit([Choices.new(plan, morning(), :landing)], 1200)
+  limit = find_limit([LegRuns.new(plan, morning(), :landing)], 1200)
   expect limit.payload_kg is none and limit.stopped_at_kg == 50
 }
 
