@@ -1,17 +1,13 @@
 // `screen` judges a plan, and finds its payload limit.
-import ./assessment {
-  Advice, Assessment, LegAssessment, Limit, LoadAssessment, ManifestAssessment, PayloadAssessment,
-  RunAssessment,
-}
+import ./advice { assess_manifest }
+import ./assessment { Assessment, LoadAssessment, PayloadAssessment, RunAssessment }
 import ./findings { Compared, Finding, Verdict, better, verdict_on, worse }
 import ./leg_runs { LegRuns }
 import ./limit { find_limit, run_limit }
-import ./manifest { LegLoad, Load, Manifest }
+import ./manifest { LegLoad }
 import ./plan { Aircraft, Phase, Plan }
 import ./rules { Attempt }
 import ./run { Run }
-import ./suggestion { choose_load }
-import ./tables { Kilograms }
 
 // `now` is when the check is made.
 pub fn screen(plan: Plan, now: Moment) -> Assessment {
@@ -88,88 +84,6 @@ fn assess_runs(leg: LegRuns, aboard: LegLoad, aircraft: Aircraft) -> List<RunAss
   leg.runs.map(run => assess_run(run, aboard, aircraft))
 }
 
-spec fn are_one_visit(landing: LegRuns, departure: LegRuns) -> Bool {
-  landing.phase == :landing
-    and departure.phase == :departure
-    and departure.plan == landing.plan
-    and departure.now == landing.now
-}
-
-fn assess_manifest(
-  items: Manifest,
-  landing: LegRuns,
-  departure: LegRuns,
-  aircraft: Aircraft,
-  landed: Bool,
-) -> ManifestAssessment {
-  spec plan = landing.plan
-  spec now = landing.now
-
-  proved require are_one_visit(landing, departure)
-  proved require plan.flight.manifest == items and plan.aircraft == aircraft
-  proved require plan.flight.landed == landed
-  claim result.describes(plan, now)
-
-  planned = Load.of(items)
-  inward = assess_leg(landing, planned.landing, aircraft.max_payload_kg)
-  outward = assess_leg(departure, planned.departure, aircraft.max_payload_kg)
-  limits = load_limits(inward.limit, outward.limit, aircraft)
-  ManifestAssessment {
-    landing: inward,
-    departure: outward,
-    advice: advise(items, limits, landing, departure, landed),
-  }
-}
-
-// The most that each leg may take, or none if either has no payload limit.
-fn load_limits(landing: Limit, departure: Limit, aircraft: Aircraft) -> Load? {
-  seats = aircraft.seats else 0  // If they aren't given, no item takes one.
-  Load {
-    landing: LegLoad { kg: try landing.payload_kg, seats },
-    departure: LegLoad { kg: try departure.payload_kg, seats },
-  }
-}
-
-fn advise(
-  items: Manifest,
-  limits: Load?,
-  landing: LegRuns,
-  departure: LegRuns,
-  landed: Bool,
-) -> Advice {
-  proved require are_one_visit(landing, departure), landing.plan.flight.landed == landed
-  claim result.describes(landing.plan, landing.now, items, limits)
-
-  most = limits else return :no_suggestion(:no_limit)
-  chosen = choose_load(items, most, landed) else return :no_suggestion(:must_fly)
-  if not (landing.passes(chosen.landing_kg) and departure.passes(chosen.departure_kg)) {
-    return :no_suggestion(:off_table)
-  }
-
-  :suggestion(chosen)
-}
-
-fn assess_leg(leg: LegRuns, aboard: LegLoad, max_payload_kg: Kilograms) -> LegAssessment {
-  proved require max_payload_kg == leg.plan.aircraft.max_payload_kg
-  proved require aboard.is_planned(leg.plan.flight, leg.phase)
-  claim result.describes(leg.plan, leg.now, leg.phase)
-
-  LegAssessment {
-    payload_kg: aboard.kg,
-    seats: aboard.seats,
-    limit: find_limit([leg], max_payload_kg),
-  }
-}
-
-// These aren't among a Run's findings, since a payload limit ignores seats.
-fn seat_findings(aboard: LegLoad, aircraft: Aircraft) -> List<Finding> {
-  if aircraft.seats is some(limit) and aboard.seats > limit {
-    return [:seats(Compared { actual: aboard.seats, limit })]
-  }
-
-  []
-}
-
 fn assess_run(run: Run, aboard: LegLoad, aircraft: Aircraft) -> RunAssessment {
   proved require aircraft == run.attempt.plan.aircraft
   proved require aboard.is_planned(run.attempt.plan.flight, run.phase)
@@ -187,4 +101,13 @@ fn assess_run(run: Run, aboard: LegLoad, aircraft: Aircraft) -> RunAssessment {
     payload_limit_kg: run_limit(run, aircraft.max_payload_kg),
     findings,
   }
+}
+
+// These aren't among a Run's findings, since a payload limit ignores seats.
+fn seat_findings(aboard: LegLoad, aircraft: Aircraft) -> List<Finding> {
+  if aircraft.seats is some(limit) and aboard.seats > limit {
+    return [:seats(Compared { actual: aboard.seats, limit })]
+  }
+
+  []
 }

@@ -1,5 +1,5 @@
 import json
-import ./assessment { Restriction }
+import ./assessment { Limit, ManifestAssessment, Restriction }
 import ./briefing { briefing }
 import ./findings { Reading }
 import ./plan { Leg }
