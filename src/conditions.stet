@@ -2,6 +2,7 @@
 import ./findings { Compared, Finding, Reading, has_broken_limit }
 import ./plan { Phase, Plan, Terms }
 import ./reasons
+import ./reports { Reported }
 import ./rules { Attempt }
 import ./strip { Direction, Strip }
 import ./tables { Tenths, factor_at }
@@ -11,7 +12,9 @@ pub fn standing_findings(
   now: Moment,
   phase: Phase,
   direction: Direction,
+  reported: Reported,
 ) -> List<Finding> {
+  proved require reported.is_for(plan.strip, plan.terms(phase), now)
   claim result.is_empty() == rules.conditions_allow(plan, now, plan.terms(phase), direction)
   claim has_broken_limit(result)
     == Attempt { plan, now, phase, direction }.breaks_a_limit_at_any_load()
@@ -23,7 +26,7 @@ pub fn standing_findings(
   terms = plan.terms(phase)
   time_findings(terms, now)
     + pilot_findings(plan, terms.leg.at)
-    + report_findings(plan.strip_for(terms, now), terms, now)
+    + report_findings(reported, terms, proof_only(plan.strip), proof_only(now))
     + weather_findings(plan.strip, terms, direction)
     + table_findings(plan.strip, terms, direction)
 }
@@ -49,26 +52,32 @@ fn pilot_findings(plan: Plan, time: Moment) -> List<Finding> {
   if is_approved { [] } else { [:pilot_not_approved] }
 }
 
-fn report_findings(strip: Strip, terms: Terms, now: Moment) -> List<Finding> {
-  claim result.is_empty() == rules.has_usable_report(strip, terms, now)
+fn report_findings(
+  reported: Reported,
+  terms: Terms,
+  strip: ProofOnly<Strip>,
+  now: ProofOnly<Moment>,
+) -> List<Finding> {
+  spec reports = rules.leg_reports(strip, terms, now)
+
+  proved require reported.is_for(strip, terms, now)
+  claim result.is_empty() == rules.has_usable_report(reports, terms, now)
   claim has_broken_limit(result)
-    == (rules.current_report(strip, now, terms.leg.at)?.surface == :closed)
+    == (rules.current_report(reports, now, terms.leg.at)?.surface == :closed)
   claim every finding: Finding {
-    result.has(finding) == reasons.holds_of_reports(finding, strip, terms, now)
+    result.has(finding) == reasons.holds_of_reports(finding, reports, terms, now)
   }
 
-  report = strip.report_in_force(now, terms.leg.at) catch problem {
-    return match problem {
-      :missing => [:no_report]
-      :conflicting => [:reports_conflict]
-      :dated_in_future => [:report_dated_in_future]
-      :expired => [:report_expired]
-    }
+  factors = terms.margins.surface_factors
+  match reported {
+    :unknown(:missing) => [:no_report]
+    :unknown(:conflicting) => [:reports_conflict]
+    :unknown(:dated_in_future) => [:report_dated_in_future]
+    :unknown(:expired) => [:report_expired]
+    :known(state) if state.surface is :closed => [:strip_closed]
+    :known(state) if factors.on(state.surface) is none => [:no_surface_factor]
+    :known(_) => []
   }
-
-  if report.surface is :closed { return [:strip_closed] }
-  if terms.margins.surface_factors.on(report.surface) is none { return [:no_surface_factor] }
-  []
 }
 
 fn weather_findings(strip: Strip, terms: Terms, direction: Direction) -> List<Finding> {

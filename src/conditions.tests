@@ -1,11 +1,16 @@
+import ./reports { reported_for }
 import ./samples { change_weather, example, local, morning }
 import ./weather { Degrees, Knots }
+
+fn findings_on(plan: Plan, now: Moment, phase: Phase, direction: Direction) -> List<Finding> {
+  standing_findings(plan, now, phase, direction, reported_for(plan.strip, plan.terms(phase), now))
+}
 
 // The findings on the example's uphill landing, after a change to the plan.
 fn landing_after(change: fn(edit Plan)) -> List<Finding> {
   var plan = example()
   change(edit plan)
-  standing_findings(plan, morning(), :landing, :uphill)
+  findings_on(plan, morning(), :landing, :uphill)
 }
 
 fn landing_in_wind(from: Degrees, knots: Knots) -> List<Finding> {
@@ -16,8 +21,8 @@ fn landing_in_wind(from: Degrees, knots: Knots) -> List<Finding> {
 }
 
 test "nothing stands in the way of the example" {
-  expect standing_findings(example(), morning(), :landing, :uphill) == []
-  expect standing_findings(example(), morning(), :departure, :downhill) == []
+  expect findings_on(example(), morning(), :landing, :uphill) == []
+  expect findings_on(example(), morning(), :departure, :downhill) == []
 }
 
 test "each missing piece is named" {
@@ -40,14 +45,14 @@ test "a closed strip and an unapproved pilot are both reported" {
 test "a report that expires on the ground covers only the landing" {
   var plan = example()
   plan.strip.reports[0].expires_at = local("09:00")
-  expect standing_findings(plan, morning(), :landing, :uphill) == []
-  expect standing_findings(plan, morning(), :departure, :downhill) == [:report_expired]
+  expect findings_on(plan, morning(), :landing, :uphill) == []
+  expect findings_on(plan, morning(), :departure, :downhill) == [:report_expired]
 }
 
 test "a stale plan can't lean on a report that has since expired" {
-  expect standing_findings(example(), local("08:30"), :landing, :uphill) == []
-  expect standing_findings(example(), local("11:59"), :landing, :uphill) == [:time_has_passed]
-  expect standing_findings(example(), local("13:00"), :landing, :uphill)
+  expect findings_on(example(), local("08:30"), :landing, :uphill) == []
+  expect findings_on(example(), local("11:59"), :landing, :uphill) == [:time_has_passed]
+  expect findings_on(example(), local("13:00"), :landing, :uphill)
     == [:time_has_passed, :report_expired]
 }
 

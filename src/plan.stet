@@ -3,7 +3,7 @@
 import json { Json }
 import ./figures
 import ./manifest { Item, LegLoad, Load, Manifest, Seats, lookalike_labels }
-import ./strip { Name, Permitted, Strip, Surface, is_in_force }
+import ./strip { Name, Permitted, Strip, Surface }
 import ./tables { Correction, DistanceTable, Factor, Kilograms, never_falls, never_rises }
 import ./weather { Knots, Weather }
 
@@ -169,20 +169,4 @@ internal fn Plan.terms(self, phase: Phase) -> Terms {
       is_flown: false,
     }
   }
-}
-
-// The strip with just the reports that a leg is judged by. A landing that's over leaves out those
-// made since, for as long as it has a good one of its own.
-internal fn Plan.strip_for(self, terms: Terms, now: Moment) -> Strip {
-  spec earlier = @strip.reports.filter(report => report.observed_at <= terms.leg.at)
-  spec has_its_own = terms.is_flown
-    and terms.leg.at <= now
-    and any own in earlier { is_in_force(own, earlier, now, terms.leg.at) }
-
-  claim result == Strip { ..@strip, reports: if has_its_own { earlier } else { @strip.reports } }
-
-  if not terms.is_flown or now < terms.leg.at { return @strip }
-  at_landing = @strip.as_reported_by(terms.leg.at)
-  _ = at_landing.report_in_force(now, terms.leg.at) catch _ { return @strip }
-  at_landing
 }

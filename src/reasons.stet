@@ -5,8 +5,9 @@ import ./findings { Finding }
 import ./interpolation { is_on_axis }
 import ./loads
 import ./plan { Phase, Plan, Terms }
+import ./reports { ReportProblem }
 import ./rules { Attempt, current_report, valid_weather }
-import ./strip { Direction, Report, ReportProblem, Strip }
+import ./strip { Direction, Report, Strip }
 import ./tables { DistanceTable, Miss, is_above_correction, is_in_correction }
 
 pub spec fn holds(finding: Finding, attempt: Attempt, payload_kg: Int) -> Bool {
@@ -25,7 +26,7 @@ pub spec fn holds_at_any_load(finding: Finding, attempt: Attempt) -> Bool {
   (finding == :time_has_passed and not terms.is_flown and terms.leg.at < now)
     or (finding == :landed_in_future and terms.is_flown and now < terms.leg.at)
     or holds_of_pilot(finding, plan, terms.leg.at)
-    or holds_of_reports(finding, attempt.strip(), terms, now)
+    or holds_of_reports(finding, attempt.reports(), terms, now)
     or holds_of_weather(finding, plan.strip, terms, direction)
     or holds_of_corrections(finding, plan.strip, terms, direction)
 }
@@ -37,16 +38,21 @@ pub spec fn holds_of_pilot(finding: Finding, plan: Plan, time: Moment) -> Bool {
   finding == :pilot_not_approved and not rules.is_approved(plan, time)
 }
 
-pub spec fn holds_of_reports(finding: Finding, strip: Strip, terms: Terms, now: Moment) -> Bool {
+pub spec fn holds_of_reports(
+  finding: Finding,
+  reports: [Report],
+  terms: Terms,
+  now: Moment,
+) -> Bool {
   opaque
 
-  if current_report(strip, now, terms.leg.at) is some(report) {
+  if current_report(reports, now, terms.leg.at) is some(report) {
     if report.surface == :closed { return finding == :strip_closed }
     return finding == :no_surface_factor
       and figures.surface_factor(terms.margins.surface_factors, report.surface) is none
   }
 
-  match report_problem(strip.reports, now) {
+  match report_problem(reports, now) {
     :missing => finding == :no_report
     :conflicting => finding == :reports_conflict
     :dated_in_future => finding == :report_dated_in_future

@@ -1,10 +1,9 @@
-// What it takes for a flight to get each verdict, stated for the proofs. None of this is run, and
-// only `known_strip` and `current_length` take a figure from the code that it judges.
+// What it takes for a flight to get each verdict, stated for the proofs. None of this is run.
 import ./figures
 import ./interpolation { Ratio }
 import ./loads
 import ./plan { Leg, Phase, Plan, Terms }
-import ./strip { Direction, Permitted, Report, Strip, is_in_force }
+import ./strip { Direction, Report, Strip }
 import ./tables { is_above_correction, is_in_correction }
 import ./weather { Weather }
 
@@ -16,16 +15,28 @@ pub spec fn is_approved(plan: Plan, time: Moment) -> Bool {
   }
 }
 
-// The claim on `strip_for` says just which reports this has. Most proofs needn't look inside it.
-pub spec fn known_strip(plan: Plan, terms: Terms, now: Moment) -> Strip {
-  opaque
-
-  plan.strip_for(terms, now)
+// Whether a report had been made by `now`, is good both then and at `time`, and has no rival.
+pub spec fn is_in_force(report: Report, reports: [Report], now: Moment, time: Moment) -> Bool {
+  report.observed_at <= now < report.expires_at
+    and time < report.expires_at
+    and every other in reports { other == report or other.observed_at < report.observed_at }
 }
 
-pub spec fn has_usable_report(strip: Strip, terms: Terms, now: Moment) -> Bool {
-  any report in strip.reports {
-    is_in_force(report, strip.reports, now, terms.leg.at)
+// The reports that judge a leg. A finished landing with one of its own in force has just those that
+// were made by its time.
+pub spec fn leg_reports(strip: Strip, terms: Terms, now: Moment) -> [Report] {
+  opaque
+
+  earlier = strip.reports.filter(report => report.observed_at <= terms.leg.at)
+  has_its_own = terms.is_flown
+    and terms.leg.at <= now
+    and any own in earlier { is_in_force(own, earlier, now, terms.leg.at) }
+  if has_its_own { earlier } else { strip.reports }
+}
+
+pub spec fn has_usable_report(reports: [Report], terms: Terms, now: Moment) -> Bool {
+  any report in reports {
+    is_in_force(report, reports, now, terms.leg.at)
       and report.surface != :closed
       and figures.surface_factor(terms.margins.surface_factors, report.surface) is not none
   }
@@ -58,28 +69,52 @@ pub spec fn is_in_corrections(strip: Strip, terms: Terms, direction: Direction) 
 pub spec fn conditions_allow(plan: Plan, now: Moment, terms: Terms, direction: Direction) -> Bool {
   (if terms.is_flown { terms.leg.at <= now } else { now <= terms.leg.at })
     and is_approved(plan, terms.leg.at)
-    and has_usable_report(known_strip(plan, terms, now), terms, now)
+    and has_usable_report(leg_reports(plan.strip, terms, now), terms, now)
     and has_flyable_weather(plan.strip, terms, direction)
     and is_in_corrections(plan.strip, terms, direction)
 }
 
 // The one report that a leg at `time` can rely on.
-pub spec fn current_report(strip: Strip, now: Moment, time: Moment) -> Report? {
+pub spec fn current_report(reports: [Report], now: Moment, time: Moment) -> Report? {
   opaque
 
-  claim if result is some(report) { strip.reports.has(report) }
-  claim every report in strip.reports {
-    is_in_force(report, strip.reports, now, time) == (result == report)
+  claim if result is some(report) { reports.has(report) }
+  claim every report in reports {
+    is_in_force(report, reports, now, time) == (result == report)
   }
 
-  strip.reports.first_where(report => is_in_force(report, strip.reports, now, time))
+  reports.first_where(report => is_in_force(report, reports, now, time))
 }
 
-// The claim on `available_length` says just what this is. Most proofs needn't look inside it.
-pub spec fn current_length(strip: Strip, now: Moment, time: Moment) -> Int {
+// Whether a report gives a length, and is good both `now` and at `time`.
+spec fn gives_a_length(report: Report, now: Moment, time: Moment) -> Bool {
+  report.usable_length_m is not none and now < report.expires_at and time < report.expires_at
+}
+
+// The length for a leg at `time`, on a strip that's `length_m` long in full.
+pub spec fn current_length(reports: [Report], length_m: Int, now: Moment, time: Moment) -> Int {
   opaque
 
-  strip.available_length(now, time)
+  // It's from the newest report that gives one, and is the shortest if several tie.
+  claim if any report in reports { gives_a_length(report, now, time) } {
+    any source in reports {
+      gives_a_length(source, now, time)
+        and source.usable_length_m == result
+        and every other in reports {
+          if gives_a_length(other, now, time) and other.usable_length_m is some(meters) {
+            other.observed_at < source.observed_at
+              or (other.observed_at == source.observed_at and result <= meters)
+          }
+        }
+    }
+  } else {
+    result == length_m
+  }
+
+  measured = reports.filter(report => gives_a_length(report, now, time))
+  newest = measured.max_by(report => report.observed_at) else return length_m
+  tied = measured.filter(report => report.observed_at == newest.observed_at)
+  tied.filter_map(report => report.usable_length_m).min() else length_m
 }
 
 pub spec fn valid_weather(leg: Leg) -> Weather? {
@@ -92,9 +127,9 @@ pub spec data Attempt { plan: Plan, now: Moment, phase: Phase, direction: Direct
 
 pub spec fn Attempt.terms(self) -> Terms { @plan.terms(@phase) }
 
-pub spec fn Attempt.strip(self) -> Strip { known_strip(@plan, @terms(), @now) }
+pub spec fn Attempt.reports(self) -> [Report] { leg_reports(@plan.strip, @terms(), @now) }
 
-pub spec fn Attempt.report(self) -> Report? { current_report(@strip(), @now, @terms().leg.at) }
+pub spec fn Attempt.report(self) -> Report? { current_report(@reports(), @now, @terms().leg.at) }
 
 pub spec fn Attempt.planned_kg(self) -> Int { loads.planned_kg(@plan.flight, @phase) }
 
@@ -104,7 +139,7 @@ pub spec fn Attempt.weight_kg(self, payload_kg: Int) -> Int {
 
 pub spec fn Attempt.available_m(self) -> Int? {
   if @report() is none { return none }
-  current_length(@strip(), @now, @terms().leg.at)
+  current_length(@reports(), @plan.strip.length_m, @now, @terms().leg.at)
 }
 
 // This leg's own corrections and margins, multiplied together.

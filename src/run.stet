@@ -6,6 +6,7 @@ import ./interpolation { Ratio }
 import ./lemmas/table_bounds { distance_is_between }
 import ./plan { Margin, Phase, Plan }
 import ./reasons
+import ./reports { Reported, reported_for }
 import ./rules { Attempt }
 import ./strip { Direction }
 import ./tables { DistanceTable, Fraction, Kilograms, Meters, factor_at }
@@ -42,14 +43,15 @@ pub fn Run.new(plan: Plan, now: Moment, phase: Phase, direction: Direction) -> R
   claim result.attempt == Attempt { plan, now, phase, direction }
 
   terms = plan.terms(phase)
+  reported = reported_for(plan.strip, terms, now)
   Run {
     phase,
     direction,
-    standing_findings: standing_findings(plan, now, phase, direction),
+    standing_findings: standing_findings(plan, now, phase, direction, reported),
     unloaded_kg: plan.aircraft.empty_weight_kg + plan.flight.crew_kg + terms.leg.fuel_kg,
     max_payload_kg: plan.aircraft.max_payload_kg,
     max_weight_kg: terms.performance?.max_weight_kg,
-    basis: find_basis(plan, now, phase, direction),
+    basis: find_basis(plan, proof_only(now), phase, direction, reported),
     attempt: proof_only(Attempt { plan, now, phase, direction }),
   }
 }
@@ -132,9 +134,16 @@ spec fn Basis.needed_m(self, weight_kg: Int) -> Ratio? {
   (try interpolation.distance(@distances, weight_kg, @altitude_ft, @celsius)).times(@factor.ratio())
 }
 
-fn find_basis(plan: Plan, now: Moment, phase: Phase, direction: Direction) -> Basis? {
+fn find_basis(
+  plan: Plan,
+  now: ProofOnly<Moment>,
+  phase: Phase,
+  direction: Direction,
+  reported: Reported,
+) -> Basis? {
   spec attempt = Attempt { plan, now, phase, direction }
 
+  proved require reported.is_for(plan.strip, plan.terms(phase), now)
   claim if result is some(basis) { basis.is_for(attempt) } else { attempt.factor() is none }
   claim if result is some(basis) { basis.factor.is_at_most(10_000) }
   claim if result is none {
@@ -146,20 +155,18 @@ fn find_basis(plan: Plan, now: Moment, phase: Phase, direction: Direction) -> Ba
   performance = try terms.performance
   weather = try terms.leg.weather
   if not weather.covers(terms.leg.at) { return none }
-  known = plan.strip_for(terms, now)
-  report = known.report_in_force(now, terms.leg.at) catch _ { return none }
+  :known(state) = reported else return none
 
   slope = try factor_at(performance.slope_factors, strip.slope(direction))
   wind = try factor_at(performance.wind_factors, weather.wind(strip.heading(direction)).headwind_kt)
-  surface = try terms.margins.surface_factors.on(report.surface)
+  surface = try terms.margins.surface_factors.on(state.surface)
   margin = terms.margins.distance_factor
-  prove attempt.strip() == known and attempt.report() == report  // This keeps the proof quick.
   Basis {
     distances: performance.distances,
     altitude_ft: weather.pressure_altitude(strip.elevation_ft),
     celsius: weather.temperature_c,
     factor: combined_factor(slope, wind, surface, margin),
-    available_m: known.available_length(now, terms.leg.at),
+    available_m: state.available_m,
   }
 }
 

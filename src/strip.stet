@@ -1,7 +1,6 @@
 // An airstrip, its directions, and the reports on its surface.
 import json { Json }
 import ./figures
-import ./reasons
 import ./tables { Altitude, Meters, Tenths }
 import ./weather { Degrees }
 
@@ -64,75 +63,3 @@ pub data Report {
   where observed_at < expires_at, "expires_at has to be after observed_at",
     // A closure with a mistyped year would otherwise count as an old report, and be passed over.
     expires_at - observed_at <= 14 * 24h, "expires_at can't be more than 14 days after observed_at"
-
-internal fn Strip.as_reported_by(self, time: Moment) -> Strip {
-  Strip { ..self, reports: @reports.filter(report => report.observed_at <= time) }
-}
-
-// Why no report can be relied on.
-pub type ReportProblem = missing | conflicting | dated_in_future | expired
-
-// Whether a report had been made by `now`, is good both then and at `time`, and has no rival.
-pub spec fn is_in_force(report: Report, reports: [Report], now: Moment, time: Moment) -> Bool {
-  report.observed_at <= now < report.expires_at
-    and time < report.expires_at
-    and every other in reports { other == report or other.observed_at < report.observed_at }
-}
-
-// Returns the report that gives the surface for a leg at `time`, or fails with a ReportProblem.
-//
-// Only the newest report counts. If that one can't be used, an older one doesn't stand in for it,
-// since the newer one may have been made because the strip got worse.
-internal fn Strip.report_in_force(self, now: Moment, time: Moment) -> Report {
-  claim if succeeds {
-    @reports.has(result) and is_in_force(result, @reports, now, time)
-  }
-
-  claim if fails {
-    every report in @reports { not is_in_force(report, @reports, now, time) }
-  }
-
-  claim if fails problem { problem == reasons.report_problem(@reports, now) }
-
-  newest = @reports.max_by(report => report.observed_at) else fail ReportProblem.missing
-  if @reports.any(other => other.observed_at == newest.observed_at and other != newest) {
-    fail ReportProblem.conflicting
-  }
-
-  if newest.observed_at > now { fail ReportProblem.dated_in_future }
-  if newest.expires_at <= max(now, time) { fail ReportProblem.expired }
-  newest
-}
-
-// Whether a report gives a length, and is good both `now` and at `time`.
-spec fn gives_a_length(report: Report, now: Moment, time: Moment) -> Bool {
-  report.usable_length_m is not none and now < report.expires_at and time < report.expires_at
-}
-
-// The length for a leg at `time`. A shortening outlasts newer reports that give only the surface.
-internal fn Strip.available_length(self, now: Moment, time: Moment) -> Meters {
-  // It's from the newest report that gives one, and is the shortest if several tie.
-  claim if any report in @reports { gives_a_length(report, now, time) } {
-    any source in @reports {
-      gives_a_length(source, now, time)
-        and source.usable_length_m == result
-        and every other in @reports {
-          if gives_a_length(other, now, time) and other.usable_length_m is some(meters) {
-            other.observed_at < source.observed_at
-              or (other.observed_at == source.observed_at and result <= meters)
-          }
-        }
-    }
-  } else {
-    result == @length_m
-  }
-
-  lengths = @reports.filter_map(report => {
-    if report.expires_at <= max(now, time) { return none }
-    some((report.observed_at, try report.usable_length_m))
-  })
-
-  (_, usable_m) =
-    lengths.max_by(((observed_at, meters)) => (observed_at, -meters)) else return @length_m
-  usable_m
-}

@@ -30,6 +30,9 @@ pub proof fn never_on_a_stale_or_closed_strip(plan: Plan, now: Moment, in_kg: In
   // Each leg passes, and so has a report of its own in force.
   offered_leg_passes(plan, now, :landing, in_kg)
   offered_leg_passes(plan, now, :departure, out_kg)
+
+  // The departure is judged by all the reports.
+  prove identical(rules.leg_reports(plan.strip, plan.terms(:departure), now), plan.strip.reports)
 }
 
 // No load that's offered for one leg rests on a report that's stale or says closed.
@@ -232,5 +235,5 @@ proof fn later_reports_are_left_out(plan: Plan, other: Plan, now: Moment, own: R
   require agree_up_to_the_landing(plan, other)
   require plan.strip.reports.has(own), is_good_for_the_landing(own, plan, now)
 
-  claim rules.known_strip(other, terms, now) == rules.known_strip(plan, terms, now)
+  claim rules.leg_reports(other.strip, terms, now) == rules.leg_reports(plan.strip, terms, now)
 }

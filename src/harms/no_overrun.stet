@@ -1,9 +1,10 @@
 // No aircraft is sent to a strip that's too short for it. no_ignored_report.stet says the same of a
 // strip that a report has shortened.
 import ../lemmas/best_case { BestCase, offered_load_fits }
-import ../lemmas/last_word { is_last_word }
+import ../lemmas/last_word { available_length_keeps_within, is_last_word }
 import ../lemmas/offers { offers_on }
 import ../plan { Phase, Plan }
+import ../rules { Attempt }
 import ../screening { screen }
 import ../strip { Report }
 
@@ -27,4 +28,5 @@ pub proof fn never_on_a_strip_too_short(
   }
 
   offered_load_fits(plan, now, phase, payload_kg, newest, best)
+  available_length_keeps_within(Attempt { plan, now, phase, direction: :uphill })
 }

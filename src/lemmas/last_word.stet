@@ -1,7 +1,7 @@
 // Which reports have the last word on a leg's surface and on its length, and that those are used.
 import ../plan { Phase, Plan }
-import ../rules { Attempt }
-import ../strip { Report, is_in_force }
+import ../rules { Attempt, is_in_force }
+import ../strip { Report }
 
 // The landing is over, this was the one newest report at its time, and it hasn't expired.
 pub spec fn is_good_for_the_landing(report: Report, plan: Plan, now: Moment) -> Bool {
@@ -36,9 +36,9 @@ pub spec fn still_holds(report: Report, reports: [Report], now: Moment, time: Mo
 
 pub proof fn last_word_is_used(plan: Plan, now: Moment, phase: Phase) {
   spec terms = plan.terms(phase)
-  spec known = rules.known_strip(plan, terms, now)
+  spec judging = rules.leg_reports(plan.strip, terms, now)
 
-  claim if rules.current_report(known, now, terms.leg.at) is some(used) {
+  claim if rules.current_report(judging, now, terms.leg.at) is some(used) {
     plan.strip.reports.has(used) and every report in plan.strip.reports {
       if is_last_word(report, plan, now, phase) { report == used }
     }
@@ -56,6 +56,7 @@ pub proof fn last_word_is_used(plan: Plan, now: Moment, phase: Phase) {
 pub proof fn available_length_keeps_within(attempt: Attempt) {
   spec reports = attempt.plan.strip.reports
 
+  claim if attempt.available_m() is some(available) { available <= attempt.plan.strip.length_m }
   claim every report in reports {
     if attempt.available_m() is some(available)
         and report.usable_length_m is some(usable)

@@ -15,7 +15,7 @@ pub spec fn looks_the_same(attempt: Attempt, other: Plan) -> Bool {
     and other.flight.crew_kg == plan.flight.crew_kg
     and Strip { ..other.strip, reports: [] } == Strip { ..plan.strip, reports: [] }
     and again.terms() == attempt.terms()
-    and again.strip() == attempt.strip()
+    and again.reports() == attempt.reports()
 }
 
 pub proof fn run_fares_alike(attempt: Attempt, other: Plan, payload_kg: Int) {
