@@ -57,7 +57,7 @@ fn has_unique_names(items: [Item]) -> Bool {
 
 // The first two labels that differ only in spaces or in the case of A to Z. They're surely meant as
 // one party, which a suggested load could split.
-internal fn lookalike_labels(items: [Item]) -> (Name, Name)? {
+fn lookalike_labels(items: [Item]) -> (Name, Name)? {
   var spellings = Map<Text, Name>()
   for item in items {
     label = item.party else continue
@@ -67,6 +67,27 @@ internal fn lookalike_labels(items: [Item]) -> (Name, Name)? {
 
   none
 }
+
+// Whether it's the rule on labels that refused a manifest. A rule's message can't be shared as a
+// constant, so this gets it from the rule, by reading a manifest that breaks no other.
+internal fn is_about_labels(error: json.Error) -> Bool {
+  sample = json.encode([
+    Item { name: "Mother", kg: 70, travels: :outbound, party: "Kila" },
+    Item { name: "Child", kg: 15, travels: :outbound, party: "kila" },
+  ])
+  _ = json.decode<Manifest>(sample) catch refusal { return refusal.reason == error.reason }
+  panic("those labels are too alike")
+}
+
+// Says which two labels are too alike, as the rule's own fixed message can't.
+internal fn describe_lookalikes(items: [Item]) -> LogLine? {
+  (one, other) = try lookalike_labels(items)
+  "party labels {quoted(one)} and {quoted(other)} differ only in spaces or case"
+}
+
+// A LogLine always quotes the text that it begins with, which shows where the label ends. It also
+// escapes quotes and control characters, and cuts the label at 1,000 bytes, ending it with "...".
+fn quoted(label: Str) -> LogLine { "{label}" }
 
 // What's aboard for one leg.
 pub data LegLoad { kg: Size = 0, seats: Size = 0 }

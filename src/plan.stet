@@ -2,7 +2,7 @@
 // flight can't pass without it.
 import json { Json }
 import ./figures
-import ./manifest { Item, LegLoad, Load, Manifest, Seats, lookalike_labels }
+import ./manifest { Item, LegLoad, Load, Manifest, Seats, describe_lookalikes, is_about_labels }
 import ./strip { Name, Permitted, Strip, Surface }
 import ./tables { Correction, DistanceTable, Factor, Kilograms, never_falls, never_rises }
 import ./weather { Knots, Weather }
@@ -20,23 +20,23 @@ pub data Plan is Json {
 // Fails with a json.Error that says where and why. An unknown name is refused, since skipping a
 // misspelled "gust_kt" or "usable_length_m" could turn into a pass.
 pub fn Plan.from_json(source: [u8]) -> Plan fails json.Error {
-  json.decode_strict<Plan>(source) catch error { fail with_labels(error, source) }
+  json.decode_strict<Plan>(source) catch error {
+    if is_about_labels(error) and describe_labels_in(source) is some(reason) {
+      fail json.Error { ..error, reason }
+    }
+
+    fail error
+  }
 }
 
-// The message for a Manifest's rule is fixed, so this reads the items again to say which two party
-// labels were refused.
-fn with_labels(take error: json.Error, source: [u8]) -> json.Error {
-  if not error.reason.starts_with("party labels") { return error }
+// A plan that's refused leaves no items to look at, so this reads them again. It's none if the rest
+// of the text isn't JSON.
+fn describe_labels_in(source: [u8]) -> LogLine? {
   items = json.parse(source).at("flight").at("manifest").decode<List<Item>>() catch _ {
-    return error
+    return none
   }
 
-  (one, other) = lookalike_labels(items) else return error
-
-  // A LogLine always quotes the text that it begins with, which shows where each label ends.
-  quoted: [LogLine; 2] = ["{one}", "{other}"]
-  error.reason = "party labels {quoted[0]} and {quoted[1]} differ only in spaces or case"
-  error
+  describe_lookalikes(items)
 }
 
 pub data Aircraft {
