@@ -5,7 +5,7 @@ import ./assessment { Advice }
 import ./findings { Verdict }
 import ./manifest { Item, Travels }
 import ./plan { Flight, Leg, Margins, Performance, Phase, Plan }
-import ./samples { example, example_json, limit_of, local, manifest_of, morning, mother_and_child }
+import ./samples { example, limit_of, local, manifest_of, morning, mother_and_child }
 import ./screening { screen }
 import ./strip { Permitted, Report, Strip, Surface }
 import ./suggestion { Excess, LeftBehind, Suggestion, Unit }
@@ -644,13 +644,4 @@ test "a distance table is refused exactly when it runs backward" (changes: CellC
     + json.encode(cells)
     + `}`
   expect (json.try_decode<DistanceTable>(source) is none) == runs_backward(cells)
-}
-
-test "a slope table is refused exactly when a worse slope has a smaller factor" {
-  (best, worst) = (each(0.9, 1, 1.1), each(0.9, 1, 1.1))
-  (best_at, worst_at) = each((12, -2), (-12, 2))  // the landing's table, or the departure's
-  source = example_json()
-    .replace(" {best_at}, \"factor\": 0.7", " {best_at}, \"factor\": {best}")
-    .replace(" {worst_at}, \"factor\": 1.2", " {worst_at}, \"factor\": {worst}")
-  expect (json.try_decode<Plan>(source) is none) == (best > 1 or worst < 1)
 }

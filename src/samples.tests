@@ -2,6 +2,8 @@
 import json
 import time
 import ./assessment { Assessment, Limit, ManifestAssessment }
+import ./drafts { Draft }
+import ./manifest { Item }
 import ./plan { Leg, Plan }
 import ./weather { Weather }
 
@@ -14,6 +16,13 @@ pub fn example() -> Plan { Plan.from_json(example_bytes) }
 
 // The same flight with 5 seats, and nine items in place of its payload.
 pub fn manifest_json() -> Text { manifest_bytes.utf8_lossy() }
+
+pub fn example_draft() -> Draft { Draft(example_bytes) }
+
+// The example with 5 seats, and these items in place of its payload.
+pub fn draft_with(items: List<Item>) -> Draft {
+  example_draft().add("aircraft.seats", 5).remove("flight.payload_kg").add("flight.manifest", items)
+}
 
 // A time of day, such as "08:30", in Papua New Guinea on the day of the example.
 pub fn local(clock: Str) -> Moment {
