@@ -349,7 +349,8 @@ test "party labels that differ only in spaces or case are refused, with both" wi
   with_tool(() => {
     slip = each("Kila ", "kila", "Ki la")
     why = "party labels \"Kila\" and \"{slip}\" differ only in spaces or case"
-    expect run_on(mother_and_child("Kila", slip)) == refused_with(`"flight.manifest": ` + why)
+    expect run_on(mother_and_child("Kila", slip).text())
+      == refused_with(`"flight.manifest": ` + why)
   })
 }
 
@@ -359,7 +360,7 @@ test "the same label keeps a party together, and a different one doesn't" with s
       ("Kila", "  - Mother: departure 7 kg over\n  - Child: departure 7 kg over\n"),
       ("Kila 2", "  - Child: departure 7 kg over\n"),
     )
-    result = run_on(mother_and_child("Kila", label))
+    result = run_on(mother_and_child("Kila", label).text())
     expect result.exit_code == 1 and result.stdout.contains("Leave behind:\n{left}\n")
   })
 }

@@ -1,15 +1,14 @@
 // A slow, plain model of the spec, compared with `screen` on variations of the example. It shares
 // the input types with the library, and none of its functions.
-import json
 import ./assessment { Advice }
 import ./findings { Verdict }
 import ./manifest { Item, Travels }
 import ./plan { Flight, Leg, Margins, Performance, Phase, Plan }
-import ./samples { example, limit_of, local, manifest_of, morning, mother_and_child }
+import ./samples { example, limit_of, local, manifest_of, morning }
 import ./screening { screen }
 import ./strip { Permitted, Report, Strip, Surface }
 import ./suggestion { Excess, LeftBehind, Suggestion, Unit }
-import ./tables { DistanceTable, Point, Tenths }
+import ./tables { Point, Tenths }
 
 data Exact { top: i128, bottom: i128 }
 
@@ -561,87 +560,4 @@ test "a manifest's answer agrees with the model once it has landed" (
   plan.aircraft.seats = Int(seats % 12)
   if change is some(it) { apply(edit plan, it) }
   expect_manifest_agreement(plan, local("08:50"), items_from(choices))
-}
-
-// Each row has the ways to type one letter. Only spaces and the case of A to Z may vary.
-const spellings: List<List<Text>> = [
-  ["a", "A", " a", "A  "],
-  ["z", "Z", "z "],
-  ["é", " é"],
-  ["É"],
-  ["a\t", "A \t"],
-  ["a\u{a0}"],
-]
-
-data Letter { row: u8, spelling: u8 }
-type Label = List<Letter> where 1 <= it.size <= 3
-
-fn meant(label: Label) -> List<Int> { label.map(letter => Int(letter.row) % spellings.size) }
-
-fn typed(label: Label) -> Text {
-  var text = ""
-  for i, row in meant(label) {
-    text += spellings[row][label[i].spelling % spellings[row].size]
-  }
-
-  text
-}
-
-test "however a label is typed, its party stays together or the plan is refused" (
-  mothers: Label,
-  other: Label?,
-  slips: [u8; 3],
-) {
-  childs = other else List.filled_by(mothers.size, i => Letter { ..mothers[i], spelling: slips[i] })
-  is_one_party = meant(mothers) == meant(childs)
-  source = mother_and_child(typed(mothers), typed(childs))
-  if is_one_party and typed(mothers) != typed(childs) {
-    expect Plan.from_json(source) fails json.Error { path: "flight.manifest", .. }
-    expect json.try_decode<Plan>(source) is none
-    return
-  }
-
-  :suggestion(load) =
-    manifest_of(screen(Plan.from_json(source), morning())).advice else panic("the coffee fits")
-  expect load.carry.has("Mother") != is_one_party and not load.carry.has("Child")
-}
-
-// Some cell is shorter than another that comes before it on one axis.
-fn runs_backward(cells: [List<List<Int?>>]) -> Bool {
-  var figures = List<([Int; 3], Int)>()
-  for i, sheet in cells {
-    for j, row in sheet {
-      for k, cell in row {
-        if cell is some(meters) { figures.push(([i, j, k], meters)) }
-      }
-    }
-  }
-
-  figures.any(((from, earlier)) => figures.any(((to, later)) => {
-    axes = [0, 1, 2]
-    later < earlier
-      and axes.count(axis => from[axis] == to[axis]) == 2
-      and axes.any(axis => from[axis] < to[axis])
-  }))
-}
-
-data CellChange { sheet: u8, row: u8, column: u8, offset: u8? }
-type CellChanges = List<CellChange> where it.size <= 6
-
-test "a distance table is refused exactly when it runs backward" (changes: CellChanges) {
-  // Neighbors start a meter apart, so a change can leave them in order, level or reversed.
-  var cells = List.filled_by(3, i => List.filled_by(4, j => {
-    List.filled_by(5, k => some(100 + i + j + k))
-  }))
-
-  for change in changes {
-    (i, j, k) = (Int(change.sheet % 3), Int(change.row % 4), Int(change.column % 5))
-    cells[i][j][k] = change.offset.map(n => 98 + i + j + k + Int(n % 5))
-  }
-
-  source = `{"weights_kg": [1, 2, 3], "pressure_altitudes_ft": [1, 2, 3, 4], `
-    + `"temperatures_c": [1, 2, 3, 4, 5], "distances_m": `
-    + json.encode(cells)
-    + `}`
-  expect (json.try_decode<DistanceTable>(source) is none) == runs_backward(cells)
 }

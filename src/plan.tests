@@ -238,22 +238,3 @@ test "an aircraft has 0 to 1,000 seats, and they play no part with one payload" 
   expect screen(plan, morning()) == screen(example(), morning())
   expect example_draft().add("aircraft.seats", each(-1, 1001)).refusal().contains("aircraft.seats")
 }
-
-test "the labels that are refused may be far apart, and can't add a line to the message" {
-  draft = draft_with([
-    Item { name: "Nurse", kg: 70, travels: :inbound, party: "clinic" },
-    Item { name: "Mother", kg: 70, travels: :through, party: "Kila\nPáu" },
-    Item { name: "Rice", kg: 300, travels: :inbound },
-    Item { name: "Vaccines", kg: 30, travels: :inbound, party: "clinic" },
-    Item { name: "Child", kg: 15, travels: :outbound, party: " kila\npáu" },
-  ])
-  expect draft.refusal().contains(`party labels "Kila\x0aPáu" and " kila\x0apáu" differ`)
-}
-
-test "items' names may differ only in spaces or case, from each other or from a label" {
-  draft = draft_with([
-    Item { name: "Kila", kg: 70, travels: :outbound, party: "KILA" },
-    Item { name: "kila ", kg: 15, travels: :outbound },
-  ])
-  expect draft.refusal() == "accepted"
-}

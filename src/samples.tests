@@ -5,6 +5,7 @@ import ./assessment { Assessment, Limit, ManifestAssessment }
 import ./drafts { Draft }
 import ./manifest { Item }
 import ./plan { Leg, Plan }
+import ./strip { Name }
 import ./weather { Weather }
 
 const example_bytes: [u8] = embed "../examples/plan.json"
@@ -83,10 +84,10 @@ pub fn with_usable_length(plan_json: Str, usable_m: Int) -> Text {
 }
 
 // A manifest with room for the mother or the child, but not for both.
-pub fn mother_and_child(mothers_party: Str, childs_party: Str) -> Text {
-  example_json_with([
-    `{"name": "Coffee", "kg": 610, "travels": "out"}`,
-    `{"name": "Mother", "kg": 70, "travels": "out", "party": ` + json.quote(mothers_party) + "}",
-    `{"name": "Child", "kg": 15, "travels": "out", "party": ` + json.quote(childs_party) + "}",
+pub fn mother_and_child(mothers_party: Name, childs_party: Name) -> Draft {
+  draft_with([
+    Item { name: "Coffee", kg: 610, travels: :outbound },
+    Item { name: "Mother", kg: 70, travels: :outbound, party: mothers_party },
+    Item { name: "Child", kg: 15, travels: :outbound, party: childs_party },
   ])
 }

@@ -1,4 +1,6 @@
 import json
+import ./drafts { raw }
+import ./samples { example_draft }
 
 fn Fraction.equals(self, numerator: Int, denominator: Int = 1) -> Bool {
   @numerator * denominator == numerator * @denominator
@@ -50,22 +52,62 @@ test "a correction with one point covers just that point" {
 }
 
 test "a table with a slip in it is refused" {
-  (good, bad, reason) = each(
-    ("[2000,3000,3500]", "[2000,3000,3000]", "weights_kg needs"),
-    ("[4000,8000]", "[8000,4000]", "pressure_altitudes_ft needs"),
-    ("[10,30]", "[]", "temperatures_c needs"),
-    ("[260,300]", "[260]", "a cell for each"),
-    (",[260,300]", "", "a cell for each"),
-    ("[2000,3000,3500]", "[2000,3000]", "a cell for each"),
-    ("[400,480]", "[400,48]", "can't get shorter"),
-    ("[[300,340],[400,480]],[[400,450]", "[[null,340],[400,480]],[[199,450]", "can't get shorter"),
+  path = "aircraft.landing.distances"
+  draft = example_draft().set(path, sample())
+  expect draft.read().aircraft.landing?.distances == sample()
+
+  (slip, reason) = each(
+    (draft.set("{path}.weights_kg", raw("[2000, 3000, 3000]")), "weights_kg needs"),
+    (draft.set("{path}.pressure_altitudes_ft", raw("[8000, 4000]")), "pressure_altitudes_ft needs"),
+    (draft.set("{path}.temperatures_c", raw("[]")), "temperatures_c needs"),
+    (draft.remove("{path}.distances_m.0.1.1"), "a cell for each"),
+    (draft.remove("{path}.distances_m.0.1"), "a cell for each"),
+    (draft.remove("{path}.weights_kg.2"), "a cell for each"),
+    (draft.set("{path}.distances_m.1.1.1", 48), "can't get shorter"),
+    (
+      draft.set("{path}.distances_m.1.0.0", raw("null")).set("{path}.distances_m.2.0.0", 199),
+      "can't get shorter",
+    ),
   )
-  text = json.encode(sample())
-  expect json.decode<DistanceTable>(text) == sample()
-  _ = json.decode<DistanceTable>(text.replace(good, bad)) catch e {
-    expect "{e}".contains(reason)
-    return
+  expect slip.refusal().contains(reason)
+}
+
+// Some cell is shorter than another that comes before it on one axis.
+fn runs_backward(cells: [List<List<Int?>>]) -> Bool {
+  var figures = List<([Int; 3], Int)>()
+  for i, sheet in cells {
+    for j, row in sheet {
+      for k, cell in row {
+        if cell is some(meters) { figures.push(([i, j, k], meters)) }
+      }
+    }
   }
 
-  expect false
+  figures.any(((from, earlier)) => figures.any(((to, later)) => {
+    axes = [0, 1, 2]
+    later < earlier
+      and axes.count(axis => from[axis] == to[axis]) == 2
+      and axes.any(axis => from[axis] < to[axis])
+  }))
+}
+
+data CellChange { sheet: u8, row: u8, column: u8, offset: u8? }
+type CellChanges = List<CellChange> where it.size <= 6
+
+test "a distance table is refused exactly when it runs backward" (changes: CellChanges) {
+  // Neighbors start a meter apart, so a change can leave them in order, level or reversed.
+  var cells = List.filled_by(3, i => List.filled_by(4, j => {
+    List.filled_by(5, k => some(100 + i + j + k))
+  }))
+
+  for change in changes {
+    (i, j, k) = (Int(change.sheet % 3), Int(change.row % 4), Int(change.column % 5))
+    cells[i][j][k] = change.offset.map(n => 98 + i + j + k + Int(n % 5))
+  }
+
+  source = `{"weights_kg": [1, 2, 3], "pressure_altitudes_ft": [1, 2, 3, 4], `
+    + `"temperatures_c": [1, 2, 3, 4, 5], "distances_m": `
+    + json.encode(cells)
+    + `}`
+  expect (json.try_decode<DistanceTable>(source) is none) == runs_backward(cells)
 }
