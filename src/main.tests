@@ -1,36 +1,69 @@
 // These tests run the real main on a simulated machine.
 import server/scenarios { CommandResult, run_command, start_command }
+import ./drafts { Draft, raw }
+import ./manifest { Item }
 import ./samples {
-  example, example_json, example_json_with, limit_of, manifest_json, morning, mother_and_child,
-  with_landed, with_report, with_usable_length,
+  draft_with, example, example_draft, example_json, limit_of, local, manifest_draft, morning,
+  mother_and_child, report, timestamp,
 }
+import ./strip { Report, Strip }
 
-const at_seven = "--now 2027-01-07T07:00:00+10:00"
+const at_seven = "2027-01-07T07:00:00+10:00"
+
+const lasts_too_long = `"strip.reports[0]": expires_at can't be more than 14 days after observed_at`
 
 fn with_tool(scene: fn()) {
   scenarios.run(main, autostart: false, files: [("plan.json", example_json())], scene)
 }
 
+// Runs the command, with any plan on its standard input.
+fn airstrip(plan: Draft? = none, now: Str = at_seven, arguments: Str = "") -> CommandResult {
+  run_command("--now {now} {arguments}", input: plan?.text() else "")
+}
+
+fn refused_with(message: Str) -> CommandResult {
+  CommandResult { exit_code: 2, stderr: "airstrip: {message}\n" }
+}
+
+fn without_spaces(text: Str) -> Text { text.words().list().join("") }
+
+// examples/manifest.json, without these items.
+fn manifest_without(names: [Str]) -> Draft {
+  items = manifest_draft().read().flight.manifest else panic("it has a manifest")
+  kept = items.filter(item => not names.has(item.name))
+  expect kept.size == items.size - names.size
+  manifest_draft().set("flight.manifest", kept)
+}
+
+// The example, with another report at the start of its list.
+fn with_first_report(first: Report) -> Draft {
+  strip = example().strip
+  example_draft().set("strip", Strip { ..strip, reports: [first] + strip.reports })
+}
+
+// Input, output and exit codes.
+
 test "a plan is read from a file or from standard input" with scenarios {
   with_tool(() => {
     passed = CommandResult { stdout: briefing(screen(example(), morning())) }
-    expect run_command("{at_seven} plan.json") == passed
-    expect run_command(at_seven, input: example_json()) == passed
+    expect airstrip(arguments: "plan.json") == passed
+    expect airstrip(example_draft()) == passed
   })
 }
 
 test "each verdict has its own exit code" with scenarios {
   with_tool(() => {
-    heavy = run_command(at_seven, input: example_json().replace(": 600,", ": 632,"))
+    heavy = airstrip(example_draft().set("flight.payload_kg", 632))
     expect heavy.exit_code == 1 and heavy.stdout.starts_with("OUTSIDE LIMITS")
-    stale = run_command("--now 2027-01-07T13:00:00+10:00 plan.json")
+    stale = airstrip(now: timestamp("13:00"), arguments: "plan.json")
     expect stale.exit_code == 3 and stale.stdout.starts_with("INSUFFICIENT INFORMATION")
   })
 }
 
 test "the assessment as JSON" with scenarios {
   with_tool(() => {
-    result = run_command("{at_seven} --json", input: example_json().replace("T12:", "T09:"))
+    expiring = example_draft().set("strip.reports.0.expires_at", local("09:00"))
+    result = airstrip(expiring, arguments: "--json")
     expired = `{"condition":"report_expired"}`
     expected = [
       `{"verdict":"insufficient_information","payload_kg":600,`,
@@ -48,53 +81,26 @@ test "the assessment as JSON" with scenarios {
 
 test "a gust that's beyond the table is named in the JSON" with scenarios {
   with_tool(() => {
-    gusty = example_json()
-      .replace(`"wind_from_deg": 320`, `"wind_from_deg": 140`)
-      .replace(`"wind_kt": 2,`, `"wind_kt": 15, "gust_kt": 21,`)
-    result = run_command("{at_seven} --json", input: gusty)
+    gusty = example_draft()
+      .set("flight.landing.weather.wind_from_deg", 140)
+      .set("flight.landing.weather.wind_kt", 15)
+      .add("flight.landing.weather.gust_kt", 21)
+    result = airstrip(gusty, arguments: "--json")
     expect result.exit_code == 3
-    expect result.stdout.words()
-      .list()
-      .join("")
+    expect without_spaces(result.stdout)
       .contains(`"findings":[{"condition":"gust_off_table","actual":21.0}]`)
-  })
-}
-
-test "bad input gets a message and no verdict" with scenarios {
-  with_tool(() => {
-    expect run_command("x")
-      == CommandResult { exit_code: 2, stderr: "airstrip: \"x\": no such file or folder\n" }
-    negative = run_command("", input: example_json().replace(": 600,", ": -1,"))
-    expect negative.exit_code == 2 and negative.stdout == ""
-    expect negative.stderr.contains("flight.payload_kg")
-    expect run_command("--now tomorrow plan.json").exit_code == 2
   })
 }
 
 test "an answer that can't be delivered isn't a pass" with scenarios {
   with_tool(() => {
-    process = start_command("{at_seven} plan.json")
+    process = start_command("--now {at_seven} plan.json")
     process.close_output()
     expect process.wait_for_exit(1m) == 4
   })
 }
 
-test "a damaged plan is refused or screened, and never panics" (position: u16, digit: u8?) {
-  var input = copy example_json().bytes
-  index = Int(position) % input.size
-  if digit is some(n) { input[index] = '0' + n % 10 } else { _ = input.remove(index) }
-  plan = Plan.from_json(input) catch _ { return }
-  expect not limit_of(screen(plan, morning())).set_by.is_empty()
-}
-
-fn run_on(plan_json: Str) -> CommandResult { run_command(at_seven, input: plan_json) }
-
-// The answer as JSON, with no spaces.
-fn json_for(plan_json: Str) -> Text {
-  run_command("{at_seven} --json", input: plan_json).stdout.words().list().join("")
-}
-
-fn with_seats(seats: Int) -> Text { manifest_json().replace(`"seats": 5`, "\"seats\": {seats}") }
+// A manifest.
 
 test "a manifest that's too heavy is told what to leave behind" with scenarios {
   with_tool(() => {
@@ -120,14 +126,14 @@ test "a manifest that's too heavy is told what to leave behind" with scenarios {
       This is a planning check. The decision is the pilot's.
 
       """
-    expect run_on(manifest_json()) == CommandResult { exit_code: 1, stdout }
+    expect airstrip(manifest_draft()) == CommandResult { exit_code: 1, stdout }
   })
 }
 
 test "a manifest's assessment as JSON" with scenarios {
   with_tool(() => {
     a_meter_short = `"finding":{"condition":"distance","actual":561,"limit":560}`
-    expect json_for(manifest_json())
+    expect without_spaces(airstrip(manifest_draft(), arguments: "--json").stdout)
       == [
         `{"verdict":"outside_limits",`,
         `"landing":{"payload_kg":700,"seats":2,"limit":{"payload_kg":631,"stopped_at_kg":632,`,
@@ -151,16 +157,14 @@ test "a manifest's assessment as JSON" with scenarios {
 
 test "a manifest that's within limits leaves nothing behind, even if it's empty" with scenarios {
   with_tool(() => {
-    lines = manifest_json().lines()
-    kept = lines.filter(line => not line.contains("Roofing") and not line.contains("Peanuts"))
-    lighter = run_on(kept.join("\n"))
+    lighter = airstrip(manifest_without(["Roofing", "Peanuts"]))
     expect lighter.exit_code == 0
     expect lighter.stdout.contains("needs 539 m of") and lighter.stdout.contains("needs 514 m of")
     expect lighter.stdout.contains(
       "\n\nSuggested load: 500 kg in and 565 kg out. Nothing is left behind.\n\nThis is"
     )
 
-    empty = run_on(example_json_with([]))
+    empty = airstrip(draft_with([]))
     expect empty.exit_code == 0
     expect empty.stdout.starts_with("WITHIN LIMITS with 0 kg in and 0 kg out\n")
   })
@@ -168,7 +172,8 @@ test "a manifest that's within limits leaves nothing behind, even if it's empty"
 
 test "too few seats change what's left behind, and not the payload limits" with scenarios {
   with_tool(() => {
-    printed = run_on(with_seats(3)).stdout
+    three_seats = manifest_draft().set("aircraft.seats", 3)
+    printed = airstrip(three_seats).stdout
     expect printed.contains("Landing payload limit: 631 kg.")
     expect printed.contains("Departure payload limit: 688 kg.")
     expect printed.contains("""
@@ -180,24 +185,38 @@ test "too few seats change what's left behind, and not the payload limits" with 
 
       This is
       """)
-    expect json_for(with_seats(3)).contains(`{"condition":"seats","actual":4,"limit":3}]`)
-    expect json_for(with_seats(3)).contains(`{"phase":"departure","unit":"seats","by":1}]`)
+    answer = without_spaces(airstrip(three_seats, arguments: "--json").stdout)
+    expect answer.contains(`{"condition":"seats","actual":4,"limit":3}]`)
+    expect answer.contains(`{"phase":"departure","unit":"seats","by":1}]`)
+  })
+}
+
+test "the same label keeps a party together, and a different one doesn't" with scenarios {
+  with_tool(() => {
+    (label, left) = each(
+      ("Kila", "  - Mother: departure 7 kg over\n  - Child: departure 7 kg over\n"),
+      ("Kila 2", "  - Child: departure 7 kg over\n"),
+    )
+    result = airstrip(mother_and_child("Kila", label))
+    expect result.exit_code == 1 and result.stdout.contains("Leave behind:\n{left}\n")
   })
 }
 
 test "there's no suggestion if what must fly doesn't fit" with scenarios {
   with_tool(() => {
-    result = run_on(with_seats(2))
+    two_seats = manifest_draft().set("aircraft.seats", 2)
+    result = airstrip(two_seats)
     expect result.exit_code == 1
     expect result.stdout.contains("\n\nNo suggested load: what must fly doesn't fit.\n\nThis is")
-    expect json_for(with_seats(2)).contains(`"suggestion":null,"no_suggestion":"must_fly"`)
+    expect without_spaces(airstrip(two_seats, arguments: "--json").stdout)
+      .contains(`"suggestion":null,"no_suggestion":"must_fly"`)
   })
 }
 
 test "there's no suggestion if one leg has no limit, and the other keeps its own" with scenarios {
   with_tool(() => {
-    expiring = manifest_json().replace("T12:", "T09:")
-    result = run_on(expiring)
+    expiring = manifest_draft().set("strip.reports.0.expires_at", local("09:00"))
+    result = airstrip(expiring)
     expect result.exit_code == 1
     expect result.stdout.starts_with("""
       OUTSIDE LIMITS with 700 kg in and 715 kg out
@@ -209,16 +228,17 @@ test "there's no suggestion if one leg has no limit, and the other keeps its own
       landing uphill: outside limits
       """)
     expect result.stdout.contains("\nNo suggested load: no payload passes on one or both legs.\n")
-    expect json_for(expiring).contains(`"suggestion":null,"no_suggestion":"no_limit"`)
+    expect without_spaces(airstrip(expiring, arguments: "--json").stdout)
+      .contains(`"suggestion":null,"no_suggestion":"no_limit"`)
   })
 }
 
 test "there's no suggestion if the load that fits is too light for a table" with scenarios {
   with_tool(() => {
-    rice = `{"name": "Rice", "kg": 500, "travels": "in"}`
-    coffee = `{"name": "Coffee", "kg": 60, "travels": "out"}`
-    one_way = example_json_with([rice]).replace(": 1900,", ": 1600,")
-    result = run_on(one_way)
+    rice = Item { name: "Rice", kg: 500, travels: :inbound }
+    coffee = Item { name: "Coffee", kg: 60, travels: :outbound }
+    one_way = draft_with([rice]).set("aircraft.empty_weight_kg", 1600)
+    result = airstrip(one_way)
     expect result.exit_code == 3
     expect result.stdout.contains("Landing payload limit: 931 kg.")
     expect result.stdout.contains("Departure payload limit: 988 kg.")
@@ -227,52 +247,41 @@ test "there's no suggestion if the load that fits is too light for a table" with
 
       No suggested load: the tables have no figure for the load that fits.
       """)
-    expect json_for(one_way).contains(`"suggestion":null,"no_suggestion":"off_table"`)
-    expect run_on(example_json_with([rice, coffee]).replace(": 1900,", ": 1600,")).exit_code == 0
+    expect without_spaces(airstrip(one_way, arguments: "--json").stdout)
+      .contains(`"suggestion":null,"no_suggestion":"off_table"`)
+
+    both_ways = draft_with([rice, coffee]).set("aircraft.empty_weight_kg", 1600)
+    expect airstrip(both_ways).exit_code == 0
   })
 }
 
-test "a bad manifest, or swapped surface factors, get a message and no verdict" with scenarios {
-  with_tool(() => {
-    (source, good, bad, why) = each(
-      (manifest_json(), `"crew_kg": 90,`, `"crew_kg": 90, "payload_kg": 600,`, "and not both"),
-      (manifest_json(), `"Mail"`, `"Rice"`, "can't repeat an item's name"),
-      (manifest_json(), `"kg": 20,`, `"kg": 0,`, "flight.manifest[7].kg"),
-      (manifest_json(), `"seats": 5,`, "", "aircraft.seats is needed"),
-      (example_json(), `"dry": 1, "wet": 1.3`, `"dry": 1.3, "wet": 1`, "wet can't be below dry"),
-    )
-    result = run_on(source.replace(good, bad))
-    expect result.exit_code == 2 and result.stdout == "" and result.stderr.contains(why)
-  })
-}
-
-fn run_at(clock: Str, plan_json: Str, options: Str = "") -> CommandResult {
-  run_command("--now 2027-01-07T{clock}:00+10:00 {options}", input: plan_json)
-}
+// A flight that has landed.
 
 test "from its landing to its departure, a landed flight gets its earlier answer" with scenarios {
   with_tool(() => {
-    options = each("", "--json")
-    result = run_at(each("08:30", "08:50", "09:15"), with_landed(example_json()), options)
-    expect result.exit_code == 0 and result == run_at("07:00", example_json(), options)
+    arguments = each("", "--json")
+    landed = example_draft().add("flight.landed", true)
+    result = airstrip(landed, timestamp(each("08:30", "08:50", "09:15")), arguments)
+    expect result.exit_code == 0 and result == airstrip(example_draft(), at_seven, arguments)
   })
 }
 
 test "a flight that's marked as landed too soon has insufficient information" with scenarios {
   with_tool(() => {
-    result = run_at("08:29", with_landed(example_json()), "--json")
+    result = airstrip(example_draft().add("flight.landed", true), timestamp("08:29"), "--json")
     expect result.exit_code == 3 and result.stdout.contains(`"condition": "landed_in_future"`)
   })
 }
 
 test "a flight hasn't landed unless `landed` is true" with scenarios {
   with_tool(() => {
-    stale = run_at("08:50", example_json())
+    now = timestamp("08:50")
+    stale = airstrip(example_draft(), now)
     expect stale.exit_code == 3
     expect stale.stdout.contains("landing uphill: the planned time has already passed")
-    expect run_at("08:50", with_landed(example_json(), "false")) == stale
+    expect airstrip(example_draft().add("flight.landed", false), now) == stale
 
-    refused = run_at("08:50", with_landed(example_json(), `"yes"`))
+    refused = airstrip(example_draft().add("flight.landed", "yes"), now)
     expect refused.exit_code == 2 and refused.stdout == ""
     expect refused.stderr.contains("flight.landed")
   })
@@ -280,8 +289,8 @@ test "a flight hasn't landed unless `landed` is true" with scenarios {
 
 test "once landed, only what's going out is left behind" with scenarios {
   with_tool(() => {
-    kept = manifest_json().lines().filter(line => not line.contains("Roofing"))
-    result = run_at("08:50", with_landed(kept.join("\n")))
+    landed = manifest_without(["Roofing"]).add("flight.landed", true)
+    result = airstrip(landed, timestamp("08:50"))
     expect result.exit_code == 1
     expect result.stdout.starts_with("OUTSIDE LIMITS with 500 kg in and 715 kg out\n")
     expect result.stdout.contains("Landing payload limit: 631 kg.")
@@ -297,51 +306,82 @@ test "once landed, only what's going out is left behind" with scenarios {
 
 test "there's no suggestion if what came in was over the landing's limit" with scenarios {
   with_tool(() => {
-    landed = with_landed(manifest_json())
-    result = run_at("08:50", landed)
+    landed = manifest_draft().add("flight.landed", true)
+    result = airstrip(landed, timestamp("08:50"))
     expect result.exit_code == 1
     expect result.stdout.contains("\n\nNo suggested load: what must fly doesn't fit.\n\nThis is")
-    expect run_at("08:50", landed, "--json").stdout.contains(`"no_suggestion": "must_fly"`)
+    expect airstrip(landed, timestamp("08:50"), "--json").stdout
+      .contains(`"no_suggestion": "must_fly"`)
   })
 }
 
-fn refused_with(message: Str) -> CommandResult {
-  CommandResult { exit_code: 2, stderr: "airstrip: {message}\n" }
+// Refusals.
+
+test "bad input gets a message and no verdict" with scenarios {
+  with_tool(() => {
+    expect airstrip(arguments: "x") == refused_with(`"x": no such file or folder`)
+    negative = airstrip(example_draft().set("flight.payload_kg", -1))
+    expect negative.exit_code == 2 and negative.stdout == ""
+    expect negative.stderr.contains("flight.payload_kg")
+    expect airstrip(now: "tomorrow", arguments: "plan.json").exit_code == 2
+  })
 }
 
-const lasts_too_long = `"strip.reports[0]": expires_at can't be more than 14 days after observed_at`
+test "a damaged plan is refused or screened, and never panics" (position: u16, digit: u8?) {
+  var input = copy example_json().bytes
+  index = Int(position) % input.size
+  if digit is some(n) { input[index] = '0' + n % 10 } else { _ = input.remove(index) }
+  plan = Plan.from_json(input) catch _ { return }
+  expect not limit_of(screen(plan, morning())).set_by.is_empty()
+}
+
+test "a bad manifest, or swapped surface factors, get a message and no verdict" with scenarios {
+  with_tool(() => {
+    swapped = raw(`{"dry": 1.3, "wet": 1}`)
+    (plan, why) = each(
+      (manifest_draft().add("flight.payload_kg", 600), "and not both"),
+      (manifest_draft().set("flight.manifest.7.name", "Rice"), "can't repeat an item's name"),
+      (manifest_draft().set("flight.manifest.7.kg", 0), "flight.manifest[7].kg"),
+      (manifest_draft().remove("aircraft.seats"), "aircraft.seats is needed"),
+      (example_draft().set("operator.landing.surface_factors", swapped), "wet can't be below dry"),
+    )
+    result = airstrip(plan)
+    expect result.exit_code == 2 and result.stdout == "" and result.stderr.contains(why)
+  })
+}
 
 test "a closure that's dated a year too early is refused, and not passed over" with scenarios {
   with_tool(() => {
-    closed = with_report(example_json(), "06:45", "12:00", "closed")
-    expect run_on(closed).exit_code == 1
-    mistyped = closed.replace(`"observed_at":"2027`, `"observed_at":"2026`)
-    expect run_on(mistyped) == refused_with(lasts_too_long)
+    closed = with_first_report(report(:closed, "06:45", "12:00"))
+    expect airstrip(closed).exit_code == 1
+    mistyped = closed.set("strip.reports.0.observed_at", "2026-01-07T06:45:00+10:00")
+    expect airstrip(mistyped) == refused_with(lasts_too_long)
   })
 }
 
 test "a report may last 14 days and no longer, whatever its offset" with scenarios {
   with_tool(() => {
-    usual = "2027-01-07T12:00:00+10:00"
+    expiry = "strip.reports.0.expires_at"
     (last, beyond) = each(
       ("2027-01-21T06:00:00+10:00", "2027-01-21T06:00:01+10:00"),
       ("2027-01-20T20:00:00Z", "2027-01-20T20:00:00.000001Z"),
     )
-    expect run_on(example_json().replace(usual, last)) == run_on(example_json())
-    expect run_on(example_json().replace(usual, beyond)) == refused_with(lasts_too_long)
+    expect airstrip(example_draft().set(expiry, last)) == airstrip(example_draft())
+    expect airstrip(example_draft().set(expiry, beyond)) == refused_with(lasts_too_long)
   })
 }
 
 test "a usable length that's greater than the strip's is refused, in any report" with scenarios {
   with_tool(() => {
+    usable = "strip.reports.0.usable_length_m"
     too_long = each(
-      with_usable_length(example_json(), 1300),
-      with_usable_length(example_json(), 561),
-      with_report(example_json(), "04:00", "05:00", "dry", 561),
+      example_draft().add(usable, 1300),
+      example_draft().add(usable, 561),
+      with_first_report(report(:dry, "04:00", "05:00")).add(usable, 561),
     )
-    expect run_on(too_long)
+    expect airstrip(too_long)
       == refused_with(`"strip": reports can't give a usable_length_m that's greater than length_m`)
-    expect run_on(with_usable_length(example_json(), 560)) == run_on(example_json())
+    expect airstrip(example_draft().add(usable, 560)) == airstrip(example_draft())
   })
 }
 
@@ -349,24 +389,8 @@ test "party labels that differ only in spaces or case are refused, with both" wi
   with_tool(() => {
     slip = each("Kila ", "kila", "Ki la")
     why = "party labels \"Kila\" and \"{slip}\" differ only in spaces or case"
-    expect run_on(mother_and_child("Kila", slip).text())
-      == refused_with(`"flight.manifest": ` + why)
+    expect airstrip(mother_and_child("Kila", slip)) == refused_with(`"flight.manifest": ` + why)
   })
-}
-
-test "the same label keeps a party together, and a different one doesn't" with scenarios {
-  with_tool(() => {
-    (label, left) = each(
-      ("Kila", "  - Mother: departure 7 kg over\n  - Child: departure 7 kg over\n"),
-      ("Kila 2", "  - Child: departure 7 kg over\n"),
-    )
-    result = run_on(mother_and_child("Kila", label).text())
-    expect result.exit_code == 1 and result.stdout.contains("Leave behind:\n{left}\n")
-  })
-}
-
-fn in_party(name: Str, party: Str) -> Text {
-  "\{\"name\": \"{name}\", \"kg\": 10, \"travels\": \"out\", \"party\": \"{party}\"}"
 }
 
 test "the first labels that are too alike are given, unless a name is repeated" with scenarios {
@@ -375,21 +399,24 @@ test "the first labels that are too alike are given, unless a name is repeated" 
       ("D", `party labels "Wari" and "wari" differ only in spaces or case`),
       ("A", "can't repeat an item's name"),
     )
-    plan = example_json_with([
-      in_party("A", "Kila"),
-      in_party("B", "Wari"),
-      in_party("C", "wari"),
-      in_party(last_name, "kila"),
+    plan = draft_with([
+      Item { name: "A", kg: 10, travels: :outbound, party: "Kila" },
+      Item { name: "B", kg: 10, travels: :outbound, party: "Wari" },
+      Item { name: "C", kg: 10, travels: :outbound, party: "wari" },
+      Item { name: last_name, kg: 10, travels: :outbound, party: "kila" },
     ])
-    expect run_on(plan) == refused_with(`"flight.manifest": ` + why)
+    expect airstrip(plan) == refused_with(`"flight.manifest": ` + why)
   })
 }
 
 test "a label that's refused is cut short after 1,000 bytes" with scenarios {
   with_tool(() => {
-    plan = example_json_with([in_party("A", "x".repeat(1500)), in_party("B", "X".repeat(1500))])
+    plan = draft_with([
+      Item { name: "A", kg: 10, travels: :outbound, party: "x".repeat(1500) },
+      Item { name: "B", kg: 10, travels: :outbound, party: "X".repeat(1500) },
+    ])
     (lower, upper) = ("x".repeat(1000), "X".repeat(1000))
     why = "party labels \"{lower}...\" and \"{upper}...\" differ only in spaces or case"
-    expect run_on(plan) == refused_with(`"flight.manifest": ` + why)
+    expect airstrip(plan) == refused_with(`"flight.manifest": ` + why)
   })
 }

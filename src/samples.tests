@@ -5,7 +5,8 @@ import ./assessment { Assessment, Limit, ManifestAssessment }
 import ./drafts { Draft }
 import ./manifest { Item }
 import ./plan { Leg, Plan }
-import ./strip { Name }
+import ./strip { Name, Report, Surface }
+import ./tables { Meters }
 import ./weather { Weather }
 
 const example_bytes: [u8] = embed "../examples/plan.json"
@@ -16,7 +17,7 @@ pub fn example_json() -> Text { example_bytes.utf8_lossy() }
 pub fn example() -> Plan { Plan.from_json(example_bytes) }
 
 // The same flight with 5 seats, and nine items in place of its payload.
-pub fn manifest_json() -> Text { manifest_bytes.utf8_lossy() }
+pub fn manifest_draft() -> Draft { Draft(manifest_bytes) }
 
 pub fn example_draft() -> Draft { Draft(example_bytes) }
 
@@ -26,12 +27,24 @@ pub fn draft_with(items: List<Item>) -> Draft {
 }
 
 // A time of day, such as "08:30", in Papua New Guinea on the day of the example.
+pub fn timestamp(clock: Str) -> Text { "2027-01-07T{clock}:00+10:00" }
+
 pub fn local(clock: Str) -> Moment {
-  time.parse("2027-01-07T{clock}:00+10:00") else panic("that's a time of day")
+  time.parse(timestamp(clock)) else panic("that's a time of day")
 }
 
 // When the example is checked: after its strip report, and before its landing.
 pub fn morning() -> Moment { local("07:00") }
+
+// The times are as for `local`.
+pub fn report(surface: Surface, observed: Str, expires: Str, usable_m: Meters? = none) -> Report {
+  Report {
+    observed_at: local(observed),
+    expires_at: local(expires),
+    surface,
+    usable_length_m: usable_m,
+  }
+}
 
 pub fn change_weather(edit leg: Leg, change: fn(edit Weather)) {
   edit weather = leg.weather else panic("the example has weather")
