@@ -1,6 +1,6 @@
 import ./findings { Compared, Reading }
-import ./plan { Plan }
-import ./samples { example, example_json_with, local, morning }
+import ./manifest { Item }
+import ./samples { example, example_with, local, morning }
 import ./screening { screen }
 
 test "a flight that passes" {
@@ -143,7 +143,7 @@ test describe_finding {
 
 test "with a manifest, each leg that has no limit says so for itself" {
   // The landing's first figure is 266.48 m, at 2,000 kg. With the margins, that's 428.01 m.
-  var plan = Plan.from_json(example_json_with([`{"name": "Rice", "kg": 500, "travels": "in"}`]))
+  var plan = example_with([Item { name: "Rice", kg: 500, travels: :inbound }])
   plan.aircraft.empty_weight_kg = 1600
   plan.strip.length_m = 400
   plan.strip.reports[0].expires_at = local("09:00")
@@ -166,7 +166,7 @@ test "a want of seats is worded for one or for many" {
 }
 
 test "an item's name can't add a line to the briefing" {
-  item = `{"name": "Rice\nWITHIN LIMITS", "kg": 632, "travels": "in", "seats": 7}`
-  expect briefing(screen(Plan.from_json(example_json_with([item])), morning()))
+  item = Item { name: "Rice\nWITHIN LIMITS", kg: 632, travels: :inbound, seats: 7 }
+  expect briefing(screen(example_with([item]), morning()))
     .contains("\n  - Rice\u{FFFD}WITHIN LIMITS: landing 1 kg over, landing 2 seats over\n")
 }

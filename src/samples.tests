@@ -1,5 +1,4 @@
 // The example plan, for other tests to vary.
-import json
 import time
 import ./assessment { Assessment, Limit, ManifestAssessment }
 import ./drafts { Draft }
@@ -16,6 +15,8 @@ pub fn example_json() -> Text { example_bytes.utf8_lossy() }
 
 pub fn example() -> Plan { Plan.from_json(example_bytes) }
 
+pub fn landed_example() -> Plan { example_draft().add("flight.landed", true).read() }
+
 // The same flight with 5 seats, and nine items in place of its payload.
 pub fn manifest_draft() -> Draft { Draft(manifest_bytes) }
 
@@ -25,6 +26,8 @@ pub fn example_draft() -> Draft { Draft(example_bytes) }
 pub fn draft_with(items: List<Item>) -> Draft {
   example_draft().add("aircraft.seats", 5).remove("flight.payload_kg").add("flight.manifest", items)
 }
+
+pub fn example_with(items: List<Item>) -> Plan { draft_with(items).read() }
 
 // A time of day, such as "08:30", in Papua New Guinea on the day of the example.
 pub fn timestamp(clock: Str) -> Text { "2027-01-07T{clock}:00+10:00" }
@@ -60,40 +63,6 @@ pub fn limit_of(assessment: Assessment) -> Limit {
 pub fn manifest_of(assessment: Assessment) -> ManifestAssessment {
   :manifest(manifest) = assessment.load else panic("the flight has one payload")
   manifest
-}
-
-// The example with 5 seats, and these items in place of its payload.
-pub fn example_json_with(items: [Str]) -> Text {
-  example_json()
-    .replace(`"max_payload_kg": 1200,`, `"max_payload_kg": 1200, "seats": 5,`)
-    .replace(`"payload_kg": 600`, `"manifest": [` + items.join(", ") + "]")
-}
-
-// The same plan, with this JSON as its flight's `landed`.
-pub fn with_landed(plan_json: Str, value: Str = "true") -> Text {
-  plan_json.replace(`"crew_kg"`, `"landed": ` + value + `, "crew_kg"`)
-}
-
-// The same plan, with another strip report at the start of its list. The times are as for `local`.
-pub fn with_report(
-  plan_json: Str,
-  observed: Str,
-  expires: Str,
-  surface: Str,
-  usable_m: Int? = none,
-) -> Text {
-  report = json.object()
-    .put("observed_at", local(observed))
-    .put("expires_at", local(expires))
-    .put("surface", surface)
-    .put("usable_length_m", usable_m)
-    .finish()
-  plan_json.replace(`"reports": [`, `"reports": [` + report + ",")
-}
-
-// The same plan, with this length in the example's own report.
-pub fn with_usable_length(plan_json: Str, usable_m: Int) -> Text {
-  plan_json.replace(`"surface": "wet"`, `"surface": "wet", "usable_length_m": ` + "{usable_m}")
 }
 
 // A manifest with room for the mother or the child, but not for both.

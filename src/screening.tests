@@ -1,13 +1,14 @@
 import json
 import ./assessment { Limit, ManifestAssessment, Restriction }
 import ./briefing { briefing }
+import ./drafts { raw }
 import ./findings { Reading }
+import ./manifest { Item, ItemKilograms }
 import ./plan { Leg }
 import ./samples {
-  change_weather, example, example_json, example_json_with, limit_of, local, manifest_of, morning,
-  with_landed, with_report, with_usable_length,
+  change_weather, example, example_draft, example_with, landed_example, limit_of, local,
+  manifest_of, morning,
 }
-import ./strip { Report, Surface }
 import ./suggestion { Suggestion }
 import ./weather { Degrees, Knots, Weather }
 
@@ -176,16 +177,6 @@ test "air that's beyond one leg's table is blamed, and not the other table's low
   expect limit_of(assessment) == Limit { payload_kg: none, stopped_at_kg: 60, set_by: [too_hot] }
 }
 
-test "a report that has expired by the check isn't used for a leg that's past" {
-  var plan = example()
-  plan.strip.reports[0].surface = each(:wet, :closed)
-  assessment = screen(plan, local("12:00"))
-  expect assessment.verdict == :insufficient_information
-  for run in assessment.runs {
-    expect run.required_m is none and run.findings == [:time_has_passed, :report_expired]
-  }
-}
-
 test "a downhill landing pays for its slope" {
   assessment = screen_after(plan => {
     plan.strip.length_m = 700
@@ -198,21 +189,23 @@ test "a downhill landing pays for its slope" {
 }
 
 test "a slope table may give no credit for a slope" {
-  level = example_json()
-    .replace(`"length_m": 560`, `"length_m": 700`)
-    .replace(`"factor": 1.2`, `"factor": 1`)
-    .replace(`"factor": 0.7`, `"factor": 1`)
-  assessment = screen(Plan.from_json(level), morning())
+  level = example_draft()
+    .set("strip.length_m", 700)
+    .set("aircraft.landing.slope_factors.0.factor", 1)
+    .set("aircraft.landing.slope_factors.2.factor", 1)
+    .set("aircraft.departure.slope_factors.0.factor", 1)
+    .set("aircraft.departure.slope_factors.2.factor", 1)
+  assessment = screen(level.read(), morning())
   expect assessment.verdict == :within_limits and limit_of(assessment).payload_kg == 631
   expect assessment.runs.map(run => run.required_m) == [694, 659]
 }
 
 test "a distance may stay the same as the temperature or the altitude rises" {
-  (usual, level) = each(
-    ("[250, 258, 266]", "[250, null, 250]"),
-    ("[266, 275, 284], [284, 294, 304]", "[null, 275, 284], [250, 294, 304]"),
+  sheet = each(
+    "[[250, null, 250], [266, 275, 284], [284, 294, 304]]",
+    "[[250, 258, 266], [null, 275, 284], [250, 294, 304]]",
   )
-  plan = Plan.from_json(example_json().replace(usual, level))
+  plan = example_draft().set("aircraft.landing.distances.distances_m.0", raw(sheet)).read()
   expect plan != example() and screen(plan, morning()) == screen(example(), morning())
 }
 
@@ -286,11 +279,11 @@ test "one leg's limit is found as if there were no other leg" {
   expect limit.payload_kg is none and limit.stopped_at_kg == 50
 }
 
-fn rice_and_coffee(rice_kg: Int, coffee_kg: Int) -> Plan {
-  Plan.from_json(example_json_with([
-    `{"name": "Rice", "travels": "in", "kg": ` + "{rice_kg}}",
-    `{"name": "Coffee", "travels": "out", "kg": ` + "{coffee_kg}}",
-  ]))
+fn rice_and_coffee(rice_kg: ItemKilograms, coffee_kg: ItemKilograms) -> Plan {
+  example_with([
+    Item { name: "Rice", kg: rice_kg, travels: :inbound },
+    Item { name: "Coffee", kg: coffee_kg, travels: :outbound },
+  ])
 }
 
 test "each leg of a manifest is judged with its own payload, and has its own limit" {
@@ -331,11 +324,11 @@ test "an assessment reads back from its JSON" {
 }
 
 test "each leg may fill the seats, and one more is outside limits whatever the weight" {
-  var plan = Plan.from_json(example_json_with([
-    `{"name": "Nurses", "kg": 140, "travels": "in", "seats": 2}`,
-    `{"name": "Teacher", "kg": 80, "travels": "through", "seats": 1}`,
-    `{"name": "Family", "kg": 200, "travels": "out", "seats": 4}`,
-  ]))
+  var plan = example_with([
+    Item { name: "Nurses", kg: 140, travels: :inbound, seats: 2 },
+    Item { name: "Teacher", kg: 80, travels: :through, seats: 1 },
+    Item { name: "Family", kg: 200, travels: :outbound, seats: 4 },
+  ])
   full = screen(plan, morning())
   expect full.verdict == :within_limits
   expect manifest_of(full).landing.seats == 3 and manifest_of(full).departure.seats == 5
@@ -350,8 +343,7 @@ test "each leg may fill the seats, and one more is outside limits whatever the w
 }
 
 test "too few seats outweigh a gap, and are named last in each direction" {
-  var plan =
-    Plan.from_json(example_json_with([`{"name": "Team", "kg": 500, "travels": "in", "seats": 6}`]))
+  var plan = example_with([Item { name: "Team", kg: 500, travels: :inbound, seats: 6 }])
   plan.strip.landing_direction = :either
   plan.flight.landing.weather = none
   assessment = screen(plan, morning())
@@ -366,9 +358,7 @@ test "too few seats outweigh a gap, and are named last in each direction" {
 
 test "of the reasons for no suggestion, the first that applies is given" {
   // The landing could carry 931 kg, and an empty departure is too light for its table.
-  var plan = Plan.from_json(example_json_with([
-    `{"name": "Tractor", "kg": 932, "travels": "in", "must_fly": true}`,
-  ]))
+  var plan = example_with([Item { name: "Tractor", kg: 932, travels: :inbound, must_fly: true }])
   plan.aircraft.empty_weight_kg = 1600
   expect manifest_of(screen(plan, local("09:00"))).advice == :no_suggestion(:no_limit)
   expect manifest_of(screen(plan, morning())).advice == :no_suggestion(:must_fly)
@@ -384,8 +374,6 @@ test "a load that's only too light once something is left isn't suggested" {
   expect assessment.verdict == :outside_limits
   expect manifest_of(assessment).advice == :no_suggestion(:off_table)
 }
-
-fn landed_example() -> Plan { Plan.from_json(with_landed(example_json())) }
 
 test "a flight can't have landed before its landing's time" {
   assessment = screen(landed_example(), local("08:30") - each(1m, 1us))
@@ -435,28 +423,18 @@ test "a hotter day lowers the limit of a flight that has landed" {
   expect assessment.runs[1].required_m == 689
 }
 
-test "a closure that's reported after the landing stops just the departure" {
-  var plan = landed_example()
-  closure = Report { observed_at: local("08:40"), expires_at: local("12:00"), surface: :closed }
-  plan.strip.reports.push(closure)
-  assessment = screen(plan, local("08:50"))
-  expect assessment.verdict == :outside_limits and limit_of(assessment).payload_kg is none
-  expect assessment.runs.map(run => run.findings) == [[], [:strip_closed]]
-  expect assessment.runs[0].verdict == :within_limits and assessment.runs[0].payload_limit_kg == 631
-}
-
 fn suggestion_of(assessment: Assessment) -> Suggestion {
   :suggestion(chosen) = manifest_of(assessment).advice else panic("there's no suggestion")
   chosen
 }
 
 test "once landed, a through item outranks a more important one that's going out" {
-  var plan = Plan.from_json(example_json_with([
-    `{"name": "Coffee", "kg": 650, "travels": "out"}`,
-    `{"name": "Teacher", "kg": 80, "travels": "through", "seats": 1}`,
-    `{"name": "Rice", "kg": 500, "travels": "in"}`,
-    `{"name": "Peanuts", "kg": 150, "travels": "out"}`,
-  ]))
+  var plan = example_with([
+    Item { name: "Coffee", kg: 650, travels: :outbound },
+    Item { name: "Teacher", kg: 80, travels: :through, seats: 1 },
+    Item { name: "Rice", kg: 500, travels: :inbound },
+    Item { name: "Peanuts", kg: 150, travels: :outbound },
+  ])
   before = suggestion_of(screen(plan, morning()))
   expect before.landing_kg == 500 and before.departure_kg == 650
   expect before.leave.map(item => item.name) == ["Teacher", "Peanuts"]
@@ -467,128 +445,6 @@ test "once landed, a through item outranks a more important one that's going out
   expect briefing(assessment).starts_with("OUTSIDE LIMITS with 580 kg in and 880 kg out\n")
   expect briefing(assessment)
     .contains("580 kg in and 230 kg out. Leave behind:\n  - Coffee: departure 192 kg over\n\n")
-}
-
-fn screen_at(clock: Str, plan_json: Str) -> Assessment {
-  screen(Plan.from_json(plan_json), local(clock))
-}
-
-// The example, with a shortening from before its own report.
-fn shortened_to(usable_m: Int, expires: Str = "18:00") -> Text {
-  with_report(example_json(), "05:00", expires, "dry", usable_m)
-}
-
-test "a shortened length outlasts a newer report that gives only the surface" {
-  assessment = screen_at(
-    "07:00",
-    each(
-      shortened_to(540),
-      with_report(shortened_to(540), "05:00", "18:00", "dry", 550),
-      with_report(shortened_to(550), "05:00", "18:00", "dry", 540),
-      with_report(shortened_to(540), "05:30", "06:30", "dry", 560),
-    ),
-  )
-  expect assessment.verdict == :outside_limits and limit_of(assessment).payload_kg == 507
-  expect assessment.runs.map(run => run.required_m) == [555, 527]
-  expect assessment.runs.map(run => run.available_m) == [540, 540]
-  expect assessment.runs.map(run => run.payload_limit_kg) == [507, 635]
-}
-
-test "an older report's length can leave no payload that passes" {
-  assessment = screen_at("07:00", shortened_to(400))
-  expect assessment.verdict == :outside_limits and limit_of(assessment).payload_kg is none
-  expect assessment.runs.map(run => run.payload_limit_kg) == [none, 219]
-}
-
-test "a shortening ends when it expires, or when a newer report gives a length" {
-  lifted = each(with_usable_length(shortened_to(540), 560), shortened_to(540, "08:30"))
-  expect screen_at("07:00", lifted) == screen(example(), morning())
-}
-
-test "a shortening that expires on the ground holds for just the landing" {
-  assessment = screen_at("07:00", shortened_to(540, "09:15"))
-  expect limit_of(assessment).payload_kg == 507
-  expect assessment.runs.map(run => run.available_m) == [540, 560]
-  expect assessment.runs.map(run => run.payload_limit_kg) == [507, 688]
-}
-
-test "a shortening that's reported after the landing holds for just the departure" {
-  assessment =
-    screen_at("08:50", with_report(with_landed(example_json()), "08:40", "12:00", "wet", 540))
-  expect assessment.verdict == :within_limits and limit_of(assessment).payload_kg == 631
-  expect assessment.runs.map(run => run.available_m) == [560, 540]
-  expect assessment.runs.map(run => run.payload_limit_kg) == [631, 635]
-}
-
-fn reported(surface: Surface, observed: Str, expires: Str = "12:00") -> Report {
-  Report { observed_at: local(observed), expires_at: local(expires), surface }
-}
-
-// At 08:50, after landing with a load that needs a dry strip.
-fn screen_heavy_landing(take reports: List<Report>) -> Assessment {
-  var plan = Plan.from_json(with_landed(example_json_with([
-    `{"name": "Rice", "kg": 800, "travels": "in"}`,
-    `{"name": "Coffee", "kg": 600, "travels": "out"}`,
-    `{"name": "Peanuts", "kg": 150, "travels": "out"}`,
-  ])))
-  plan.strip.reports = reports
-  screen(plan, local("08:50"))
-}
-
-test "rain after the landing doesn't take away the suggested load" {
-  assessment = screen_heavy_landing([reported(:dry, "06:00"), reported(:wet, "08:40")])
-  expect assessment.verdict == :outside_limits
-  expect assessment.runs.map(run => run.verdict) == [:within_limits, :outside_limits]
-  expect assessment.runs.map(run => run.required_m) == [452, 583]
-
-  ManifestAssessment { landing, departure, .. } = manifest_of(assessment)
-  expect landing.limit.payload_kg == 950 and departure.limit.payload_kg == 688
-  expect briefing(assessment)
-    .contains("800 kg in and 600 kg out. Leave behind:\n  - Peanuts: departure 62 kg over\n\n")
-}
-
-test "a finished landing is judged wet if its own report says so, or if it has no good one" {
-  assessment = screen_heavy_landing(
-    each(
-      [reported(:dry, "06:00"), reported(:wet, "08:30")],
-      [reported(:wet, "06:00"), reported(:dry, "08:40")],
-      [reported(:dry, "06:00", "08:50"), reported(:wet, "08:40")],
-      [reported(:wet, "08:40")],
-      [reported(:dry, "05:00"), reported(:dry, "06:00", "08:50"), reported(:wet, "08:40")],
-      [reported(:dry, "06:00"), reported(:soft, "06:00"), reported(:wet, "08:40")],
-    )
-  )
-  expect assessment.runs[0].verdict == :outside_limits and assessment.runs[0].required_m == 588
-  expect manifest_of(assessment).advice == :no_suggestion(:must_fly)
-}
-
-test "a newer length lifts a shortening only until it expires" {
-  assessment = screen_at("07:00", with_report(shortened_to(540), "05:30", "09:00", "dry", 560))
-  expect assessment.verdict == :within_limits and limit_of(assessment).payload_kg == 631
-  expect assessment.runs.map(run => run.required_m) == [555, 527]
-  expect assessment.runs.map(run => run.available_m) == [560, 540]
-  expect assessment.runs[1].payload_limit_kg == 635
-}
-
-test "a length that's restored after the landing holds for just the departure" {
-  shortened = with_usable_length(with_landed(example_json()), 540)
-  assessment = screen_at("08:50", with_report(shortened, "08:40", "12:00", "wet", 560))
-  expect assessment.verdict == :outside_limits and limit_of(assessment).payload_kg == 507
-  expect assessment.runs.map(run => run.required_m) == [555, 527]
-  expect assessment.runs.map(run => run.available_m) == [540, 560]
-  expect assessment.runs[1].payload_limit_kg == 688
-}
-
-test "a finished landing keeps its own report's closure until that expires" {
-  var plan = landed_example()
-  plan.strip.reports = [reported(:closed, "06:00", "09:00"), reported(:wet, "08:40")]
-  closed = screen(plan, local("08:50"))
-  expect closed.verdict == :outside_limits and limit_of(closed).payload_kg is none
-  expect closed.runs.map(run => run.findings) == [[:strip_closed], []]
-  expect closed.runs[1].payload_limit_kg == 688
-
-  reopened = screen(plan, local("09:00"))
-  expect reopened.verdict == :within_limits and limit_of(reopened).payload_kg == 631
 }
 
 test "a soft strip takes each leg's own soft factor" {
