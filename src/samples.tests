@@ -1,9 +1,11 @@
 // The example plan, for other tests to vary.
 import time
-import ./assessment { Assessment, Limit, ManifestAssessment }
+import ./assessment { Assessment, Limit, ManifestAssessment, Restriction }
 import ./drafts { Draft }
+import ./findings { Compared, Finding }
 import ./manifest { Item }
 import ./plan { Leg, Plan }
+import ./screening { screen }
 import ./strip { Name, Report, Surface }
 import ./tables { Meters }
 import ./weather { Weather }
@@ -73,3 +75,19 @@ pub fn mother_and_child(mothers_party: Name, childs_party: Name) -> Draft {
     Item { name: "Child", kg: 15, travels: :outbound, party: childs_party },
   ])
 }
+
+pub fn screen_after(change: fn(edit Plan)) -> Assessment {
+  var plan = example()
+  change(edit plan)
+  screen(plan, morning())
+}
+
+pub fn on_landing(finding: Finding) -> Restriction {
+  Restriction { phase: :landing, direction: :uphill, finding }
+}
+
+pub fn on_departure(finding: Finding) -> Restriction {
+  Restriction { phase: :departure, direction: :downhill, finding }
+}
+
+pub const a_meter_short: Finding = :distance(Compared { actual: 561, limit: 560 })
