@@ -1,5 +1,5 @@
 import ./reports { reported_for }
-import ./samples { change_weather, example, local, morning }
+import ./samples { blow, change_weather, example, local, morning }
 import ./weather { Degrees, Knots }
 
 fn findings_on(plan: Plan, now: Moment, phase: Phase, direction: Direction) -> List<Finding> {
@@ -14,10 +14,7 @@ fn landing_after(change: fn(edit Plan)) -> List<Finding> {
 }
 
 fn landing_in_wind(from: Degrees, knots: Knots) -> List<Finding> {
-  landing_after(plan => change_weather(edit plan.flight.landing, weather => {
-    weather.wind_from_deg = from
-    weather.wind_kt = knots
-  }))
+  landing_after(plan => blow(edit plan.flight.landing, from, knots))
 }
 
 test "nothing stands in the way of the example" {

@@ -3,12 +3,12 @@ import time
 import ./assessment { Assessment, Limit, ManifestAssessment, Restriction }
 import ./drafts { Draft }
 import ./findings { Compared, Finding }
-import ./manifest { Item }
+import ./manifest { Item, ItemKilograms }
 import ./plan { Leg, Plan }
 import ./screening { screen }
 import ./strip { Name, Report, Surface }
 import ./tables { Meters }
-import ./weather { Weather }
+import ./weather { Degrees, Knots, Weather }
 
 const example_bytes: [u8] = embed "../examples/plan.json"
 const manifest_bytes: [u8] = embed "../examples/manifest.json"
@@ -56,6 +56,18 @@ pub fn change_weather(edit leg: Leg, change: fn(edit Weather)) {
   change(edit weather)
 }
 
+pub fn blow(edit leg: Leg, from: Degrees, knots: Knots, gust: Knots? = none) {
+  change_weather(edit leg, weather => {
+    weather = Weather { ..weather, wind_from_deg: from, wind_kt: knots, gust_kt: gust }
+  })
+}
+
+// At 29 C and with a steady tailwind of 4 kt, the departure can carry only 330 kg.
+pub fn make_departure_hot(edit plan: Plan) {
+  change_weather(edit plan.flight.departure, weather => weather.temperature_c = 29)
+  blow(edit plan.flight.departure, 140, 4)
+}
+
 // The limit for a flight with one payload.
 pub fn limit_of(assessment: Assessment) -> Limit {
   :payload(payload) = assessment.load else panic("the flight has a manifest")
@@ -91,3 +103,10 @@ pub fn on_departure(finding: Finding) -> Restriction {
 }
 
 pub const a_meter_short: Finding = :distance(Compared { actual: 561, limit: 560 })
+
+pub fn rice_and_coffee(rice_kg: ItemKilograms, coffee_kg: ItemKilograms) -> Plan {
+  example_with([
+    Item { name: "Rice", kg: rice_kg, travels: :inbound },
+    Item { name: "Coffee", kg: coffee_kg, travels: :outbound },
+  ])
+}

@@ -1,16 +1,13 @@
-import json
-import ./assessment { Limit, ManifestAssessment }
-import ./briefing { briefing }
+import ./assessment { Limit }
 import ./drafts { raw }
 import ./findings { Reading }
-import ./manifest { Item, ItemKilograms }
-import ./plan { Leg }
+import ./manifest { Item }
 import ./samples {
-  a_meter_short, change_weather, example, example_draft, example_with, landed_example, limit_of,
-  local, manifest_of, morning, on_departure, on_landing, screen_after,
+  a_meter_short, blow, change_weather, example, example_draft, example_with, landed_example,
+  limit_of, local, make_departure_hot, manifest_of, morning, on_departure, on_landing, screen_after,
 }
-import ./suggestion { Suggestion }
-import ./weather { Degrees, Knots, Weather }
+
+// Both legs' verdicts together.
 
 test "a departure that fails stops a flight whose landing passes" {
   // The departure's 560 m allows 519.48 m from the table, which is a payload of 688.8 kg.
@@ -33,6 +30,8 @@ test "a broken limit on one leg outweighs a gap on the other" {
 
   expect assessment.verdict == :outside_limits
 }
+
+// Directions, slopes and surfaces.
 
 test "a direction that would pass is no help unless it's permitted" {
   var plan = example()
@@ -74,6 +73,22 @@ test "a slope table may give no credit for a slope" {
   expect assessment.runs.map(run => run.required_m) == [694, 659]
 }
 
+test "a soft strip takes each leg's own soft factor" {
+  assessment = screen_after(plan => {
+    plan.strip.reports[0].surface = :soft
+    plan.operator.landing.surface_factors.soft = 1.2
+    plan.operator.departure.surface_factors.soft = 1.3
+  })
+
+  expect assessment.verdict == :outside_limits
+  expect limit_of(assessment)
+    == Limit { payload_kg: 459, stopped_at_kg: 460, set_by: [on_departure(a_meter_short)] }
+  expect assessment.runs.map(run => run.required_m) == [513, 623]
+  expect assessment.runs[0].payload_limit_kg == 922
+}
+
+// Weather.
+
 test "a distance may stay the same as the temperature or the altitude rises" {
   sheet = each(
     "[[250, null, 250], [266, 275, 284], [284, 294, 304]]",
@@ -83,10 +98,14 @@ test "a distance may stay the same as the temperature or the altitude rises" {
   expect plan != example() and screen(plan, morning()) == screen(example(), morning())
 }
 
-fn blow(edit leg: Leg, from: Degrees, knots: Knots, gust: Knots) {
-  change_weather(edit leg, weather => {
-    weather = Weather { ..weather, wind_from_deg: from, wind_kt: knots, gust_kt: gust }
+test "a leg goes by its own weather, even if the other leg's covers its time" {
+  assessment = screen_after(plan => {
+    change_weather(edit plan.flight.departure, weather => weather.valid_from = local("08:00"))
+    blow(edit plan.flight.departure, 320, 10)
   })
+
+  expect assessment.verdict == :within_limits and limit_of(assessment).payload_kg == 631
+  expect assessment.runs[1].required_m == 484 and assessment.runs[1].payload_limit_kg == 821
 }
 
 test "a gust from ahead that's beyond the table doesn't pass, on either leg" {
@@ -140,49 +159,7 @@ test "a broken limit outweighs a gust that's beyond the table" {
     == [:gust_off_table(Reading { actual: 60 }), :distance(Compared { actual: 574, limit: 560 })]
 }
 
-fn rice_and_coffee(rice_kg: ItemKilograms, coffee_kg: ItemKilograms) -> Plan {
-  example_with([
-    Item { name: "Rice", kg: rice_kg, travels: :inbound },
-    Item { name: "Coffee", kg: coffee_kg, travels: :outbound },
-  ])
-}
-
-test "each leg of a manifest is judged with its own payload, and has its own limit" {
-  (coffee_kg, verdict) = each((330, Verdict.within_limits), (331, Verdict.outside_limits))
-  var plan = rice_and_coffee(600, coffee_kg)
-  change_weather(edit plan.flight.departure, weather => {
-    weather = Weather {
-      ..weather,
-      temperature_c: 29,
-      wind_from_deg: 140,
-      wind_kt: 4,
-      gust_kt: none,
-    }
-  })
-
-  assessment = screen(plan, morning())
-  expect assessment.verdict == verdict
-  expect assessment.runs.map(run => run.weight_kg) == [2850, 2240 + coffee_kg]
-
-  ManifestAssessment { landing, departure, .. } = manifest_of(assessment)
-  expect landing.payload_kg == 600 and departure.payload_kg == coffee_kg
-  expect landing.limit
-    == Limit { payload_kg: 631, stopped_at_kg: 632, set_by: [on_landing(a_meter_short)] }
-  expect departure.limit
-    == Limit { payload_kg: 330, stopped_at_kg: 331, set_by: [on_departure(a_meter_short)] }
-  expect briefing(assessment).contains(
-    if coffee_kg == 330 {
-      "600 kg in and 330 kg out. Nothing is left behind.\n"
-    } else {
-      "600 kg in and 0 kg out. Leave behind:\n  - Coffee: departure 1 kg over\n"
-    }
-  )
-}
-
-test "an assessment reads back from its JSON" {
-  assessment = screen(each(example(), rice_and_coffee(600, 700)), local(each("07:00", "13:00")))
-  expect json.decode_strict<Assessment>(json.encode(assessment)) == assessment
-}
+// Seats.
 
 test "each leg may fill the seats, and one more is outside limits whatever the weight" {
   var plan = example_with([
@@ -217,24 +194,7 @@ test "too few seats outweigh a gap, and are named last in each direction" {
   ]
 }
 
-test "of the reasons for no suggestion, the first that applies is given" {
-  // The landing could carry 931 kg, and an empty departure is too light for its table.
-  var plan = example_with([Item { name: "Tractor", kg: 932, travels: :inbound, must_fly: true }])
-  plan.aircraft.empty_weight_kg = 1600
-  expect manifest_of(screen(plan, local("09:00"))).advice == :no_suggestion(:no_limit)
-  expect manifest_of(screen(plan, morning())).advice == :no_suggestion(:must_fly)
-
-  plan.flight.landing.fuel_kg -= 1
-  expect manifest_of(screen(plan, morning())).advice == :no_suggestion(:off_table)
-}
-
-test "a load that's only too light once something is left isn't suggested" {
-  var plan = rice_and_coffee(932, 60)
-  plan.aircraft.empty_weight_kg = 1600
-  assessment = screen(plan, morning())
-  expect assessment.verdict == :outside_limits
-  expect manifest_of(assessment).advice == :no_suggestion(:off_table)
-}
+// A flight that has landed.
 
 test "a flight can't have landed before its landing's time" {
   assessment = screen(landed_example(), local("08:30") - each(1m, 1us))
@@ -269,70 +229,8 @@ test "a flight that has landed can still miss its departure's time" {
 
 test "a hotter day lowers the limit of a flight that has landed" {
   var plan = landed_example()
-  change_weather(edit plan.flight.departure, weather => {
-    weather = Weather {
-      ..weather,
-      temperature_c: 29,
-      wind_from_deg: 140,
-      wind_kt: 4,
-      gust_kt: none,
-    }
-  })
-
+  make_departure_hot(edit plan)
   assessment = screen(plan, local("08:50"))
   expect assessment.verdict == :outside_limits and limit_of(assessment).payload_kg == 330
   expect assessment.runs[1].required_m == 689
-}
-
-fn suggestion_of(assessment: Assessment) -> Suggestion {
-  :suggestion(chosen) = manifest_of(assessment).advice else panic("there's no suggestion")
-  chosen
-}
-
-test "once landed, a through item outranks a more important one that's going out" {
-  var plan = example_with([
-    Item { name: "Coffee", kg: 650, travels: :outbound },
-    Item { name: "Teacher", kg: 80, travels: :through, seats: 1 },
-    Item { name: "Rice", kg: 500, travels: :inbound },
-    Item { name: "Peanuts", kg: 150, travels: :outbound },
-  ])
-  before = suggestion_of(screen(plan, morning()))
-  expect before.landing_kg == 500 and before.departure_kg == 650
-  expect before.leave.map(item => item.name) == ["Teacher", "Peanuts"]
-
-  plan.flight.landed = true
-  assessment = screen(plan, local("08:50"))
-  expect suggestion_of(assessment).carry == ["Teacher", "Rice", "Peanuts"]
-  expect briefing(assessment).starts_with("OUTSIDE LIMITS with 580 kg in and 880 kg out\n")
-  expect briefing(assessment)
-    .contains("580 kg in and 230 kg out. Leave behind:\n  - Coffee: departure 192 kg over\n\n")
-}
-
-test "a soft strip takes each leg's own soft factor" {
-  assessment = screen_after(plan => {
-    plan.strip.reports[0].surface = :soft
-    plan.operator.landing.surface_factors.soft = 1.2
-    plan.operator.departure.surface_factors.soft = 1.3
-  })
-
-  expect assessment.verdict == :outside_limits
-  expect limit_of(assessment)
-    == Limit { payload_kg: 459, stopped_at_kg: 460, set_by: [on_departure(a_meter_short)] }
-  expect assessment.runs.map(run => run.required_m) == [513, 623]
-  expect assessment.runs[0].payload_limit_kg == 922
-}
-
-test "a leg goes by its own weather, even if the other leg's covers its time" {
-  assessment = screen_after(plan => change_weather(edit plan.flight.departure, weather => {
-    weather = Weather {
-      ..weather,
-      valid_from: local("08:00"),
-      wind_from_deg: 320,
-      wind_kt: 10,
-      gust_kt: none,
-    }
-  }))
-
-  expect assessment.verdict == :within_limits and limit_of(assessment).payload_kg == 631
-  expect assessment.runs[1].required_m == 484 and assessment.runs[1].payload_limit_kg == 821
 }
