@@ -1,4 +1,4 @@
-// The example plan, for other tests to vary.
+// The example plan, and what the tests share for varying it and for reading its answer.
 import time
 import ./assessment { Assessment, Limit, ManifestAssessment, Restriction }
 import ./drafts { Draft }
@@ -13,23 +13,7 @@ import ./weather { Degrees, Knots, Weather }
 const example_bytes: [u8] = embed "../examples/plan.json"
 const manifest_bytes: [u8] = embed "../examples/manifest.json"
 
-pub fn example_json() -> Text { example_bytes.utf8_lossy() }
-
-pub fn example() -> Plan { Plan.from_json(example_bytes) }
-
-pub fn landed_example() -> Plan { example_draft().add("flight.landed", true).read() }
-
-// The same flight with 5 seats, and nine items in place of its payload.
-pub fn manifest_draft() -> Draft { Draft(manifest_bytes) }
-
-pub fn example_draft() -> Draft { Draft(example_bytes) }
-
-// The example with 5 seats, and these items in place of its payload.
-pub fn draft_with(items: List<Item>) -> Draft {
-  example_draft().add("aircraft.seats", 5).remove("flight.payload_kg").add("flight.manifest", items)
-}
-
-pub fn example_with(items: List<Item>) -> Plan { draft_with(items).read() }
+// Times.
 
 // A time of day, such as "08:30", in Papua New Guinea on the day of the example.
 pub fn timestamp(clock: Str) -> Text { "2027-01-07T{clock}:00+10:00" }
@@ -40,6 +24,47 @@ pub fn local(clock: Str) -> Moment {
 
 // When the example is checked: after its strip report, and before its landing.
 pub fn morning() -> Moment { local("07:00") }
+
+// Plans.
+
+pub fn example_json() -> Text { example_bytes.utf8_lossy() }
+
+pub fn example() -> Plan { Plan.from_json(example_bytes) }
+
+pub fn landed_example() -> Plan { example_draft().add("flight.landed", true).read() }
+
+// The example with 5 seats, and these items in place of its payload.
+pub fn example_with(items: List<Item>) -> Plan { draft_with(items).read() }
+
+pub fn rice_and_coffee(rice_kg: ItemKilograms, coffee_kg: ItemKilograms) -> Plan {
+  example_with([
+    Item { name: "Rice", kg: rice_kg, travels: :inbound },
+    Item { name: "Coffee", kg: coffee_kg, travels: :outbound },
+  ])
+}
+
+// Plans as JSON, for the command and for what has to be refused.
+
+pub fn example_draft() -> Draft { Draft(example_bytes) }
+
+// The same flight with 5 seats, and nine items in place of its payload.
+pub fn manifest_draft() -> Draft { Draft(manifest_bytes) }
+
+// The same plan as `example_with`, though the items may break a manifest's rules.
+pub fn draft_with(items: List<Item>) -> Draft {
+  example_draft().add("aircraft.seats", 5).remove("flight.payload_kg").add("flight.manifest", items)
+}
+
+// A manifest with room for the mother or the child, but not for both.
+pub fn mother_and_child(mothers_party: Name, childs_party: Name) -> Draft {
+  draft_with([
+    Item { name: "Coffee", kg: 610, travels: :outbound },
+    Item { name: "Mother", kg: 70, travels: :outbound, party: mothers_party },
+    Item { name: "Child", kg: 15, travels: :outbound, party: childs_party },
+  ])
+}
+
+// Changes to a plan.
 
 // The times are as for `local`.
 pub fn report(surface: Surface, observed: Str, expires: Str, usable_m: Meters? = none) -> Report {
@@ -68,6 +93,14 @@ pub fn make_departure_hot(edit plan: Plan) {
   blow(edit plan.flight.departure, 140, 4)
 }
 
+// Answers.
+
+pub fn screen_after(change: fn(edit Plan)) -> Assessment {
+  var plan = example()
+  change(edit plan)
+  screen(plan, morning())
+}
+
 // The limit for a flight with one payload.
 pub fn limit_of(assessment: Assessment) -> Limit {
   :payload(payload) = assessment.load else panic("the flight has a manifest")
@@ -79,21 +112,6 @@ pub fn manifest_of(assessment: Assessment) -> ManifestAssessment {
   manifest
 }
 
-// A manifest with room for the mother or the child, but not for both.
-pub fn mother_and_child(mothers_party: Name, childs_party: Name) -> Draft {
-  draft_with([
-    Item { name: "Coffee", kg: 610, travels: :outbound },
-    Item { name: "Mother", kg: 70, travels: :outbound, party: mothers_party },
-    Item { name: "Child", kg: 15, travels: :outbound, party: childs_party },
-  ])
-}
-
-pub fn screen_after(change: fn(edit Plan)) -> Assessment {
-  var plan = example()
-  change(edit plan)
-  screen(plan, morning())
-}
-
 pub fn on_landing(finding: Finding) -> Restriction {
   Restriction { phase: :landing, direction: :uphill, finding }
 }
@@ -103,10 +121,3 @@ pub fn on_departure(finding: Finding) -> Restriction {
 }
 
 pub const a_meter_short: Finding = :distance(Compared { actual: 561, limit: 560 })
-
-pub fn rice_and_coffee(rice_kg: ItemKilograms, coffee_kg: ItemKilograms) -> Plan {
-  example_with([
-    Item { name: "Rice", kg: rice_kg, travels: :inbound },
-    Item { name: "Coffee", kg: coffee_kg, travels: :outbound },
-  ])
-}

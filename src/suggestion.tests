@@ -5,18 +5,23 @@ fn limits_with(seats: Size) -> Load {
   Load { landing: LegLoad { kg: 631, seats }, departure: LegLoad { kg: 688, seats } }
 }
 
-fn cargo_in(name: Name, kg: Kilograms) -> Item { Item { name, kg, travels: :inbound } }
-
 fn left_on_landing(name: Name, by: Int) -> LeftBehind {
   LeftBehind { name, over: [Excess { phase: :landing, unit: :kg, by }] }
 }
 
 fn clinic_run(nurse_must_fly: Bool) -> Manifest {
   [
-    cargo_in("Rice", 600),
-    Item { ..cargo_in("Vaccines", 30), party: "clinic" },
-    cargo_in("Mail", 31),
-    Item { ..cargo_in("Nurse", 70), seats: 1, party: "clinic", must_fly: nurse_must_fly },
+    Item { name: "Rice", kg: 600, travels: :inbound },
+    Item { name: "Vaccines", kg: 30, travels: :inbound, party: "clinic" },
+    Item { name: "Mail", kg: 31, travels: :inbound },
+    Item {
+      name: "Nurse",
+      kg: 70,
+      travels: :inbound,
+      seats: 1,
+      party: "clinic",
+      must_fly: nurse_must_fly,
+    },
   ]
 }
 
@@ -41,29 +46,32 @@ test "an item that must fly brings its party, ahead of more important ones" {
 test "there's no load if what must fly doesn't fit, counting the rest of its party" {
   expect choose_load(clinic_run(true), limits_with(0), landed: false) is none
 
-  roofer = Item { ..cargo_in("Roofer", 80), party: "roof", must_fly: true }
+  roofer = Item { name: "Roofer", kg: 80, travels: :inbound, party: "roof", must_fly: true }
   (kg, is_too_heavy) = each((551, false), (552, true))
-  items: Manifest = [roofer, Item { ..cargo_in("Roofing", kg), party: "roof" }]
+  items: Manifest = [roofer, Item { name: "Roofing", kg, travels: :inbound, party: "roof" }]
   expect (choose_load(items, limits_with(5), landed: false) is none) == is_too_heavy
 }
 
 test "a party is as important as its first item" {
   items: Manifest = [
-    Item { ..cargo_in("Nurse", 70), party: "clinic" },
-    cargo_in("Rice", 500),
-    Item { ..cargo_in("Fridge", 100), party: "clinic" },
+    Item { name: "Nurse", kg: 70, travels: :inbound, party: "clinic" },
+    Item { name: "Rice", kg: 500, travels: :inbound },
+    Item { name: "Fridge", kg: 100, travels: :inbound, party: "clinic" },
   ]
   expect choose_load(items, limits_with(5), landed: false)?.leave == [left_on_landing("Rice", 39)]
 }
 
 test "a label that's also an item's name doesn't put that item in the party" {
-  items: Manifest = [cargo_in("Rice", 600), Item { ..cargo_in("Pot", 40), party: "Rice" }]
+  items: Manifest = [
+    Item { name: "Rice", kg: 600, travels: :inbound },
+    Item { name: "Pot", kg: 40, travels: :inbound, party: "Rice" },
+  ]
   expect choose_load(items, limits_with(5), landed: false)?.leave == [left_on_landing("Pot", 9)]
 }
 
 test "each limit that's exceeded is named, landing before departure and weight before seats" {
   team = Item { name: "Team", kg: 700, travels: :through, seats: 6 }
-  nurse = Item { ..cargo_in("Nurse", 70), seats: 1 }
+  nurse = Item { name: "Nurse", kg: 70, travels: :inbound, seats: 1 }
   over = [
     Excess { phase: :landing, unit: :kg, by: 139 },
     Excess { phase: :landing, unit: :seats, by: 2 },
@@ -74,13 +82,11 @@ test "each limit that's exceeded is named, landing before departure and weight b
     == [LeftBehind { name: "Team", over }]
 }
 
-fn cargo_out(name: Name, kg: Kilograms) -> Item { Item { name, kg, travels: :outbound } }
-
 test "once landed, an item that's going out flies if any of its party came in" {
   items: Manifest = [
-    cargo_out("Coffee", 650),
-    Item { ..cargo_in("Vaccines", 30), party: "clinic" },
-    Item { ..cargo_out("Samples", 40), party: "clinic" },
+    Item { name: "Coffee", kg: 650, travels: :outbound },
+    Item { name: "Vaccines", kg: 30, travels: :inbound, party: "clinic" },
+    Item { name: "Samples", kg: 40, travels: :outbound, party: "clinic" },
   ]
   expect choose_load(items, limits_with(5), landed: false)?.carry == ["Coffee"]
   expect choose_load(items, limits_with(5), landed: true)?.carry == ["Vaccines", "Samples"]
@@ -88,14 +94,17 @@ test "once landed, an item that's going out flies if any of its party came in" {
 
 test "once landed, a party that came in isn't split to make a load fit" {
   nurse = Item { name: "Nurse", kg: 70, travels: each(:inbound, :through), party: "clinic" }
-  items: Manifest = [nurse, Item { ..cargo_out("Generator", 689), party: "clinic" }]
+  items: Manifest = [
+    nurse,
+    Item { name: "Generator", kg: 689, travels: :outbound, party: "clinic" },
+  ]
   expect choose_load(items, limits_with(5), landed: true) is none
 }
 
 test "once landed, a through passenger isn't put off even for one who must fly" {
   items: Manifest = [
     Item { name: "Teacher", kg: 80, travels: :through, seats: 1 },
-    Item { ..cargo_out("Patient", 65), seats: 3, must_fly: true },
+    Item { name: "Patient", kg: 65, travels: :outbound, seats: 3, must_fly: true },
   ]
   expect choose_load(items, limits_with(3), landed: false)?.carry == ["Patient"]
   expect choose_load(items, limits_with(3), landed: true) is none
