@@ -41,13 +41,13 @@ None.
 - With no cloud, `cloud_base_ft` still needs a number, and any above the operator's minimum will do.
 - Beyond a table is insufficient information, even on the helpful side, as with a stronger headwind,
   and even if a lighter load is already too long for the strip.
-- A gust's own headwind is worked out as if it blew steadily. If that's above the wind table's last
-  point, the direction has insufficient information at any payload, as `gust_off_table`, unless
-  `wind_off_table` is named. Its distance is still shown, from the steady wind, and can still be
-  outside limits.
+- A gust's own headwind is worked out as if it blew steadily, and rounded down to a tenth of a knot.
+  If that's above the wind table's last point, the direction has insufficient information at any
+  payload, as `gust_off_table`, unless `wind_off_table` is named. Its distance is still shown, from
+  the steady wind, and can still be outside limits.
 - A distance is worked out only once its report, weather and factors are all known. If the table
   then has no figure, only the first cause is named: altitude, temperature, weight or a blank cell.
-- Among a direction's conditions, `time_has_passed` or `landed_in_future` is first, and `seats` last.
+- In a direction, `time_has_passed` or `landed_in_future` is named first, and `seats` last.
 - A table's top weight or a blank cell can be what sets the payload limit. When no payload passes,
   for any reason, there's no limit, which differs from a limit of 0 kg.
 - The aircraft's `seats` play no part in a plan with one `payload_kg`.

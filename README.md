@@ -1,19 +1,24 @@
 # Highland airstrip planning check
 
-Screens a planned visit to a short, sloping airstrip against the strip's conditions and the
-operator's performance tables. It answers **within limits**, **outside limits** or **insufficient
-information**, with the greatest payload and the condition that restricts it. Given a manifest, it
-also suggests what to carry and what to leave behind.
+This is a library and a small command for dispatchers who serve a short, sloping airstrip. It
+screens a planned visit against the strip's conditions and the operator's performance tables. A
+visit has two legs, the landing and the departure, and both have to pass.
+
+The answer is **within limits**, **outside limits** or **insufficient information**, with the
+greatest payload and the condition that restricts it. Given a manifest, it also suggests what to
+carry and what to leave behind.
 
 It's a check before the pilot decides. It knows nothing of terrain, climb gradients, balance or fuel
 reserves. The figures in examples/plan.json are made up, and mustn't be used for a flight.
 
 ## The command
 
+From this folder, build the command and check the example plan as of 07:00 on its day:
+
     stet build
     tmp/main --now 2027-01-07T07:00:00+10:00 examples/plan.json
 
-prints
+That prints:
 
     WITHIN LIMITS with a payload of 600 kg
     Payload limit: 631 kg. At 632 kg:
@@ -60,7 +65,7 @@ correction's `at` may have one decimal place, and factors two. Times need an off
 |-|-|
 | `aircraft` | Its weights, and tables for `landing` and `departure`. `distances_m` goes by weight, then pressure altitude, then temperature, with `null` for a cell that the manual leaves blank. `slope_factors` are at a slope in percent, negative downhill. `wind_factors` are at a headwind in knots, negative for a tailwind. |
 | `operator` | Margins for `landing` and for `departure`: a distance factor, a factor for each surface, and weather limits. |
-| `strip` | Its length, elevation, slope and uphill heading. `landing_direction` and `departure_direction` are `uphill`, `downhill` or `either`. Each of the [`reports`](#strip-reports) says `dry`, `wet`, `soft` or `closed`, and may give a shorter `usable_length_m`. |
+| `strip` | Its length, elevation, slope and uphill heading. `landing_direction` and `departure_direction` are `uphill`, `downhill` or `either`. With `either`, one direction that passes is enough, since the pilot chooses. Each of the [`reports`](#strip-reports) says `dry`, `wet`, `soft` or `closed`, and may give a shorter `usable_length_m`. |
 | `pilot_approvals` | The strips and aircraft that the pilot is approved for, and when. |
 | `flight` | The crew's weight, either one `payload_kg` for both legs or a [`manifest`](#a-manifest), and each leg's time, fuel on board and [weather](#weather). It's one visit, so a departure before the landing is refused, though both may be at the same moment. `landed` is optional, and is for [checking again from the ground](#checking-again-from-the-ground). |
 
@@ -122,7 +127,7 @@ be reported again, or go in the strip's own `length_m`.
 
 A real visit unloads and reloads. To check that, give the flight a `manifest` in place of
 `payload_kg`, with the most important item first. [examples/manifest.json](examples/manifest.json)
-is the same plan with `"seats": 5` for the aircraft, and
+is the same plan with `"seats": 5` for the aircraft, and these items:
 
     "manifest": [
       { "name": "Nurse", "kg": 70, "travels": "in", "seats": 1, "party": "clinic" },
@@ -136,11 +141,11 @@ is the same plan with `"seats": 5` for the aircraft, and
       { "name": "Patient", "kg": 65, "travels": "out", "seats": 3, "must_fly": true }
     ]
 
-so
+Check it in the same way:
 
     tmp/main --now 2027-01-07T07:00:00+10:00 examples/manifest.json
 
-prints
+That prints:
 
     OUTSIDE LIMITS with 700 kg in and 715 kg out
     Landing payload limit: 631 kg. At 632 kg:
@@ -234,118 +239,93 @@ pass. And a landing that fails on its weather leaves no suggested load, since th
 ## What's proved
 
 Every plan that's accepted gets an answer: `screen` always ends, and never overflows or panics. The
-rest is about that answer. A leg is the landing or the departure.
+rest is about that answer.
+
+**What it takes to pass.** A load passes a leg, in a direction that the strip permits for it, when
+all of these hold:
+- The leg's time hasn't passed, or it's a landing that's marked as landed and whose time has come.
+- The pilot is approved for that strip and aircraft at the leg's time.
+- The [report that judges the leg](#strip-reports) is still good, and doesn't say closed.
+- The leg's weather is valid and inside the operator's limits, with no gust beyond the wind table.
+- The load is within the aircraft's maximum payload and weight.
+- The leg's own tables and margins give a distance, which fits the usable length before any
+  rounding.
 
 **The verdict**
-- It's within limits exactly when both legs pass, each in a permitted direction and with its own
-  tables and margins.
-- To pass, a leg needs an approved pilot, a current report that doesn't say closed, valid weather
-  inside the operator's limits, no gust beyond the wind table, weights inside the aircraft's, enough
-  seats, and a distance that fits before any rounding. Its time mustn't have passed. For the landing
-  of a flight that's marked as landed, its time must instead have come.
-- With a manifest, a leg's payload and seats are the totals of just the items that are aboard for
-  it.
-- It's outside limits exactly when either leg is known to break a limit in every permitted
-  direction. Any other flight has insufficient information.
+- It's within limits exactly when each leg's load passes and has enough seats. With a manifest, a
+  leg's load is just the items that are aboard for it.
+- It's outside limits exactly when a leg is known to break a limit in every permitted direction,
+  whatever else is missing. Any other flight has insufficient information.
+- Each leg is shown in each of its permitted directions, and in no other. The verdict, weight,
+  length and conditions that are shown there follow the same rules, with the right figures.
 
-**The payload limit.** With a manifest, all of this holds of each leg by itself. Seats play no part.
-- It passes, and no greater whole payload does. If there's no limit, no payload passes.
-- A payload under the limit is never outside limits if there are enough seats, though the tables may
-  have no figure for it.
-- If a leg may go either way, the limit is for the better direction. The other may carry far less.
-- The conditions named for the limit are exactly those that stop a leg at one kilogram more. All
-  that tie are named. A direction that can't take the limit itself is left out.
-- With no limit, at least one condition is named. They're exactly those that stop a leg at the
-  payload given in "No payload passes. At … kg".
-- That payload is the lightest, up to the aircraft's maximum, that both distance tables cover.
-  Failing that, it's the lightest that one covers, or else 0. A table is ignored while its leg lacks
-  a report, weather or a factor.
+**Payload limits.** These are about weight, and ignore seats. One `payload_kg` has a limit for both
+legs together, and a manifest has one for each leg. A "could carry" figure is for one leg in one
+direction, so a leg that may go either way can carry far less in its worse one.
+- Each limit and "could carry" figure passes, and no greater whole payload does. If none is given,
+  no payload passes.
+- A lighter payload never breaks a limit by its weight. It can still be too light for the tables.
+- The conditions that are named for a limit are exactly those that stop a leg at one kilogram more,
+  in a direction that can take the limit itself.
+- With no limit, at least one condition is named, and they're exactly those that stop a leg at the
+  payload in "No payload passes. At … kg". That's the lightest payload, from 0 to the aircraft's
+  maximum, that the most distance tables cover. A table counts once its leg has a report, weather
+  and factors.
 
 **The suggested load**
-- Entered as the whole manifest and checked at the same moment, it's within limits. That's checked
-  on every call, which gives `off_table` if the load that was chosen doesn't pass.
-- It holds all that must fly, and never splits a party.
-- No party that's left behind could be added to it and still be within limits. Nor is a party ever
-  left to make room for a later one, unless that one must fly.
+- It holds all that must fly, and never splits a party. Once the flight has landed, every `in` and
+  `through` item must fly.
+- No party that's left behind could be added to it and still be within limits. A party is never left
+  to make room for a later one that doesn't have to fly.
 - Its weights, the names that it carries and leaves, and each amount over a limit are exact.
-- If there's no suggestion, one of the [three reasons](#a-manifest) applies, and the first that does
-  is given. With `off_table`, some other choice of items might still pass.
+- If there's no suggestion, the first of the [three reasons](#a-manifest) that applies is given.
 - A manifest that's within limits always gets a suggestion, with nothing left behind.
 
-**A flight that's marked as landed**
-- In each direction, the departure's own verdict, conditions and "could carry" figure are the same
-  as without the mark.
-- Before the landing's time it never passes, and no limit, "could carry" figure or suggested load is
-  given for the landing.
+**Reports, and a flight that has landed**
+- No flight passes while the newest report of all says closed or has expired. Once every report has
+  expired, no distance or length is shown.
+- A shortened length that's reported by a leg's time holds for that leg until it expires, or until a
+  newer unexpired report gives a length.
 - While a finished landing's own report is good, nothing reported later changes that landing's
   verdict, conditions or "could carry" figure.
-- A suggested load carries every `in` and `through` item, and never lists one to leave behind. Those
-  items and their parties count as what must fly, in all that's said above.
-
-**Each leg**
-- It's shown in each of its permitted directions, and in no other. Its verdict, its weight and its
-  conditions, with the figures that they quote, follow the same rules.
-- The distance that it needs is exact, with all its factors, and then rounded up to a meter. The
-  length beside it is the one that the [rules for reports](#strip-reports) give. Once every report
-  has expired, neither is shown.
-- It never passes on more strip than an unexpired report made by its time allows, unless a newer
-  unexpired report gives a length.
-- What it "could carry" passes in that direction, and no greater payload does. That says nothing of
-  the other leg, or of seats.
+- Marking a flight as landed never changes the departure's verdict, conditions or "could carry"
+  figure.
 
 **The figures**
 - A figure that's read from a table is its exact linear interpolation, and lies between the cells
   around it. None is read from beyond an edge, or if one of those cells is blank.
+- The distance that's shown is exact, with all its factors, and then rounded up to a meter.
 - Going downhill reverses the slope and the heading, and each surface gets its own factor.
-- The wind is split by its angle to that heading, using the gust wherever that's worse.
-- Less headwind, or more tailwind, never gets a smaller wind factor.
+- The wind is split by its angle to that heading, using the gust wherever that's worse. Less
+  headwind, or more tailwind, never gets a smaller wind factor.
 - Hotter air, a higher pressure altitude, or a worse slope (more downhill to land, more uphill to
   depart) never shows a shorter distance, all else being equal.
 
-**What never happens.** No pass, limit, "could carry" figure or suggested load is given for a leg
-with
-- a newest strip report that says closed, or has expired at the time of the check or of that leg
-  (for a finished landing with a good report of its own, that one counts as the newest),
-- a time that has passed, unless it's the landing of a flight that's marked as landed,
-- a pilot who isn't approved for that strip and aircraft at that time, or
-- a wind from straight behind that's over the tailwind limit, if the leg may only go one way.
+The main claims are on `screen`, in src/screening.stet. Those in src/harms/ guard against a slip in
+the rules themselves, by saying what must never happen. For example, no load passes if even the
+kindest neighboring figures in the manual would overrun the strip.
 
-Nor does any of them rest on a direction in which the gust's headwind, rounded down to a tenth of a
-knot, is above the leg's wind table. No flight passes while the newest report of all says closed or
-has expired, even once it has landed.
+## What's checked on every call
 
-An overloaded leg can still get a limit, a "could carry" figure and a suggested load. But none of
-those, and no load that passes, is ever
-- over the aircraft's maximum weight or payload,
-- too heavy or too light for the leg's table, or
-- too much for the strip's usable length with the operator's margins, even taking the shortest of
-  the neighboring distances, the smaller neighboring slope factor and the smallest wind factor.
+A suggested load, entered as the whole manifest and checked at the same moment, is within limits.
+That's proved, but it holds because the program tries the load that it chose, and gives `off_table`
+if it doesn't pass. Some other choice of items might then still pass.
 
-No leg passes with more seats taken than the aircraft has.
-
-The main claims are on `screen`, in src/screening.stet. Most of their terms are defined in
-src/rules.stet, reasons.stet, loads.stet, figures.stet and interpolation.stet. The files named
-`*harms.stet` say what must never happen, straight from the plan's own figures.
+A plan is checked as it's read or built, for its ranges, the shape of its tables and each refusal
+that's described above. The proofs rely on those checks.
 
 ## What's only tested
 
-- That a headwind, tailwind or crosswind is the true one, rounded to the worse tenth of a knot. They
-  come from a list of cosines, which every proved rule about wind or gusts takes on trust. Every
-  angle and speed is tried.
-- The order of the conditions and of an item's amounts over, and that none is named twice.
-- That tables which run the right way are accepted, equal figures and blank cells included. The same
-  goes for good manifests, reports and surface factors.
-- That party labels which differ only in spaces or case are refused. In the proofs, a party is the
-  items with exactly the same label.
-- Reading a plan, the printed answer, its JSON and the exit codes.
+- The headwind, tailwind and crosswind are the true ones, rounded to the worse tenth of a knot. They
+  come from a list of cosines, which every proved rule about wind takes on trust. Every angle and
+  speed is tried.
+- Conditions and an item's amounts over come in the right order, and none is named twice.
+- Good tables, manifests, reports and surface factors are accepted, including tables with equal
+  figures or blank cells.
+- Party labels that differ only in spaces or case are refused. In the proofs, a party is the items
+  with exactly the same label.
+- A plan is read correctly, and the printed answer, its JSON and the exit codes are right.
 
 The tests use figures worked by hand, and compare the verdicts and limits of the flight and of each
-leg, and the suggested load, with a separate plain model.
-
-## What's checked at run time
-
-Ranges and the shape of tables are checked as a plan is read or built, and so is that no table runs
-backward, that no surface is better than a dry one, and that the departure isn't before the landing.
-So are a report's rules: no more than 14 days, and no greater length than the strip's. So are a
-manifest's: no repeated name, no labels that are too alike, no leg over 100,000 kg, and no seat
-taken unless the aircraft's are given. The proofs rely on those checks.
+leg, and the suggested load, with a separate plain model. `stet prove` checks the proofs, and
+`stet test --scripts` runs the tests. [AGENTS.md](AGENTS.md) says where things are in the code.
