@@ -53,6 +53,7 @@ pub proof fn last_word_is_used(plan: Plan, now: Moment, phase: Phase) {
   }
 }
 
+// A leg's length is never more than the strip's own, or than a report that still holds allows.
 pub proof fn available_length_keeps_within(attempt: Attempt) {
   spec reports = attempt.plan.strip.reports
 

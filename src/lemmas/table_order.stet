@@ -66,10 +66,10 @@ pub proof fn heavier_is_longer(
       and across_sheet(grid, more.below, rows, columns) is some(c)
       and across_sheet(grid, more.above, rows, columns) is some(d) {
     neighbors_are_in_order(grid.weights_kg, less_kg, more_kg)
-    heavier_sheet(grid, less.below, less.above, rows, columns)
-    heavier_sheet(grid, more.below, more.above, rows, columns)
+    heavier_on_sheet(grid, less.below, less.above, rows, columns)
+    heavier_on_sheet(grid, more.below, more.above, rows, columns)
     if less.above <= more.below {
-      heavier_sheet(grid, less.above, more.below, rows, columns)
+      heavier_on_sheet(grid, less.above, more.below, rows, columns)
       later_line_is_higher(less, a, b, more, c, d)
     }
 
@@ -81,7 +81,7 @@ pub proof fn heavier_is_longer(
   }
 }
 
-proof fn heavier_sheet(
+proof fn heavier_on_sheet(
   grid: DistanceTable,
   lighter: Int,
   heavier: Int,
@@ -277,10 +277,10 @@ proof fn hotter_on_row(grid: DistanceTable, sheet: Int, row: Int, cool: Neighbor
       and cell(grid, sheet, row, cool.above) is some(b)
       and cell(grid, sheet, row, hot.below) is some(c)
       and cell(grid, sheet, row, hot.above) is some(d) {
-    // The four cells are in order, whatever blanks lie between the two pairs.
-    hotter_cell(grid, sheet, row, cool.below, cool.above)
-    hotter_cell(grid, sheet, row, hot.below, hot.above)
+    hotter_cell(grid, sheet, row, cool.below, cool.above)  // The cooler pair is in order.
+    hotter_cell(grid, sheet, row, hot.below, hot.above)    // So is the hotter pair.
     if cool.above <= hot.below {
+      // So are all four cells, whatever blanks lie between the two pairs.
       hotter_cell(grid, sheet, row, cool.above, hot.below)
       later_line_is_higher(cool, a, b, hot, c, d)
     }
