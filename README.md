@@ -264,7 +264,8 @@ legs together, and a manifest has one for each leg. A "could carry" figure is fo
 direction, so a leg that may go either way can carry far less in its worse one.
 - Each limit and "could carry" figure passes, and no greater whole payload does. If none is given,
   no payload passes.
-- A lighter payload never breaks a limit by its weight. It can still be too light for the tables.
+- A leg with a lighter payload and enough seats is never outside limits, though the tables may have
+  no figure for it.
 - The conditions that are named for a limit are exactly those that stop a leg at one kilogram more,
   in a direction that can take the limit itself.
 - With no limit, at least one condition is named, and they're exactly those that stop a leg at the
